@@ -1,0 +1,47 @@
+// Turns lines into requests, and blocks into lines. README.md describes the protocol.
+
+import ./block { Block, Edit, Field }
+import ./desk { BlockNumber, MixIndex }
+
+pub const max_line_size = 2048  // including the line ending
+
+// The client may be speaking some other protocol, so this ends its connection.
+pub data UnknownCommand {}
+
+// Why a command was understood but not carried out. The case's name is sent to the client.
+pub type Refusal = no_such_mix | no_such_block | no_such_field | bad_value
+
+pub type EngineerRequest = set(MixIndex, BlockNumber, Edit) | show(MixIndex, BlockNumber)
+
+pub fn parse_engineer_request(line: Str) -> EngineerRequest fails UnknownCommand | Refusal {
+  match line.words().list() {
+    ["set", mix, number, field, value] =>
+      :set(parse_mix(mix), parse_block_number(number), parse_edit(field, value))
+    ["show", mix, number] => :show(parse_mix(mix), parse_block_number(number))
+    else => fail UnknownCommand {}
+  }
+}
+
+fn parse_mix(word: Str) -> MixIndex fails Refusal {
+  number = word.parse_digits(10) else fail :no_such_mix
+  MixIndex.of(number - 1) else fail :no_such_mix
+}
+
+fn parse_block_number(word: Str) -> BlockNumber fails Refusal {
+  number = word.parse_digits(10) else fail :no_such_block
+  BlockNumber.of(number) else fail :no_such_block
+}
+
+fn parse_field(word: Str) -> Field fails Refusal { Field.from_name(word) else fail :no_such_field }
+
+fn parse_edit(field_word: Str, value_word: Str) -> Edit fails Refusal {
+  field = parse_field(field_word)
+  value = value_word.to_int() else fail :bad_value
+  Edit.checked(field, value) else fail :bad_value
+}
+
+pub fn block_line(number: BlockNumber, block: Block) -> Text {
+  var line = "block {number}"
+  for field in Field.all { line.add(" {field.name}={block.value(field)}") }
+  line
+}
