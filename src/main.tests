@@ -1,15 +1,47 @@
 // These tests run the real main on a simulated network and clock.
-import server/scenarios { checkpoint, send_sigterm, write_bytes }
+import server/scenarios { checkpoint, send_sigterm, start, write_bytes }
 
 with scenarios
 
+const tokens = "TOKENS=engineer:token-of-the-engineer"
+
+// Starts the server, with the engineers ann and bo signed in.
 fn with_server(scenario: fn()) {
-  scenarios.run(main, settings: ["--listen", "127.0.0.1:8090"], scenario)
+  scenarios.run(main, settings: ["--listen", "127.0.0.1:8090", tokens], () => {
+    for name in ["ann", "bo"] { sign_in_engineer(name) }
+    scenario()
+  })
 }
 
 // Sends text on the named connection, which stays open, and returns what arrives within a second.
 fn send(connection: Str, text: Str) -> Text {
   write_bytes(connection, text, 1s).bytes().utf8_lossy()
+}
+
+fn sign_in_engineer(connection: Str) {
+  expect send(connection, "hello token-of-the-engineer\n") == "ready\n"
+}
+
+test "a client can do nothing without a token" {
+  with_server(() => {
+    (first_line, goodbye) = each(
+      ("hello a-guess", "bye bad_token\n"),
+      ("hello", "bye unknown_command\n"),
+      ("show 1 1", "bye unknown_command\n"),
+    )
+    reply = write_bytes("stranger", "{first_line}\nset 1 1 level 0\n", 1s)
+    expect reply.bytes() == goodbye and reply.is_closed()
+    expect send("ann", "show 1 1\n").contains("level=-900")
+  })
+}
+
+test "the server doesn't start if a token's name isn't a role" {
+  with_server(() => {
+    send_sigterm()
+    since = checkpoint()
+    start(["TOKENS=enginer:token-of-the-engineer"])
+    expect since.exit_codes() == [2]
+  })
 }
 
 test "an engineer sets a field, and another sees it" {

@@ -13,6 +13,12 @@ pub type Refusal = no_such_mix | no_such_block | no_such_field | bad_value
 
 pub type EngineerRequest = set(MixIndex, BlockNumber, Edit) | show(MixIndex, BlockNumber)
 
+// Returns the token in a client's first line.
+pub fn parse_hello(line: Str) -> Text fails UnknownCommand {
+  ["hello", token] = line.words().list() else fail UnknownCommand {}
+  token
+}
+
 pub fn parse_engineer_request(line: Str) -> EngineerRequest fails UnknownCommand | Refusal {
   match line.words().list() {
     ["set", mix, number, field, value] =>

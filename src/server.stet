@@ -4,6 +4,8 @@ import conns { Conns }
 import net
 import streams { LineReader }
 import tasks
+import server/config { Tokens }
+import ./access { Role }
 import ./desk { Desk }
 import ./protocol { EngineerRequest, Refusal, UnknownCommand }
 
@@ -16,16 +18,19 @@ const limits = conns.Limits {
 
 type ClientId = Int
 
+type Client { socket: net.ConnId, reader: LineReader, role: Role = :stranger }
+
 type Server {
+  tokens: Tokens,
   desk: Desk,
   connections: Conns<ClientId> = Conns<ClientId>.new(limits),
-  readers: Map<ClientId, LineReader> = Map(),  // only for clients that may still send requests
+  clients: Map<ClientId, Client> = Map(),  // only those that may still send requests
   last_id: ClientId = 0,
 }
 
 // Serves the clients of `listener` until the task is canceled.
-pub fn run(listener: net.ConnId) {
-  var server = Server { desk: Desk() }
+pub fn run(listener: net.ConnId, tokens: Tokens) {
+  var server = Server { tokens, desk: Desk() }
   while not tasks.is_canceled() { server.run_round(listener) }
 }
 
@@ -45,32 +50,41 @@ fn Server.run_round(edit self, listener: net.ConnId) {
 
 fn Server.admit(edit self, take socket: net.Conn) {
   @last_id += 1
-  if @connections.add(@last_id, socket) {
-    @readers[@last_id] = LineReader.new_fail_fast(protocol.max_line_size)
-  }
+  client = Client { socket: socket.id(), reader: LineReader.new_fail_fast(protocol.max_line_size) }
+  if @connections.add(@last_id, socket) { @clients[@last_id] = client }
 }
 
 fn Server.receive(edit self, id: ClientId, take bytes: List<u8>) {
-  while edit @readers.get(id) is some(reader) {
-    has_line = reader.next_from_buffer(edit bytes, false) catch _ {
+  while edit @clients.get(id) is some(client) {
+    has_line = client.reader.next_from_buffer(edit bytes, false) catch _ {
       return @dismiss(id, "line_too_long")
     }
 
     if not has_line { return }
-    line = reader.line().utf8_lossy()
-    @handle_line(id, line)
+    line = client.reader.line().utf8_lossy()
+    @handle_line(id, client.role, line)
   }
 }
 
-fn Server.handle_line(edit self, id: ClientId, line: Str) {
-  reply = @serve_engineer(protocol.parse_engineer_request(line)) catch e {
+fn Server.handle_line(edit self, id: ClientId, role: Role, line: Str) {
+  {
+    match role {
+      :stranger => @sign_in(id, protocol.parse_hello(line))
+      :engineer => @send(id, @serve_engineer(protocol.parse_engineer_request(line)))
+    }
+  } catch e {
     match e {
-      UnknownCommand(_) => return @dismiss(id, "unknown_command")
-      Refusal(refusal) => "refused {refusal.name}"
+      UnknownCommand(_) => @dismiss(id, "unknown_command")
+      Refusal(refusal) => @send(id, "refused {refusal.name}")
     }
   }
+}
 
-  @send(id, reply)
+fn Server.sign_in(edit self, id: ClientId, token: Str) {
+  edit client = @clients.get(id) else panic("only a listed client's lines are handled")
+  role = access.role_of_token(client.socket, token, @tokens) else return @dismiss(id, "bad_token")
+  client.role = role
+  @send(id, "ready")
 }
 
 fn Server.serve_engineer(edit self, request: EngineerRequest) -> Text {
@@ -101,4 +115,4 @@ fn Server.close(edit self, id: ClientId) {
   @forget(id)
 }
 
-fn Server.forget(edit self, id: ClientId) { _ = @readers.swap_remove(id) }
+fn Server.forget(edit self, id: ClientId) { _ = @clients.swap_remove(id) }

@@ -1,0 +1,27 @@
+// Who a client is. The name of its token in TOKENS gives its role.
+
+import net
+import settings
+import server/auth_throttle
+import server/config { Tokens }
+
+// A client is a stranger until it has signed in.
+pub type Role = stranger | engineer
+
+fn role_named(name: Str) -> Role? {
+  if name == "engineer" { :engineer } else { none }
+}
+
+pub fn read_tokens() -> Tokens {
+  tokens = config.tokens_from_env("TOKENS")
+  if tokens.names().any(name => role_named(name) is none) {
+    fail settings.invalid("TOKENS", "each name has to be engineer")
+  }
+
+  tokens
+}
+
+pub fn role_of_token(socket: net.ConnId, token: Str, tokens: Tokens) -> Role? {
+  :valid(name) = auth_throttle.verify_token_text(socket, token, tokens) else return none
+  role_named(name)
+}
