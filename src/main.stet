@@ -1,22 +1,32 @@
-// TOKENS=engineer:TOKEN mixsync --listen HOST:PORT
+// TOKENS=engineer:TOKEN [DATA=FOLDER] mixsync --listen HOST:PORT
 //
 // Keeps a monitor console's state, and keeps performers' tablets in step with it.
 
 import cli
 import net
 import serving
+import system
 import tasks
+import server/config { Tokens }
+import server/saved_state
 import ./access
 import ./server
+import ./show { database }
 
 data Options is cli.Cli {
   listen: net.Address,  // where tablets and engineers connect
 }
 
-// The exit code is 2 for a bad option or setting, and 1 for any other failure.
+// The exit code is 2 for a bad option or setting, 3 if the data is in use, 4 if it's damaged, and
+// 1 for any other failure.
 fn main() {
+  system.private_file_modes()
   Options { listen: address } = cli.read<Options>("mixsync")
   tokens = access.read_tokens()
+  with saved_state.Store = database.open() { database.upkeep().run(() => serve(address, tokens)) }
+}
+
+fn serve(address: net.Address, tokens: Tokens) {
   _serving = serving.begin()
   listener = net.listen(address.host, address.port)
   port = LocalPort.of_conn(listener) else panic("a TCP listener has a port")

@@ -1,5 +1,8 @@
 // These tests run the real main on a simulated network and clock.
-import server/scenarios { checkpoint, send_sigterm, start, write_bytes }
+import tasks
+import server/scenarios {
+  checkpoint, power_loss, send_sigterm, set_disk_fault, start, wait, write_bytes,
+}
 
 with scenarios
 
@@ -83,5 +86,60 @@ test "a shutdown doesn't wait for an idle client" {
     send_sigterm()
     expect since.exit_codes() == [0]
     expect checkpoint().at - since.at < 1000
+  })
+}
+
+fn cut_power_and_restart() {
+  power_loss()
+  start([])
+  sign_in_engineer("after")
+}
+
+test "a confirmed change survives a power failure" {
+  with_server(() => {
+    expect send("ann", "set 1 1 level -30\nset 32 0 mute 1\n") == "ok\nok\n"
+    cut_power_and_restart()
+    expect send("after", "show 1 1\n").contains("level=-30")
+    expect send("after", "show 32 0\n").contains("mute=1")
+  })
+}
+
+test "mixing carries on while the disk fails, and is saved once it works" {
+  with_server(() => {
+    set_disk_fault(each(:full, :error))
+    expect send("ann", "set 1 1 level -30\n") == "ok\n"
+    wait(5s)
+    expect send("bo", "show 1 1\n").contains("level=-30")
+
+    set_disk_fault(:ok)
+    wait(30s)
+    cut_power_and_restart()
+    expect send("after", "show 1 1\n").contains("level=-30")
+  })
+}
+
+test "a shutdown saves what a full disk had held back" {
+  with_server(() => {
+    set_disk_fault(:full)
+    expect send("ann", "set 1 1 level -30\n") == "ok\n"
+    set_disk_fault(:ok)
+    send_sigterm()
+    start([])
+    sign_in_engineer("after")
+    expect send("after", "show 1 1\n").contains("level=-30")
+  })
+}
+
+test "a shutdown confirms the change that it's saving" {
+  with_server(() => {
+    set_disk_fault(:slow(500ms))
+    (reply, _) = tasks.all(
+      () => send("ann", "set 1 1 level -30\n"),
+      () => {
+        wait(100ms)
+        send_sigterm()
+      },
+    )
+    expect reply == "ok\n"
   })
 }

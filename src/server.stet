@@ -8,6 +8,7 @@ import server/config { Tokens }
 import ./access { Role }
 import ./desk { Desk }
 import ./protocol { EngineerRequest, Refusal, UnknownCommand }
+import ./show { Autosave }
 
 const limits = conns.Limits {
   max_unsent_bytes: 256 << 10,
@@ -16,6 +17,9 @@ const limits = conns.Limits {
   write_timeout: 30s,
 }
 
+const shutdown_timeout = 4s
+const goodbye_timeout = 500ms
+
 type ClientId = Int
 
 type Client { socket: net.ConnId, reader: LineReader, role: Role = :stranger }
@@ -23,6 +27,7 @@ type Client { socket: net.ConnId, reader: LineReader, role: Role = :stranger }
 type Server {
   tokens: Tokens,
   desk: Desk,
+  autosave: Autosave,
   connections: Conns<ClientId> = Conns<ClientId>.new(limits),
   clients: Map<ClientId, Client> = Map(),  // only those that may still send requests
   last_id: ClientId = 0,
@@ -30,13 +35,28 @@ type Server {
 
 // Serves the clients of `listener` until the task is canceled.
 pub fn run(listener: net.ConnId, tokens: Tokens) {
-  var server = Server { tokens, desk: Desk() }
+  desk = show.saved_desk()
+  var server = Server { tokens, desk, autosave: :saved(desk) }
   while not tasks.is_canceled() { server.run_round(listener) }
+  tasks.uncanceled(shutdown_timeout, () => server.shut_down())
 }
 
-// Waits for events, and handles them. The replies are written during the next round's wait.
+// Saves what's unsaved, and writes the replies that are still waiting.
+fn Server.shut_down(edit self) {
+  if @autosave is :failed(_) { @autosave.save(@desk) }
+  for id in @clients.keys() { @close(id) }
+  tasks.limit_waits(goodbye_timeout, () => {
+    while not @connections.is_empty() and not tasks.is_canceled() {
+      @connections.wait()
+      while @connections.next() is not none {}
+    }
+  })
+}
+
+// Waits for events, and handles them. The replies are only written during the next round's wait, so
+// one save covers all of a round's changes, and comes before anyone hears of them.
 fn Server.run_round(edit self, listener: net.ConnId) {
-  @connections.wait_and_accept([listener])
+  tasks.limit_waits(@autosave.time_until_retry(), () => @connections.wait_and_accept([listener]))
   while @connections.next() is some(event) {
     match take event {
       :accepted(socket, _) => @admit(socket)
@@ -46,6 +66,8 @@ fn Server.run_round(edit self, listener: net.ConnId) {
       :writable(_) => {}  // A client whose buffer filled up has already been dropped.
     }
   }
+
+  tasks.uncanceled(forever, () => @autosave.save_if_due(@desk))
 }
 
 fn Server.admit(edit self, take socket: net.Conn) {
