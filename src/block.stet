@@ -23,13 +23,40 @@ pub fn Edit.checked(field: Field, value: Int) -> Edit? {
   if field.lowest <= value <= field.highest { Edit { field, value: i16(value) } } else { none }
 }
 
-// The values are in the order of Field's cases.
-pub data Block { values: [i16; field_count] }
+// `is_safe` is the engineer's mark that recalls must leave this parameter alone.
+pub data Parameter { value: i16, is_safe: Bool = false }
+
+// The parameters are in the order of Field's cases.
+pub data Block { parameters: [Parameter; field_count] }
 
 pub fn Block.new() -> Block {
-  Block { values: arrays.filled_by(at => Field.all[at].initial) }
+  Block { parameters: arrays.filled_by(at => Parameter { value: Field.all[at].initial }) }
 }
 
-pub fn Block.value(self, field: Field) -> i16 { @values[Int(field)] }
+pub fn Block.value(self, field: Field) -> i16 { @parameters[Int(field)].value }
 
-pub fn Block.apply(edit self, change: Edit) { @values[Int(change.field)] = change.value }
+pub fn Block.is_safe(self, field: Field) -> Bool { @parameters[Int(field)].is_safe }
+
+pub fn Block.apply(edit self, change: Edit) { @parameters[Int(change.field)].value = change.value }
+
+pub fn Block.mark(edit self, field: Field, is_safe: Bool) {
+  @parameters[Int(field)].is_safe = is_safe
+}
+
+// The marks stay as they are, a safe field keeps its value, and any other gets the stored one.
+pub spec fn is_recalled(before: Block, stored: Block, after: Block) -> Bool {
+  every at in 0..field_count {
+    was = before.parameters[at]
+    now = after.parameters[at]
+    now.is_safe == was.is_safe
+      and now.value == if was.is_safe { was.value } else { stored.parameters[at].value }
+  }
+}
+
+pub fn Block.recall(edit self, stored: Block) {
+  claim is_recalled(old self, stored, self)
+
+  for at, edit parameter in @parameters {
+    if not parameter.is_safe { parameter.value = stored.parameters[at].value }
+  }
+}

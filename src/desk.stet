@@ -1,6 +1,6 @@
 // The console's live state, called the desk: every monitor mix, and every block in each.
 
-import ./block { Block, Edit }
+import ./block { Block, Edit, Field, is_recalled }
 
 pub const mix_count = 32
 pub const block_count = 65  // Block 0 is a mix's master, and the rest are its 64 inputs.
@@ -13,6 +13,14 @@ pub data Mix { blocks: [Block; block_count] }
 
 pub fn Mix.new() -> Mix { Mix { blocks: [Block(); block_count] } }
 
+fn Mix.recall(edit self, stored: Mix) {
+  claim every number in 0..block_count {
+    is_recalled((old self).blocks[number], stored.blocks[number], @blocks[number])
+  }
+
+  for number in 0..block_count { @blocks[number].recall(stored.blocks[number]) }
+}
+
 pub data Desk { mixes: [Mix; mix_count] }
 
 pub fn Desk.new() -> Desk { Desk { mixes: [Mix(); mix_count] } }
@@ -21,4 +29,17 @@ pub fn Desk.block(self, mix: MixIndex, number: BlockNumber) -> Block { @mixes[mi
 
 pub fn Desk.apply(edit self, mix: MixIndex, number: BlockNumber, change: Edit) {
   @mixes[mix].blocks[number].apply(change)
+}
+
+pub fn Desk.mark(edit self, mix: MixIndex, number: BlockNumber, field: Field, is_safe: Bool) {
+  @mixes[mix].blocks[number].mark(field, is_safe)
+}
+
+// A scene is the desk as it was when the scene was stored. Only its values are recalled.
+pub fn Desk.recall(edit self, scene: Desk) {
+  claim every mix: MixIndex, number: BlockNumber {
+    is_recalled((old self).block(mix, number), scene.block(mix, number), @block(mix, number))
+  }
+
+  for mix in 0..mix_count { @mixes[mix].recall(scene.mixes[mix]) }
 }

@@ -143,3 +143,52 @@ test "a shutdown confirms the change that it's saving" {
     expect reply == "ok\n"
   })
 }
+
+test "a recall leaves safe fields alone, and follows today's marks and not the scene's" {
+  with_server(() => {
+    expect send("ann", "safe 1 1 pan\nset 1 1 pan 20\nstore verse\n") == "ok\n".repeat(3)
+    expect send("ann", "unsafe 1 1 pan\nsafe 1 1 level\n") == "ok\n".repeat(2)
+    expect send("ann", "set 1 1 level -30\nset 1 1 pan 70\nrecall verse\n") == "ok\n".repeat(3)
+    expect send("bo", "show 1 1\n") == "block 1 level=-30* pan=20 mute=0 low=0 mid=0 high=0\n"
+  })
+}
+
+test "scenes can be replaced, listed and deleted, and survive a power failure with the marks" {
+  with_server(() => {
+    expect send("ann", "scenes\nrecall a\ndelete a\n")
+      == "scenes\n" + "refused no_such_scene\n".repeat(2)
+    expect send("ann", "store c\nstore b\nstore a\ndelete b\n") == "ok\n".repeat(4)
+    expect send("ann", "set 2 2 mid 5\nstore a\nrecall c\nsafe 2 2 low\n") == "ok\n".repeat(4)
+    cut_power_and_restart()
+    expect send("after", "scenes\nrecall a\nshow 2 2\n")
+      == "scenes a c\nok\nblock 2 level=-900 pan=0 mute=0 low=0* mid=5 high=0\n"
+  })
+}
+
+test "scenes can be recalled while the disk fails, but not stored" {
+  with_server(() => {
+    expect send("ann", "store verse\n") == "ok\n"
+    is_full = each(true, false)
+    set_disk_fault(if is_full { :full } else { :error })
+    expect send("ann", "store chorus\n")
+      == if is_full { "refused cannot_save\n" } else { "unconfirmed\n" }
+    for _ in 0..3 {
+      expect send("ann", "set 1 1 pan 5\n") == "ok\n"
+      expect send("ann", "recall verse\nshow 1 1\n")
+        == "ok\nblock 1 level=-900 pan=0 mute=0 low=0 mid=0 high=0\n"
+      wait(2s)
+    }
+  })
+}
+
+// This runs many times, with a crash, a power loss or a bad disk at each write in turn.
+test "whatever fails, a confirmed scene is kept, and a recall is saved whole or not at all" {
+  with_server(() => {
+    expect send("ann", "store flat\nset 1 1 pan 5\nset 2 1 pan 5\n") == "ok\n".repeat(3)
+    replies = simulate(() => send("ann", "store panned\nrecall flat\n"))
+
+    sign_in_engineer("after")
+    if replies.starts_with("ok\n") { expect send("after", "scenes\n") == "scenes flat panned\n" }
+    expect send("after", "show 1 1\n") == send("after", "show 2 1\n")
+  })
+}

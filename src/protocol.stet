@@ -2,16 +2,22 @@
 
 import ./block { Block, Edit, Field }
 import ./desk { BlockNumber, MixIndex }
+import ./refusal { Refusal }
+import ./show { is_scene_name, SceneName }
 
 pub const max_line_size = 2048  // including the line ending
 
 // The client may be speaking some other protocol, so this ends its connection.
 pub data UnknownCommand {}
 
-// Why a command was understood but not carried out. The case's name is sent to the client.
-pub type Refusal = no_such_mix | no_such_block | no_such_field | bad_value
-
-pub type EngineerRequest = set(MixIndex, BlockNumber, Edit) | show(MixIndex, BlockNumber)
+pub type EngineerRequest =
+  | set(MixIndex, BlockNumber, Edit)
+  | mark(MixIndex, BlockNumber, Field, is_safe: Bool)
+  | show(MixIndex, BlockNumber)
+  | store(SceneName)
+  | recall(SceneName)
+  | delete(SceneName)
+  | scenes
 
 // Returns the token in a client's first line.
 pub fn parse_hello(line: Str) -> Text fails UnknownCommand {
@@ -24,6 +30,14 @@ pub fn parse_engineer_request(line: Str) -> EngineerRequest fails UnknownCommand
     ["set", mix, number, field, value] =>
       :set(parse_mix(mix), parse_block_number(number), parse_edit(field, value))
     ["show", mix, number] => :show(parse_mix(mix), parse_block_number(number))
+    ["safe", mix, number, field] =>
+      :mark(parse_mix(mix), parse_block_number(number), parse_field(field), true)
+    ["unsafe", mix, number, field] =>
+      :mark(parse_mix(mix), parse_block_number(number), parse_field(field), false)
+    ["store", name] => :store(parse_scene_name(name))
+    ["recall", name] => :recall(parse_scene_name(name))
+    ["delete", name] => :delete(parse_scene_name(name))
+    ["scenes"] => :scenes
     else => fail UnknownCommand {}
   }
 }
@@ -46,8 +60,22 @@ fn parse_edit(field_word: Str, value_word: Str) -> Edit fails Refusal {
   Edit.checked(field, value) else fail :bad_value
 }
 
+fn parse_scene_name(word: Str) -> SceneName fails Refusal {
+  if is_scene_name(word) { word } else { fail :bad_name }
+}
+
 pub fn block_line(number: BlockNumber, block: Block) -> Text {
   var line = "block {number}"
-  for field in Field.all { line.add(" {field.name}={block.value(field)}") }
+  for field in Field.all {
+    line.add(" {field.name}={block.value(field)}")
+    if block.is_safe(field) { line.add("*") }
+  }
+
+  line
+}
+
+pub fn scenes_line(names: [SceneName]) -> Text {
+  var line = "scenes"
+  for name in names { line.add(" {name}") }
   line
 }

@@ -12,3 +12,9 @@ test "an engineer's numbers are checked at both ends of their ranges" {
 }
 
 expect parse_engineer_request(each("", "show 1", "show 1 1 1", "SHOW 1 1")) fails UnknownCommand {}
+
+test "a scene's name is one printable word of up to 64 bytes" {
+  name = each("a", "Café-2", "x".repeat(64))
+  expect parse_engineer_request("store {name}") is :store(parsed) and parsed == name
+  expect parse_engineer_request("store {each("x".repeat(65), "a\0b")}") fails Refusal.bad_name
+}

@@ -1,13 +1,15 @@
 // The event loop, which owns the console and serves every connection.
 
 import conns { Conns }
+import error
 import net
 import streams { LineReader }
 import tasks
 import server/config { Tokens }
 import ./access { Role }
 import ./desk { Desk }
-import ./protocol { EngineerRequest, Refusal, UnknownCommand }
+import ./protocol { EngineerRequest, UnknownCommand }
+import ./refusal { Refusal }
 import ./show { Autosave }
 
 const limits = conns.Limits {
@@ -98,6 +100,10 @@ fn Server.handle_line(edit self, id: ClientId, role: Role, line: Str) {
     match e {
       UnknownCommand(_) => @dismiss(id, "unknown_command")
       Refusal(refusal) => @send(id, "refused {refusal.name}")
+      error.Error(failure) => {
+        Log.line("couldn't save the scenes: {failure}")
+        @send(id, if failure.had_no_effect() { "refused cannot_save" } else { "unconfirmed" })
+      }
     }
   }
 }
@@ -113,6 +119,11 @@ fn Server.serve_engineer(edit self, request: EngineerRequest) -> Text {
   match request {
     :set(mix, number, change) => @desk.apply(mix, number, change)
     :show(mix, number) => return protocol.block_line(number, @desk.block(mix, number))
+    :mark(mix, number, field, is_safe) => @desk.mark(mix, number, field, is_safe)
+    :store(name) => show.store_scene(name, @desk)
+    :recall(name) => @desk.recall(show.scene(name))
+    :delete(name) => show.delete_scene(name)
+    :scenes => return protocol.scenes_line(show.scene_names())
   }
 
   "ok"

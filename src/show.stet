@@ -5,10 +5,23 @@ import server/rules
 import server/saved_state
 import server/store
 import ./desk { Desk, Mix, mix_count, MixIndex }
+import ./refusal { Refusal }
 
+const max_scenes = 1000
+const max_scene_name_size = 64
 const retry_interval = 1s
 
-pub type Show { mixes: store.Table<MixIndex, Mix> = store.Table(max_rows: mix_count) }
+pub type SceneName = Text where is_scene_name(it)
+
+pub fn is_scene_name(name: Str) -> Bool {
+  1 <= name.size <= max_scene_name_size
+    and name.chars.all(c => not c.is_space() and not c.is_unsafe_to_print())
+}
+
+pub type Show {
+  mixes: store.Table<MixIndex, Mix> = store.Table(max_rows: mix_count),
+  scenes: store.Table<SceneName, Desk> = store.Table(max_rows: max_scenes),
+}
 
 pub Show is store.Tables
 
@@ -17,6 +30,34 @@ pub Show is saved_state.Stored {
 }
 
 pub const database = saved_state.Database<Show>.new()
+
+// ## Scenes
+
+pub fn scene(name: SceneName) -> Desk {
+  database.state().scenes.get(name) else fail Refusal.no_such_scene
+}
+
+pub fn scene_names() -> List<SceneName> { database.state().scenes.all().to_map().keys() }
+
+// Replaces any scene of that name.
+pub fn store_scene(name: SceneName, desk: Desk) {
+  database.change(rules.no_caller(), (show, _) => {
+    if show.scenes.size() >= max_scenes and not show.scenes.has(name) {
+      fail Refusal.too_many_scenes
+    }
+
+    show.scenes.put(name, desk)
+  })
+}
+
+pub fn delete_scene(name: SceneName) {
+  database.change(rules.no_caller(), (show, _) => {
+    if not show.scenes.has(name) { fail Refusal.no_such_scene }
+    show.scenes.remove(name)
+  })
+}
+
+// ## The live mixes
 
 pub fn saved_desk() -> Desk {
   show = database.state()
