@@ -37,7 +37,20 @@ pub fn Block.value(self, field: Field) -> i16 { @parameters[Int(field)].value }
 
 pub fn Block.is_safe(self, field: Field) -> Bool { @parameters[Int(field)].is_safe }
 
-pub fn Block.apply(edit self, change: Edit) { @parameters[Int(change.field)].value = change.value }
+// Both blocks have the same marks, and the same value in every field that isn't recall-safe.
+pub spec fn match_apart_from_safe(a: Block, b: Block) -> Bool {
+  every at in 0..field_count {
+    a.parameters[at].is_safe == b.parameters[at].is_safe
+      and (a.parameters[at].is_safe or a.parameters[at].value == b.parameters[at].value)
+  }
+}
+
+pub fn Block.apply(edit self, change: Edit) {
+  claim @value(change.field) == change.value
+  claim if @is_safe(change.field) { match_apart_from_safe(old self, self) }
+
+  @parameters[Int(change.field)].value = change.value
+}
 
 pub fn Block.mark(edit self, field: Field, is_safe: Bool) {
   @parameters[Int(field)].is_safe = is_safe

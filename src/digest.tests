@@ -1,0 +1,29 @@
+import arrays
+import ./block { Edit, Field }
+
+// The expected digest comes from another implementation of SipHash-2-4.
+test "the digest of README.md's example" {
+  var block = Block()
+  block.apply(Edit { field: :level, value: -60 })
+  block.apply(Edit { field: :pan, value: 20 })
+  block.apply(Edit { field: :high, value: 150 })
+  block.mark(:pan, true)
+  expect digest_of(arrays.filled_by(at => u8(at)), block) == 0xb29423dda7fc8896
+}
+
+test "an edit changes the digest unless its field is safe" (
+  key: SessionKey,
+  before: Block,
+  change: Edit,
+) {
+  var after = before
+  after.apply(change)
+  is_hidden = before.is_safe(change.field) or before.value(change.field) == change.value
+  expect (digest_of(key, after) == digest_of(key, before)) == is_hidden
+}
+
+test "changing a mark changes the digest" (key: SessionKey, before: Block, field: Field) {
+  var after = before
+  after.mark(field, not before.is_safe(field))
+  expect digest_of(key, after) != digest_of(key, before)
+}
