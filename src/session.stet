@@ -1,0 +1,117 @@
+// What one connected tablet is known to hold, and so what it has to be sent.
+
+import arrays
+import ./block { Block }
+import ./desk { block_count, BlockNumber, Mix, MixIndex }
+import ./digest { Digest, digest_of, SessionKey }
+
+// A digest for each block of a mix, or none for a block that the tablet doesn't hold.
+pub type Digests = [Digest?; block_count]
+
+// Only one sync is on its way at a time, so changes are merged while a slow tablet catches up.
+pub type Phase =
+  | awaiting_report
+  | reported
+  | awaiting_ack(Digests)  // what the tablet will hold once it has applied the sync
+  | idle
+
+// `blocks` has none for each block that isn't sent.
+pub data Sync { number: Int, blocks: [Block?; block_count] }
+
+// The tablet reported twice, or acknowledged a sync that isn't the one on its way.
+pub data OutOfTurn {}
+
+pub type Session {
+  pub readonly key: SessionKey,
+  pub readonly mix: MixIndex,
+  pub readonly phase: Phase = :awaiting_report,
+  pub readonly acknowledged: Digests = [none; block_count],
+  pub readonly sync_number: Int = 0,
+}
+
+pub fn Session.new(key: SessionKey, mix: MixIndex) -> Session { Session { key, mix } }
+
+// Whether the tablet has acknowledged what `mix` now has in this block.
+pub fn Session.holds(self, mix: Mix, number: BlockNumber) -> Bool {
+  @acknowledged[number] == digest_of(@key, mix.blocks[number])
+}
+
+// A report counts as the tablet's first acknowledgment.
+pub fn Session.report(edit self, held: Digests) fails OutOfTurn {
+  claim succeeds == (old @phase is :awaiting_report)
+  claim if succeeds {
+    @acknowledged == held and @phase is :reported
+  } else {
+    identical(self, old self)
+  }
+
+  if @phase is not :awaiting_report { fail OutOfTurn {} }
+  @acknowledged = held
+  @phase = :reported
+}
+
+// Starts a sync if one is due. The first is sent even if it's empty, so that the tablet knows
+// that it's in step.
+pub fn Session.next_sync(edit self, mix: Mix) -> Sync? {
+  claim @acknowledged == old @acknowledged
+
+  // A block is sent exactly when its digest differs from the acknowledged one.
+  claim if result is some(sync) {
+    every number: BlockNumber {
+      if @holds(mix, number) {
+        sync.blocks[number] is none
+      } else {
+        sync.blocks[number] == mix.blocks[number]
+      }
+    }
+  }
+
+  // Acknowledging it will stand for the whole mix as it is now.
+  claim if result is some(sync) {
+    sync.number == @sync_number
+      and @phase is :awaiting_ack(digests)
+      and every number: BlockNumber { digests[number] == digest_of(@key, mix.blocks[number]) }
+  }
+
+  // A tablet that has acknowledged everything is left alone exactly when it matches the mix.
+  claim if old @phase is :idle {
+    (result is none) == every number: BlockNumber { @holds(mix, number) }
+  }
+
+  claim if old @phase is :reported { result is not none }
+  claim if old @phase is :awaiting_report | :awaiting_ack(_) { result is none }
+  claim if result is none { @phase == old @phase }
+
+  if @phase is :awaiting_report | :awaiting_ack(_) { return none }
+  current = digests_of(@key, mix)
+  if @phase is :idle and current == @acknowledged { return none }
+
+  var blocks: [Block?; block_count] = [none; block_count]
+  for number in 0..block_count {
+    if current[number] != @acknowledged[number] { blocks[number] = mix.blocks[number] }
+  }
+
+  @phase = :awaiting_ack(current)
+  @sync_number += 1
+  Sync { number: @sync_number, blocks }
+}
+
+fn digests_of(key: SessionKey, mix: Mix) -> Digests {
+  claim every number: BlockNumber { result[number] == digest_of(key, mix.blocks[number]) }
+
+  arrays.map(mix.blocks, block => some(digest_of(key, block)))
+}
+
+pub fn Session.acknowledge(edit self, sync_number: Int) fails OutOfTurn {
+  claim succeeds == (old @phase is :awaiting_ack(_) and sync_number == old @sync_number)
+  claim if succeeds {
+    old @phase == :awaiting_ack(@acknowledged) and @phase is :idle
+  } else {
+    identical(self, old self)
+  }
+
+  :awaiting_ack(sent) = @phase else fail OutOfTurn {}
+  if sync_number != @sync_number { fail OutOfTurn {} }
+  @acknowledged = sent
+  @phase = :idle
+}
