@@ -4,18 +4,21 @@ import net
 import settings
 import server/auth_throttle
 import server/config { Tokens }
+import ./desk { mix_count, MixIndex }
 
 // A client is a stranger until it has signed in.
-pub type Role = stranger | engineer
+pub type Role = stranger | engineer | performer(MixIndex)
 
 fn role_named(name: Str) -> Role? {
-  if name == "engineer" { :engineer } else { none }
+  if name == "engineer" { return :engineer }
+  number = try (try name.strip_prefix("mix")).parse_digits(10)
+  :performer(try MixIndex.of(number - 1))
 }
 
 pub fn read_tokens() -> Tokens {
   tokens = config.tokens_from_env("TOKENS")
   if tokens.names().any(name => role_named(name) is none) {
-    fail settings.invalid("TOKENS", "each name has to be engineer")
+    fail settings.invalid("TOKENS", "each name has to be engineer, or mix1 to mix{mix_count}")
   }
 
   tokens

@@ -1,4 +1,4 @@
-// TOKENS=engineer:TOKEN [DATA=FOLDER] mixsync --listen HOST:PORT
+// TOKENS=engineer:TOKEN,mix1:TOKEN,... [DATA=FOLDER] mixsync --listen HOST:PORT
 //
 // Keeps a monitor console's state, and keeps performers' tablets in step with it.
 

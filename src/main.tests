@@ -1,12 +1,17 @@
 // These tests run the real main on a simulated network and clock.
+import arrays
+import codec
 import tasks
 import server/scenarios {
   checkpoint, power_loss, send_sigterm, set_disk_fault, start, wait, write_bytes,
 }
+import ./block { Block }
+import ./digest { digest_of, SessionKey }
 
 with scenarios
 
-const tokens = "TOKENS=engineer:token-of-the-engineer"
+const tokens =
+  "TOKENS=engineer:token-of-the-engineer,mix1:token-of-the-singer,mix2:token-of-the-drummer"
 
 // Starts the server, with the engineers ann and bo signed in.
 fn with_server(scenario: fn()) {
@@ -42,7 +47,7 @@ test "the server doesn't start if a token's name isn't a role" {
   with_server(() => {
     send_sigterm()
     since = checkpoint()
-    start(["TOKENS=enginer:token-of-the-engineer"])
+    start(["TOKENS={each("enginer", "mix0", "mix33", "mix")}:token-of-the-engineer"])
     expect since.exit_codes() == [2]
   })
 }
@@ -190,5 +195,86 @@ test "whatever fails, a confirmed scene is kept, and a recall is saved whole or 
     sign_in_engineer("after")
     if replies.starts_with("ok\n") { expect send("after", "scenes\n") == "scenes flat panned\n" }
     expect send("after", "show 1 1\n") == send("after", "show 2 1\n")
+  })
+}
+
+// ## Tablets
+
+fn receive(connection: Str) -> Text { send(connection, "") }
+
+// `performer` is singer, who has mix 1, or drummer, who has mix 2.
+fn sign_in_tablet(connection: Str, performer: Str) -> SessionKey {
+  ["mix", mix, "key", hex] =
+    send(connection, "hello token-of-the-{performer}\n").words().list() else panic("no welcome")
+  expect mix == if performer == "singer" { "1" } else { "2" }
+  arrays.from_list<16, u8>(codec.from_hex(hex) else panic("not hex")) else panic("not 16 bytes")
+}
+
+fn report_of_untouched_mix(key: SessionKey) -> Text {
+  digest = codec.hex(digest_of(key, Block()).be_bytes())
+  "have {List.filled_by(65, number => "{number}:{digest}").join(" ")}\n"
+}
+
+// Signs in a tablet that already holds the untouched mix, and acknowledges its empty first sync.
+fn connect_in_step(connection: Str, performer: Str) {
+  expect send(connection, report_of_untouched_mix(sign_in_tablet(connection, performer)))
+    == "sync 1\n"
+  expect send(connection, "ack 1\n") == ""
+}
+
+test "a new tablet is sent every block, once" {
+  with_server(() => {
+    _ = sign_in_tablet("tablet", "singer")
+    blocks = List.filled_by(65, n => "block {n} level=-900 pan=0 mute=0 low=0 mid=0 high=0\n")
+    expect send("tablet", "have\n") == blocks.join("") + "sync 1\n"
+    expect send("tablet", "ack 1\nping\n") == "pong\n"
+  })
+}
+
+test "a recall sends each tablet just the blocks that changed in its mix" {
+  with_server(() => {
+    expect send("ann", "set 1 7 pan 5\nstore verse\nset 1 7 pan 0\n") == "ok\n".repeat(3)
+    connect_in_step("singer", "singer")
+    connect_in_step("drummer", "drummer")
+    expect send("ann", "recall verse\n") == "ok\n"
+    expect receive("singer") == "block 7 level=-900 pan=5 mute=0 low=0 mid=0 high=0\nsync 2\n"
+    expect receive("drummer") == ""
+  })
+}
+
+test "a tablet is sent a changed mark, but not a changed safe field" {
+  with_server(() => {
+    connect_in_step("tablet", "singer")
+    expect send("ann", "safe 1 0 level\n") == "ok\n"
+    expect receive("tablet") == "block 0 level=-900* pan=0 mute=0 low=0 mid=0 high=0\nsync 2\n"
+    expect send("tablet", "ack 2\n") == ""
+
+    expect send("ann", "set 1 0 level -50\n") == "ok\n"
+    expect receive("tablet") == ""
+
+    expect send("ann", "unsafe 1 0 level\n") == "ok\n"
+    expect receive("tablet") == "block 0 level=-50 pan=0 mute=0 low=0 mid=0 high=0\nsync 3\n"
+  })
+}
+
+test "each session has its own key, so an earlier one's digests don't count" {
+  with_server(() => {
+    earlier_key = sign_in_tablet("earlier", "singer")
+    _ = sign_in_tablet("later", "singer")
+    expect send("later", report_of_untouched_mix(earlier_key)).count("block") == 65
+  })
+}
+
+test "a tablet that's out of turn, or that sends an engineer's command, is dismissed" {
+  with_server(() => {
+    connect_in_step("tablet", "singer")
+    (line, reason) = each(
+      ("ack 1", "out_of_turn"),
+      ("have", "out_of_turn"),
+      ("recall a", "unknown_command"),
+      ("set 2 1 pan 5", "unknown_command"),
+    )
+    reply = write_bytes("tablet", "{line}\n", 1s)
+    expect reply.bytes() == "bye {reason}\n" and reply.is_closed()
   })
 }

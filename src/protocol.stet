@@ -1,8 +1,11 @@
 // Turns lines into requests, and blocks into lines. README.md describes the protocol.
 
+import codec
 import ./block { Block, Edit, Field }
-import ./desk { BlockNumber, MixIndex }
+import ./desk { block_count, BlockNumber, MixIndex }
+import ./digest { Digest, SessionKey }
 import ./refusal { Refusal }
+import ./session { Digests, Sync }
 import ./show { is_scene_name, SceneName }
 
 pub const max_line_size = 2048  // including the line ending
@@ -18,6 +21,9 @@ pub type EngineerRequest =
   | recall(SceneName)
   | delete(SceneName)
   | scenes
+  | ping
+
+pub type TabletRequest = report(Digests) | acknowledge(sync_number: Int) | ping
 
 // Returns the token in a client's first line.
 pub fn parse_hello(line: Str) -> Text fails UnknownCommand {
@@ -38,8 +44,37 @@ pub fn parse_engineer_request(line: Str) -> EngineerRequest fails UnknownCommand
     ["recall", name] => :recall(parse_scene_name(name))
     ["delete", name] => :delete(parse_scene_name(name))
     ["scenes"] => :scenes
+    ["ping"] => :ping
     else => fail UnknownCommand {}
   }
+}
+
+pub fn parse_tablet_request(line: Str) -> TabletRequest fails UnknownCommand | Refusal {
+  words = line.words().list()
+  match words {
+    ["have", ..] => :report(parse_report(words[1..]))
+    ["ack", number] => :acknowledge(number.parse_digits(10) else fail UnknownCommand {})
+    ["ping"] => :ping
+    else => fail UnknownCommand {}
+  }
+}
+
+// Each entry is BLOCK:DIGEST.
+fn parse_report(entries: [Str]) -> Digests fails Refusal {
+  var held: Digests = [none; block_count]
+  for entry in entries {
+    (number_word, digest_word) = entry.cut(':')
+    number = parse_block_number(number_word)
+    if held[number] is not none { fail :bad_report }
+    held[number] = parse_digest(digest_word else fail :bad_report) else fail :bad_report
+  }
+
+  held
+}
+
+fn parse_digest(word: Str) -> Digest? {
+  bytes = try codec.from_hex(word)
+  if bytes.size == 8 { bytes.be64(0) } else { none }
 }
 
 fn parse_mix(word: Str) -> MixIndex fails Refusal {
@@ -62,6 +97,18 @@ fn parse_edit(field_word: Str, value_word: Str) -> Edit fails Refusal {
 
 fn parse_scene_name(word: Str) -> SceneName fails Refusal {
   if is_scene_name(word) { word } else { fail :bad_name }
+}
+
+pub fn welcome_line(mix: MixIndex, key: SessionKey) -> Text { "mix {mix + 1} key {codec.hex(key)}" }
+
+// A line for each block, and then one that ends the sync.
+pub fn sync_lines(sync: Sync) -> Text {
+  var lines = ""
+  for number in 0..block_count {
+    if sync.blocks[number] is some(block) { lines.add("{block_line(number, block)}\n") }
+  }
+
+  "{lines}sync {sync.number}"
 }
 
 pub fn block_line(number: BlockNumber, block: Block) -> Text {

@@ -18,3 +18,15 @@ test "a scene's name is one printable word of up to 64 bytes" {
   expect parse_engineer_request("store {name}") is :store(parsed) and parsed == name
   expect parse_engineer_request("store {each("x".repeat(65), "a\0b")}") fails Refusal.bad_name
 }
+
+test "a report has each block once, with a digest of 16 hex digits" {
+  var held: Digests = [none; block_count]
+  expect parse_tablet_request("have") == :report(held)
+  held[0] = 1
+  held[64] = 0xffff_ffff_ffff_fffe
+  expect parse_tablet_request("have 64:fffffffffffffffe 0:0000000000000001") == :report(held)
+
+  bad = each("1", "1:", "1:01", "1:000000000000000g", "1:0000000000000001 1:0000000000000001")
+  expect parse_tablet_request("have {bad}") fails Refusal.bad_report
+  expect parse_tablet_request("have 65:0000000000000001") fails Refusal.no_such_block
+}

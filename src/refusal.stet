@@ -7,3 +7,4 @@ pub type Refusal =
   | bad_name
   | no_such_scene
   | too_many_scenes
+  | bad_report

@@ -1,5 +1,6 @@
 // The event loop, which owns the console and serves every connection.
 
+import arrays
 import conns { Conns }
 import error
 import net
@@ -7,9 +8,10 @@ import streams { LineReader }
 import tasks
 import server/config { Tokens }
 import ./access { Role }
-import ./desk { Desk }
-import ./protocol { EngineerRequest, UnknownCommand }
+import ./hub { ClientId, Hub }
+import ./protocol { EngineerRequest, TabletRequest, UnknownCommand }
 import ./refusal { Refusal }
+import ./session { OutOfTurn }
 import ./show { Autosave }
 
 const limits = conns.Limits {
@@ -22,13 +24,11 @@ const limits = conns.Limits {
 const shutdown_timeout = 4s
 const goodbye_timeout = 500ms
 
-type ClientId = Int
-
 type Client { socket: net.ConnId, reader: LineReader, role: Role = :stranger }
 
 type Server {
   tokens: Tokens,
-  desk: Desk,
+  hub: Hub,
   autosave: Autosave,
   connections: Conns<ClientId> = Conns<ClientId>.new(limits),
   clients: Map<ClientId, Client> = Map(),  // only those that may still send requests
@@ -38,14 +38,14 @@ type Server {
 // Serves the clients of `listener` until the task is canceled.
 pub fn run(listener: net.ConnId, tokens: Tokens) {
   desk = show.saved_desk()
-  var server = Server { tokens, desk, autosave: :saved(desk) }
+  var server = Server { tokens, hub: Hub(desk), autosave: :saved(desk) }
   while not tasks.is_canceled() { server.run_round(listener) }
   tasks.uncanceled(shutdown_timeout, () => server.shut_down())
 }
 
 // Saves what's unsaved, and writes the replies that are still waiting.
 fn Server.shut_down(edit self) {
-  if @autosave is :failed(_) { @autosave.save(@desk) }
+  if @autosave is :failed(_) { @autosave.save(@hub.desk) }
   for id in @clients.keys() { @close(id) }
   tasks.limit_waits(goodbye_timeout, () => {
     while not @connections.is_empty() and not tasks.is_canceled() {
@@ -59,6 +59,14 @@ fn Server.shut_down(edit self) {
 // one save covers all of a round's changes, and comes before anyone hears of them.
 fn Server.run_round(edit self, listener: net.ConnId) {
   tasks.limit_waits(@autosave.time_until_retry(), () => @connections.wait_and_accept([listener]))
+  tasks.uncanceled(forever, () => {
+    @handle_events()
+    for (tablet, sync) in @hub.start_syncs() { @send(tablet, protocol.sync_lines(sync)) }
+    @autosave.save_if_due(@hub.desk)
+  })
+}
+
+fn Server.handle_events(edit self) {
   while @connections.next() is some(event) {
     match take event {
       :accepted(socket, _) => @admit(socket)
@@ -68,8 +76,6 @@ fn Server.run_round(edit self, listener: net.ConnId) {
       :writable(_) => {}  // A client whose buffer filled up has already been dropped.
     }
   }
-
-  tasks.uncanceled(forever, () => @autosave.save_if_due(@desk))
 }
 
 fn Server.admit(edit self, take socket: net.Conn) {
@@ -95,10 +101,12 @@ fn Server.handle_line(edit self, id: ClientId, role: Role, line: Str) {
     match role {
       :stranger => @sign_in(id, protocol.parse_hello(line))
       :engineer => @send(id, @serve_engineer(protocol.parse_engineer_request(line)))
+      :performer(_) => @serve_tablet(id, protocol.parse_tablet_request(line))
     }
   } catch e {
     match e {
       UnknownCommand(_) => @dismiss(id, "unknown_command")
+      OutOfTurn(_) => @dismiss(id, "out_of_turn")
       Refusal(refusal) => @send(id, "refused {refusal.name}")
       error.Error(failure) => {
         Log.line("couldn't save the scenes: {failure}")
@@ -112,18 +120,31 @@ fn Server.sign_in(edit self, id: ClientId, token: Str) {
   edit client = @clients.get(id) else panic("only a listed client's lines are handled")
   role = access.role_of_token(client.socket, token, @tokens) else return @dismiss(id, "bad_token")
   client.role = role
-  @send(id, "ready")
+  :performer(mix) = role else return @send(id, "ready")
+  key = arrays.from_list<16, u8>(Random.bytes(16)) else panic("16 bytes were asked for")
+  @hub.join(id, key, mix)
+  @send(id, protocol.welcome_line(mix, key))
+}
+
+// A report and an acknowledgment get no reply of their own. Any sync follows at the round's end.
+fn Server.serve_tablet(edit self, id: ClientId, request: TabletRequest) {
+  match request {
+    :report(held) => @hub.report(id, held)
+    :acknowledge(sync_number) => @hub.acknowledge(id, sync_number)
+    :ping => @send(id, "pong")
+  }
 }
 
 fn Server.serve_engineer(edit self, request: EngineerRequest) -> Text {
   match request {
-    :set(mix, number, change) => @desk.apply(mix, number, change)
-    :show(mix, number) => return protocol.block_line(number, @desk.block(mix, number))
-    :mark(mix, number, field, is_safe) => @desk.mark(mix, number, field, is_safe)
-    :store(name) => show.store_scene(name, @desk)
-    :recall(name) => @desk.recall(show.scene(name))
+    :set(mix, number, change) => @hub.set(mix, number, change)
+    :show(mix, number) => return protocol.block_line(number, @hub.desk.block(mix, number))
+    :mark(mix, number, field, is_safe) => @hub.mark(mix, number, field, is_safe)
+    :store(name) => show.store_scene(name, @hub.desk)
+    :recall(name) => @hub.recall(show.scene(name))
     :delete(name) => show.delete_scene(name)
     :scenes => return protocol.scenes_line(show.scene_names())
+    :ping => return "pong"
   }
 
   "ok"
@@ -148,4 +169,7 @@ fn Server.close(edit self, id: ClientId) {
   @forget(id)
 }
 
-fn Server.forget(edit self, id: ClientId) { _ = @clients.swap_remove(id) }
+fn Server.forget(edit self, id: ClientId) {
+  _ = @clients.swap_remove(id)
+  @hub.leave(id)
+}
