@@ -2,7 +2,8 @@
 
 import ./block { Edit, Field }
 import ./desk { BlockNumber, Desk, MixIndex }
-import ./digest { SessionKey }
+import ./digest { digest_of, SessionKey }
+import ./refusal { Refusal }
 import ./session { Digests, Session, Sync }
 
 pub type ClientId = Int
@@ -21,7 +22,12 @@ pub fn Hub.mark(edit self, mix: MixIndex, number: BlockNumber, field: Field, is_
   @desk.mark(mix, number, field, is_safe)
 }
 
-pub fn Hub.recall(edit self, scene: Desk) { @desk.recall(scene) }
+pub fn Hub.recall(edit self, scene: Desk) {
+  claim every _, session in @sessions { session.last_recall is :unsent }
+
+  @desk.recall(scene)
+  for _, edit session in @sessions { session.note_recall() }
+}
 
 // ## Tablets
 
@@ -43,8 +49,39 @@ pub fn Hub.acknowledge(edit self, tablet: ClientId, sync_number: Int) {
   @sessions[tablet].acknowledge(sync_number)
 }
 
+pub fn Hub.edit_from_tablet(edit self, tablet: ClientId, number: BlockNumber, change: Edit)
+    fails Refusal {
+  require @sessions.has(tablet)
+
+  spec sender = old @sessions[tablet]
+  spec block_before = (old @desk).block(sender.mix, number)
+  claim succeeds
+    == (sender.last_recall is :received
+      or sender.acknowledged[number] == digest_of(sender.key, block_before))
+  claim if fails { identical(self, old self) }
+  claim if succeeds {
+    @desk.block(sender.mix, number).value(change.field) == change.value
+  }
+
+  // A performer can't change anybody else's mix.
+  claim every other: MixIndex {
+    other == sender.mix or @desk.mixes[other] == (old @desk).mixes[other]
+  }
+
+  session = @sessions[tablet]
+  if session.is_stale(@desk.mixes[session.mix], number) { fail :stale }
+  @desk.apply(session.mix, number, change)
+}
+
 // Starts every sync that's due. The caller has to send each one, or drop its tablet.
 pub fn Hub.start_syncs(edit self) -> List<(ClientId, Sync)> {
+  // Afterward, a tablet with no sync to acknowledge has acknowledged its whole mix as it is now.
+  claim every _, session in @sessions {
+    if session.phase is :idle {
+      every number: BlockNumber { session.holds(@desk.mixes[session.mix], number) }
+    }
+  }
+
   var syncs = List<(ClientId, Sync)>()
   for tablet, edit session in @sessions {
     if session.next_sync(@desk.mixes[session.mix]) is some(sync) { syncs.push((tablet, sync)) }

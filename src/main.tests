@@ -278,3 +278,60 @@ test "a tablet that's out of turn, or that sends an engineer's command, is dismi
     expect reply.bytes() == "bye {reason}\n" and reply.is_closed()
   })
 }
+
+// ## Edits from tablets
+
+test "a fader can keep moving while its earlier moves are unacknowledged, and others follow it" {
+  with_server(() => {
+    for name in ["tablet", "spare"] { connect_in_step(name, "singer") }
+    first = "block 7 level=-90 pan=0 mute=0 low=0 mid=0 high=0\nsync 2\n"
+    expect send("tablet", "set 7 level -90\n") == "ok\n" + first
+    expect send("tablet", "set 7 level -80\nset 7 level -70\n") == "ok\nok\n"
+    expect receive("spare") == first
+    expect send("spare", "ack 2\n") == "block 7 level=-70 pan=0 mute=0 low=0 mid=0 high=0\nsync 3\n"
+    expect send("ann", "show 2 7\n").contains("level=-900")
+  })
+}
+
+test "an edit to a recalled block is refused until the tablet acknowledges it" {
+  with_server(() => {
+    expect send("ann", "set 1 7 pan 5\nstore verse\nset 1 7 pan 0\n") == "ok\n".repeat(3)
+    connect_in_step("tablet", "singer")
+    expect send("ann", "recall verse\n") == "ok\n"
+    expect receive("tablet").ends_with("sync 2\n")
+
+    expect send("tablet", "set 7 pan 1\nget 7 pan\n") == "refused stale\nvalue 5\n"
+    expect send("tablet", "set 8 pan 1\n") == "ok\n"  // The recall didn't change this block.
+    expect send("tablet", "ack 2\nset 7 pan 6\nget 7 pan\n").starts_with("ok\nvalue 6\n")
+  })
+}
+
+test "acknowledging a sync from before a recall doesn't unlock the block" {
+  with_server(() => {
+    expect send("ann", "store flat\n") == "ok\n"
+    connect_in_step("tablet", "singer")
+    expect send("tablet", "set 7 pan 5\n").ends_with("sync 2\n")
+    expect send("ann", "recall flat\n") == "ok\n"
+    expect send("tablet", "ack 2\nset 7 pan 6\n").starts_with("refused stale\n")
+  })
+}
+
+test "a tablet that has just connected can only edit the blocks that it reported rightly" {
+  with_server(() => {
+    expect send("ann", "set 1 7 pan 5\n") == "ok\n"
+    report = report_of_untouched_mix(sign_in_tablet("tablet", "singer"))
+    expect send("tablet", "set 8 pan 1\n") == "refused stale\n"
+    expect send("tablet", "{report}set 7 pan 1\nset 8 pan 1\n").starts_with("refused stale\nok\n")
+  })
+}
+
+test "a singer's own safe level outlasts a recall, and nothing is resent" {
+  with_server(() => {
+    connect_in_step("tablet", "singer")
+    expect send("ann", "safe 1 0 level\nstore verse\n") == "ok\nok\n"
+    expect receive("tablet").ends_with("sync 2\n")
+    expect send("tablet", "ack 2\nset 0 level -120\n") == "ok\n"
+    expect send("ann", "recall verse\n") == "ok\n"
+    expect send("tablet", "get 0 level\n") == "value -120\n"
+  })
+}

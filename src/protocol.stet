@@ -23,7 +23,12 @@ pub type EngineerRequest =
   | scenes
   | ping
 
-pub type TabletRequest = report(Digests) | acknowledge(sync_number: Int) | ping
+pub type TabletRequest =
+  | report(Digests)
+  | acknowledge(sync_number: Int)
+  | set(BlockNumber, Edit)
+  | get(BlockNumber, Field)
+  | ping
 
 // Returns the token in a client's first line.
 pub fn parse_hello(line: Str) -> Text fails UnknownCommand {
@@ -54,6 +59,8 @@ pub fn parse_tablet_request(line: Str) -> TabletRequest fails UnknownCommand | R
   match words {
     ["have", ..] => :report(parse_report(words[1..]))
     ["ack", number] => :acknowledge(number.parse_digits(10) else fail UnknownCommand {})
+    ["set", number, field, value] => :set(parse_block_number(number), parse_edit(field, value))
+    ["get", number, field] => :get(parse_block_number(number), parse_field(field))
     ["ping"] => :ping
     else => fail UnknownCommand {}
   }

@@ -8,3 +8,4 @@ pub type Refusal =
   | no_such_scene
   | too_many_scenes
   | bad_report
+  | stale

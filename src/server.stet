@@ -8,6 +8,7 @@ import streams { LineReader }
 import tasks
 import server/config { Tokens }
 import ./access { Role }
+import ./desk { MixIndex }
 import ./hub { ClientId, Hub }
 import ./protocol { EngineerRequest, TabletRequest, UnknownCommand }
 import ./refusal { Refusal }
@@ -101,7 +102,7 @@ fn Server.handle_line(edit self, id: ClientId, role: Role, line: Str) {
     match role {
       :stranger => @sign_in(id, protocol.parse_hello(line))
       :engineer => @send(id, @serve_engineer(protocol.parse_engineer_request(line)))
-      :performer(_) => @serve_tablet(id, protocol.parse_tablet_request(line))
+      :performer(mix) => @serve_tablet(id, mix, protocol.parse_tablet_request(line))
     }
   } catch e {
     match e {
@@ -127,10 +128,15 @@ fn Server.sign_in(edit self, id: ClientId, token: Str) {
 }
 
 // A report and an acknowledgment get no reply of their own. Any sync follows at the round's end.
-fn Server.serve_tablet(edit self, id: ClientId, request: TabletRequest) {
+fn Server.serve_tablet(edit self, id: ClientId, mix: MixIndex, request: TabletRequest) {
   match request {
     :report(held) => @hub.report(id, held)
     :acknowledge(sync_number) => @hub.acknowledge(id, sync_number)
+    :set(number, change) => {
+      @hub.edit_from_tablet(id, number, change)
+      @send(id, "ok")
+    }
+    :get(number, field) => @send(id, "value {@hub.desk.block(mix, number).value(field)}")
     :ping => @send(id, "pong")
   }
 }

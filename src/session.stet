@@ -15,6 +15,9 @@ pub type Phase =
   | awaiting_ack(Digests)  // what the tablet will hold once it has applied the sync
   | idle
 
+// How far the latest recall has got on its way to the tablet.
+pub type RecallProgress = unsent | sent | received
+
 // `blocks` has none for each block that isn't sent.
 pub data Sync { number: Int, blocks: [Block?; block_count] }
 
@@ -27,7 +30,10 @@ pub type Session {
   pub readonly phase: Phase = :awaiting_report,
   pub readonly acknowledged: Digests = [none; block_count],
   pub readonly sync_number: Int = 0,
+  // A tablet that has just connected may have missed any number of recalls.
+  pub readonly last_recall: RecallProgress = :unsent,
 }
+  claim if @last_recall is :sent { @phase is :awaiting_ack(_) }
 
 pub fn Session.new(key: SessionKey, mix: MixIndex) -> Session { Session { key, mix } }
 
@@ -36,9 +42,17 @@ pub fn Session.holds(self, mix: Mix, number: BlockNumber) -> Bool {
   @acknowledged[number] == digest_of(@key, mix.blocks[number])
 }
 
+// A block that only differs by edits isn't stale, or a fader couldn't be moved twice in a row.
+pub fn Session.is_stale(self, mix: Mix, number: BlockNumber) -> Bool {
+  @last_recall is not :received and not @holds(mix, number)
+}
+
+pub fn Session.note_recall(edit self) { @last_recall = :unsent }
+
 // A report counts as the tablet's first acknowledgment.
 pub fn Session.report(edit self, held: Digests) fails OutOfTurn {
   claim succeeds == (old @phase is :awaiting_report)
+  claim @last_recall == old @last_recall
   claim if succeeds {
     @acknowledged == held and @phase is :reported
   } else {
@@ -82,9 +96,23 @@ pub fn Session.next_sync(edit self, mix: Mix) -> Sync? {
   claim if old @phase is :awaiting_report | :awaiting_ack(_) { result is none }
   claim if result is none { @phase == old @phase }
 
+  // A recall is only counted as sent in a sync that's made after it, and only counted as received
+  // here if the tablet needs nothing from it.
+  claim @last_recall
+    == if result is not none and old @last_recall is :unsent {
+      RecallProgress.sent
+    } else if result is none and @phase is :idle {
+      RecallProgress.received
+    } else {
+      old @last_recall
+    }
+
   if @phase is :awaiting_report | :awaiting_ack(_) { return none }
   current = digests_of(@key, mix)
-  if @phase is :idle and current == @acknowledged { return none }
+  if @phase is :idle and current == @acknowledged {
+    @last_recall = :received
+    return none
+  }
 
   var blocks: [Block?; block_count] = [none; block_count]
   for number in 0..block_count {
@@ -92,6 +120,7 @@ pub fn Session.next_sync(edit self, mix: Mix) -> Sync? {
   }
 
   @phase = :awaiting_ack(current)
+  if @last_recall is :unsent { @last_recall = :sent }
   @sync_number += 1
   Sync { number: @sync_number, blocks }
 }
@@ -110,8 +139,14 @@ pub fn Session.acknowledge(edit self, sync_number: Int) fails OutOfTurn {
     identical(self, old self)
   }
 
+  // Acknowledging a sync from before a recall doesn't count as receiving the recall.
+  claim if succeeds {
+    (@last_recall is :received) == (old @last_recall is not :unsent)
+  }
+
   :awaiting_ack(sent) = @phase else fail OutOfTurn {}
   if sync_number != @sync_number { fail OutOfTurn {} }
   @acknowledged = sent
   @phase = :idle
+  if @last_recall is :sent { @last_recall = :received }
 }
