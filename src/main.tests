@@ -335,3 +335,27 @@ test "a singer's own safe level outlasts a recall, and nothing is resent" {
     expect send("tablet", "get 0 level\n") == "value -120\n"
   })
 }
+
+// ## Clients that misbehave
+
+test "a tablet that keeps reconnecting only displaces its mix's longest silent connection" {
+  with_server(() => {
+    connect_in_step("drummer", "drummer")
+    for n in 0..8 { _ = sign_in_tablet("singer-{n}", "singer") }
+    expect send("singer-0", "ping\n") == "pong\n"
+
+    _ = sign_in_tablet("singer-8", "singer")
+    expect write_bytes("singer-1", "", 1s).is_closed()
+    for name in ["singer-0", "singer-2", "drummer"] { expect send(name, "ping\n") == "pong\n" }
+  })
+}
+
+test "a client that's silent for five minutes is dropped, unless it pings" {
+  with_server(() => {
+    wait(4m)
+    expect send("ann", "ping\n") == "pong\n"
+    wait(2m)
+    expect write_bytes("bo", "", 1s).is_closed()
+    expect send("ann", "ping\n") == "pong\n"
+  })
+}

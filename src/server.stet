@@ -17,22 +17,28 @@ import ./show { Autosave }
 
 const limits = conns.Limits {
   max_unsent_bytes: 256 << 10,
-  max_connections: 512,
+  max_connections: access.max_clients + 1,  // A newcomer is accepted before room is made for it.
   idle_timeout: 5m,
   write_timeout: 30s,
 }
 
+const max_unsent_to_engineer = 16 << 20  // A script may ask for the whole desk at once.
 const shutdown_timeout = 4s
 const goodbye_timeout = 500ms
 
-type Client { socket: net.ConnId, reader: LineReader, role: Role = :stranger }
+type Client {
+  socket: net.ConnId,
+  reader: LineReader?,  // none once its connection is closing
+  last_heard: MonotonicTime,
+  role: Role = :stranger,
+}
 
 type Server {
   tokens: Tokens,
   hub: Hub,
   autosave: Autosave,
   connections: Conns<ClientId> = Conns<ClientId>.new(limits),
-  clients: Map<ClientId, Client> = Map(),  // only those that may still send requests
+  clients: Map<ClientId, Client> = Map(),
   last_id: ClientId = 0,
 }
 
@@ -81,18 +87,39 @@ fn Server.handle_events(edit self) {
 
 fn Server.admit(edit self, take socket: net.Conn) {
   @last_id += 1
-  client = Client { socket: socket.id(), reader: LineReader.new_fail_fast(protocol.max_line_size) }
-  if @connections.add(@last_id, socket) { @clients[@last_id] = client }
+  client = Client {
+    socket: socket.id(),
+    reader: LineReader.new_fail_fast(protocol.max_line_size),
+    last_heard: Clock.monotonic(),
+  }
+
+  if not @connections.add(@last_id, socket) { return }
+  @clients[@last_id] = client
+  @keep_within_share(:stranger)
+}
+
+// Drops the role's longest silent client if it has one too many. That's usually the dead
+// connection of a tablet that has since reconnected.
+fn Server.keep_within_share(edit self, role: Role) {
+  rivals = @clients.filter_map((id, client) => if client.role == role {
+    (client.last_heard, id)
+  } else {
+    none
+  })
+
+  if rivals.size > role.max_clients() and rivals.min() is some((_, id)) { @abort(id) }
 }
 
 fn Server.receive(edit self, id: ClientId, take bytes: List<u8>) {
   while edit @clients.get(id) is some(client) {
-    has_line = client.reader.next_from_buffer(edit bytes, false) catch _ {
+    edit reader = client.reader else return
+    has_line = reader.next_from_buffer(edit bytes, false) catch _ {
       return @dismiss(id, "line_too_long")
     }
 
     if not has_line { return }
-    line = client.reader.line().utf8_lossy()
+    line = reader.line().utf8_lossy()
+    client.last_heard = Clock.monotonic()
     @handle_line(id, client.role, line)
   }
 }
@@ -121,7 +148,18 @@ fn Server.sign_in(edit self, id: ClientId, token: Str) {
   edit client = @clients.get(id) else panic("only a listed client's lines are handled")
   role = access.role_of_token(client.socket, token, @tokens) else return @dismiss(id, "bad_token")
   client.role = role
-  :performer(mix) = role else return @send(id, "ready")
+  @keep_within_share(role)
+  match role {
+    :performer(mix) => @welcome_tablet(id, mix)
+    :engineer => {
+      @connections.set_max_unsent(id, max_unsent_to_engineer)
+      @send(id, "ready")
+    }
+    :stranger => panic("no token has that role")
+  }
+}
+
+fn Server.welcome_tablet(edit self, id: ClientId, mix: MixIndex) {
   key = arrays.from_list<16, u8>(Random.bytes(16)) else panic("16 bytes were asked for")
   @hub.join(id, key, mix)
   @send(id, protocol.welcome_line(mix, key))
@@ -158,10 +196,7 @@ fn Server.serve_engineer(edit self, request: EngineerRequest) -> Text {
 
 // A client that has stopped reading is dropped, since it mustn't carry on with a line missing.
 fn Server.send(edit self, id: ClientId, line: Str) {
-  if @connections.send(id, "{line}\n") is :full {
-    @connections.abort(id)
-    @forget(id)
-  }
+  if @connections.send(id, "{line}\n") is :full { @abort(id) }
 }
 
 fn Server.dismiss(edit self, id: ClientId, reason: Str) {
@@ -169,9 +204,16 @@ fn Server.dismiss(edit self, id: ClientId, reason: Str) {
   @close(id)
 }
 
-// The client still gets the replies that are waiting for it.
+// The client still gets the replies that are waiting for it, and counts against its role's share
+// until the connection has closed.
 fn Server.close(edit self, id: ClientId) {
   @connections.close(id)
+  if edit @clients.get(id) is some(client) { client.reader = none }
+  @hub.leave(id)
+}
+
+fn Server.abort(edit self, id: ClientId) {
+  @connections.abort(id)
   @forget(id)
 }
 
