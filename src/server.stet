@@ -42,10 +42,14 @@ type Server {
   last_id: ClientId = 0,
 }
 
+fn Server.new(tokens: Tokens) -> Server {
+  desk = show.saved_desk()
+  Server { tokens, hub: Hub(desk), autosave: :saved(desk) }
+}
+
 // Serves the clients of `listener` until the task is canceled.
 pub fn run(listener: net.ConnId, tokens: Tokens) {
-  desk = show.saved_desk()
-  var server = Server { tokens, hub: Hub(desk), autosave: :saved(desk) }
+  var server = Server(tokens)
   while not tasks.is_canceled() { server.run_round(listener) }
   tasks.uncanceled(shutdown_timeout, () => server.shut_down())
 }

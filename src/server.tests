@@ -1,0 +1,281 @@
+// Scripted tablets and an engineer against the real event loop, on a simulated network.
+import fake_net
+import sim
+import system { FakeDisk, FakeEnv }
+import test_peers { PeerEvent, Step, with_peers }
+import server/saved_state
+import ./block { Field }
+import ./desk { Desk, Mix }
+import ./tablet { Tablet, View }
+
+const port = 8090
+const tokens_setting = "engineer:token-of-the-engineer,mix1:token-of-the-singer"
+
+// What the test can see at each step: the tablets, and the hub as the last round left it.
+type Stage { tablets: Map<Text, Tablet> = Map(), hub: Hub = Hub(Desk()) }
+
+shared port Venue = Stage {
+  publish,
+  hear,
+  note_request,
+  disconnect,
+  tablet,
+  console,
+  tablets_in_step,
+  all_match,
+}
+
+fn Stage.publish(edit self, hub: Hub) { @hub = hub }
+
+fn Stage.hear(edit self, name: Str, line: Str) -> Text? {
+  @tablets.get_or_insert(name, Tablet {}).hear(line)
+}
+
+fn Stage.disconnect(edit self, name: Str) { @tablets.get_or_insert(name, Tablet {}).key = none }
+
+// Returns false for a tablet that isn't signed in.
+fn Stage.note_request(edit self, name: Str) -> Bool {
+  edit tablet = @tablets.get_or_insert(name, Tablet {})
+  tablet.blocks_at_last_request = tablet.blocks
+  name == "engineer" or tablet.key is not none
+}
+
+fn Stage.tablet(self, name: Str) -> Tablet { @tablets.get(name) else Tablet {} }
+
+fn Stage.console(self) -> Mix { @hub.desk.mixes[0] }
+
+// The tablets whose acknowledgment of their latest sync has reached the server.
+fn Stage.tablets_in_step(self) -> List<Text> {
+  @tablets.filter_map((name, tablet) => {
+    is_in_step =
+      @hub.sessions.any((_, session) => tablet.key == session.key and session.phase is :idle)
+    if is_in_step { some(name) } else { none }
+  })
+}
+
+fn Stage.all_match(self) -> Bool {
+  @tablets_in_step().all(name => matches(@tablets[name], @hub.desk.mixes[0]))
+}
+
+fn matches(tablet: Tablet, mix: Mix) -> Bool {
+  for number, block in mix.blocks {
+    view: View = block.parameters[..].map(it => if it.is_safe { none } else { some(Int(it.value)) })
+    if tablet.blocks.get(number) != view { return false }
+  }
+
+  true
+}
+
+with fake_net, Venue = Stage {}, Fs, Disk, FileInfo, FileControl = FakeDisk.new()
+with Env = FakeEnv { vars: Map.of_pairs([("TOKENS", tokens_setting)]) }
+
+// ## The peers
+
+type Action = connect | drop | send(Text)
+
+// One peer's actions, each with the milliseconds since the one before.
+data Script { peer: Text, actions: List<(Int, Action)> }
+
+fn act(peer: Str, action: Action) -> List<Step> {
+  match action {
+    :connect => {
+      Venue.disconnect(peer)
+      token = if peer == "engineer" { "token-of-the-engineer" } else { "token-of-the-singer" }
+      [Step { action: :dial(port) }, test_peers.send(0, "hello {token}\n")]
+    }
+    :drop => {
+      Venue.disconnect(peer)
+      [Step { action: :reset }]
+    }
+    :send(line) => if Venue.note_request(peer) { [test_peers.send(0, "{line}\n")] } else { [] }
+  }
+}
+
+// `actions` has each peer's remaining actions, with the next one last.
+fn respond(
+  event: PeerEvent,
+  edit received: List<u8>,
+  edit actions: Map<Text, List<Action>>,
+) -> List<Step> {
+  expect event.kind is not :refused
+  if event.kind is :timer {
+    return act(event.peer, actions[event.peer].pop() else panic("a timer with no action"))
+  }
+
+  var steps = List<Step>()
+  while test_peers.read_line(edit received) is some(line) {
+    answer = Venue.hear(event.peer, line.utf8_lossy()) else continue
+    steps.push(test_peers.send(0, answer))
+  }
+
+  steps
+}
+
+fn serve(listener: net.ConnId, tokens: Tokens) {
+  var server = Server(tokens)
+  while not tasks.is_canceled() {
+    server.run_round(listener)
+    Venue.publish(server.hub)
+  }
+}
+
+// Plays the scripts for a minute, and checks at every step that each tablet that has acknowledged
+// its sync matches the console.
+fn play(scripts: [Script]) {
+  var actions = Map.of(scripts, script => (script.peer, script.actions.map(it => it.1).reversed()))
+  peers = scripts.map(script => test_peers.Client {
+    name: script.peer,
+    steps: script.actions.map(((after_ms, _)) => Step { after_ms, action: :wake }),
+  })
+
+  // The server's task may start late, so the port is opened before any peer can dial it.
+  listener = net.listen("127.0.0.1", port)
+  tokens = access.read_tokens()
+  with saved_state.Store = show.database.open_in("data") {
+    sim.always(
+      () => Venue.all_match(),
+      () => {
+        _ = with_peers(
+          1m,
+          [],
+          peers,
+          (event, received) => respond(event, edit received, edit actions),
+          () => serve(listener.id(), tokens),
+        )
+      },
+    )
+  }
+
+  expect actions.all((_, left) => left.is_empty())
+}
+
+// ## The tests
+
+test "a tablet that drops out is sent only what it missed" {
+  play([
+    Script { peer: "tablet", actions: [(10, :connect), (1000, :drop), (2000, :connect)] },
+    Script {
+      peer: "engineer",
+      actions: [
+        (10, :connect),
+        (100, :send("safe 1 0 level\nset 1 3 pan 5\nset 1 4 mute 1\nstore verse")),
+        (100, :send("set 1 3 pan 0\nset 1 4 mute 0")),
+        (2000, :send("recall verse\nset 1 0 level -50")),
+      ],
+    },
+  ])
+
+  // It's sent the whole mix, three blocks, two blocks, and after the recall those two again.
+  expect Venue.tablet("tablet").blocks_received == 65 + 3 + 2 + 2
+  expect Venue.tablets_in_step() == ["tablet"]
+}
+
+// Up to 40 ms each way, in pieces.
+const poor_wireless = fake_net.Faults { max_delay_ms: 40, short_io_per_1000: 100 }
+
+test "an edit that races a recall only outlasts it if it was made on the recalled values" {
+  edit_at = 3000 + 20 * each(-4..8)
+  simulate(only: [], () => {
+    fake_net.Network.set_faults(poor_wireless)
+    play([
+      Script { peer: "tablet", actions: [(10, :connect), (edit_at - 10, :send("set 7 pan 9"))] },
+      Script {
+        peer: "engineer",
+        actions: [
+          (10, :connect),
+          (500, :send("set 1 7 pan 5\nstore verse\nset 1 7 pan 0")),
+          (2490, :send("recall verse")),
+        ],
+      },
+    ])
+  })
+
+  tablet = Venue.tablet("tablet")
+  pan = Venue.console().blocks[7].value(:pan)
+  if tablet.blocks_at_last_request[7][Int(Field.pan)] == 5 {
+    expect tablet.replies == ["ok"] and pan == 9
+  } else if tablet.replies == ["ok"] {
+    expect pan == 5  // It came first, and the recall replaced it.
+  } else {
+    expect tablet.replies == ["refused stale"] and pan == 5
+  }
+
+  expect Venue.tablets_in_step() == ["tablet"]
+}
+
+// Few blocks and values, and short pauses, so that the peers' actions overlap.
+type Small = Int where 0 <= it < 3
+type Pause = Int where 1 <= it <= 100
+type TabletMove = move_fader(Small, Small) | drop_out | reconnect
+
+type EngineerMove =
+  | move_fader(Small, Small)
+  | safe(Small)
+  | unsafe(Small)
+  | store(Small)
+  | recall(Small)
+
+type TabletMoves = List<(Pause, TabletMove)> where it.size <= 20
+type EngineerMoves = List<(Pause, EngineerMove)> where it.size <= 20
+
+// It ends by connecting, if it had dropped out.
+fn tablet_script(peer: Str, moves: TabletMoves) -> Script {
+  var actions: List<(Int, Action)> = [(10, :connect)], is_connected = true
+  for (pause, move) in moves {
+    actions.push(
+      (
+        pause,
+        match move {
+          :move_fader(number, value) => :send("set {number} level {value}")
+          :drop_out => :drop
+          :reconnect => :connect
+        },
+      )
+    )
+    if move is not :move_fader(_, _) { is_connected = move is :reconnect }
+  }
+
+  if not is_connected { actions.push((100, :connect)) }
+  Script { peer, actions }
+}
+
+fn engineer_script(moves: EngineerMoves) -> Script {
+  var actions: List<(Int, Action)> = [(10, :connect), (100, :send("store 0\nstore 1\nstore 2"))]
+  for (pause, move) in moves {
+    actions.push(
+      (
+        pause,
+        :send(match move {
+          :move_fader(number, value) => "set 1 {number} level {value}"
+          :safe(number) => "safe 1 {number} level"
+          :unsafe(number) => "unsafe 1 {number} level"
+          :store(scene) => "store {scene}"
+          :recall(scene) => "recall {scene}"
+        }),
+      )
+    )
+  }
+
+  Script { peer: "engineer", actions }
+}
+
+test "tablets that drop, reconnect and edit during recalls always match once they acknowledge" (
+  first: TabletMoves,
+  second: TabletMoves,
+  engineer: EngineerMoves,
+) {
+  simulate(only: [], () => {
+    fake_net.Network.set_faults(poor_wireless)
+    play([
+      tablet_script("first", first),
+      tablet_script("second", second),
+      engineer_script(engineer),
+    ])
+  })
+
+  expect Venue.tablets_in_step().sorted() == ["first", "second"]
+  expect Venue.tablet("engineer").replies == ["ready"] + List<Text>.filled(3 + engineer.size, "ok")
+  for name in ["first", "second"] {
+    expect Venue.tablet(name).replies.all(reply => reply is "ok" | "refused stale")
+  }
+}
