@@ -1,0 +1,135 @@
+// Tries the built server at its limits, on real sockets: a full scene memory, every mix's share of
+// tablets, a crowd of strangers and a tablet that stops reading.
+//
+// It runs in an empty folder, with the program's path in PROGRAM and a free port in PORT.
+import exec
+import net
+import settings
+import streams { LineReader }
+import tasks
+
+const mix_count = 32
+const block_count = 65
+const tablets_per_mix = 8
+
+type Client { socket: net.Conn, lines: LineReader = LineReader.new(1 << 20) }
+
+fn Client.send(self, line: Str) { @socket.add("{line}\n") }
+
+fn Client.read(edit self) -> Text {
+  if not @socket.next_line(edit @lines) { panic("the server closed the connection") }
+  @lines.line().utf8_lossy()
+}
+
+fn Client.expect_line(edit self, expected: Str) {
+  line = @read()
+  if line != expected { panic("expected {expected}, but got {line}") }
+}
+
+// Sends the commands together, and expects each to succeed.
+fn Client.run(edit self, commands: [Text]) {
+  @send(commands.join("\n"))
+  for _ in commands { @expect_line("ok") }
+}
+
+// Reads and acknowledges a sync that has every block, with this pan.
+fn Client.take_whole_mix(edit self, pan: Int, sync_number: Int) {
+  for number in 0..block_count {
+    @expect_line("block {number} level=-900 pan={pan} mute=0 low=0 mid=0 high=0")
+  }
+
+  @expect_line("sync {sync_number}")
+  @send("ack {sync_number}")
+}
+
+fn token_of(role: Str) -> Text { "a-long-token-for-{role}" }
+
+fn sign_in(port: net.Port, role: Str) -> Client {
+  var client = Client { socket: net.connect("127.0.0.1", port) }
+  client.send("hello {token_of(role)}")
+  _ = client.read()
+  client
+}
+
+fn start_server(port: net.Port) -> exec.Child {
+  program = Env.get("PROGRAM") else panic("PROGRAM isn't set")
+  roles = ["engineer"] + List.filled_by(mix_count, index => "mix{index + 1}")
+  tokens = roles.map(role => "{role}:{token_of(role)}").join(",")
+  command = exec.any_program(program, ["--listen", "127.0.0.1:{port}"])
+  options = exec.Start {
+    output: :pipe,
+    error: :inherit,
+    env: [exec.Variable { name: "TOKENS", value: tokens }],
+  }
+
+  :started(server) = exec.start(command, options) else panic("the server didn't start")
+  if Exec.stream(server, :output)?.next() is none { panic("the server didn't start") }
+  server
+}
+
+fn stop_server(take server: exec.Child) {
+  if exec.stop(server, :term, 10s) is not :exited(0) { panic("the server didn't stop cleanly") }
+}
+
+// Stores "flat", and then fills the memory with scenes that differ from it in every block.
+fn fill_scene_memory(edit engineer: Client) {
+  engineer.run(["store flat"])
+  for mix in 1..=mix_count {
+    engineer.run(List.filled_by(block_count, number => "set {mix} {number} pan 5"))
+  }
+
+  engineer.run(List.filled_by(999, number => "store {number.zero_pad(64)}"))
+  engineer.send("store one-too-many")
+  engineer.expect_line("refused too_many_scenes")
+  engineer.run(["store {0.zero_pad(64)}"])
+}
+
+fn recall_to_a_full_house(port: net.Port, edit engineer: Client) {
+  var strangers = List<net.Conn>(), tablets = List<Client>()
+  for _ in 0..600 { strangers.push(net.connect("127.0.0.1", port)) }
+  for index in 0..mix_count * tablets_per_mix {
+    var tablet = sign_in(port, "mix{index % mix_count + 1}")
+    tablet.send("have")
+    tablet.take_whole_mix(5, 1)
+    tablets.push(tablet)
+  }
+
+  started = Clock.monotonic()
+  engineer.run(["recall flat"])
+  for edit tablet in tablets { tablet.take_whole_mix(0, 2) }
+  Console.print("{tablets.size} tablets had a recall in {Clock.monotonic() - started}")
+
+  // The longest silent stranger was reset to make room, which a read reports as :malformed.
+  var unread = List<u8>()
+  outcome = Net.read(strangers[0], edit unread, 1)
+  if outcome is not :malformed { panic("the first stranger wasn't reset") }
+}
+
+// A write fails once the server has dropped the tablet.
+fn flood_without_reading(port: net.Port) {
+  tablet = sign_in(port, "mix1")
+  pings = "ping\n".repeat(10_000)
+  for _ in 0..5000 {
+    tablet.socket.add(pings) catch _ { return }
+  }
+
+  panic("a tablet that never reads wasn't dropped")
+}
+
+fn main() {
+  port = settings.port("PORT") else panic("PORT isn't set")
+  server = start_server(port)
+  var engineer = sign_in(port, "engineer")
+  fill_scene_memory(edit engineer)
+  recall_to_a_full_house(port, edit engineer)
+  flood_without_reading(port)
+  engineer.run(["set 32 64 level -10"])
+  stop_server(server)
+
+  restarted = start_server(port)
+  engineer = sign_in(port, "engineer")
+  engineer.send("scenes\nshow 32 64")
+  if engineer.read().words().count() != 1 + 1000 { panic("scenes were lost") }
+  engineer.expect_line("block 64 level=-10 pan=0 mute=0 low=0 mid=0 high=0")
+  stop_server(restarted)
+}
