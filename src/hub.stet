@@ -1,6 +1,6 @@
 // The desk together with the tablets that follow it. Nothing here waits or uses the network.
 
-import ./block { Edit, Field }
+import ./block { Edit, Field, is_recalled }
 import ./desk { BlockNumber, Desk, MixIndex }
 import ./digest { digest_of, SessionKey }
 import ./refusal { Refusal }
@@ -23,6 +23,10 @@ pub fn Hub.mark(edit self, mix: MixIndex, number: BlockNumber, field: Field, is_
 }
 
 pub fn Hub.recall(edit self, scene: Desk) {
+  claim every mix: MixIndex, number: BlockNumber {
+    is_recalled((old @desk).block(mix, number), scene.block(mix, number), @desk.block(mix, number))
+  }
+
   claim every _, session in @sessions { session.last_recall is :unsent }
 
   @desk.recall(scene)

@@ -2,6 +2,9 @@
 //
 // Keeps a monitor console's state, and keeps performers' tablets in step with it.
 
+// One loop serves everyone, so any panic would end the whole server.
+must only panic explicitly
+
 import cli
 import net
 import serving

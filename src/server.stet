@@ -133,7 +133,7 @@ fn Server.handle_line(edit self, id: ClientId, role: Role, line: Str) {
     match role {
       :stranger => @sign_in(id, protocol.parse_hello(line))
       :engineer => @send(id, @serve_engineer(protocol.parse_engineer_request(line)))
-      :performer(mix) => @serve_tablet(id, mix, protocol.parse_tablet_request(line))
+      :performer(_) => @serve_tablet(id, protocol.parse_tablet_request(line))
     }
   } catch e {
     match e {
@@ -170,7 +170,8 @@ fn Server.welcome_tablet(edit self, id: ClientId, mix: MixIndex) {
 }
 
 // A report and an acknowledgment get no reply of their own. Any sync follows at the round's end.
-fn Server.serve_tablet(edit self, id: ClientId, mix: MixIndex, request: TabletRequest) {
+fn Server.serve_tablet(edit self, id: ClientId, request: TabletRequest) {
+  mix = @hub.sessions.get(id)?.mix else panic("a tablet has a session until it stops being read")
   match request {
     :report(held) => @hub.report(id, held)
     :acknowledge(sync_number) => @hub.acknowledge(id, sync_number)
