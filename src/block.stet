@@ -1,7 +1,5 @@
 // A parameter block: the settings of one input, or of the master, in one monitor mix.
 
-import arrays
-
 // Levels and EQ gains are in tenths of a decibel. Pan runs from left to right.
 pub table Field | lowest: i16 | highest: i16 | initial: i16 {
   level         | -900        | 100          | -900
@@ -30,7 +28,9 @@ pub data Parameter { value: i16, is_safe: Bool = false }
 pub data Block { parameters: [Parameter; field_count] }
 
 pub fn Block.new() -> Block {
-  Block { parameters: arrays.filled_by(at => Parameter { value: Field.all[at].initial }) }
+  var block = Block { parameters: [Parameter { value: 0 }; field_count] }
+  for field in Field.all { block.parameters[Int(field)].value = field.initial }
+  block
 }
 
 pub fn Block.value(self, field: Field) -> i16 { @parameters[Int(field)].value }

@@ -3,8 +3,18 @@
 import siphash { siphash }
 import ./block { Block, field_count, match_apart_from_safe }
 
-pub type SessionKey = [u8; 16]
+pub const key_size = 16
+
+pub type SessionKey = [u8; key_size]
 pub type Digest = u64
+
+pub fn key_from(bytes: [u8]) -> SessionKey {
+  require bytes.size == key_size
+
+  var key: SessionKey = [0; key_size]
+  for at, byte in bytes { key[at] = byte }
+  key
+}
 
 // A safe field's value is left out, but its mark is covered. Otherwise a tablet wouldn't learn
 // which fields to leave out of its own digests.

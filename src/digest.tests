@@ -1,4 +1,3 @@
-import arrays
 import ./block { Edit, Field }
 
 // The expected digest comes from another implementation of SipHash-2-4.
@@ -8,7 +7,7 @@ test "the digest of README.md's example" {
   block.apply(Edit { field: :pan, value: 20 })
   block.apply(Edit { field: :high, value: 150 })
   block.mark(:pan, true)
-  expect digest_of(arrays.filled_by(at => u8(at)), block) == 0xb29423dda7fc8896
+  expect digest_of(key_from(List.filled_by(16, at => u8(at))), block) == 0xb29423dda7fc8896
 }
 
 test "an edit changes the digest unless its field is safe" (

@@ -1,12 +1,11 @@
 // These tests run the real main on a simulated network and clock.
-import arrays
 import codec
 import tasks
 import server/scenarios {
   checkpoint, power_loss, send_sigterm, set_disk_fault, start, wait, write_bytes,
 }
 import ./block { Block }
-import ./digest { digest_of, SessionKey }
+import ./digest { digest_of, key_from, SessionKey }
 
 with scenarios
 
@@ -207,7 +206,7 @@ fn sign_in_tablet(connection: Str, performer: Str) -> SessionKey {
   ["mix", mix, "key", hex] =
     send(connection, "hello token-of-the-{performer}\n").words().list() else panic("no welcome")
   expect mix == if performer == "singer" { "1" } else { "2" }
-  arrays.from_list<16, u8>(codec.from_hex(hex) else panic("not hex")) else panic("not 16 bytes")
+  key_from(codec.from_hex(hex) else panic("not hex"))
 }
 
 fn report_of_untouched_mix(key: SessionKey) -> Text {

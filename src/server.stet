@@ -1,6 +1,5 @@
 // The event loop, which owns the console and serves every connection.
 
-import arrays
 import conns { Conns }
 import error
 import net
@@ -9,6 +8,7 @@ import tasks
 import server/config { Tokens }
 import ./access { Role }
 import ./desk { MixIndex }
+import ./digest
 import ./hub { ClientId, Hub }
 import ./protocol { EngineerRequest, TabletRequest, UnknownCommand }
 import ./refusal { Refusal }
@@ -164,7 +164,7 @@ fn Server.sign_in(edit self, id: ClientId, token: Str) {
 }
 
 fn Server.welcome_tablet(edit self, id: ClientId, mix: MixIndex) {
-  key = arrays.from_list<16, u8>(Random.bytes(16)) else panic("16 bytes were asked for")
+  key = digest.key_from(Random.bytes(digest.key_size))
   @hub.join(id, key, mix)
   @send(id, protocol.welcome_line(mix, key))
 }

@@ -1,6 +1,5 @@
 // What one connected tablet is known to hold, and so what it has to be sent.
 
-import arrays
 import ./block { Block }
 import ./desk { block_count, BlockNumber, Mix, MixIndex }
 import ./digest { Digest, digest_of, SessionKey }
@@ -128,7 +127,9 @@ pub fn Session.next_sync(edit self, mix: Mix) -> Sync? {
 fn digests_of(key: SessionKey, mix: Mix) -> Digests {
   claim every number: BlockNumber { result[number] == digest_of(key, mix.blocks[number]) }
 
-  arrays.map(mix.blocks, block => some(digest_of(key, block)))
+  var digests: Digests = [none; block_count]
+  for number, block in mix.blocks { digests[number] = digest_of(key, block) }
+  digests
 }
 
 pub fn Session.acknowledge(edit self, sync_number: Int) fails OutOfTurn {

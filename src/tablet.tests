@@ -1,5 +1,4 @@
 // A tablet for tests, written from README.md. It shares none of the server's code.
-import arrays
 import codec
 import siphash { siphash }
 
@@ -19,7 +18,8 @@ pub fn Tablet.hear(edit self, line: Str) -> Text? {
   words = line.words().list()
   match words {
     ["mix", _, "key", hex] => {
-      key = arrays.from_list<16, u8>(codec.from_hex(hex) else []) else panic("a bad key")
+      var key = [u8(0); 16]
+      for at, byte in (codec.from_hex(hex) else panic("a bad key")) { key[at] = byte }
       @key = key
       entries = @blocks.map((number, view) => " {number}:{digest(key, view)}")
       return "have{entries.join("")}\n"
