@@ -20,3 +20,19 @@
 5. A tablet's edit to a block that it hasn't yet received since a recall is refused, and changes
    nothing.
 6. A performer can't change anybody else's mix.
+
+## Other rules that a user would notice
+- Marking or unmarking a field resends its block, since the tablet needs the marks for its digests.
+- A scene holds values and not marks. A recall follows the marks as they are at that moment.
+- A tablet that has just connected is treated as having missed a recall, and its report counts as
+  an acknowledgment.
+- Only a recall makes a block stale. Between two edits of one field, the later one wins.
+- There's room for 1,000 scenes. A name is one printable word of up to 64 bytes, and `store`
+  replaces a scene of the same name.
+- A change is on disk before it's confirmed. If the disk fails, mixing and recalls go on from
+  memory and still get `ok`, the log says so, and the save is tried again each second. A crash
+  before it succeeds loses those changes.
+- Each mix has up to 8 connections, as do the engineers, and 512 may be waiting to sign in. One
+  more resets the longest silent connection of its own kind.
+- A client is reset if it reads nothing of what's waiting for 30 seconds, or falls 256 KiB behind
+  (16 MiB for an engineer).
