@@ -44,6 +44,4 @@ pub proof fn safe_values_are_left_out(key: SessionKey, a: Block, b: Block) {
   require match_apart_from_safe(a, b)
 
   claim digest_of(key, a) == digest_of(key, b)
-
-  covers_exactly_the_other_fields(a, b)
 }
