@@ -32,7 +32,7 @@
 - A change is on disk before it's confirmed. If the disk fails, mixing and recalls go on from
   memory and still get `ok`, the log says so, and the save is tried again each second. A crash
   before it succeeds loses those changes.
-- Each mix has up to 8 connections, as do the engineers, and 512 may be waiting to sign in. One
-  more resets the longest silent connection of its own kind.
+- There's room for 768 connections. One more resets the longest silent connection of whoever has
+  the most: one mix, the engineers, or the clients that haven't signed in.
 - A client is reset if it reads nothing of what's waiting for 30 seconds, or falls 256 KiB behind
   (16 MiB for an engineer).

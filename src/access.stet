@@ -9,17 +9,6 @@ import ./desk { mix_count, MixIndex }
 // A client is a stranger until it has signed in.
 pub type Role = stranger | engineer | performer(MixIndex)
 
-// Strangers get enough for every tablet to reconnect at once, as after the wireless drops out.
-const max_strangers = 512
-const max_per_signed_in_role = 8
-
-pub const max_clients = max_strangers + (1 + mix_count) * max_per_signed_in_role
-
-// Each role has its own share of the connections, so that none can crowd out another.
-pub fn Role.max_clients(self) -> Int {
-  if self is :stranger { max_strangers } else { max_per_signed_in_role }
-}
-
 fn role_named(name: Str) -> Role? {
   if name == "engineer" { return :engineer }
   number = try (try name.strip_prefix("mix")).parse_digits(10)

@@ -337,15 +337,11 @@ test "a singer's own safe level outlasts a recall, and nothing is resent" {
 
 // ## Clients that misbehave
 
-test "a tablet that keeps reconnecting only displaces its mix's longest silent connection" {
+test "a tablet's dead connections displace nobody while there's room" {
   with_server(() => {
-    connect_in_step("drummer", "drummer")
-    for n in 0..8 { _ = sign_in_tablet("singer-{n}", "singer") }
-    expect send("singer-0", "ping\n") == "pong\n"
-
-    _ = sign_in_tablet("singer-8", "singer")
-    expect write_bytes("singer-1", "", 1s).is_closed()
-    for name in ["singer-0", "singer-2", "drummer"] { expect send(name, "ping\n") == "pong\n" }
+    connect_in_step("quiet", "singer")
+    for n in 0..20 { _ = sign_in_tablet("dead-{n}", "singer") }
+    expect send("quiet", "ping\n") == "pong\n"
   })
 }
 

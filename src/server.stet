@@ -7,6 +7,7 @@ import streams { LineReader }
 import tasks
 import server/config { Tokens }
 import ./access { Role }
+import ./crowding { Occupant }
 import ./desk { MixIndex }
 import ./digest
 import ./hub { ClientId, Hub }
@@ -17,7 +18,7 @@ import ./show { Autosave }
 
 const limits = conns.Limits {
   max_unsent_bytes: 256 << 10,
-  max_connections: access.max_clients + 1,  // A newcomer is accepted before room is made for it.
+  max_connections: crowding.max_clients + 1,  // A newcomer is accepted before room is made for it.
   idle_timeout: 5m,
   write_timeout: 30s,
 }
@@ -99,19 +100,13 @@ fn Server.admit(edit self, take socket: net.Conn) {
 
   if not @connections.add(@last_id, socket) { return }
   @clients[@last_id] = client
-  @keep_within_share(:stranger)
+  if @clients.size > crowding.max_clients { @make_room() }
 }
 
-// Drops the role's longest silent client if it has one too many. That's usually the dead
-// connection of a tablet that has since reconnected.
-fn Server.keep_within_share(edit self, role: Role) {
-  rivals = @clients.filter_map((id, client) => if client.role == role {
-    (client.last_heard, id)
-  } else {
-    none
-  })
-
-  if rivals.size > role.max_clients() and rivals.min() is some((_, id)) { @abort(id) }
+fn Server.make_room(edit self) {
+  occupants =
+    @clients.map((id, client) => Occupant { id, role: client.role, last_heard: client.last_heard })
+  @abort(crowding.displaced(occupants) else panic("a full server has clients"))
 }
 
 fn Server.receive(edit self, id: ClientId, take bytes: List<u8>) {
@@ -152,7 +147,6 @@ fn Server.sign_in(edit self, id: ClientId, token: Str) {
   edit client = @clients.get(id) else panic("only a listed client's lines are handled")
   role = access.role_of_token(client.socket, token, @tokens) else return @dismiss(id, "bad_token")
   client.role = role
-  @keep_within_share(role)
   match role {
     :performer(mix) => @welcome_tablet(id, mix)
     :engineer => {
@@ -209,8 +203,8 @@ fn Server.dismiss(edit self, id: ClientId, reason: Str) {
   @close(id)
 }
 
-// The client still gets the replies that are waiting for it, and counts against its role's share
-// until the connection has closed.
+// The client still gets the replies that are waiting for it, and takes up room until the
+// connection has closed.
 fn Server.close(edit self, id: ClientId) {
   @connections.close(id)
   if edit @clients.get(id) is some(client) { client.reader = none }

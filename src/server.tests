@@ -279,3 +279,16 @@ test "tablets that drop, reconnect and edit during recalls always match once the
     expect Venue.tablet(name).replies.all(reply => reply is "ok" | "refused stale")
   }
 }
+
+// The test above found this, when each mix had a fixed share of eight connections.
+test "a tablet that reconnects in a burst doesn't displace another on its mix" {
+  var moves = List<(Pause, TabletMove)>()
+  for pause in [3, 3, 3, 5] { moves.push((pause, :drop_out)) }
+  for pause in [98, 2, 9, 21, 3, 1, 1, 1, 1, 1, 1] { moves.push((pause, :reconnect)) }
+  simulate(only: [], () => {
+    fake_net.Network.set_faults(poor_wireless)
+    play([tablet_script("first", moves), tablet_script("second", [])])
+  })
+
+  expect Venue.tablets_in_step().sorted() == ["first", "second"]
+}

@@ -1,5 +1,5 @@
-// Tries the built server at its limits, on real sockets: a full scene memory, every mix's share of
-// tablets, a crowd of strangers and a tablet that stops reading.
+// Tries the built server at its limits, on real sockets: a full scene memory, eight tablets on
+// every mix, a crowd of strangers and a tablet that stops reading.
 //
 // It runs in an empty folder, with the program's path in PROGRAM and a free port in PORT.
 import exec
