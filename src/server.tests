@@ -36,7 +36,7 @@ fn Stage.disconnect(edit self, name: Str) { @tablets.get_or_insert(name, Tablet 
 // Returns false for a tablet that isn't signed in.
 fn Stage.note_request(edit self, name: Str) -> Bool {
   edit tablet = @tablets.get_or_insert(name, Tablet {})
-  tablet.blocks_at_last_request = tablet.blocks
+  tablet.acknowledged_at_last_request = tablet.acknowledged
   name == "engineer" or tablet.key is not none
 }
 
@@ -192,7 +192,7 @@ test "an edit that races a recall only outlasts it if it was made on the recalle
 
   tablet = Venue.tablet("tablet")
   pan = Venue.console().blocks[7].value(:pan)
-  if tablet.blocks_at_last_request[7][Int(Field.pan)] == 5 {
+  if tablet.acknowledged_at_last_request[7][Int(Field.pan)] == 5 {
     expect tablet.replies == ["ok"] and pan == 9
   } else if tablet.replies == ["ok"] {
     expect pan == 5  // It came first, and the recall replaced it.

@@ -8,9 +8,10 @@ pub type View = List<Int?>
 pub data Tablet {
   key: [u8; 16]? = none,  // none until it has been welcomed on its current connection
   blocks: Map<Int, View> = Map(),
+  acknowledged: Map<Int, View> = Map(),  // `blocks` as of its latest ack
   blocks_received: Int = 0,
   replies: List<Text> = [],
-  blocks_at_last_request: Map<Int, View> = Map(),
+  acknowledged_at_last_request: Map<Int, View> = Map(),
 }
 
 // Takes a line from the server, and returns the line to send back, if any.
@@ -31,7 +32,10 @@ pub fn Tablet.hear(edit self, line: Str) -> Text? {
       @blocks[number] = view
       @blocks_received += 1
     }
-    ["sync", number] => return "ack {number}\n"
+    ["sync", number] => {
+      @acknowledged = @blocks
+      return "ack {number}\n"
+    }
     else => @replies.push(line)
   }
 
