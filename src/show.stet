@@ -37,7 +37,7 @@ pub fn scene(name: SceneName) -> Desk {
   database.state().scenes.get(name) else fail Refusal.no_such_scene
 }
 
-pub fn scene_names() -> List<SceneName> { database.state().scenes.all().to_map().keys() }
+pub fn scene_names() -> List<SceneName> { database.state().scenes.all().keys() }
 
 // Replaces any scene of that name.
 pub fn store_scene(name: SceneName, desk: Desk) {
