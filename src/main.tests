@@ -1,5 +1,6 @@
 // These tests run the real main on a simulated network and clock.
 import codec
+import net
 import tasks
 import server/scenarios {
   checkpoint, power_loss, send_sigterm, set_disk_fault, start, wait, write_bytes,
@@ -352,5 +353,113 @@ test "a client that's silent for five minutes is dropped, unless it pings" {
     wait(2m)
     expect write_bytes("bo", "", 1s).is_closed()
     expect send("ann", "ping\n") == "pong\n"
+  })
+}
+
+// ## Limits
+
+// Signs in on a socket of the test's own, which only reads when it's told to.
+fn dial(owner: Str) -> net.Conn {
+  socket = net.connect("127.0.0.1", 8090)
+  socket.add("hello token-of-the-{owner}\n")
+  wait(10ms)
+  expect read_waiting(socket) is some(size) and size > 0
+  socket
+}
+
+// Reads until nothing more comes. Returns how many bytes did, or none if the server has reset it.
+fn read_waiting(socket: net.Conn) -> Int? {
+  var bytes = List<u8>()
+  loop {
+    match tasks.limit_waits(100ms, () => Net.read(socket, edit bytes, 1 << 20)) {
+      :timed_out => return bytes.size
+      :malformed => return none
+      :closed => panic("the connection was closed, and not reset")
+      else => {}
+    }
+  }
+}
+
+// The simulated network holds 64 KiB that a client hasn't read. This asks for one byte less, so
+// that all but a byte of any later replies has to wait in the server.
+fn fill_network(socket: net.Conn) -> Int {
+  count = (64 << 10) / "pong\n".size
+  socket.add("ping\n".repeat(count))
+  wait(1s)
+  count * "pong\n".size
+}
+
+test "a client that reads nothing of what's waiting is reset after 30 seconds" {
+  with_server(() => {
+    socket = dial(each("singer", "engineer"))
+    in_network = fill_network(socket)
+    socket.add("ping\n")
+    silence = each(29s, 31s)
+    wait(silence)
+    expect read_waiting(socket)
+      == if silence < 30s { some(in_network + "pong\n".size) } else { none }
+  })
+}
+
+// Either the client falls as far behind as it may and then gets every reply, or it asks for one
+// more and is reset.
+fn expect_backlog_limit(owner: Str, request: Str, reply: Str, limit: Int) {
+  socket = dial(owner)
+  in_network = fill_network(socket)
+  count = limit / reply.size
+  socket.add(request.repeat(count))
+  wait(1s)
+
+  asks_for_more = each(false, true)
+  if asks_for_more { socket.add(request) }
+  wait(1s)
+  expect read_waiting(socket)
+    == if asks_for_more { none } else { some(in_network + count * reply.size) }
+  expect send("ann", "ping\n") == "pong\n"
+}
+
+test "a tablet may fall 256 KiB behind, and no further" {
+  with_server(
+    () => expect_backlog_limit("singer", "get 0 x\n", "refused no_such_field\n", 256 << 10)
+  )
+}
+
+test "an engineer may fall 16 MiB behind, and no further" {
+  with_server(() => {
+    for number in 0..30 {
+      expect send("ann", "store {number.zero_pad(64)}\n") == "ok\n"
+    }
+
+    expect_backlog_limit("engineer", "scenes\n", send("ann", "scenes\n"), 16 << 20)
+  })
+}
+
+test "the 769th connection resets the longest silent of the largest crowd, and nobody else" {
+  with_server(() => {
+    var crowd = List<net.Conn>()
+    for _ in 0..766 { crowd.push(dial("singer")) }
+
+    // The oldest of the crowd speaks, and the two engineers have been silent for longer than any.
+    crowd[0].add("ping\n")
+    expect read_waiting(crowd[0]) == "pong\n".size
+    expect read_waiting(crowd[1]) == 0
+
+    connect_in_step("newcomer", "drummer")
+    expect crowd.map(socket => read_waiting(socket))
+      == List.filled_by(766, at => if at == 1 { none } else { some(0) })
+    for name in ["ann", "bo"] { expect send(name, "ping\n") == "pong\n" }
+  })
+}
+
+test "a connection that has ended gives its place back" {
+  with_server(() => {
+    quiet = dial("singer")
+    is_reset = each(true, false)
+    for _ in 0..768 {
+      socket = dial("singer")
+      if is_reset { net.reset(socket) }
+    }
+
+    expect read_waiting(quiet) == 0
   })
 }
