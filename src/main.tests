@@ -43,6 +43,22 @@ test "a client can do nothing without a token" {
   })
 }
 
+test "a guess that's nearly right learns nothing, and no token is logged or printed" {
+  with_server(() => {
+    since = checkpoint()
+    guess =
+      each("token-of-the-enginee", "token-of-the-engineer2", "Token-of-the-engineer", "engineer")
+    reply = write_bytes("stranger", "hello {guess}\n", 1s)
+    expect reply.bytes() == "bye bad_token\n" and reply.is_closed()
+
+    send_sigterm()
+    start([])
+    sign_in_engineer("after")
+    _ = sign_in_tablet("tablet", "singer")
+    expect not since.was_logged("-of-the-") and not since.output().contains("-of-the-")
+  })
+}
+
 test "the server doesn't start if a token's name isn't a role" {
   with_server(() => {
     send_sigterm()
@@ -276,6 +292,32 @@ test "a tablet that's out of turn, or that sends an engineer's command, is dismi
     )
     reply = write_bytes("tablet", "{line}\n", 1s)
     expect reply.bytes() == "bye {reason}\n" and reply.is_closed()
+  })
+}
+
+test "each performer's token reads and changes its own mix, and no other" {
+  with_server(() => {
+    mixes = List.filled_by(32, index => index + 1)
+    send_sigterm()
+    start(["{tokens.cut(',').0},{mixes.map(mix => "mix{mix}:the-token-of-mix-{mix}").join(",")}"])
+    sign_in_engineer("after")
+    for mix in mixes {
+      expect send("after", "safe {mix} 3 level\nset {mix} 3 level -{mix}\n") == "ok\nok\n"
+    }
+
+    for mix in mixes {
+      name = "tablet-{mix}"
+      expect send(name, "hello the-token-of-mix-{mix}\n").starts_with("mix {mix} key ")
+      expect send(name, "have\n").contains("block 3 level=-{mix}* pan=0 ")
+      expect send(name, "ack 1\nget 3 level\nget 4 level\nget 3 pan\n")
+        == "value -{mix}\nvalue -900\nvalue 0\n"
+      expect send(name, "set 3 level {mix}\n") == "ok\n"
+    }
+
+    for mix in mixes {
+      expect send("after", "show {mix} 3\n")
+        == "block 3 level={mix}* pan=0 mute=0 low=0 mid=0 high=0\n"
+    }
   })
 }
 
