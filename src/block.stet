@@ -17,6 +17,7 @@ pub data Edit { field: Field, value: i16 } where field.lowest <= value <= field.
 
 pub fn Edit.checked(field: Field, value: Int) -> Edit? {
   claim (result is not none) == (field.lowest <= value <= field.highest)
+  claim if result is some(change) { change.field == field and change.value == value }
 
   if field.lowest <= value <= field.highest { Edit { field, value: i16(value) } } else { none }
 }

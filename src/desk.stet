@@ -27,6 +27,36 @@ pub fn Desk.new() -> Desk { Desk { mixes: [Mix(); mix_count] } }
 
 pub fn Desk.block(self, mix: MixIndex, number: BlockNumber) -> Block { @mixes[mix].blocks[number] }
 
+// Apart from this one field of one block, the desks have the same values and marks.
+pub spec fn differ_only_in(
+  a: Desk,
+  b: Desk,
+  mix: MixIndex,
+  number: BlockNumber,
+  field: Field,
+) -> Bool {
+  every any_mix: MixIndex, any_number: BlockNumber, any_field: Field {
+    (any_mix == mix and any_number == number and any_field == field)
+      or a.mixes[any_mix].blocks[any_number].parameters[Int(any_field)]
+        == b.mixes[any_mix].blocks[any_number].parameters[Int(any_field)]
+  }
+}
+
+// The field has its new value and keeps its mark, and nothing else has changed.
+pub spec fn is_edited(
+  before: Desk,
+  mix: MixIndex,
+  number: BlockNumber,
+  change: Edit,
+  after: Desk,
+) -> Bool {
+  was = before.block(mix, number)
+  now = after.block(mix, number)
+  now.value(change.field) == change.value
+    and now.is_safe(change.field) == was.is_safe(change.field)
+    and differ_only_in(before, after, mix, number, change.field)
+}
+
 pub fn Desk.apply(edit self, mix: MixIndex, number: BlockNumber, change: Edit) {
   @mixes[mix].blocks[number].apply(change)
 }

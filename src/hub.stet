@@ -1,7 +1,7 @@
 // The desk together with the tablets that follow it. Nothing here waits or uses the network.
 
 import ./block { Edit, Field, is_recalled }
-import ./desk { BlockNumber, Desk, MixIndex }
+import ./desk { BlockNumber, Desk, differ_only_in, is_edited, MixIndex }
 import ./digest { digest_of, SessionKey }
 import ./refusal { Refusal }
 import ./session { Digests, Session, Sync }
@@ -15,10 +15,18 @@ pub fn Hub.new(desk: Desk) -> Hub { Hub { desk } }
 // ## Engineers
 
 pub fn Hub.set(edit self, mix: MixIndex, number: BlockNumber, change: Edit) {
+  claim is_edited(old @desk, mix, number, change, @desk)
+  claim identical(@sessions, old @sessions)
+
   @desk.apply(mix, number, change)
 }
 
 pub fn Hub.mark(edit self, mix: MixIndex, number: BlockNumber, field: Field, is_safe: Bool) {
+  claim @desk.block(mix, number).is_safe(field) == is_safe
+  claim @desk.block(mix, number).value(field) == (old @desk).block(mix, number).value(field)
+  claim differ_only_in(old @desk, @desk, mix, number, field)
+  claim identical(@sessions, old @sessions)
+
   @desk.mark(mix, number, field, is_safe)
 }
 
@@ -63,9 +71,8 @@ pub fn Hub.edit_from_tablet(edit self, tablet: ClientId, number: BlockNumber, ch
     == (sender.last_recall is :received
       or sender.acknowledged[number] == digest_of(sender.key, block_before))
   claim if fails { identical(self, old self) }
-  claim if succeeds {
-    @desk.block(sender.mix, number).value(change.field) == change.value
-  }
+  claim if succeeds { is_edited(old @desk, sender.mix, number, change, @desk) }
+  claim identical(@sessions, old @sessions)
 
   // A performer can't change anybody else's mix.
   claim every other: MixIndex {
@@ -75,6 +82,15 @@ pub fn Hub.edit_from_tablet(edit self, tablet: ClientId, number: BlockNumber, ch
   session = @sessions[tablet]
   if session.is_stale(@desk.mixes[session.mix], number) { fail :stale }
   @desk.apply(session.mix, number, change)
+}
+
+// This is a performer's only way to learn a recall-safe value that someone else has changed.
+pub fn Hub.read_for_tablet(self, tablet: ClientId, number: BlockNumber, field: Field) -> i16 {
+  require @sessions.has(tablet)
+
+  claim result == @desk.mixes[@sessions[tablet].mix].blocks[number].parameters[Int(field)].value
+
+  @desk.block(@sessions[tablet].mix, number).value(field)
 }
 
 // Starts every sync that's due. The caller has to send each one, or drop its tablet.

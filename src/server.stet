@@ -165,7 +165,7 @@ fn Server.welcome_tablet(edit self, id: ClientId, mix: MixIndex) {
 
 // A report and an acknowledgment get no reply of their own. Any sync follows at the round's end.
 fn Server.serve_tablet(edit self, id: ClientId, request: TabletRequest) {
-  mix = @hub.sessions.get(id)?.mix else panic("a tablet has a session until it stops being read")
+  if not @hub.sessions.has(id) { panic("a tablet has a session until it stops being read") }
   match request {
     :report(held) => @hub.report(id, held)
     :acknowledge(sync_number) => @hub.acknowledge(id, sync_number)
@@ -173,7 +173,7 @@ fn Server.serve_tablet(edit self, id: ClientId, request: TabletRequest) {
       @hub.edit_from_tablet(id, number, change)
       @send(id, "ok")
     }
-    :get(number, field) => @send(id, "value {@hub.desk.block(mix, number).value(field)}")
+    :get(number, field) => @send(id, "value {@hub.read_for_tablet(id, number, field)}")
     :ping => @send(id, "pong")
   }
 }
