@@ -12,6 +12,12 @@ pub type Hub { pub readonly desk: Desk, pub readonly sessions: Map<ClientId, Ses
 
 pub fn Hub.new(desk: Desk) -> Hub { Hub { desk } }
 
+spec fn only_one_session_differs(a: Hub, b: Hub, tablet: ClientId) -> Bool {
+  a.desk == b.desk and every other: ClientId {
+    other == tablet or a.sessions.get(other) == b.sessions.get(other)
+  }
+}
+
 // ## Engineers
 
 pub fn Hub.set(edit self, mix: MixIndex, number: BlockNumber, change: Edit) {
@@ -37,6 +43,16 @@ pub fn Hub.recall(edit self, scene: Desk) {
 
   claim every _, session in @sessions { session.last_recall is :unsent }
 
+  // It resends nothing by itself, since what each tablet has acknowledged still stands.
+  claim every tablet: ClientId { @sessions.has(tablet) == (old @sessions).has(tablet) }
+  claim every tablet, now in @sessions {
+    was = (old @sessions)[tablet]
+    now.is_same_tablet_as(was)
+      and now.acknowledged == was.acknowledged
+      and now.phase == was.phase
+      and now.sync_number == was.sync_number
+  }
+
   @desk.recall(scene)
   for _, edit session in @sessions { session.note_recall() }
 }
@@ -44,19 +60,58 @@ pub fn Hub.recall(edit self, scene: Desk) {
 // ## Tablets
 
 pub fn Hub.join(edit self, tablet: ClientId, key: SessionKey, mix: MixIndex) {
+  claim only_one_session_differs(old self, self, tablet)
+
+  // It holds nothing yet, and is treated as having missed a recall.
+  claim @sessions.get(tablet) is some(session)
+    and session.key == key
+    and session.mix == mix
+    and session.phase is :awaiting_report
+    and session.last_recall is :unsent
+    and every number: BlockNumber { session.acknowledged[number] is none }
+
   @sessions[tablet] = Session(key, mix)
 }
 
-pub fn Hub.leave(edit self, client: ClientId) { _ = @sessions.swap_remove(client) }
+pub fn Hub.leave(edit self, client: ClientId) {
+  claim only_one_session_differs(old self, self, client)
+  claim not @sessions.has(client)
+
+  _ = @sessions.swap_remove(client)
+}
 
 pub fn Hub.report(edit self, tablet: ClientId, held: Digests) {
   require @sessions.has(tablet)
+
+  spec was = old @sessions[tablet]
+  claim succeeds == (was.phase is :awaiting_report)
+  claim if fails { identical(self, old self) }
+  claim only_one_session_differs(old self, self, tablet)
+  claim if succeeds {
+    @sessions.get(tablet) is some(now)
+      and now.is_same_tablet_as(was)
+      and now.acknowledged == held
+      and now.phase is :reported
+      and now.last_recall == was.last_recall
+  }
 
   @sessions[tablet].report(held)
 }
 
 pub fn Hub.acknowledge(edit self, tablet: ClientId, sync_number: Int) {
   require @sessions.has(tablet)
+
+  spec was = old @sessions[tablet]
+  claim succeeds == (was.phase is :awaiting_ack(_) and sync_number == was.sync_number)
+  claim if fails { identical(self, old self) }
+  claim only_one_session_differs(old self, self, tablet)
+  claim if succeeds {
+    @sessions.get(tablet) is some(now)
+      and now.is_same_tablet_as(was)
+      and was.phase == :awaiting_ack(now.acknowledged)
+      and now.phase is :idle
+      and (now.last_recall is :received) == (was.last_recall is not :unsent)
+  }
 
   @sessions[tablet].acknowledge(sync_number)
 }

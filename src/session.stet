@@ -36,6 +36,10 @@ pub type Session {
 
 pub fn Session.new(key: SessionKey, mix: MixIndex) -> Session { Session { key, mix } }
 
+pub spec fn Session.is_same_tablet_as(self, other: Session) -> Bool {
+  @key == other.key and @mix == other.mix
+}
+
 // Whether the tablet has acknowledged what `mix` now has in this block.
 pub fn Session.holds(self, mix: Mix, number: BlockNumber) -> Bool {
   @acknowledged[number] == digest_of(@key, mix.blocks[number])
