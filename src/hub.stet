@@ -157,8 +157,36 @@ pub fn Hub.start_syncs(edit self) -> List<(ClientId, Sync)> {
     }
   }
 
+  claim @desk == old @desk
+  claim every tablet: ClientId { @sessions.has(tablet) == (old @sessions).has(tablet) }
+
+  // Each tablet that's due gets one sync, and no other tablet gets any.
+  claim every tablet, was in old @sessions {
+    result.count(it => it.0 == tablet) == if was.is_due(@desk.mixes[was.mix]) { 1 } else { 0 }
+  }
+
+  // Each sync is the one that its tablet's session is now waiting on.
+  claim every (tablet, sync) in result {
+    @sessions.get(tablet) is some(now) and now.is_waiting_on(sync, @desk.mixes[now.mix])
+  }
+
+  claim every tablet, was in old @sessions {
+    was.ends_round_as(@sessions[tablet], @desk.mixes[was.mix])
+  }
+
   var syncs = List<(ClientId, Sync)>()
   for tablet, edit session in @sessions {
+    invariant every id, was in old @sessions {
+      syncs.count(it => it.0 == id)
+        == if not _rest.has(id) and was.is_due(@desk.mixes[was.mix]) { 1 } else { 0 }
+    }
+
+    invariant every (id, sync) in syncs {
+      not _rest.has(id)
+        and @sessions.get(id) is some(now)
+        and now.is_waiting_on(sync, @desk.mixes[now.mix])
+    }
+
     if session.next_sync(@desk.mixes[session.mix]) is some(sync) { syncs.push((tablet, sync)) }
   }
 

@@ -67,10 +67,48 @@ pub fn Session.report(edit self, held: Digests) fails OutOfTurn {
   @phase = :reported
 }
 
+// The tablet has just reported, or has no sync on its way and differs from the mix.
+pub spec fn Session.is_due(self, mix: Mix) -> Bool {
+  opaque
+  @phase is :reported or (@phase is :idle and not every number: BlockNumber { @holds(mix, number) })
+}
+
+// The sync has exactly the blocks that the tablet lacks, and acknowledging it will stand for the
+// whole mix as it is now.
+pub spec fn Session.is_waiting_on(self, sync: Sync, mix: Mix) -> Bool {
+  opaque
+  sync.number == @sync_number and @phase is :awaiting_ack(digests) and every number: BlockNumber {
+    digest = digest_of(@key, mix.blocks[number])
+    digests[number] == digest
+      and if @acknowledged[number] == digest {
+        sync.blocks[number] is none
+      } else {
+        sync.blocks[number] == mix.blocks[number]
+      }
+  }
+}
+
+// What a round's end may change in a session. A recall counts as sent once a sync is made after
+// it, and as received if the tablet needs nothing from it.
+pub spec fn Session.ends_round_as(self, after: Session, mix: Mix) -> Bool {
+  opaque
+  after.is_same_tablet_as(self)
+    and after.acknowledged == @acknowledged
+    and if @is_due(mix) {
+      after.last_recall == if @last_recall is :unsent { RecallProgress.sent } else { @last_recall }
+    } else {
+      after.phase == @phase
+        and after.sync_number == @sync_number
+        and after.last_recall
+          == if @phase is :idle { RecallProgress.received } else { @last_recall }
+    }
+}
+
 // Starts a sync if one is due. The first is sent even if it's empty, so that the tablet knows
 // that it's in step.
 pub fn Session.next_sync(edit self, mix: Mix) -> Sync? {
   claim @acknowledged == old @acknowledged
+  claim (old self).ends_round_as(self, mix)
 
   // A block is sent exactly when its digest differs from the acknowledged one.
   claim if result is some(sync) {
