@@ -1,7 +1,9 @@
 // The desk together with the tablets that follow it. Nothing here waits or uses the network.
 
-import ./block { Edit, Field, is_recalled }
-import ./desk { BlockNumber, Desk, differ_only_in, is_edited, MixIndex }
+part promises
+
+import ./block { Block, Edit, Field, is_recalled, match_apart_from_safe }
+import ./desk { block_count, BlockNumber, Desk, differ_only_in, is_edited, MixIndex }
 import ./digest { digest_of, SessionKey }
 import ./refusal { Refusal }
 import ./session { Digests, Session, Sync }
@@ -148,6 +150,10 @@ pub fn Hub.read_for_tablet(self, tablet: ClientId, number: BlockNumber, field: F
   @desk.block(@sessions[tablet].mix, number).value(field)
 }
 
+spec fn Hub.has_nothing_due(self) -> Bool {
+  every _, session in @sessions { not session.is_due(@desk.mixes[session.mix]) }
+}
+
 // Starts every sync that's due. The caller has to send each one, or drop its tablet.
 pub fn Hub.start_syncs(edit self) -> List<(ClientId, Sync)> {
   // Afterward, a tablet with no sync to acknowledge has acknowledged its whole mix as it is now.
@@ -157,6 +163,8 @@ pub fn Hub.start_syncs(edit self) -> List<(ClientId, Sync)> {
     }
   }
 
+  claim @has_nothing_due()
+  claim if (old self).has_nothing_due() { result.is_empty() }
   claim @desk == old @desk
   claim every tablet: ClientId { @sessions.has(tablet) == (old @sessions).has(tablet) }
 

@@ -1,0 +1,190 @@
+// The rules that span several calls of the hub, in the words of the people who rely on them.
+// Nothing calls these functions. Each is proved for every hub and every input.
+part of hub
+
+// ## Changing a recall-safe field never causes a resend
+
+pub fn an_engineers_safe_edit_starts_no_sync(
+  edit hub: Hub,
+  mix: MixIndex,
+  number: BlockNumber,
+  change: Edit,
+) -> Bool fails nothing {
+  require hub.desk.block(mix, number).is_safe(change.field)
+
+  claim result
+
+  _ = hub.start_syncs()
+  spec before = hub
+  hub.set(mix, number, change)
+  proof a_safe_edit_changes_no_digest(before.desk, mix, number, change, hub.desk)
+  proof the_same_digests_leave_nothing_due(before, hub)
+  hub.start_syncs().is_empty()
+}
+
+pub fn a_tablets_safe_edit_starts_no_sync(
+  edit hub: Hub,
+  tablet: ClientId,
+  number: BlockNumber,
+  change: Edit,
+) -> Bool fails nothing {
+  require hub.sessions.has(tablet)
+  require hub.desk.block(hub.sessions[tablet].mix, number).is_safe(change.field)
+
+  claim result
+
+  _ = hub.start_syncs()
+  spec before = hub
+  hub.edit_from_tablet(tablet, number, change) catch _ { return hub.start_syncs().is_empty() }
+  proof a_safe_edit_changes_no_digest(
+    before.desk,
+    before.sessions[tablet].mix,
+    number,
+    change,
+    hub.desk,
+  )
+  proof the_same_digests_leave_nothing_due(before, hub)
+  hub.start_syncs().is_empty()
+}
+
+// So it doesn't add a block to a later sync either.
+pub proof fn a_safe_edit_changes_no_digest(
+  before: Desk,
+  mix: MixIndex,
+  number: BlockNumber,
+  change: Edit,
+  after: Desk,
+) {
+  require is_edited(before, mix, number, change, after)
+  require before.block(mix, number).is_safe(change.field)
+
+  claim have_the_same_digests(before, after)
+
+  prove every any_mix: MixIndex, any_number: BlockNumber {
+    match_apart_from_safe(before.block(any_mix, any_number), after.block(any_mix, any_number))
+  }
+
+  prove every key: SessionKey, any_mix: MixIndex, any_number: BlockNumber {
+    digest_of(key, before.block(any_mix, any_number))
+      == digest_of(key, after.block(any_mix, any_number))
+  } by {
+    digest.safe_values_are_left_out(
+      key,
+      before.block(any_mix, any_number),
+      after.block(any_mix, any_number),
+    )
+  }
+}
+
+pub spec fn have_the_same_digests(a: Desk, b: Desk) -> Bool {
+  every key: SessionKey, mix: MixIndex, number: BlockNumber {
+    digest_of(key, a.block(mix, number)) == digest_of(key, b.block(mix, number))
+  }
+}
+
+proof fn the_same_digests_leave_nothing_due(before: Hub, after: Hub) {
+  require before.has_nothing_due(), identical(before.sessions, after.sessions)
+  require have_the_same_digests(before.desk, after.desk)
+
+  claim after.has_nothing_due()
+}
+
+// ## Once a tablet acknowledges a sync, it has what the console has
+
+// `held` is what the tablet really has, and its report or latest acknowledgment was true to that.
+pub fn a_sync_brings_a_tablet_into_step(
+  edit hub: Hub,
+  tablet: ClientId,
+  edit held: [Block?; block_count],
+) -> ProofOnly<Bool> fails nothing {
+  require hub.sessions.get(tablet) is some(session) and session.phase is :reported | :idle
+  proved require tells_the_truth(hub.sessions[tablet], held)
+
+  claim result
+
+  if hub.start_syncs().first_where(it => it.0 == tablet) is some((_, sync)) {
+    for number in 0..block_count {
+      if sync.blocks[number] is some(block) { held[number] = block }
+    }
+
+    hub.acknowledge(tablet, sync.number) catch _ { return proof_only(false) }
+  }
+
+  session = hub.sessions[tablet]
+  proof_only(
+    tells_the_truth(session, held) and every number: BlockNumber {
+      held[number] is some(block)
+        and digest_of(session.key, block)
+          == digest_of(session.key, hub.desk.block(session.mix, number))
+    }
+  )
+}
+
+pub spec fn tells_the_truth(session: Session, held: [Block?; block_count]) -> Bool {
+  every number: BlockNumber {
+    if held[number] is some(block) {
+      session.acknowledged[number] == digest_of(session.key, block)
+    } else {
+      session.acknowledged[number] is none
+    }
+  }
+}
+
+// ## An edit is never applied to stale values
+
+// Whatever was on its way at the recall, neither acknowledging that nor being sent the next sync
+// lets a tablet edit a block that it still lacks.
+pub fn a_recalled_block_is_locked_until_received(
+  edit hub: Hub,
+  scene: Desk,
+  tablet: ClientId,
+  earlier_sync: Int?,
+  round_ends: Bool,
+  number: BlockNumber,
+  change: Edit,
+) -> Bool fails nothing {
+  require hub.sessions.has(tablet)
+
+  claim result
+
+  hub.recall(scene)
+  recalled = hub.desk
+  if earlier_sync is some(sync_number) {
+    hub.acknowledge(tablet, sync_number) catch _ {}
+  }
+
+  if round_ends { _ = hub.start_syncs() }
+
+  session = hub.sessions[tablet]
+  is_lacking =
+    session.acknowledged[number] != digest_of(session.key, recalled.block(session.mix, number))
+  hub.edit_from_tablet(tablet, number, change) catch _ {
+    return is_lacking and hub.desk == recalled
+  }
+
+  not is_lacking
+}
+
+// A recall doesn't lock a performer out: the next sync that it acknowledges frees every block, even
+// one that has been changed again since.
+pub fn acknowledging_a_recall_unlocks_every_block(
+  edit hub: Hub,
+  scene: Desk,
+  tablet: ClientId,
+  later_change: Edit,
+  number: BlockNumber,
+  change: Edit,
+) -> Bool fails nothing {
+  require hub.sessions.get(tablet) is some(session) and session.phase is :reported | :idle
+
+  claim result
+
+  hub.recall(scene)
+  if hub.start_syncs().first_where(it => it.0 == tablet) is some((_, sync)) {
+    hub.acknowledge(tablet, sync.number) catch _ { return false }
+  }
+
+  hub.set(hub.sessions[tablet].mix, number, later_change)
+  hub.edit_from_tablet(tablet, number, change) catch _ { return false }
+  true
+}
