@@ -8,7 +8,7 @@ import tasks
 import server/config { Tokens }
 import ./access { Role }
 import ./crowding { Occupant }
-import ./desk { MixIndex }
+import ./desk { Desk, MixIndex }
 import ./digest
 import ./hub { ClientId, Hub }
 import ./protocol { EngineerRequest, TabletRequest, UnknownCommand }
@@ -41,6 +41,21 @@ type Server {
   connections: Conns<ClientId> = Conns<ClientId>.new(limits),
   clients: Map<ClientId, Client> = Map(),
   last_id: ClientId = 0,
+}
+  // A session lasts exactly as long as its tablet is being read, and is for its token's mix.
+  claim every id: ClientId { @hub.sessions.get(id)?.mix == followed_mix(@clients.get(id)) }
+  claim every id, _ in @clients { id <= @last_id }
+
+spec fn followed_mix(listed: Client?) -> MixIndex? {
+  client = try listed
+  if client.reader is not none and client.role is :performer(mix) { mix } else { none }
+}
+
+// A stranger may change nothing, and a performer only their own mix.
+spec fn stays_within(role: Role, before: Desk, after: Desk) -> Bool {
+  every mix: MixIndex {
+    role is :engineer or role == :performer(mix) or after.mixes[mix] == before.mixes[mix]
+  }
 }
 
 fn Server.new(tokens: Tokens) -> Server {
@@ -124,6 +139,12 @@ fn Server.receive(edit self, id: ClientId, take bytes: List<u8>) {
 }
 
 fn Server.handle_line(edit self, id: ClientId, role: Role, line: Str) {
+  proved require @clients.get(id) is some(client)
+    and client.reader is not none
+    and client.role == role
+
+  claim stays_within(role, old @hub.desk, @hub.desk)
+
   {
     match role {
       :stranger => @sign_in(id, protocol.parse_hello(line))
@@ -144,11 +165,19 @@ fn Server.handle_line(edit self, id: ClientId, role: Role, line: Str) {
 }
 
 fn Server.sign_in(edit self, id: ClientId, token: Str) {
-  edit client = @clients.get(id) else panic("only a listed client's lines are handled")
+  proved require @clients.get(id) is some(stranger)
+    and stranger.reader is not none
+    and stranger.role is :stranger
+
+  edit client = @clients[id]
   role = access.role_of_token(client.socket, token, @tokens) else return @dismiss(id, "bad_token")
   client.role = role
   match role {
-    :performer(mix) => @welcome_tablet(id, mix)
+    :performer(mix) => {
+      key = digest.key_from(Random.bytes(digest.key_size))
+      @hub.join(id, key, mix)
+      @send(id, protocol.welcome_line(mix, key))
+    }
     :engineer => {
       @connections.set_max_unsent(id, max_unsent_to_engineer)
       @send(id, "ready")
@@ -157,15 +186,10 @@ fn Server.sign_in(edit self, id: ClientId, token: Str) {
   }
 }
 
-fn Server.welcome_tablet(edit self, id: ClientId, mix: MixIndex) {
-  key = digest.key_from(Random.bytes(digest.key_size))
-  @hub.join(id, key, mix)
-  @send(id, protocol.welcome_line(mix, key))
-}
-
 // A report and an acknowledgment get no reply of their own. Any sync follows at the round's end.
 fn Server.serve_tablet(edit self, id: ClientId, request: TabletRequest) {
-  if not @hub.sessions.has(id) { panic("a tablet has a session until it stops being read") }
+  proved require @hub.sessions.has(id)
+
   match request {
     :report(held) => @hub.report(id, held)
     :acknowledge(sync_number) => @hub.acknowledge(id, sync_number)
