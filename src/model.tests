@@ -1,0 +1,105 @@
+// A plain model of SPEC.md and NOTES.md, which compares values and knows no digests. It keeps its
+// state in the server's records, but calls none of the server's rules.
+import ./block { Block }
+import ./desk { Desk }
+import ./tablet { View }
+
+// What has to match in a block: each field's value, or none if it's recall-safe.
+pub fn view(block: Block) -> View {
+  block.parameters[..].map(it => if it.is_safe { none } else { some(Int(it.value)) })
+}
+
+// One field on the console, by the positions of its mix, block and field.
+pub data Place { mix: Int, number: Int, field: Int }
+
+pub data ModelSync { number: Int, blocks: Map<Int, Block>, recalls_covered: Int }
+
+// One tablet's connection.
+pub data Follower {
+  mix: Int,
+  held: Map<Int, View>? = none,  // what it has acknowledged, or none until it has reported
+  on_its_way: ModelSync? = none,
+  syncs: Int = 0,
+  recalls_received: Int = -1,  // It may have missed a recall before it connected.
+}
+
+pub data Model {
+  console: Desk = Desk(),
+  scenes: Map<Text, Desk> = Map(),
+  recalls: Int = 0,
+  followers: Map<Int, Follower> = Map(),
+}
+
+pub fn Model.value(self, place: Place) -> i16 {
+  @console.mixes[place.mix].blocks[place.number].parameters[place.field].value
+}
+
+pub fn Model.is_safe(self, place: Place) -> Bool {
+  @console.mixes[place.mix].blocks[place.number].parameters[place.field].is_safe
+}
+
+pub fn Model.set(edit self, place: Place, value: i16) {
+  @console.mixes[place.mix].blocks[place.number].parameters[place.field].value = value
+}
+
+pub fn Model.mark(edit self, place: Place, is_safe: Bool) {
+  @console.mixes[place.mix].blocks[place.number].parameters[place.field].is_safe = is_safe
+}
+
+pub fn Model.store(edit self, name: Str) { @scenes[name] = @console }
+
+pub fn Model.recall(edit self, name: Str) {
+  @recalls += 1
+  scene = @scenes[name]
+  for index, edit mix in @console.mixes {
+    for number, edit block in mix.blocks {
+      stored = scene.mixes[index].blocks[number]
+      for field, edit parameter in block.parameters {
+        if not parameter.is_safe { parameter.value = stored.parameters[field].value }
+      }
+    }
+  }
+}
+
+fn Follower.lacks(self, console: Desk, number: Int) -> Bool {
+  held = @held else return true
+  held.get(number) != view(console.mixes[@mix].blocks[number])
+}
+
+// Returns false if the edit is refused as stale.
+pub fn Model.edit_from_tablet(edit self, tablet: Int, number: Int, field: Int, value: i16) -> Bool {
+  follower = @followers[tablet]
+  if follower.recalls_received < @recalls and follower.lacks(@console, number) { return false }
+  @set(Place { mix: follower.mix, number, field }, value)
+  true
+}
+
+pub fn Model.acknowledge(edit self, tablet: Int) {
+  edit follower = @followers[tablet]
+  sync = follower.on_its_way.take() else panic("no sync is on its way")
+  edit held = follower.held else panic("a sync only follows a report")
+  for number, block in sync.blocks { held[number] = view(block) }
+  follower.recalls_received = sync.recalls_covered
+}
+
+// Returns the sync that each tablet is sent.
+pub fn Model.end_round(edit self) -> Map<Int, ModelSync> {
+  var syncs = Map<Int, ModelSync>()
+  for tablet, edit follower in @followers {
+    if follower.held is none or follower.on_its_way is not none { continue }
+    var blocks = Map<Int, Block>()
+    for number, block in @console.mixes[follower.mix].blocks {
+      if follower.lacks(@console, number) { blocks[number] = block }
+    }
+
+    if blocks.is_empty() and follower.syncs > 0 {
+      follower.recalls_received = @recalls
+    } else {
+      follower.syncs += 1
+      syncs[tablet] = ModelSync { number: follower.syncs, blocks, recalls_covered: @recalls }
+      follower.on_its_way = syncs[tablet]
+    }
+  }
+
+  syncs
+}
