@@ -5,14 +5,21 @@ import system { FakeDisk, FakeEnv }
 import test_peers { PeerEvent, Step, with_peers }
 import server/saved_state
 import ./block { Field }
-import ./desk { Desk, Mix }
-import ./tablet { Tablet, View }
+import ./desk { Mix }
+import ./model { view }
+import ./referee { Recording, token_of }
+import ./tablet { Tablet }
 
 const port = 8090
-const tokens_setting = "engineer:token-of-the-engineer,mix1:token-of-the-singer"
+const roles: List<Text> = ["engineer", "mix1"]
+const tokens_setting = roles.map(role => "{role}:{token_of(role)}").join(",")
 
 // What the test can see at each step: the tablets, and the hub as the last round left it.
-type Stage { tablets: Map<Text, Tablet> = Map(), hub: Hub = Hub(Desk()) }
+type Stage {
+  tablets: Map<Text, Tablet> = Map(),
+  hub: Hub = Hub(Desk()),
+  recording: Recording = Recording {},
+}
 
 shared port Venue = Stage {
   publish,
@@ -23,12 +30,18 @@ shared port Venue = Stage {
   console,
   tablets_in_step,
   all_match,
+  judge,
 }
 
-fn Stage.publish(edit self, hub: Hub) { @hub = hub }
+fn Stage.publish(edit self, hub: Hub, traffic_so_far: Int) {
+  @hub = hub
+  @recording.round_ends.push(traffic_so_far)
+}
 
-fn Stage.hear(edit self, name: Str, line: Str) -> Text? {
-  @tablets.get_or_insert(name, Tablet {}).hear(line)
+fn Stage.hear(edit self, name: Str, connection: Int, line: Str) -> Text? {
+  edit tablet = @tablets.get_or_insert(name, Tablet {})
+  if line.starts_with("mix ") { @recording.reports[connection] = tablet.blocks }
+  tablet.hear(line)
 }
 
 fn Stage.disconnect(edit self, name: Str) { @tablets.get_or_insert(name, Tablet {}).key = none }
@@ -59,11 +72,16 @@ fn Stage.all_match(self) -> Bool {
 
 fn matches(tablet: Tablet, mix: Mix) -> Bool {
   for number, block in mix.blocks {
-    view: View = block.parameters[..].map(it => if it.is_safe { none } else { some(Int(it.value)) })
-    if tablet.blocks.get(number) != view { return false }
+    if tablet.blocks.get(number) != view(block) { return false }
   }
 
   true
+}
+
+fn Stage.judge(self, traffic: [fake_net.Traffic]) {
+  model = referee.judge(Recording { ..@recording, traffic })
+  expect @hub.desk == model.console
+  expect @hub.sessions.size == model.followers.size
 }
 
 with fake_net, Venue = Stage {}, Fs, Disk, FileInfo, FileControl = FakeDisk.new()
@@ -80,7 +98,7 @@ fn act(peer: Str, action: Action) -> List<Step> {
   match action {
     :connect => {
       Venue.disconnect(peer)
-      token = if peer == "engineer" { "token-of-the-engineer" } else { "token-of-the-singer" }
+      token = token_of(if peer == "engineer" { "engineer" } else { "mix1" })
       [Step { action: :dial(port) }, test_peers.send(0, "hello {token}\n")]
     }
     :drop => {
@@ -104,7 +122,7 @@ fn respond(
 
   var steps = List<Step>()
   while test_peers.read_line(edit received) is some(line) {
-    answer = Venue.hear(event.peer, line.utf8_lossy()) else continue
+    answer = Venue.hear(event.peer, event.connection, line.utf8_lossy()) else continue
     steps.push(test_peers.send(0, answer))
   }
 
@@ -115,12 +133,12 @@ fn serve(listener: net.ConnId, tokens: Tokens) {
   var server = Server(tokens)
   while not tasks.is_canceled() {
     server.run_round(listener)
-    Venue.publish(server.hub)
+    Venue.publish(server.hub, fake_net.Network.recorded_events().size)
   }
 }
 
 // Plays the scripts for a minute, and checks at every step that each tablet that has acknowledged
-// its sync matches the console.
+// its sync matches the console. Then the referee checks all that the server sent.
 fn play(scripts: [Script]) {
   var actions = Map.of(scripts, script => (script.peer, script.actions.map(it => it.1).reversed()))
   peers = scripts.map(script => test_peers.Client {
@@ -135,13 +153,14 @@ fn play(scripts: [Script]) {
     sim.always(
       () => Venue.all_match(),
       () => {
-        _ = with_peers(
+        run = with_peers(
           1m,
           [],
           peers,
           (event, received) => respond(event, edit received, edit actions),
           () => serve(listener.id(), tokens),
         )
+        Venue.judge(run.traffic)
       },
     )
   }

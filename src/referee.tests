@@ -1,0 +1,134 @@
+// Judges a simulation. It gives the model each line in the order that the server read them, so that
+// however the peers race, there's exactly one right answer to each.
+import fake_net { Traffic }
+import test_peers
+import ./model { Follower, Model, ModelSync, Place }
+import ./tablet { View }
+
+const field_names: List<Text> = ["level", "pan", "mute", "low", "mid", "high"]
+
+pub fn token_of(role: Str) -> Text { "the-token-of-{role}" }
+
+pub data Recording {
+  traffic: List<Traffic> = [],
+  round_ends: List<Int> = [],  // how much of the traffic had happened as each round ended
+  reports: Map<Int, Map<Int, View>> = Map(),  // what each connection's tablet held when it reported
+}
+
+data Transcript {
+  unread: List<u8> = [],
+  expected: Text = "",
+  sent: List<u8> = [],
+  has_ended: Bool = false,
+}
+
+type Referee { model: Model = Model {}, transcripts: Map<Int, Transcript> = Map() }
+
+fn number_in(word: Str) -> Int { word.to_int() else panic("not a number: {word}") }
+
+fn field_in(word: Str) -> Int { field_names.find(word) else panic("not a field: {word}") }
+
+fn place_of(mix: Str, number: Str, field: Str) -> Place {
+  Place { mix: number_in(mix) - 1, number: number_in(number), field: field_in(field) }
+}
+
+// Returns the reply. A welcome is cut short before its key, which is random.
+fn Referee.answer(edit self, connection: Int, line: Str, recording: Recording) -> Text {
+  match line.words().list() {
+    ["hello", token] => {
+      mix = token.strip_prefix(token_of("mix")) else return "ready\n"
+      @model.followers[connection] = Follower { mix: number_in(mix) - 1 }
+      return "mix {mix} key \n"
+    }
+    ["have", ..] => {
+      @model.followers[connection].held = recording.reports[connection]
+      return ""
+    }
+    ["ack", _] => {
+      @model.acknowledge(connection)
+      return ""
+    }
+    ["get", number, field] => {
+      mix = @model.followers[connection].mix
+      return "value {@model.value(Place { mix, number: number_in(number), field: field_in(field) })}\n"
+    }
+    ["set", number, field, value] => {
+      is_accepted = @model.edit_from_tablet(
+        connection,
+        number_in(number),
+        field_in(field),
+        i16(number_in(value)),
+      )
+      if not is_accepted { return "refused stale\n" }
+    }
+    ["set", mix, number, field, value] =>
+      @model.set(place_of(mix, number, field), i16(number_in(value)))
+    ["safe", mix, number, field] => @model.mark(place_of(mix, number, field), true)
+    ["unsafe", mix, number, field] => @model.mark(place_of(mix, number, field), false)
+    ["store", name] => @model.store(name)
+    ["recall", name] => @model.recall(name)
+    else => panic("the referee doesn't know this line: {line}")
+  }
+
+  "ok\n"
+}
+
+fn Referee.watch(edit self, event: Traffic, recording: Recording) {
+  edit transcript = @transcripts.get_or_insert(event.connection, Transcript {})
+  match (event.side, event.kind) {
+    (:server, :received(bytes, _)) => transcript.unread.extend(bytes)
+    (:server, :sent(bytes)) => transcript.sent.extend(bytes)
+    (:client, :reset | :closed) => transcript.has_ended = true
+    else => {}
+  }
+
+  while test_peers.read_line(edit @transcripts[event.connection].unread) is some(line) {
+    reply = @answer(event.connection, line.utf8_lossy(), recording)
+    @transcripts[event.connection].expected.add(reply)
+  }
+}
+
+fn lines_of(sync: ModelSync) -> Text {
+  var lines = ""
+  for number, block in sync.blocks {
+    lines.add("block {number}")
+    for at, parameter in block.parameters {
+      lines.add(" {field_names[at]}={parameter.value}{if parameter.is_safe { "*" } else { "" }}")
+    }
+
+    lines.add("\n")
+  }
+
+  "{lines}sync {sync.number}\n"
+}
+
+fn without_key(sent: Str) -> Text {
+  (start, rest) = sent.cut_text(" key ")
+  key_and_rest = rest else return sent
+  "{start} key {key_and_rest[min(32, key_and_rest.size)..]}"
+}
+
+// Expects that the server sent each connection just what the model says, and all of it unless the
+// client hung up. Returns the model as the recording leaves it.
+pub fn judge(recording: Recording) -> Model {
+  var referee = Referee {}, watched = 0
+  for round_end in recording.round_ends {
+    for event in recording.traffic[watched..round_end] { referee.watch(event, recording) }
+    watched = round_end
+    for connection, sync in referee.model.end_round() {
+      referee.transcripts[connection].expected.add(lines_of(sync))
+    }
+  }
+
+  for connection, transcript in referee.transcripts {
+    sent = without_key(transcript.sent.utf8_lossy())
+    if transcript.has_ended {
+      expect sent == transcript.expected.first_bytes(sent.size)
+      _ = referee.model.followers.swap_remove(connection)
+    } else {
+      expect sent == transcript.expected
+    }
+  }
+
+  referee.model
+}
