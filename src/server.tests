@@ -1,5 +1,6 @@
 // Scripted tablets and an engineer against the real event loop, on a simulated network.
 import fake_net
+import random
 import sim
 import system { FakeDisk, FakeEnv }
 import test_peers { PeerEvent, Step, with_peers }
@@ -11,8 +12,13 @@ import ./referee { Recording, token_of }
 import ./tablet { Tablet }
 
 const port = 8090
-const roles: List<Text> = ["engineer", "mix1"]
+const roles: List<Text> = ["engineer", "mix1", "mix32"]
 const tokens_setting = roles.map(role => "{role}:{token_of(role)}").join(",")
+
+// The drummer is on the last mix, and the other tablets share the first.
+fn mix_of(tablet: Str) -> Int {
+  if tablet == "drummer" { 32 } else { 1 }
+}
 
 // What the test can see at each step: the tablets, and the hub as the last round left it.
 type Stage {
@@ -67,7 +73,7 @@ fn Stage.tablets_in_step(self) -> List<Text> {
 }
 
 fn Stage.all_match(self) -> Bool {
-  @tablets_in_step().all(name => matches(@tablets[name], @hub.desk.mixes[0]))
+  @tablets_in_step().all(name => matches(@tablets[name], @hub.desk.mixes[mix_of(name) - 1]))
 }
 
 fn matches(tablet: Tablet, mix: Mix) -> Bool {
@@ -98,7 +104,7 @@ fn act(peer: Str, action: Action) -> List<Step> {
   match action {
     :connect => {
       Venue.disconnect(peer)
-      token = token_of(if peer == "engineer" { "engineer" } else { "mix1" })
+      token = token_of(if peer == "engineer" { "engineer" } else { "mix{mix_of(peer)}" })
       [Step { action: :dial(port) }, test_peers.send(0, "hello {token}\n")]
     }
     :drop => {
@@ -225,17 +231,25 @@ test "an edit that races a recall only outlasts it if it was made on the recalle
 // Few blocks and values, and short pauses, so that the peers' actions overlap.
 type Small = Int where 0 <= it < 3
 type Pause = Int where 1 <= it <= 100
-type TabletMove = move_fader(Small, Small) | drop_out | reconnect
+type Control { number: Small, field: Field }
+type TabletMove = adjust(Control, Small) | read(Control) | drop_out | reconnect
+type Performer = singer | drummer
 
 type EngineerMove =
-  | move_fader(Small, Small)
-  | safe(Small)
-  | unsafe(Small)
+  | adjust(Performer, Control, Small)
+  | safe(Performer, Control)
+  | unsafe(Performer, Control)
   | store(Small)
   | recall(Small)
 
 type TabletMoves = List<(Pause, TabletMove)> where it.size <= 20
 type EngineerMoves = List<(Pause, EngineerMove)> where it.size <= 20
+
+fn Control.words(self) -> Text { "{@number} {@field.name}" }
+
+fn Control.words_to_set(self, value: Small) -> Text {
+  "{@words()} {min(value, Int(@field.highest))}"
+}
 
 // It ends by connecting, if it had dropped out.
 fn tablet_script(peer: Str, moves: TabletMoves) -> Script {
@@ -245,13 +259,14 @@ fn tablet_script(peer: Str, moves: TabletMoves) -> Script {
       (
         pause,
         match move {
-          :move_fader(number, value) => :send("set {number} level {value}")
+          :adjust(control, value) => :send("set {control.words_to_set(value)}")
+          :read(control) => :send("get {control.words()}")
           :drop_out => :drop
           :reconnect => :connect
         },
       )
     )
-    if move is not :move_fader(_, _) { is_connected = move is :reconnect }
+    if move is :drop_out | :reconnect { is_connected = move is :reconnect }
   }
 
   if not is_connected { actions.push((100, :connect)) }
@@ -265,9 +280,10 @@ fn engineer_script(moves: EngineerMoves) -> Script {
       (
         pause,
         :send(match move {
-          :move_fader(number, value) => "set 1 {number} level {value}"
-          :safe(number) => "safe 1 {number} level"
-          :unsafe(number) => "unsafe 1 {number} level"
+          :adjust(performer, control, value) =>
+            "set {mix_of(performer.name)} {control.words_to_set(value)}"
+          :safe(performer, control) => "safe {mix_of(performer.name)} {control.words()}"
+          :unsafe(performer, control) => "unsafe {mix_of(performer.name)} {control.words()}"
           :store(scene) => "store {scene}"
           :recall(scene) => "recall {scene}"
         }),
@@ -278,28 +294,72 @@ fn engineer_script(moves: EngineerMoves) -> Script {
   Script { peer: "engineer", actions }
 }
 
+fn play_on_poor_wireless(
+  first: TabletMoves,
+  second: TabletMoves,
+  drummer: TabletMoves,
+  engineer: EngineerMoves,
+) {
+  fake_net.Network.set_faults(poor_wireless)
+  play([
+    tablet_script("first", first),
+    tablet_script("second", second),
+    tablet_script("drummer", drummer),
+    engineer_script(engineer),
+  ])
+
+  expect Venue.tablets_in_step().sorted() == ["drummer", "first", "second"]
+  expect Venue.tablet("engineer").replies == ["ready"] + List<Text>.filled(3 + engineer.size, "ok")
+}
+
 test "tablets that drop, reconnect and edit during recalls always match once they acknowledge" (
   first: TabletMoves,
   second: TabletMoves,
+  drummer: TabletMoves,
   engineer: EngineerMoves,
 ) {
-  simulate(only: [], () => {
-    fake_net.Network.set_faults(poor_wireless)
-    play([
-      tablet_script("first", first),
-      tablet_script("second", second),
-      engineer_script(engineer),
-    ])
-  })
+  simulate(only: [], () => play_on_poor_wireless(first, second, drummer, engineer))
+}
 
-  expect Venue.tablets_in_step().sorted() == ["first", "second"]
-  expect Venue.tablet("engineer").replies == ["ready"] + List<Text>.filled(3 + engineer.size, "ok")
-  for name in ["first", "second"] {
-    expect Venue.tablet(name).replies.all(reply => reply is "ok" | "refused stale")
+// Drawn moves seldom put an edit between a recall and its acknowledgment, and these often do.
+test "tablets that keep editing through a run of recalls are refused exactly when they're stale" {
+  var rng = random.new(each(0..20))
+  tablets = List.filled_by(
+    3,
+    _ => List.filled_by(20, _ => (any_pause(edit rng), busy_tablet_move(edit rng))),
+  )
+  engineer = List.filled_by(20, _ => (any_pause(edit rng), busy_engineer_move(edit rng)))
+  play_on_poor_wireless(tablets[0], tablets[1], tablets[2], engineer)
+
+  replies = ["first", "second", "drummer"].flat_map(name => Venue.tablet(name).replies)
+  expect replies.has("ok") and replies.has("refused stale")
+}
+
+fn any_pause(edit rng: random.Rng) -> Pause { rng.between(40, 100) }
+
+fn any_control(edit rng: random.Rng) -> Control {
+  Control { number: rng.below(2), field: Field.all[rng.below(6)] }
+}
+
+fn busy_tablet_move(edit rng: random.Rng) -> TabletMove {
+  match rng.below(20) {
+    0 => :reconnect
+    1..=3 => :read(any_control(edit rng))
+    else => :adjust(any_control(edit rng), rng.below(3))
   }
 }
 
-// The test above found this, when each mix had a fixed share of eight connections.
+fn busy_engineer_move(edit rng: random.Rng) -> EngineerMove {
+  performer = Performer.all[rng.below(2)]
+  match rng.below(10) {
+    0 => :store(rng.below(3))
+    1..=2 => :safe(performer, any_control(edit rng))
+    3..=4 => :adjust(performer, any_control(edit rng), rng.below(3))
+    else => :recall(rng.below(3))
+  }
+}
+
+// The drawn test found this, when each mix had a fixed share of eight connections.
 test "a tablet that reconnects in a burst doesn't displace another on its mix" {
   var moves = List<(Pause, TabletMove)>()
   for pause in [3, 3, 3, 5] { moves.push((pause, :drop_out)) }
