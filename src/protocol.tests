@@ -30,3 +30,42 @@ test "a report has each block once, with a digest of 16 hex digits" {
   expect parse_tablet_request("have {bad}") fails Refusal.bad_report
   expect parse_tablet_request("have 65:0000000000000001") fails Refusal.no_such_block
 }
+
+expect parse_tablet_request(
+  each("ack", "ack x", "ack -1", "get 1", "get 2 1 pan")
+) fails UnknownCommand {}
+
+// The ranges are README.md's.
+test "each field takes the values in its range, and no others" {
+  (name, lowest, highest) = each(
+    ("level", -900, 100),
+    ("pan", -100, 100),
+    ("mute", 0, 1),
+    ("low", -150, 150),
+    ("mid", -150, 150),
+    ("high", -150, 150),
+  )
+  inside = each(lowest, highest)
+  expect parse_tablet_request("set 0 {name} {inside}") is :set(0, change)
+    and change.field.name == name
+    and change.value == inside
+  expect parse_tablet_request(
+    "set 0 {name} {each(lowest - 1, highest + 1)}"
+  ) fails Refusal.bad_value
+}
+
+test "a request names the mix, block, field and value that were sent" (
+  mix: MixIndex,
+  number: BlockNumber,
+  change: Edit,
+) {
+  field = change.field
+  control = "{number} {field.name}"
+  expect parse_engineer_request("set {mix + 1} {control} {change.value}")
+    == :set(mix, number, change)
+  expect parse_engineer_request("safe {mix + 1} {control}") == :mark(mix, number, field, true)
+  expect parse_engineer_request("unsafe {mix + 1} {control}") == :mark(mix, number, field, false)
+  expect parse_engineer_request("show {mix + 1} {number}") == :show(mix, number)
+  expect parse_tablet_request("set {control} {change.value}") == :set(number, change)
+  expect parse_tablet_request("get {control}") == :get(number, field)
+}
