@@ -125,6 +125,47 @@ test "a confirmed change survives a power failure" {
   })
 }
 
+test "nobody hears of a change until it's on disk" {
+  with_server(() => {
+    connect_in_step("tablet", "singer")
+    set_disk_fault(:slow(3s))
+    (sender, line) = each(("ann", "set 1 1 level -30\n"), ("tablet", "set 1 level -30\n"))
+    expect send(sender, line) == "" and receive("tablet") == ""
+
+    set_disk_fault(:ok)
+    wait(10s)
+    sync = "block 1 level=-30 pan=0 mute=0 low=0 mid=0 high=0\nsync 2\n"
+    expect receive("ann") + receive("tablet") == "ok\n" + sync
+    cut_power_and_restart()
+    expect send("after", "show 1 1\n").contains("level=-30")
+  })
+}
+
+test "a change that's undone is saved too" {
+  with_server(() => {
+    for level in [-30, -900] { expect send("ann", "set 1 1 level {level}\n") == "ok\n" }
+    cut_power_and_restart()
+    expect send("after", "show 1 1\n").contains("level=-900")
+  })
+}
+
+test "a failed save is logged, and tried again within a second" {
+  with_server(() => {
+    since = checkpoint()
+    set_disk_fault(:full)
+    expect send("ann", "set 1 1 level -30\n") == "ok\n"
+    wait(5s)
+    expect since.log_lines().count(line => line.contains("the mixes aren't being saved")) == 1
+    expect not since.was_logged("the mixes are being saved again")
+
+    set_disk_fault(:ok)
+    wait(1100ms)
+    expect since.was_logged("the mixes are being saved again")
+    cut_power_and_restart()
+    expect send("after", "show 1 1\n").contains("level=-30")
+  })
+}
+
 test "mixing carries on while the disk fails, and is saved once it works" {
   with_server(() => {
     set_disk_fault(each(:full, :error))
@@ -390,10 +431,11 @@ test "a tablet's dead connections displace nobody while there's room" {
 
 test "a client that's silent for five minutes is dropped, unless it pings" {
   with_server(() => {
-    wait(4m)
+    wait(4m + 55s)
     expect send("ann", "ping\n") == "pong\n"
-    wait(2m)
+    wait(10s)
     expect write_bytes("bo", "", 1s).is_closed()
+    wait(2m)
     expect send("ann", "ping\n") == "pong\n"
   })
 }
@@ -490,6 +532,17 @@ test "the 769th connection resets the longest silent of the largest crowd, and n
     expect crowd.map(socket => read_waiting(socket))
       == List.filled_by(766, at => if at == 1 { none } else { some(0) })
     for name in ["ann", "bo"] { expect send(name, "ping\n") == "pong\n" }
+  })
+}
+
+test "a client that has finished sending gets its replies, and is then closed" {
+  with_server(() => {
+    socket = dial("singer")
+    socket.add("ping\n")
+    Net.shutdown(socket)
+    started = Clock.monotonic()
+    expect socket.next() == "pong\n" and socket.next() is none
+    expect Clock.monotonic() - started < 1s
   })
 }
 
