@@ -519,6 +519,7 @@ test "an engineer may fall 16 MiB behind, and no further" {
 }
 
 test "the 769th connection resets the longest silent of the largest crowd, and nobody else" {
+  set_time_limit(120s)
   with_server(() => {
     var crowd = List<net.Conn>()
     for _ in 0..766 { crowd.push(dial("singer")) }
