@@ -3,7 +3,7 @@
 part promises
 
 import ./block { Block, Edit, Field, is_recalled, match_apart_from_safe }
-import ./desk { block_count, BlockNumber, Desk, differ_only_in, is_edited, MixIndex }
+import ./desk { block_count, BlockNumber, Desk, differ_only_in, is_edited, Mix, MixIndex }
 import ./digest { digest_of, SessionKey }
 import ./refusal { Refusal }
 import ./session { Digests, Session, Sync }

@@ -102,22 +102,67 @@ pub fn a_sync_brings_a_tablet_into_step(
 
   claim result
 
-  if hub.start_syncs().first_where(it => it.0 == tablet) is some((_, sync)) {
-    for number in 0..block_count {
-      if sync.blocks[number] is some(block) { held[number] = block }
-    }
+  spec was = hub.sessions[tablet]
+  spec mix = hub.desk.mixes[was.mix]
+  syncs = hub.start_syncs()
+  spec waiting = hub.sessions[tablet]
+  prove was.ends_round_as(waiting, mix)
+  prove waiting.is_same_tablet_as(was) and waiting.acknowledged == was.acknowledged
+  prove tells_the_truth(waiting, held)
 
+  if syncs.first_where(it => it.0 == tablet) is some((_, sync)) {
+    prove waiting.is_waiting_on(sync, mix)
+    store_sync(edit held, sync)
+    proof a_stored_sync_fills_every_gap(waiting, mix, old held, sync, held)
     hub.acknowledge(tablet, sync.number) catch _ { return proof_only(false) }
+    prove every number: BlockNumber { hub.sessions[tablet].holds(mix, number) }
+    prove has_the_digests_of(was.key, held, mix)
+  } else {
+    prove syncs.count(it => it.0 == tablet) == 0
+    prove not was.is_due(mix)
+    prove every number: BlockNumber { waiting.holds(mix, number) }
+    prove has_the_digests_of(was.key, held, mix)
   }
 
   session = hub.sessions[tablet]
   proof_only(
-    tells_the_truth(session, held) and every number: BlockNumber {
-      held[number] is some(block)
-        and digest_of(session.key, block)
-          == digest_of(session.key, hub.desk.block(session.mix, number))
-    }
+    tells_the_truth(session, held)
+      and has_the_digests_of(session.key, held, hub.desk.mixes[session.mix])
   )
+}
+
+// What README.md asks of a tablet that's sent a sync.
+fn store_sync(edit held: [Block?; block_count], sync: Sync) {
+  claim is_stored(old held, sync, held)
+
+  for number in 0..block_count {
+    if sync.blocks[number] is some(block) { held[number] = block }
+  }
+}
+
+spec fn is_stored(before: [Block?; block_count], sync: Sync, after: [Block?; block_count]) -> Bool {
+  every number: BlockNumber {
+    after[number] == if sync.blocks[number] is none { before[number] } else { sync.blocks[number] }
+  }
+}
+
+proof fn a_stored_sync_fills_every_gap(
+  session: Session,
+  mix: Mix,
+  before: [Block?; block_count],
+  sync: Sync,
+  after: [Block?; block_count],
+) {
+  require tells_the_truth(session, before), session.is_waiting_on(sync, mix)
+  require is_stored(before, sync, after)
+
+  claim has_the_digests_of(session.key, after, mix)
+}
+
+pub spec fn has_the_digests_of(key: SessionKey, held: [Block?; block_count], mix: Mix) -> Bool {
+  every number: BlockNumber {
+    held[number] is some(block) and digest_of(key, block) == digest_of(key, mix.blocks[number])
+  }
 }
 
 pub spec fn tells_the_truth(session: Session, held: [Block?; block_count]) -> Bool {
@@ -153,9 +198,18 @@ pub fn a_recalled_block_is_locked_until_received(
     hub.acknowledge(tablet, sync_number) catch _ {}
   }
 
-  if round_ends { _ = hub.start_syncs() }
+  spec was = hub.sessions[tablet]
+  spec mix = recalled.mixes[was.mix]
+  prove was.last_recall is :unsent
+  if round_ends {
+    _ = hub.start_syncs()
+    prove was.ends_round_as(hub.sessions[tablet], mix)
+    proof a_recall_is_only_received_whole(was, hub.sessions[tablet], mix, number)
+  }
 
   session = hub.sessions[tablet]
+  prove hub.desk == recalled and session.mix == was.mix
+  prove session.last_recall is not :received or session.holds(mix, number)
   is_lacking =
     session.acknowledged[number] != digest_of(session.key, recalled.block(session.mix, number))
   hub.edit_from_tablet(tablet, number, change) catch _ {
@@ -163,6 +217,18 @@ pub fn a_recalled_block_is_locked_until_received(
   }
 
   not is_lacking
+}
+
+proof fn a_recall_is_only_received_whole(
+  was: Session,
+  now: Session,
+  mix: Mix,
+  number: BlockNumber,
+) {
+  require was.last_recall is :unsent, was.ends_round_as(now, mix)
+
+  claim now.is_same_tablet_as(was)
+  claim now.last_recall is not :received or now.holds(mix, number)
 }
 
 // A recall doesn't lock a performer out: the next sync that it acknowledges frees every block, even
@@ -180,10 +246,27 @@ pub fn acknowledging_a_recall_unlocks_every_block(
   claim result
 
   hub.recall(scene)
-  if hub.start_syncs().first_where(it => it.0 == tablet) is some((_, sync)) {
+  spec was = hub.sessions[tablet]
+  spec mix = hub.desk.mixes[was.mix]
+  prove was.phase is :reported | :idle
+  syncs = hub.start_syncs()
+  spec waiting = hub.sessions[tablet]
+  prove was.ends_round_as(waiting, mix)
+
+  if syncs.first_where(it => it.0 == tablet) is some((_, sync)) {
+    prove syncs.count(it => it.0 == tablet) > 0
+    prove was.is_due(mix)
+    prove waiting.is_waiting_on(sync, hub.desk.mixes[waiting.mix])
+    prove waiting.phase is :awaiting_ack(_) and waiting.sync_number == sync.number
+    prove waiting.last_recall is :sent
     hub.acknowledge(tablet, sync.number) catch _ { return false }
+  } else {
+    prove syncs.count(it => it.0 == tablet) == 0
+    prove not was.is_due(mix)
+    prove waiting.last_recall is :received
   }
 
+  prove hub.sessions.has(tablet) and hub.sessions[tablet].last_recall is :received
   hub.set(hub.sessions[tablet].mix, number, later_change)
   hub.edit_from_tablet(tablet, number, change) catch _ { return false }
   true
