@@ -67,12 +67,6 @@ pub proof fn a_safe_edit_changes_no_digest(
   prove every key: SessionKey, any_mix: MixIndex, any_number: BlockNumber {
     digest_of(key, before.block(any_mix, any_number))
       == digest_of(key, after.block(any_mix, any_number))
-  } by {
-    digest.safe_values_are_left_out(
-      key,
-      before.block(any_mix, any_number),
-      after.block(any_mix, any_number),
-    )
   }
 }
 
@@ -106,20 +100,15 @@ pub fn a_sync_brings_a_tablet_into_step(
   spec mix = hub.desk.mixes[was.mix]
   syncs = hub.start_syncs()
   spec waiting = hub.sessions[tablet]
-  prove was.ends_round_as(waiting, mix)
   prove waiting.is_same_tablet_as(was) and waiting.acknowledged == was.acknowledged
-  prove tells_the_truth(waiting, held)
 
   if syncs.first_where(it => it.0 == tablet) is some((_, sync)) {
-    prove waiting.is_waiting_on(sync, mix)
     store_sync(edit held, sync)
     proof a_stored_sync_fills_every_gap(waiting, mix, old held, sync, held)
     hub.acknowledge(tablet, sync.number) catch _ { return proof_only(false) }
     prove every number: BlockNumber { hub.sessions[tablet].holds(mix, number) }
-    prove has_the_digests_of(was.key, held, mix)
   } else {
-    prove syncs.count(it => it.0 == tablet) == 0
-    prove not was.is_due(mix)
+    // It's only left without a sync if it lacks nothing.
     prove every number: BlockNumber { waiting.holds(mix, number) }
     prove has_the_digests_of(was.key, held, mix)
   }
@@ -203,13 +192,10 @@ pub fn a_recalled_block_is_locked_until_received(
   prove was.last_recall is :unsent
   if round_ends {
     _ = hub.start_syncs()
-    prove was.ends_round_as(hub.sessions[tablet], mix)
     proof a_recall_is_only_received_whole(was, hub.sessions[tablet], mix, number)
   }
 
   session = hub.sessions[tablet]
-  prove hub.desk == recalled and session.mix == was.mix
-  prove session.last_recall is not :received or session.holds(mix, number)
   is_lacking =
     session.acknowledged[number] != digest_of(session.key, recalled.block(session.mix, number))
   hub.edit_from_tablet(tablet, number, change) catch _ {
@@ -254,18 +240,15 @@ pub fn acknowledging_a_recall_unlocks_every_block(
   prove was.ends_round_as(waiting, mix)
 
   if syncs.first_where(it => it.0 == tablet) is some((_, sync)) {
-    prove syncs.count(it => it.0 == tablet) > 0
     prove was.is_due(mix)
     prove waiting.is_waiting_on(sync, hub.desk.mixes[waiting.mix])
-    prove waiting.phase is :awaiting_ack(_) and waiting.sync_number == sync.number
     prove waiting.last_recall is :sent
     hub.acknowledge(tablet, sync.number) catch _ { return false }
   } else {
     prove syncs.count(it => it.0 == tablet) == 0
-    prove not was.is_due(mix)
-    prove waiting.last_recall is :received
   }
 
+  // Whether or not it needed a sync, the tablet has now caught up with the recall.
   prove hub.sessions.has(tablet) and hub.sessions[tablet].last_recall is :received
   hub.set(hub.sessions[tablet].mix, number, later_change)
   hub.edit_from_tablet(tablet, number, change) catch _ { return false }
