@@ -34,5 +34,7 @@
   before it succeeds loses those changes.
 - There's room for 768 connections. One more resets the longest silent connection of whoever has
   the most: one mix, the engineers, or the clients that haven't signed in.
+- A connection only counts as silent for five minutes if no byte has moved either way, so a sync
+  starts that time again. In a full server, silence is counted from the client's last whole line.
 - A client is reset if it reads nothing of what's waiting for 30 seconds, or falls 256 KiB behind
   (16 MiB for an engineer).

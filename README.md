@@ -106,26 +106,60 @@ big-endian signed 16-bit number. With the key `000102030405060708090a0b0c0d0e0f`
 
 ## What's proved
 
+The proofs are about the rules of the console and its tablets' sessions, for any number of tablets.
+They stop short of parsing a line and passing it to its rule, of the network and of the disk. Some
+assume that library code, such as the store, works as its authors say.
+
+**Edits and recalls**
+- An edit changes the value of one field, and a mark changes the mark of one field. Nothing else on
+  the console changes.
 - A recall leaves every mark and every recall-safe value alone, and sets every other field from the
-  scene.
-- Changing a recall-safe field doesn't change its block's digest. The bytes that are digested cover
-  every other value and every mark, so any other change does, unless SipHash collides.
+  scene. Storing that scene and finding it again are only tested.
+
+**Syncs**
+- Changing a recall-safe field changes no digest and starts no sync, whether an engineer or a tablet
+  does it. The bytes that are digested cover every other value and every mark, so any other change
+  does change the block's digest, unless SipHash collides.
 - A sync has exactly the blocks whose digests differ from those that the tablet last acknowledged.
-- Once a tablet acknowledges a sync, its acknowledged digests are those of its whole mix as of that
-  sync, and it's only left without another while they're all still the console's.
+- Whenever syncs are made, there's one for each tablet that has just reported, and for each that
+  differs from its mix and has none on its way. There's none for any other. Sending them is only
+  tested.
+- A tablet that stores a sync and acknowledges it holds every block of its mix, with the digest that
+  the console's had when the sync was made. So the two are equal in every field that isn't
+  recall-safe, unless SipHash collides. This takes the tablet's word for what it held before.
+
+**Stale edits**
 - After a recall, a tablet's edit is refused, and changes nothing, unless the tablet has
   acknowledged the console's digest for that block or has caught up since. Acknowledging an earlier
-  sync doesn't count as catching up.
-- A tablet's edit only changes its own session's mix.
-- The server's own code only panics at the few calls of `panic` that state an assumption, or if a
-  64-bit counter runs out.
+  sync doesn't count as catching up, and nor does being sent the next.
+- Any other edit is accepted. Acknowledging the sync that's made after a recall unlocks every block,
+  even one that has been edited again since.
+
+**Clients**
+- No line from a performer changes another mix, and no line from a client that hasn't signed in
+  changes any. That a token gets the right role is only tested.
+- A tablet's session follows the mix of its role, and the value that's looked up for a `get` comes
+  from there. That this value is the one in the reply is only tested.
+- The server has a session for each signed-in tablet that it's still reading from, and no others.
+  Noticing that a connection has ended is only tested.
+- Given when each client was last heard, the one that's picked to leave a full server is the longest
+  silent of the largest crowd. Keeping those times and resetting that client are only tested.
+- The server's own code only panics if a 64-bit counter runs out, or at four calls of `panic`. Each
+  of those states an assumption, which is checked at run time.
 
 ## What's only tested
 
-- That each line is parsed rightly and reaches the right rule, that a token gets the right mix, and
-  that syncs are written out faithfully. Simulated tablets drop, reconnect and race edits against
-  recalls, and at every step each one that has acknowledged its sync is compared with the console.
-- That a digest is computed as described, against a digest from another implementation.
-- That the rules above work together, against a plain model.
-- That confirmed changes survive a power failure, and that mixing goes on while the disk fails.
-- The limits on connections and scenes, with 256 tablets on real sockets.
+- That each line is parsed rightly and reaches the right rule, and that replies and syncs are
+  written out faithfully. Simulated tablets on two mixes drop, reconnect and race edits against
+  recalls. At every step, each one that has acknowledged its sync is compared with the console.
+  Afterward, every line that the server sent is compared with a plain model's.
+- That the rules work together over hundreds of steps, against the same model, with three tablets,
+  any two mixes and every field.
+- That a digest is computed as described, against a digest from another implementation, and that
+  each session has its own key.
+- That each of the 32 performers' tokens reads and changes its own mix alone, that a wrong token
+  gets the same answer however close it is, and that no token is logged.
+- That nobody hears of a change before it's on a working disk, that confirmed changes survive a
+  power failure, and that mixing goes on while the disk fails.
+- The limits on connections, silence, unread replies and scenes, each from both sides. A script
+  also runs 256 tablets on real sockets.
