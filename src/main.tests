@@ -399,6 +399,34 @@ test "acknowledging a sync from before a recall doesn't unlock the block" {
   })
 }
 
+test "a fader that's still moving doesn't undo a recall of the values that it started from" {
+  with_server(() => {
+    expect send("ann", "store flat\n") == "ok\n"
+    connect_in_step("tablet", "singer")
+    expect send("tablet", "set 7 pan 5\n").ends_with("sync 2\n")
+    expect send("ann", "recall flat\n") == "ok\n"
+    expect send("tablet", "set 7 pan 6\n") == "refused stale\n"
+
+    expect send("tablet", "ack 2\n")
+      == "block 7 level=-900 pan=0 mute=0 low=0 mid=0 high=0\nsync 3\n"
+    expect send("tablet", "ack 3\nset 7 pan 1\n").starts_with("ok\n")
+  })
+}
+
+test "a block stays locked when a second recall takes back the first" {
+  with_server(() => {
+    expect send("ann", "set 1 7 level 0\nstore loud\nset 1 7 level -900\nstore flat\n")
+      == "ok\n".repeat(4)
+    connect_in_step("tablet", "singer")
+    expect send("ann", "recall loud\n") == "ok\n"
+    expect receive("tablet") == "block 7 level=0 pan=0 mute=0 low=0 mid=0 high=0\nsync 2\n"
+    expect send("ann", "recall flat\n") == "ok\n"
+
+    expect send("tablet", "set 7 level 10\n") == "refused stale\n"
+    expect send("tablet", "set 8 pan 1\n") == "ok\n"  // Neither recall changed this block.
+  })
+}
+
 test "a tablet that has just connected can only edit the blocks that it reported rightly" {
   with_server(() => {
     expect send("ann", "set 1 7 pan 5\n") == "ok\n"
