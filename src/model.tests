@@ -66,10 +66,19 @@ fn Follower.lacks(self, console: Desk, number: Int) -> Bool {
   held.get(number) != view(console.mixes[@mix].blocks[number])
 }
 
+// What the tablet may be showing for a block, since nobody knows how much of a sync has reached it.
+fn Follower.possible_views(self, number: Int) -> List<View?> {
+  var views: List<View?> = [@held?.get(number)]
+  if @on_its_way?.blocks.get(number) is some(block) { views.push(view(block)) }
+  views
+}
+
 // Returns false if the edit is refused as stale.
 pub fn Model.edit_from_tablet(edit self, tablet: Int, number: Int, field: Int, value: i16) -> Bool {
   follower = @followers[tablet]
-  if follower.recalls_received < @recalls and follower.lacks(@console, number) { return false }
+  current = view(@console.mixes[follower.mix].blocks[number])
+  may_be_behind = follower.possible_views(number).any(it => it != current)
+  if follower.recalls_received < @recalls and may_be_behind { return false }
   @set(Place { mix: follower.mix, number, field }, value)
   true
 }

@@ -166,6 +166,30 @@ pub spec fn tells_the_truth(session: Session, held: [Block?; block_count]) -> Bo
 
 // ## An edit is never applied to stale values
 
+// Until a tablet has caught up with a recall, an edit is only accepted if it was made on the
+// console's values, whether or not the tablet had stored the sync that's on its way.
+pub fn an_accepted_edit_was_made_on_the_consoles_values(
+  edit hub: Hub,
+  tablet: ClientId,
+  has_stored_its_sync: Bool,
+  number: BlockNumber,
+  change: Edit,
+) -> Bool fails nothing {
+  require hub.sessions.get(tablet) is some(session) and session.last_recall is not :received
+
+  claim result
+
+  var sender = copy hub.sessions[tablet]
+  if has_stored_its_sync {
+    sender.acknowledge(sender.sync_number) catch _ {}
+  }
+
+  on_the_console = digest_of(sender.key, hub.desk.block(sender.mix, number))
+
+  hub.edit_from_tablet(tablet, number, change) catch _ { return true }
+  sender.acknowledged[number] == on_the_console
+}
+
 // Whatever was on its way at the recall, neither acknowledging that nor being sent the next sync
 // lets a tablet edit a block that it still lacks.
 pub fn a_recalled_block_is_locked_until_received(
