@@ -3,7 +3,7 @@
 ## Open questions about the spec
 - **Can a tablet edit a block that a recall didn't change?** Such a block is never sent again, so
   to wait for it would lock it for good. The edit is accepted if the tablet has acknowledged what
-  the console now holds in that block.
+  the console now holds in that block, and the block isn't in a sync that's on its way.
 - **Can a tablet edit a recall-safe field in a block that it's still waiting for?** The spec refuses
   edits by the block, so that's refused too, until the tablet acknowledges the sync.
 - **How does a tablet learn that someone else changed a recall-safe field?** That mustn't cause a

@@ -129,9 +129,11 @@ assume that library code, such as the store, works as its authors say.
   recall-safe, unless SipHash collides. This takes the tablet's word for what it held before.
 
 **Stale edits**
-- After a recall, a tablet's edit is refused, and changes nothing, unless the tablet has
-  acknowledged the console's digest for that block or has caught up since. Acknowledging an earlier
-  sync doesn't count as catching up, and nor does being sent the next.
+- After a recall, a tablet's edit is refused, and changes nothing, unless the tablet has caught up
+  since, or has acknowledged the console's digest for that block and is being sent no other.
+  Acknowledging an earlier sync doesn't count as catching up, and nor does being sent the next.
+- So until it catches up, an edit that's accepted was made on a block with the console's digest,
+  whether or not the tablet had stored the sync that's on its way.
 - Any other edit is accepted. Acknowledging the sync that's made after a recall unlocks every block,
   even one that has been edited again since.
 

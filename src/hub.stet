@@ -123,10 +123,8 @@ pub fn Hub.edit_from_tablet(edit self, tablet: ClientId, number: BlockNumber, ch
   require @sessions.has(tablet)
 
   spec sender = old @sessions[tablet]
-  spec block_before = (old @desk).block(sender.mix, number)
-  claim succeeds
-    == (sender.last_recall is :received
-      or sender.acknowledged[number] == digest_of(sender.key, block_before))
+  spec current = digest_of(sender.key, (old @desk).block(sender.mix, number))
+  claim succeeds == (sender.last_recall is :received or sender.is_settled_on(number, current))
   claim if fails { identical(self, old self) }
   claim if succeeds { is_edited(old @desk, sender.mix, number, change, @desk) }
   claim identical(@sessions, old @sessions)

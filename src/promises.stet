@@ -191,7 +191,7 @@ pub fn an_accepted_edit_was_made_on_the_consoles_values(
 }
 
 // Whatever was on its way at the recall, neither acknowledging that nor being sent the next sync
-// lets a tablet edit a block that it still lacks.
+// lets a tablet edit a block that it still lacks, or that's on its way to it.
 pub fn a_recalled_block_is_locked_until_received(
   edit hub: Hub,
   scene: Desk,
@@ -222,11 +222,13 @@ pub fn a_recalled_block_is_locked_until_received(
   session = hub.sessions[tablet]
   is_lacking =
     session.acknowledged[number] != digest_of(session.key, recalled.block(session.mix, number))
+  is_on_its_way =
+    session.phase is :awaiting_ack(sent) and sent[number] != session.acknowledged[number]
   hub.edit_from_tablet(tablet, number, change) catch _ {
-    return is_lacking and hub.desk == recalled
+    return (is_lacking or is_on_its_way) and hub.desk == recalled
   }
 
-  not is_lacking
+  not is_lacking and not is_on_its_way
 }
 
 proof fn a_recall_is_only_received_whole(

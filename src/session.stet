@@ -45,9 +45,20 @@ pub fn Session.holds(self, mix: Mix, number: BlockNumber) -> Bool {
   @acknowledged[number] == digest_of(@key, mix.blocks[number])
 }
 
-// A block that only differs by edits isn't stale, or a fader couldn't be moved twice in a row.
+// The tablet has acknowledged this digest for the block, and no other is on its way.
+pub spec fn Session.is_settled_on(self, number: BlockNumber, digest: Digest) -> Bool {
+  @acknowledged[number] == digest and if @phase is :awaiting_ack(sent) { sent[number] == digest }
+}
+
+// Whether this block is in a sync that the tablet has yet to acknowledge.
+fn Session.is_being_sent(self, number: BlockNumber) -> Bool {
+  @phase is :awaiting_ack(sent) and sent[number] != @acknowledged[number]
+}
+
+// Once the tablet has caught up with the latest recall, no block is stale, or a fader couldn't be
+// moved twice in a row. Until then, it may only edit a block that it has no need to receive.
 pub fn Session.is_stale(self, mix: Mix, number: BlockNumber) -> Bool {
-  @last_recall is not :received and not @holds(mix, number)
+  @last_recall is not :received and (not @holds(mix, number) or @is_being_sent(number))
 }
 
 pub fn Session.note_recall(edit self) { @last_recall = :unsent }
