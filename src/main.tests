@@ -92,6 +92,21 @@ test "a line that isn't a command closes the connection, and the lines after it 
   })
 }
 
+test "a line that isn't UTF-8 isn't a command, so it can't be taken for another scene's name" {
+  with_server(() => {
+    // A decoder that carries on past a bad byte puts this character in its place.
+    name = "caf\u{fffd}"
+    expect send("ann", "set 1 1 pan 5\nstore {name}\nset 1 1 pan 0\n") == "ok\n".repeat(3)
+
+    latin1_e_acute: [u8; 1] = [0xe9]
+    line = concat([each("store", "recall", "delete"), " caf", latin1_e_acute, "\n"])
+    reply = write_bytes("ann", line, 1s)
+    expect reply.bytes() == "bye unknown_command\n" and reply.is_closed()
+    expect send("bo", "show 1 1\n").contains("pan=0")
+    expect send("bo", "recall {name}\nshow 1 1\n").contains("pan=5")
+  })
+}
+
 test "a line that's too long closes the connection" {
   with_server(() => {
     expect send("ann", "set 1 1 level 0".pad_end(2047) + "\n") == "ok\n"
