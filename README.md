@@ -46,8 +46,8 @@ inputs. A block has these fields, in this order, and `*` after a value marks it 
 
 ## The protocol
 
-A request is a line of up to 2,048 bytes, and the first is `hello TOKEN`. Anyone who is signed in
-may send `ping`, which gets `pong`. A connection that's silent for five minutes is closed.
+A request is a line of up to 2,048 bytes of UTF-8, and the first is `hello TOKEN`. Anyone who is
+signed in may send `ping`, which gets `pong`. A connection that's silent for five minutes is closed.
 
 `refused REASON` means that nothing changed. The reason is `stale`, `no_such_mix`, `no_such_block`,
 `no_such_field`, `no_such_scene`, `bad_value`, `bad_name`, `bad_report`, `too_many_scenes` or

@@ -132,7 +132,7 @@ fn Server.receive(edit self, id: ClientId, take bytes: List<u8>) {
     }
 
     if not has_line { return }
-    line = reader.line().utf8_lossy()
+    line: Text = reader.line().utf8() else return @dismiss(id, "unknown_command")
     client.last_heard = Clock.monotonic()
     @handle_line(id, client.role, line)
   }
