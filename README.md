@@ -107,8 +107,8 @@ big-endian signed 16-bit number. With the key `000102030405060708090a0b0c0d0e0f`
 ## What's proved
 
 The proofs are about the rules of the console and its tablets' sessions, for any number of tablets.
-They stop short of parsing a line and passing it to its rule, of the network and of the disk. Some
-assume that library code, such as the store, works as its authors say.
+Unless they speak of a line, they stop short of parsing one and passing it to its rule. None covers
+the network or the disk. Some assume that library code, such as the store, works as its authors say.
 
 **Edits and recalls**
 - An edit changes the value of one field, and a mark changes the mark of one field. Nothing else on
@@ -134,6 +134,7 @@ assume that library code, such as the store, works as its authors say.
   Acknowledging an earlier sync doesn't count as catching up, and nor does being sent the next.
 - So until it catches up, an edit that's accepted was made on a block with the console's digest,
   whether or not the tablet had stored the sync that's on its way.
+- No line from a tablet, however it's parsed, changes a block for which its edit would be refused.
 - Any other edit is accepted. Acknowledging the sync that's made after a recall unlocks every block,
   even one that has been edited again since.
 

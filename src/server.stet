@@ -8,12 +8,12 @@ import tasks
 import server/config { Tokens }
 import ./access { Role }
 import ./crowding { Occupant }
-import ./desk { Desk, MixIndex }
+import ./desk { BlockNumber, Desk, MixIndex }
 import ./digest
 import ./hub { ClientId, Hub }
 import ./protocol { EngineerRequest, TabletRequest, UnknownCommand }
 import ./refusal { Refusal }
-import ./session { OutOfTurn }
+import ./session { OutOfTurn, Session }
 import ./show { Autosave }
 
 const limits = conns.Limits {
@@ -55,6 +55,15 @@ spec fn followed_mix(listed: Client?) -> MixIndex? {
 spec fn stays_within(role: Role, before: Desk, after: Desk) -> Bool {
   every mix: MixIndex {
     role is :engineer or role == :performer(mix) or after.mixes[mix] == before.mixes[mix]
+  }
+}
+
+// Until a tablet has caught up with a recall, it may change no block that it has yet to receive.
+spec fn spares_stale_blocks(sender: Session, before: Desk, after: Desk) -> Bool {
+  sender.last_recall is :received or every number: BlockNumber {
+    was = before.block(sender.mix, number)
+    sender.is_settled_on(number, digest.digest_of(sender.key, was))
+      or after.block(sender.mix, number) == was
   }
 }
 
@@ -144,6 +153,9 @@ fn Server.handle_line(edit self, id: ClientId, role: Role, line: Str) {
     and client.role == role
 
   claim stays_within(role, old @hub.desk, @hub.desk)
+  claim if (old @hub.sessions).get(id) is some(sender) {
+    spares_stale_blocks(sender, old @hub.desk, @hub.desk)
+  }
 
   {
     match role {
