@@ -66,7 +66,7 @@ pub fn Session.note_recall(edit self) { @last_recall = :unsent }
 // A report counts as the tablet's first acknowledgment.
 pub fn Session.report(edit self, held: Digests) fails OutOfTurn {
   claim succeeds == (old @phase is :awaiting_report)
-  claim @last_recall == old @last_recall
+  claim @last_recall == old @last_recall and @sync_number == old @sync_number
   claim if succeeds {
     @acknowledged == held and @phase is :reported
   } else {
@@ -139,6 +139,9 @@ pub fn Session.next_sync(edit self, mix: Mix) -> Sync? {
       and every number: BlockNumber { digests[number] == digest_of(@key, mix.blocks[number]) }
   }
 
+  // No number is used twice, so an earlier acknowledgment can't pass for this sync's.
+  claim if result is some(sync) { sync.number > old @sync_number }
+
   // A tablet that has acknowledged everything is left alone exactly when it matches the mix.
   claim if old @phase is :idle {
     (result is none) == every number: BlockNumber { @holds(mix, number) }
@@ -187,6 +190,7 @@ fn digests_of(key: SessionKey, mix: Mix) -> Digests {
 
 pub fn Session.acknowledge(edit self, sync_number: Int) fails OutOfTurn {
   claim succeeds == (old @phase is :awaiting_ack(_) and sync_number == old @sync_number)
+  claim @sync_number == old @sync_number
   claim if succeeds {
     old @phase == :awaiting_ack(@acknowledged) and @phase is :idle
   } else {
