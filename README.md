@@ -12,8 +12,9 @@ fields alone, and digests leave them out.
       tmp/main --listen 127.0.0.1:9000
 
 `TOKENS` gives each token a role: `engineer`, or `mix1` to `mix32` for a performer's tablets. Make
-each from 16 random bytes. Connections aren't encrypted, so keep the server on the production's own
-network. The mixes and scenes are saved in the folder that `DATA` names, which is `data` by default.
+each from 16 random bytes, written as one word, such as in hex. Connections aren't encrypted, so
+keep the server on the production's own network. The mixes and scenes are saved in the folder that
+`DATA` names, which is `data` by default.
 
 Connect with something like `nc 127.0.0.1 9000`, and type the lines marked `>`:
 
@@ -47,7 +48,8 @@ inputs. A block has these fields, in this order, and `*` after a value marks it 
 ## The protocol
 
 A request is a line of up to 2,048 bytes of UTF-8, and the first is `hello TOKEN`. Anyone who is
-signed in may send `ping`, which gets `pong`. A connection that's silent for five minutes is closed.
+signed in may send `ping`, which gets `pong`. A connection is closed once no byte has moved either
+way for five minutes.
 
 `refused REASON` means that nothing changed. The reason is `stale`, `no_such_mix`, `no_such_block`,
 `no_such_field`, `no_such_scene`, `bad_value`, `bad_name`, `bad_report`, `too_many_scenes` or
@@ -118,15 +120,16 @@ the network or the disk. Some assume that library code, such as the store, works
 
 **Syncs**
 - Changing a recall-safe field changes no digest and starts no sync, whether an engineer or a tablet
-  does it. The bytes that are digested cover every other value and every mark, so any other change
-  does change the block's digest, unless SipHash collides.
+  does it. The 18 bytes of a block cover every other value and every mark. That the digest is the
+  SipHash of all 18, so that any other change alters it, is only tested.
 - A sync has exactly the blocks whose digests differ from those that the tablet last acknowledged.
 - Whenever syncs are made, there's one for each tablet that has just reported, and for each that
   differs from its mix and has none on its way. There's none for any other. Sending them is only
   tested.
 - A tablet that stores a sync and acknowledges it holds every block of its mix, with the digest that
-  the console's had when the sync was made. So the two are equal in every field that isn't
-  recall-safe, unless SipHash collides. This takes the tablet's word for what it held before.
+  the console's had when the sync was made. This takes the tablet's word for what it held before.
+  That the two are then equal in every field that isn't recall-safe rests on the digest, as above,
+  and on SipHash not colliding.
 
 **Stale edits**
 - After a recall, a tablet's edit is refused, and changes nothing, unless the tablet has caught up
@@ -163,6 +166,6 @@ the network or the disk. Some assume that library code, such as the store, works
 - That each of the 32 performers' tokens reads and changes its own mix alone, that a wrong token
   gets the same answer however close it is, and that no token is logged.
 - That nobody hears of a change before it's on a working disk, that confirmed changes survive a
-  power failure, and that mixing goes on while the disk fails.
+  power failure, and that mixing goes on while the disk is full or reports errors.
 - The limits on connections, silence, unread replies and scenes, each from both sides. A script
   also runs 256 tablets on real sockets.
