@@ -135,11 +135,11 @@ the network or the disk. Some assume that library code, such as the store, works
 - After a recall, a tablet's edit is refused, and changes nothing, unless the tablet has caught up
   since, or has acknowledged the console's digest for that block and is being sent no other.
   Acknowledging an earlier sync doesn't count as catching up, and nor does being sent the next.
-- So until it catches up, an edit that's accepted was made on a block with the console's digest,
-  whether or not the tablet had stored the sync that's on its way.
-- No line from a tablet, however it's parsed, changes a block for which its edit would be refused.
 - Any other edit is accepted. Acknowledging the sync that's made after a recall unlocks every block,
   even one that has been edited again since.
+- Until a tablet catches up, an edit that's accepted was made on a block with the console's digest,
+  whether or not the tablet had stored the sync that's on its way.
+- No line from a tablet, however it's parsed, changes a block for which its edit would be refused.
 
 **Clients**
 - No line from a performer changes another mix, and no line from a client that hasn't signed in

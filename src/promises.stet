@@ -267,8 +267,8 @@ pub fn acknowledging_a_recall_unlocks_every_block(
 
   if syncs.first_where(it => it.0 == tablet) is some((_, sync)) {
     prove was.is_due(mix)
-    prove waiting.is_waiting_on(sync, hub.desk.mixes[waiting.mix])
-    prove waiting.last_recall is :sent
+    prove waiting.is_waiting_on(sync, hub.desk.mixes[waiting.mix])  // So the number is right.
+    prove waiting.last_recall is :sent  // This is the sync that carries the recall.
     hub.acknowledge(tablet, sync.number) catch _ { return false }
   } else {
     prove syncs.count(it => it.0 == tablet) == 0
