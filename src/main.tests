@@ -462,6 +462,77 @@ test "a singer's own safe level outlasts a recall, and nothing is resent" {
   })
 }
 
+// ## A slow disk
+
+const at_once = 10ms
+const behind_message = "the mixes aren't being saved"
+const caught_up_message = "the mixes are being saved again"
+
+// Like `send`, but returns "" if nothing has arrived in this time.
+fn send_within(timeout: Duration, connection: Str, text: Str) -> Text {
+  write_bytes(connection, text, timeout).bytes().utf8_lossy()
+}
+
+// Returns the reply, which has to come after this long and no sooner.
+fn send_and_wait(delay: Duration, connection: Str, text: Str) -> Text {
+  started = Clock.monotonic()
+  reply = send(connection, text)
+  taken = Clock.monotonic() - started - 100ms  // `send` listens this long for more.
+  expect delay <= taken <= delay + at_once
+  reply
+}
+
+fn times_logged(since: scenarios.Checkpoint, text: Str) -> Int {
+  since.log_lines().count(line => line.contains(text))
+}
+
+test "mixing goes on from memory while the disk is stalled, and is saved once it recovers" {
+  with_server(() => {
+    connect_in_step("tablet", "singer")
+    expect send("ann", "store flat\n") == "ok\n"
+    since = checkpoint()
+    set_disk_fault(:slow(1m))
+    expect send_and_wait(500ms, "ann", "set 1 7 level -200\n") == "ok\n"
+    expect send_within(at_once, "tablet", "")
+      == "block 7 level=-200 pan=0 mute=0 low=0 mid=0 high=0\nsync 2\n"
+
+    expect send("tablet", "ack 2\n") == ""
+    expect send_within(at_once, "ann", "recall flat\n") == "ok\n"
+    expect send_within(at_once, "tablet", "")
+      == "block 7 level=-900 pan=0 mute=0 low=0 mid=0 high=0\nsync 3\n"
+    expect send_within(at_once, "tablet", "set 7 pan 9\n") == "refused stale\n"
+    expect send_within(at_once, "tablet", "ack 3\nset 7 pan 9\n")
+      == "ok\nblock 7 level=-900 pan=9 mute=0 low=0 mid=0 high=0\nsync 4\n"
+    expect send_within(at_once, "ann", "store chorus\n") == "refused cannot_save\n"
+    expect send_within(at_once, "ann", "delete flat\n") == "refused cannot_save\n"
+    expect times_logged(since, behind_message) == 1 and times_logged(since, caught_up_message) == 0
+
+    set_disk_fault(:ok)
+    wait(1m)
+    expect times_logged(since, behind_message) == 1 and times_logged(since, caught_up_message) == 1
+    cut_power_and_restart()
+    expect send("after", "show 1 7\nscenes\n")
+      == "block 7 level=-900 pan=9 mute=0 low=0 mid=0 high=0\nscenes flat\n"
+  })
+}
+
+test "a store that overruns is unconfirmed, and doesn't undo a later one" {
+  with_server(() => {
+    since = checkpoint()
+    set_disk_fault(:slow(1m))
+    expect send_and_wait(500ms, "ann", "store verse\n") == "unconfirmed\n"
+    expect send_within(at_once, "ann", "set 1 7 pan 5\n") == "ok\n"
+
+    set_disk_fault(:ok)
+    wait(1m)
+    expect since.was_logged(caught_up_message)
+    expect send("ann", "store verse\n") == "ok\n"
+    cut_power_and_restart()
+    expect send("after", "set 1 7 pan 0\nrecall verse\nshow 1 7\n")
+      == "ok\nok\nblock 7 level=-900 pan=5 mute=0 low=0 mid=0 high=0\n"
+  })
+}
+
 // ## Clients that misbehave
 
 test "a tablet's dead connections displace nobody while there's room" {
