@@ -533,6 +533,109 @@ test "a store that overruns is unconfirmed, and doesn't undo a later one" {
   })
 }
 
+type DiskState = quick | slow | stalled | full | failing
+type DiskMove = switch(DiskState) | fade(is_singer: Bool) | recall | store | delete | pause
+type DiskMoves = List<DiskMove> where it.size <= 12
+
+fn switch_disk(state: DiskState) {
+  fault: scenarios.DiskFault = match state {
+    :quick => :ok
+    :slow => :slow(400ms)
+    :stalled => :slow(3s)
+    :full => :full
+    :failing => :error
+  }
+
+  set_disk_fault(fault, optional: true)
+}
+
+fn says_it_is_saving(since: scenarios.Checkpoint) -> Bool {
+  news = since.log_lines()
+    .last_where(line => line.contains(behind_message) or line.contains(caught_up_message))
+  news is none or news is some(line) and line.contains(caught_up_message)
+}
+
+// What a restart may find. `levels` has those of mixes 1 and 2, at each time since the last change
+// that had to be saved.
+data Survivors { levels: List<(Int, Int)> = [(-900, -900)], has_verse: List<Bool> = [false] }
+
+// Makes the moves, and expects a prompt answer to each request.
+fn mix_through(moves: DiskMoves) -> Survivors {
+  expect send("ann", "store flat\n") == "ok\n"
+  since = checkpoint()
+  var survivors = Survivors {}, has_misbehaved = false
+  for step, move in moves {
+    // A retry may be under way, and a change then has its own save to wait for too.
+    timeout = (if says_it_is_saving(since) { 500ms } else { 1s }) + at_once
+    match move {
+      :switch(state) => {
+        switch_disk(state)
+        if state is not :quick | :slow { has_misbehaved = true }
+      }
+      :pause => wait(2s)
+      :fade(_) | :recall => {
+        (singer, drummer) = survivors.levels.last() else panic("there's always one")
+        (request, levels) = match move {
+          :fade(true) => ("set 1 7 level {step}\n", (step, drummer))
+          :fade(false) => ("set 2 7 level {step}\n", (singer, step))
+          else => ("recall flat\n", (-900, -900))
+        }
+
+        was_saving = says_it_is_saving(since)
+        expect send_within(timeout, "ann", request) == "ok\n"
+        if was_saving and says_it_is_saving(since) { survivors.levels.clear() }
+        survivors.levels.push(levels)
+      }
+      :store | :delete => {
+        request = if move is :store { "store verse\n" } else { "delete verse\n" }
+        match send_within(timeout, "ann", request) {
+          "ok\n" => survivors.has_verse = [move is :store]
+          "unconfirmed\n" => {
+            expect has_misbehaved
+            survivors.has_verse.push(move is :store)
+          }
+          "refused cannot_save\n" => expect has_misbehaved
+          reply => expect reply == "refused no_such_scene\n"
+            and move is :delete
+            and survivors.has_verse.has(false)
+        }
+      }
+    }
+
+    expect has_misbehaved or says_it_is_saving(since)
+  }
+
+  survivors
+}
+
+fn level_after_restart(mix: Int) -> Int {
+  word = send("after", "show {mix} 7\n").words().get(2) else panic("no block")
+  word.trim_prefix("level=").to_int() else panic("no level")
+}
+
+fn expect_after_restart(survivors: Survivors) {
+  expect survivors.levels.has((level_after_restart(1), level_after_restart(2)))
+  expect survivors.has_verse.has(send("after", "scenes\n").contains("verse"))
+}
+
+test "whatever the disk does, mixing is prompt, and the disk holds a whole and recent console" (
+  moves: DiskMoves,
+  recovers: Bool,
+) {
+  set_time_limit(120s)
+  with_server(() => {
+    var survivors = mix_through(moves)
+    switch_disk(:quick)
+    if recovers {
+      wait(15s)
+      survivors.levels = survivors.levels.last_items(1)
+    }
+
+    cut_power_and_restart()
+    expect_after_restart(survivors)
+  })
+}
+
 // ## Clients that misbehave
 
 test "a tablet's dead connections displace nobody while there's room" {

@@ -6,6 +6,7 @@ import net
 import streams { LineReader }
 import tasks
 import server/config { Tokens }
+import server/saved_state
 import ./access { Role }
 import ./crowding { Occupant }
 import ./desk { BlockNumber, Desk, MixIndex }
@@ -74,6 +75,10 @@ fn Server.new(tokens: Tokens) -> Server {
 
 // Serves the clients of `listener` until the task is canceled.
 pub fn run(listener: net.ConnId, tokens: Tokens) {
+  // A disk that hangs can block whoever calls it, whatever their time limit.
+  claim never uses files
+  claim never uses saved_state.Store
+
   var server = Server(tokens)
   while not tasks.is_canceled() { server.run_round(listener) }
   tasks.uncanceled(shutdown_timeout, () => server.shut_down())
