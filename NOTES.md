@@ -13,10 +13,11 @@
   resend, so it isn't told. It can ask for the one value.
 - **What if the console changes while a sync is on its way?** The acknowledgment stands for the
   console as it was when that sync was made, and the next sync follows at once.
-- **Should mixing wait for a slow disk?** Every client waits for each save, with no time limit. So
-  a disk that hangs stops all edits, recalls and syncs, and a shutdown too, and a script that stores
-  many scenes at once holds everyone up until it's done. The alternative is to save in the
-  background, and then a power failure could lose a change that had got `ok`.
+- **Is the half second for each save, or for a change's whole wait?** The disk makes one save at a
+  time, so a change that arrives during one has to wait for the rest of it, and then for its own.
+  If saves take over a quarter of a second, that can add up to more than half, though never to more
+  than a second. The limit is taken to be for each save. The alternative is to answer sooner, and
+  then a change that got `ok` could be lost on a disk that saves in time.
 - **Should a shutdown that can't save report a failure?** If the disk is still failing, the unsaved
   changes are lost and the exit code is 0. The alternative is to say so in the log and exit with 1.
 - **Should one token's load be limited?** A performer's token can open all the free connections and
@@ -32,6 +33,9 @@
 5. A tablet's edit to a block that it hasn't yet received since a recall is refused, and changes
    nothing.
 6. A performer can't change anybody else's mix.
+7. Whatever the disk does, nobody's mixing waits more than half a second for a save.
+8. On a disk that saves within that time, a change that got `ok` survives a power failure.
+9. A late save never undoes a later one, and the disk never holds half a recall.
 
 ## Other rules that a user would notice
 - Marking or unmarking a field resends its block, since the tablet needs the marks for its digests.
@@ -42,9 +46,8 @@
   field, the later one wins.
 - There's room for 1,000 scenes. A name is one printable word of up to 64 bytes, and `store`
   replaces a scene whose name has exactly the same bytes.
-- A change is on disk before it's confirmed. If the disk is full or reports an error, mixing and
-  recalls go on from memory and still get `ok`, the log says so, and the save is tried again each
-  second and at a shutdown. Those changes are lost if the server stops before it succeeds.
+- Saves have only caught up when one ends with the console unchanged since it began. So after a
+  stall, they stay behind while edits keep coming faster than the disk saves them.
 - There's room for 768 connections. One more resets the longest silent connection of whoever has
   the most: one mix, the engineers, or the clients that haven't signed in.
 - A sync starts a silent tablet's five minutes again, but it's only sent one, so it lasts ten at

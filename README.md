@@ -67,7 +67,8 @@ way for five minutes.
 | `store NAME`, `recall NAME`, `delete NAME` | `ok` |
 | `scenes` | `scenes NAME …` |
 
-If the disk fails partway, `store` and `delete` get `unconfirmed`, and may or may not have happened.
+If the disk fails partway or takes over half a second, `store` and `delete` get `unconfirmed`, and
+may or may not have happened.
 
 ### Tablets
 
@@ -106,11 +107,22 @@ field gives three bytes: `01 00 00` if it's recall-safe, and otherwise `00` and 
 big-endian signed 16-bit number. With the key `000102030405060708090a0b0c0d0e0f`, the block
 `level=-60 pan=20* mute=0 low=0 mid=0 high=150` has the digest `b29423dda7fc8896`.
 
+## When the disk fails or stalls
+
+A change is saved before anyone hears of it, but replies and syncs wait for a save for half a second
+at most. If the save fails or overruns, the log says `the mixes aren't being saved`. Edits, marks,
+recalls and syncs then go on from memory with their usual answers, and a power failure would lose
+those changes. A failed save is tried again each second. Once the disk has caught up with the
+console, the log says `the mixes are being saved again`.
+
+From an overrun until then, nobody waits for the disk, and `store` and `delete` get
+`refused cannot_save` at once.
+
 ## What's proved
 
 The proofs are about the rules of the console and its tablets' sessions, for any number of tablets.
 Unless they speak of a line, they stop short of parsing one and passing it to its rule. None covers
-the network or the disk. Some assume that library code, such as the store, works as its authors say.
+the network or what's on the disk. Some assume that library code, such as the store, works as its authors say.
 
 **Edits and recalls**
 - An edit changes the value of one field, and a mark changes the mark of one field. Nothing else on
@@ -150,7 +162,9 @@ the network or the disk. Some assume that library code, such as the store, works
   Noticing that a connection has ended is only tested.
 - Given when each client was last heard, the one that's picked to leave a full server is the longest
   silent of the largest crowd. Keeping those times and resetting that client are only tested.
-- The server's own code only panics if a 64-bit counter runs out, or at four calls of `panic`. Each
+- The loop that serves clients never uses the store or opens a file. That it's on another core from
+  the code that does, and only waits half a second for it, is only tested.
+- The server's own code only panics if a 64-bit counter runs out, or at seven calls of `panic`. Each
   of those states an assumption, which is checked at run time.
 
 ## What's only tested
@@ -166,6 +180,7 @@ the network or the disk. Some assume that library code, such as the store, works
 - That each of the 32 performers' tokens reads and changes its own mix alone, that a wrong token
   gets the same answer however close it is, and that no token is logged.
 - That nobody hears of a change before it's on a working disk, that confirmed changes survive a
-  power failure, and that mixing goes on while the disk is full or reports errors.
+  power failure, and that mixing goes on while the disk is stalled, full or reports errors. The
+  simulated disk only stalls in a flush, so a stuck write has only been tried by hand.
 - The limits on connections, silence, unread replies and scenes, each from both sides. A script
   also runs 256 tablets on real sockets.

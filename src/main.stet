@@ -6,15 +6,18 @@
 must only panic explicitly
 
 import cli
+import cores
 import net
+import queue
 import serving
 import system
 import tasks
 import server/config { Tokens }
 import server/saved_state
 import ./access
+import ./saver { Jobs, Reports }
 import ./server
-import ./show { database }
+import ./show { database, Show }
 
 data Options is cli.Cli {
   listen: net.Address,  // where tablets and engineers connect
@@ -26,13 +29,24 @@ fn main() {
   system.private_file_modes()
   Options { listen: address } = cli.read<Options>("mixsync")
   tokens = access.read_tokens()
-  with saved_state.Store = database.open() { database.upkeep().run(() => serve(address, tokens)) }
+  with saved_state.Store = database.open(),
+      Jobs = queue.Queue<saver.Job>.new(1),
+      Reports = queue.Queue<saver.Report>.new(1) {
+    saved = database.state()
+    cores.each(2, core => if core == 0 { serve(address, tokens, saved) } else { saver.run() })
+  }
 }
 
-fn serve(address: net.Address, tokens: Tokens) {
+fn serve(address: net.Address, tokens: Tokens, saved: Frozen<Show>) {
   _serving = serving.begin()
   listener = net.listen(address.host, address.port)
   port = LocalPort.of_conn(listener) else panic("a TCP listener has a port")
   Console.line("listening on {address.line_with_port(port)}")
-  tasks.cancel_when(() => server.run(listener.id(), tokens), () => { _ = Signal.wait_for_term() })
+  tasks.cancel_when(
+    () => server.run(listener.id(), tokens, saved),
+    () => { _ = Signal.wait_for_term() },
+  )
+
+  // Returning would wait for the saver's core, which a stalled disk may still be holding.
+  tasks.quit(0)
 }

@@ -140,19 +140,27 @@ test "a confirmed change survives a power failure" {
   })
 }
 
-test "nobody hears of a change until it's on disk" {
+test "nobody hears of a change until it's on a disk that takes under half a second" {
   with_server(() => {
     connect_in_step("tablet", "singer")
-    set_disk_fault(:slow(3s))
-    (sender, line) = each(("ann", "set 1 1 level -30\n"), ("tablet", "set 1 level -30\n"))
-    expect send(sender, line) == "" and receive("tablet") == ""
+    save_time = each(200ms, 490ms)
+    set_disk_fault(:slow(save_time))
+    (sender, line) = each(("ann", "set 1 7 level -200\n"), ("tablet", "set 7 level -200\n"))
+    other = if sender == "ann" { "tablet" } else { "ann" }
+    expect tasks.all(
+      () => send_within(save_time - 1ms, sender, line),
+      () => send_within(save_time - 1ms, other, ""),
+    ) == ("", "")
 
+    sync = "block 7 level=-200 pan=0 mute=0 low=0 mid=0 high=0\nsync 2\n"
+    (to_ann, to_tablet) =
+      tasks.all(() => send_within(at_once, "ann", ""), () => send_within(at_once, "tablet", ""))
+    expect to_ann + to_tablet == "ok\n" + sync
+    power_loss()
     set_disk_fault(:ok)
-    wait(10s)
-    sync = "block 1 level=-30 pan=0 mute=0 low=0 mid=0 high=0\nsync 2\n"
-    expect receive("ann") + receive("tablet") == "ok\n" + sync
-    cut_power_and_restart()
-    expect send("after", "show 1 1\n").contains("level=-30")
+    start([])
+    sign_in_engineer("after")
+    expect send("after", "show 1 7\n").contains("level=-200")
   })
 }
 
@@ -533,15 +541,21 @@ test "a store that overruns is unconfirmed, and doesn't undo a later one" {
   })
 }
 
-type DiskState = quick | slow | stalled | full | failing
+table DiskState | sync_time: Duration {
+  quick         | 0s
+  slow          | 400ms
+  stalled       | 3s
+  full          | 0s
+  failing       | 0s
+}
+
 type DiskMove = switch(DiskState) | fade(is_singer: Bool) | recall | store | delete | pause
 type DiskMoves = List<DiskMove> where it.size <= 12
 
 fn switch_disk(state: DiskState) {
   fault: scenarios.DiskFault = match state {
     :quick => :ok
-    :slow => :slow(400ms)
-    :stalled => :slow(3s)
+    :slow | :stalled => :slow(state.sync_time)
     :full => :full
     :failing => :error
   }
@@ -563,14 +577,19 @@ data Survivors { levels: List<(Int, Int)> = [(-900, -900)], has_verse: List<Bool
 fn mix_through(moves: DiskMoves) -> Survivors {
   expect send("ann", "store flat\n") == "ok\n"
   since = checkpoint()
-  var survivors = Survivors {}, has_misbehaved = false
+  var survivors = Survivors {}, has_misbehaved = false, has_failed = false, pause = 0s
   for step, move in moves {
     // A retry may be under way, and a change then has its own save to wait for too.
-    timeout = (if says_it_is_saving(since) { 500ms } else { 1s }) + at_once
+    timeout = (if says_it_is_saving(since) { 500ms } else { 1s }) + at_once + pause
     match move {
       :switch(state) => {
         switch_disk(state)
         if state is not :quick | :slow { has_misbehaved = true }
+        if state is :full | :failing { has_failed = true }
+
+        // After a failure the store repairs its journal with a blocking sync. Only the saver's core
+        // waits for that on a real machine, but the simulator pauses every core.
+        pause = if has_failed { state.sync_time } else { 0s }
       }
       :pause => wait(2s)
       :fade(_) | :recall => {

@@ -7,5 +7,6 @@ pub type Refusal =
   | bad_name
   | no_such_scene
   | too_many_scenes
+  | cannot_save
   | bad_report
   | stale

@@ -1,21 +1,22 @@
 // The event loop, which owns the console and serves every connection.
 
 import conns { Conns }
-import error
 import net
 import streams { LineReader }
 import tasks
 import server/config { Tokens }
 import server/saved_state
 import ./access { Role }
+import ./autosave { Autosave }
 import ./crowding { Occupant }
 import ./desk { BlockNumber, Desk, MixIndex }
 import ./digest
 import ./hub { ClientId, Hub }
 import ./protocol { EngineerRequest, TabletRequest, UnknownCommand }
 import ./refusal { Refusal }
+import ./saver
 import ./session { OutOfTurn, Session }
-import ./show { Autosave }
+import ./show { SceneChange, Show }
 
 const limits = conns.Limits {
   max_unsent_bytes: 256 << 10,
@@ -68,25 +69,23 @@ spec fn spares_stale_blocks(sender: Session, before: Desk, after: Desk) -> Bool 
   }
 }
 
-fn Server.new(tokens: Tokens) -> Server {
-  desk = show.saved_desk()
-  Server { tokens, hub: Hub(desk), autosave: :saved(desk) }
+fn Server.new(tokens: Tokens, take saved: Frozen<Show>) -> Server {
+  Server { tokens, hub: Hub(saved.desk()), autosave: Autosave(saved) }
 }
 
-// Serves the clients of `listener` until the task is canceled.
-pub fn run(listener: net.ConnId, tokens: Tokens) {
+// Serves the clients of `listener` until the task is canceled. `saver.run` has to be running too.
+pub fn run(listener: net.ConnId, tokens: Tokens, take saved: Frozen<Show>) {
   // A disk that hangs can block whoever calls it, whatever their time limit.
   claim never uses files
   claim never uses saved_state.Store
 
-  var server = Server(tokens)
+  var server = Server(tokens, saved)
   while not tasks.is_canceled() { server.run_round(listener) }
   tasks.uncanceled(shutdown_timeout, () => server.shut_down())
 }
 
-// Saves what's unsaved, and writes the replies that are still waiting.
+// Writes the replies that are still waiting, and saves what's unsaved.
 fn Server.shut_down(edit self) {
-  if @autosave is :failed(_) { @autosave.save(@hub.desk) }
   for id in @clients.keys() { @close(id) }
   tasks.limit_waits(goodbye_timeout, () => {
     while not @connections.is_empty() and not tasks.is_canceled() {
@@ -94,13 +93,18 @@ fn Server.shut_down(edit self) {
       while @connections.next() is not none {}
     }
   })
+
+  @autosave.save_last(@hub.desk)
+  saver.stop()
 }
 
 // Waits for events, and handles them. The replies are only written during the next round's wait, so
-// one save covers all of a round's changes, and comes before anyone hears of them.
+// one save covers all of a round's changes, and unless it overruns, it comes before anyone hears of
+// them.
 fn Server.run_round(edit self, listener: net.ConnId) {
-  tasks.limit_waits(@autosave.time_until_retry(), () => @connections.wait_and_accept([listener]))
+  tasks.cancel_when(() => @connections.wait_and_accept([listener]), () => @autosave.wait_for_work())
   tasks.uncanceled(forever, () => {
+    @autosave.catch_up(@hub.desk)
     @handle_events()
     for (tablet, sync) in @hub.start_syncs() { @send(tablet, protocol.sync_lines(sync)) }
     @autosave.save_if_due(@hub.desk)
@@ -173,10 +177,6 @@ fn Server.handle_line(edit self, id: ClientId, role: Role, line: Str) {
       UnknownCommand(_) => @dismiss(id, "unknown_command")
       OutOfTurn(_) => @dismiss(id, "out_of_turn")
       Refusal(refusal) => @send(id, "refused {refusal.name}")
-      error.Error(failure) => {
-        Log.line("couldn't save the scenes: {failure}")
-        @send(id, if failure.had_no_effect() { "refused cannot_save" } else { "unconfirmed" })
-      }
     }
   }
 }
@@ -224,14 +224,22 @@ fn Server.serve_engineer(edit self, request: EngineerRequest) -> Text {
     :set(mix, number, change) => @hub.set(mix, number, change)
     :show(mix, number) => return protocol.block_line(number, @hub.desk.block(mix, number))
     :mark(mix, number, field, is_safe) => @hub.mark(mix, number, field, is_safe)
-    :store(name) => show.store_scene(name, @hub.desk)
-    :recall(name) => @hub.recall(show.scene(name))
-    :delete(name) => show.delete_scene(name)
-    :scenes => return protocol.scenes_line(show.scene_names())
+    :store(name) => return @change_scene(:store(name))
+    :recall(name) => @hub.recall(@autosave.show.scene(name))
+    :delete(name) => return @change_scene(:delete(name))
+    :scenes => return protocol.scenes_line(@autosave.show.scene_names())
     :ping => return "pong"
   }
 
   "ok"
+}
+
+fn Server.change_scene(edit self, change: SceneChange) -> Text {
+  match @autosave.change_scene(change, @hub.desk) {
+    :saved => "ok"
+    :refused(refusal) => fail refusal
+    :unconfirmed => "unconfirmed"
+  }
 }
 
 // A client that has stopped reading is dropped, since it mustn't carry on with a line missing.

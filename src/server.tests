@@ -1,5 +1,6 @@
 // Scripted tablets and an engineer against the real event loop, on a simulated network.
 import fake_net
+import queue
 import random
 import sim
 import system { FakeDisk, FakeEnv }
@@ -9,6 +10,7 @@ import ./block { Field }
 import ./desk { Mix }
 import ./model { view }
 import ./referee { Recording, token_of }
+import ./saver { Jobs, Reports }
 import ./tablet { Tablet }
 
 const port = 8090
@@ -136,7 +138,7 @@ fn respond(
 }
 
 fn serve(listener: net.ConnId, tokens: Tokens) {
-  var server = Server(tokens)
+  var server = Server(tokens, show.database.state())
   while not tasks.is_canceled() {
     server.run_round(listener)
     Venue.publish(server.hub, fake_net.Network.recorded_events().size)
@@ -155,7 +157,9 @@ fn play(scripts: [Script]) {
   // The server's task may start late, so the port is opened before any peer can dial it.
   listener = net.listen("127.0.0.1", port)
   tokens = access.read_tokens()
-  with saved_state.Store = show.database.open_in("data") {
+  with saved_state.Store = show.database.open_in("data"),
+      Jobs = queue.Queue<saver.Job>.new(1),
+      Reports = queue.Queue<saver.Report>.new(1) {
     sim.always(
       () => Venue.all_match(),
       () => {
@@ -164,7 +168,7 @@ fn play(scripts: [Script]) {
           [],
           peers,
           (event, received) => respond(event, edit received, edit actions),
-          () => serve(listener.id(), tokens),
+          () => tasks.cancel_when(() => serve(listener.id(), tokens), saver.run),
         )
         Venue.judge(run.traffic)
       },

@@ -1,0 +1,113 @@
+// The event loop's side of saving: when to ask the saver for a save, and how long to wait for it.
+// A disk that fails or stalls mustn't stop the mixing, so the desk then carries on in memory.
+
+import queue
+import tasks
+import ./desk { Desk }
+import ./saver { Job, jobs, Report, reports, SceneOutcome }
+import ./show { SceneChange, Show }
+
+const max_wait = 500ms
+const retry_interval = 1s
+
+// Only one save is under way at a time, so a late one can't undo a later one.
+type LastSave = saved(Desk) | under_way(Desk) | failed(retry_at: MonotonicTime)
+
+// Saves are `behind` from when one overruns until they've caught up, and nobody waits for those.
+type Health = working | failing | behind
+
+pub type Autosave {
+  pub readonly show: Frozen<Show>,  // what's on disk, as of the latest save that has ended
+  last_save: LastSave,
+  health: Health = :working,
+}
+
+pub fn Autosave.new(take show: Frozen<Show>) -> Autosave {
+  Autosave { last_save: :saved(show.desk()), show }
+}
+
+// Returns once there may be something for `catch_up` or `save_if_due` to do.
+pub fn Autosave.wait_for_work(self) {
+  match @last_save {
+    :saved(_) => _ = tasks.sleep(forever)
+    :under_way(_) => _ = queue.wait_for_item(reports)
+    :failed(retry_at) => _ = tasks.sleep(retry_at - Clock.monotonic())
+  }
+}
+
+// Keeps the saves going while they're behind, and never waits.
+pub fn Autosave.catch_up(edit self, desk: Desk) {
+  if @health is not :behind { return }
+  if queue.try_pop(reports) is :ok(report) { @finish(report, desk) }
+  if @is_due(desk) { @begin(desk, none) }
+}
+
+pub fn Autosave.save_if_due(edit self, desk: Desk) {
+  if @health is not :behind and @is_due(desk) { _ = @save(desk, none) }
+}
+
+// The same save covers any changes to the desk.
+pub fn Autosave.change_scene(edit self, change: SceneChange, desk: Desk) -> SceneOutcome {
+  if @health is :behind { return :refused(:cannot_save) }
+  report = @save(desk, change) else return :unconfirmed
+  report.scene_outcome else panic("a job with a scene change has an outcome for it")
+}
+
+// Saves what's unsaved at a shutdown. It waits until the caller's deadline.
+pub fn Autosave.save_last(edit self, desk: Desk) {
+  if @last_save is :under_way(_) {
+    :ok(report) = queue.pop(reports) else return
+    @finish(report, desk)
+  }
+
+  if @has_saved(desk) { return }
+  @begin(desk, none)
+  if queue.pop(reports) is :ok(report) { @finish(report, desk) }
+}
+
+fn Autosave.has_saved(self, desk: Desk) -> Bool { @last_save is :saved(saved) and saved == desk }
+
+fn Autosave.is_due(self, desk: Desk) -> Bool {
+  match @last_save {
+    :saved(saved) => saved != desk
+    :under_way(_) => false
+    :failed(retry_at) => retry_at <= Clock.monotonic()
+  }
+}
+
+// Returns none if the save overruns, and it then goes on in the background.
+fn Autosave.save(edit self, desk: Desk, scene_change: SceneChange?) -> Report? {
+  @begin(desk, scene_change)
+  :ok(report) = tasks.limit_waits(max_wait, () => queue.pop(reports)) else {
+    Log.line("the mixes aren't being saved: the disk has taken over {max_wait}")
+    @health = :behind
+    return none
+  }
+
+  @finish(report, desk)
+  report
+}
+
+fn Autosave.begin(edit self, desk: Desk, scene_change: SceneChange?) {
+  job = Job { desk, has_new_mixes: not @has_saved(desk), scene_change }
+  if not queue.try_put(jobs, job) { panic("the saver has finished its last job") }
+  @last_save = :under_way(desk)
+}
+
+fn Autosave.finish(edit self, report: Report, desk: Desk) {
+  :under_way(saved) = @last_save else panic("each report is for the save that's under way")
+  @show = report.show
+  if report.mixes_failure is some(failure) {
+    @last_save = :failed(Clock.monotonic() + retry_interval)
+    if @health is :working {
+      Log.line("the mixes aren't being saved: {failure}")
+      @health = :failing
+    }
+  } else {
+    @last_save = :saved(saved)
+    if @health is not :working and @has_saved(desk) {
+      Log.line("the mixes are being saved again")
+      @health = :working
+    }
+  }
+}
