@@ -676,6 +676,31 @@ test "a client that's silent for five minutes is dropped, unless it pings" {
   })
 }
 
+// ## Taking turns
+
+// Returns what arrives until the server closes the connection.
+fn read_to_end(socket: net.Conn) -> Text {
+  var bytes = List<u8>()
+  while socket.next() is some(more) { bytes.extend(more) }
+  bytes.utf8_lossy()
+}
+
+test "a tablet is served between one store and the next, and every store is carried out" {
+  with_server(() => {
+    connect_in_step("tablet", "singer")
+    script = dial("engineer")
+    set_disk_fault(:slow(100ms))
+    script.add(List.filled_by(100, index => "store s{index + 1}\n").join(""))
+    Net.shutdown(script)
+    wait(1s)
+    expect send_within(500ms, "tablet", "set 7 pan 5\n").starts_with("ok\n")
+    expect read_to_end(script) == "ok\n".repeat(100)
+
+    expect send("ann", "recall s1\n") == "ok\n" and send("ann", "show 1 7\n").contains("pan=0")
+    expect send("ann", "recall s100\n") == "ok\n" and send("ann", "show 1 7\n").contains("pan=5")
+  })
+}
+
 // ## Limits
 
 // Signs in on a socket of the test's own, which only reads when it's told to.

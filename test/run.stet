@@ -1,5 +1,5 @@
 // Tries the built server at its limits, on real sockets: a full scene memory, eight tablets on
-// every mix, a crowd of strangers and a tablet that stops reading.
+// every mix, a crowd of strangers, a tablet that stops reading and a token that floods the server.
 //
 // It runs in an empty folder, with the program's path in PROGRAM and a free port in PORT.
 import exec
@@ -116,6 +116,47 @@ fn flood_without_reading(port: net.Port) {
   panic("a tablet that never reads wasn't dropped")
 }
 
+// Sends requests as fast as the server takes them, and reads every reply, until `ends_at`.
+fn flood(tablet: Client, ends_at: MonotonicTime) {
+  batch = 2000
+  requests = "get 1 level\n".repeat(batch)
+  while Clock.monotonic() < ends_at {
+    tablet.socket.add(requests)
+    var unread = batch * "value -900\n".size
+    while unread > 0 {
+      unread -= (tablet.socket.next() else panic("a busy connection was closed")).size
+    }
+  }
+}
+
+// Returns how long each ping waited, with the longest last.
+fn time_pings(edit client: Client, ends_at: MonotonicTime) -> List<Duration> {
+  var waits = List<Duration>()
+  while tasks.sleep(20ms) is :woke and Clock.monotonic() < ends_at {
+    started = Clock.monotonic()
+    client.send("ping")
+    client.expect_line("pong")
+    waits.push(Clock.monotonic() - started)
+  }
+
+  waits.sorted()
+}
+
+fn ping_during_a_flood(port: net.Port) {
+  crowd = List.filled_by(700, _ => sign_in(port, "mix2"))
+  ends_at = Clock.monotonic() + 3s
+  _ = tasks.all(
+    () => tasks.each_index(crowd.size, at => flood(crowd[at], ends_at)),
+    () => tasks.map(["mix1", "engineer"], role => {
+      var client = sign_in(port, role)
+      waits = time_pings(edit client, ends_at)
+      usual = waits.get(waits.size * 3 / 4) else panic("{role} couldn't sign in during the flood")
+      Console.print("during a flood, three quarters of {role}'s pings took at most {usual}")
+      if usual > 100ms { panic("a flood held up {role}") }
+    }),
+  )
+}
+
 fn main() {
   port = settings.port("PORT") else panic("PORT isn't set")
   server = start_server(port)
@@ -131,5 +172,6 @@ fn main() {
   engineer.send("scenes\nshow 32 64")
   if engineer.read().words().count() != 1 + 1000 { panic("scenes were lost") }
   engineer.expect_line("block 64 level=-10 pan=0 mute=0 low=0 mid=0 high=0")
+  ping_during_a_flood(port)
   stop_server(restarted)
 }
