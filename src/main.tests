@@ -12,6 +12,7 @@ with scenarios
 
 const tokens =
   "TOKENS=engineer:token-of-the-engineer,mix1:token-of-the-singer,mix2:token-of-the-drummer"
+    + ",engineer:token-of-the-assistant"
 
 // Starts the server, with the engineers ann and bo signed in.
 fn with_server(scenario: fn()) {
@@ -698,6 +699,91 @@ test "a tablet is served between one store and the next, and every store is carr
 
     expect send("ann", "recall s1\n") == "ok\n" and send("ann", "show 1 7\n").contains("pan=0")
     expect send("ann", "recall s100\n") == "ok\n" and send("ann", "show 1 7\n").contains("pan=5")
+  })
+}
+
+type BacklogLine = set | show | store | ping
+type BacklogLines = List<BacklogLine> where it.size <= 6
+type Ending = keeps_open | finishes_sending | hangs_up
+data Backlog { lines: BacklogLines, ending: Ending }
+type Backlogs = List<Backlog> where it.size <= 5
+type Bystander = pings | edits | stores
+
+// Each backlog pans a block of its own. `pans` has what each scene that it stores should hold
+// there.
+data Batch { requests: Text = "", replies: Text = "", pan: Int = 0, pans: Map<Text, Int> = Map() }
+
+fn panned_block(number: Int, pan: Int) -> Text {
+  "block {number} level=-900 pan={pan} mute=0 low=0 mid=0 high=0\n"
+}
+
+fn batch_for(number: Int, lines: BacklogLines) -> Batch {
+  var batch = Batch {}
+  for step, line in lines + lines {
+    (request, reply) = match line {
+      :set => {
+        batch.pan += 1
+        ("set 2 {number} pan {batch.pan}\n", "ok\n")
+      }
+      :show => ("show 2 {number}\n", panned_block(number, batch.pan))
+      :store => {
+        batch.pans["{number}-{step}"] = batch.pan
+        ("store {number}-{step}\n", "ok\n")
+      }
+      :ping => ("ping\n", "pong\n")
+    }
+
+    batch.requests.add(request)
+    batch.replies.add(reply)
+  }
+
+  batch
+}
+
+test "whatever one token has sent, others wait a save or two, and its lines are all run in order" (
+  backlogs: Backlogs,
+  bystander: Bystander,
+  arrival: u8,
+) {
+  set_time_limit(120s)
+  with_server(() => {
+    connect_in_step("tablet", "singer")
+    batches = List.filled_by(backlogs.size, at => batch_for(at, backlogs[at].lines))
+    sockets = backlogs.map(_ => dial("assistant"))
+    save_time = 400ms
+    set_disk_fault(:slow(save_time), optional: true)
+    for at, socket in sockets {
+      socket.add(batches[at].requests)
+      match backlogs[at].ending {
+        :keeps_open => {}
+        :finishes_sending => Net.shutdown(socket)
+        :hangs_up => Net.close(socket)
+      }
+    }
+
+    // Anyone may have to wait for the save that's under way, and a change for its own too. Stores
+    // go one at a time, so the busy token may have one more in between.
+    wait(5ms * Int(arrival))
+    (sender, request, reply, saves) = match bystander {
+      :pings => ("tablet", "ping\n", "pong\n", 1)
+      :edits => ("tablet", "set 7 pan 5\n", "ok\n", 2)
+      :stores => ("ann", "store verse\n", "ok\n", 3)
+    }
+
+    expect send_within((save_time + at_once) * saves, sender, request).starts_with(reply)
+    wait(30s)
+    set_disk_fault(:ok)
+    for at, socket in sockets {
+      expect send("ann", "show 2 {at}\n") == panned_block(at, batches[at].pan)
+      if backlogs[at].ending is :keeps_open { Net.shutdown(socket) }
+      if backlogs[at].ending is not :hangs_up { expect read_to_end(socket) == batches[at].replies }
+    }
+
+    for at, batch in batches {
+      for name, pan in batch.pans {
+        expect send("ann", "recall {name}\nshow 2 {at}\n") == "ok\n" + panned_block(at, pan)
+      }
+    }
   })
 }
 
