@@ -20,9 +20,6 @@
   then a change that got `ok` could be lost on a disk that saves in time.
 - **Should a shutdown that can't save report a failure?** If the disk is still failing, the unsaved
   changes are lost and the exit code is 0. The alternative is to say so in the log and exit with 1.
-- **Should one token's load be limited?** A performer's token can open all the free connections and
-  flood them, which delays everyone by about a second at a time. A limit for each token would stop
-  that, but would have to allow for a tablet that reconnects in a burst.
 
 ## Rules that must always hold
 1. A recall never moves a field that's marked recall-safe, and sets every other one from the scene.
@@ -48,6 +45,9 @@
   replaces a scene whose name has exactly the same bytes.
 - Saves have only caught up when one ends with the console unchanged since it began. So after a
   stall, they stay behind while edits keep coming faster than the disk saves them.
+- The lines that the server has read are carried out even if their client has hung up, and it keeps
+  its place until then. They're dropped at a shutdown, or if the server resets that client.
+- A `store` takes the console as it is when its turn comes.
 - There's room for 768 connections. One more resets the longest silent connection of whoever has
   the most: one mix, the engineers, or the clients that haven't signed in.
 - A sync starts a silent tablet's five minutes again, but it's only sent one, so it lasts ten at

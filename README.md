@@ -51,6 +51,10 @@ A request is a line of up to 2,048 bytes of UTF-8, and the first is `hello TOKEN
 signed in may send `ping`, which gets `pong`. A connection is closed once no byte has moved either
 way for five minutes.
 
+A client may send many lines at once, and they're carried out and answered in order. Tokens take
+turns, and so do the connections of each, so a backlog or a flood only slows the token that sent it.
+Others are served between one `store` or `delete` and the next.
+
 `refused REASON` means that nothing changed. The reason is `stale`, `no_such_mix`, `no_such_block`,
 `no_such_field`, `no_such_scene`, `bad_value`, `bad_name`, `bad_report`, `too_many_scenes` or
 `cannot_save`. `bye REASON` closes the connection, for `bad_token`, `unknown_command`,
@@ -118,6 +122,10 @@ console, the log says `the mixes are being saved again`.
 From an overrun until then, nobody waits for the disk, and `store` and `delete` get
 `refused cannot_save` at once.
 
+Saves are made one at a time, so a change that arrives during one waits for that and then for its
+own. A save is usually one flush, but after every few megabytes the store rewrites its journal, and
+a save then takes up to five.
+
 ## What's proved
 
 The proofs are about the rules of the console and its tablets' sessions, for any number of tablets.
@@ -182,5 +190,7 @@ the network or what's on the disk. Some assume that library code, such as the st
 - That nobody hears of a change before it's on a working disk, that confirmed changes survive a
   power failure, and that mixing goes on while the disk is stalled, full or reports errors. The
   simulated disk only stalls in a flush, so a stuck write has only been tried by hand.
+- That clients take turns, that each one's lines are all carried out in order, and that a backlog
+  stays out of memory. A script also floods 700 real connections, and times other tokens' pings.
 - The limits on connections, silence, unread replies and scenes, each from both sides. A script
   also runs 256 tablets on real sockets.

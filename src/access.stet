@@ -2,12 +2,18 @@
 
 import net
 import settings
+import siphash { siphash }
 import server/auth_throttle
 import server/config { Tokens }
 import ./desk { mix_count, MixIndex }
 
 // A client is a stranger until it has signed in.
 pub type Role = stranger | engineer | performer(MixIndex)
+
+// Tells one valid token from another, since several may have the same role.
+pub type TokenId = u64
+
+pub fn id_of_token(token: Str) -> TokenId { siphash([0; 16], token) }
 
 fn role_named(name: Str) -> Role? {
   if name == "engineer" { return :engineer }

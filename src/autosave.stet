@@ -42,8 +42,11 @@ pub fn Autosave.catch_up(edit self, desk: Desk) {
   if @is_due(desk) { @begin(desk, none) }
 }
 
-pub fn Autosave.save_if_due(edit self, desk: Desk) {
-  if @health is not :behind and @is_due(desk) { _ = @save(desk, none) }
+// Returns whether it waited for a save.
+pub fn Autosave.save_if_due(edit self, desk: Desk) -> Bool {
+  if @health is :behind or not @is_due(desk) { return false }
+  _ = @save(desk, none)
+  true
 }
 
 // The same save covers any changes to the desk.

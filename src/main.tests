@@ -702,6 +702,23 @@ test "a tablet is served between one store and the next, and every store is carr
   })
 }
 
+test "a long backlog waits in the network, and its sender isn't closed for it" {
+  with_server(() => {
+    script = dial("engineer")
+    set_disk_fault(:slow(400ms))
+    script.add("store a\n".repeat(10))
+
+    // The server and the network each take 64 KiB.
+    pings = "ping\n".repeat((64 << 10) / "ping\n".size)
+    started = Clock.monotonic()
+    script.add(pings.repeat(3))
+    expect Clock.monotonic() - started > 3s
+
+    Net.shutdown(script)
+    expect read_to_end(script) == "ok\n".repeat(10) + pings.replace("i", "o").repeat(3)
+  })
+}
+
 type BacklogLine = set | show | store | ping
 type BacklogLines = List<BacklogLine> where it.size <= 6
 type Ending = keeps_open | finishes_sending | hangs_up
@@ -898,8 +915,10 @@ test "a connection that has ended gives its place back" {
   with_server(() => {
     quiet = dial("singer")
     is_reset = each(true, false)
+    last_lines = each("", "ping\nset 1 pan 1\nnonsense\n")
     for _ in 0..768 {
       socket = dial("singer")
+      socket.add(last_lines)
       if is_reset { net.reset(socket) }
     }
 

@@ -30,6 +30,18 @@ pub type TabletRequest =
   | get(BlockNumber, Field)
   | ping
 
+// What a request may change on disk, which decides when its turn comes.
+pub type Effect = nothing | mixes | scenes
+
+pub fn effect_of(line: [u8]) -> Effect {
+  command = line.words().first() else return :nothing
+  match command {
+    "set" | "safe" | "unsafe" | "recall" => :mixes
+    "store" | "delete" => :scenes
+    else => :nothing
+  }
+}
+
 // Returns the token in a client's first line.
 pub fn parse_hello(line: Str) -> Text fails UnknownCommand {
   ["hello", token] = line.words().list() else fail UnknownCommand {}

@@ -69,3 +69,18 @@ test "a request names the mix, block, field and value that were sent" (
   expect parse_tablet_request("set {control} {change.value}") == :set(number, change)
   expect parse_tablet_request("get {control}") == :get(number, field)
 }
+
+test "only a request that may change what's saved has an effect" {
+  (line, effect) = each(
+    ("store a", Effect.scenes),
+    (" delete\ta", Effect.scenes),
+    ("set 7 pan 5", Effect.mixes),
+    ("safe 1 7 pan", Effect.mixes),
+    ("unsafe 1 7 pan", Effect.mixes),
+    ("recall a", Effect.mixes),
+  )
+  expect effect_of(line) == effect
+  expect effect_of(
+    each("", "hello store", "have", "ack 1", "get 7 pan", "show 1 7", "scenes", "ping")
+  ) == :nothing
+}

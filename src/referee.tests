@@ -1,5 +1,5 @@
-// Judges a simulation. It gives the model each line in the order that the server read them, so that
-// however the peers race, there's exactly one right answer to each.
+// Judges a simulation. It gives the model each line in the order that the server took them up, so
+// that however the peers race, there's exactly one right answer to each.
 import fake_net { Traffic }
 import test_peers
 import ./model { Follower, Model, ModelSync, Place }
@@ -9,9 +9,12 @@ const field_names: List<Text> = ["level", "pan", "mute", "low", "mid", "high"]
 
 pub fn token_of(role: Str) -> Text { "the-token-of-{role}" }
 
+// `served` has the client of each line that was carried out, counting from 1 as they were accepted.
+pub data Round { served: List<Int>, traffic_so_far: Int }
+
 pub data Recording {
   traffic: List<Traffic> = [],
-  round_ends: List<Int> = [],  // how much of the traffic had happened as each round ended
+  rounds: List<Round> = [],
   reports: Map<Int, Map<Int, View>> = Map(),  // what each connection's tablet held when it reported
 }
 
@@ -22,7 +25,11 @@ data Transcript {
   has_ended: Bool = false,
 }
 
-type Referee { model: Model = Model {}, transcripts: Map<Int, Transcript> = Map() }
+type Referee {
+  model: Model = Model {},
+  transcripts: Map<Int, Transcript> = Map(),
+  accepted: List<Int> = [],
+}
 
 fn number_in(word: Str) -> Int { word.to_int() else panic("not a number: {word}") }
 
@@ -73,19 +80,22 @@ fn Referee.answer(edit self, connection: Int, line: Str, recording: Recording) -
   "ok\n"
 }
 
-fn Referee.watch(edit self, event: Traffic, recording: Recording) {
+fn Referee.watch(edit self, event: Traffic) {
   edit transcript = @transcripts.get_or_insert(event.connection, Transcript {})
   match (event.side, event.kind) {
+    (:server, :accepted) => @accepted.push(event.connection)
     (:server, :received(bytes, _)) => transcript.unread.extend(bytes)
     (:server, :sent(bytes)) => transcript.sent.extend(bytes)
     (:client, :reset | :closed) => transcript.has_ended = true
     else => {}
   }
+}
 
-  while test_peers.read_line(edit @transcripts[event.connection].unread) is some(line) {
-    reply = @answer(event.connection, line.utf8_lossy(), recording)
-    @transcripts[event.connection].expected.add(reply)
-  }
+fn Referee.carry_out_line(edit self, client: Int, recording: Recording) {
+  connection = @accepted[client - 1]
+  line = test_peers.read_line(edit @transcripts[connection].unread) else panic("no line had come")
+  reply = @answer(connection, line.utf8_lossy(), recording)
+  @transcripts[connection].expected.add(reply)
 }
 
 fn lines_of(sync: ModelSync) -> Text {
@@ -108,19 +118,22 @@ fn without_key(sent: Str) -> Text {
   "{start} key {key_and_rest[min(32, key_and_rest.size)..]}"
 }
 
-// Expects that the server sent each connection just what the model says, and all of it unless the
-// client hung up. Returns the model as the recording leaves it.
+// Expects that the server carried out every line that it read, and sent each connection just what
+// the model says, all of it unless the client hung up.
+// Returns the model as the recording leaves it.
 pub fn judge(recording: Recording) -> Model {
   var referee = Referee {}, watched = 0
-  for round_end in recording.round_ends {
-    for event in recording.traffic[watched..round_end] { referee.watch(event, recording) }
-    watched = round_end
+  for round in recording.rounds {
+    for event in recording.traffic[watched..round.traffic_so_far] { referee.watch(event) }
+    watched = round.traffic_so_far
+    for client in round.served { referee.carry_out_line(client, recording) }
     for connection, sync in referee.model.end_round() {
       referee.transcripts[connection].expected.add(lines_of(sync))
     }
   }
 
   for connection, transcript in referee.transcripts {
+    expect not transcript.unread.has('\n')
     sent = without_key(transcript.sent.utf8_lossy())
     if transcript.has_ended {
       expect sent == transcript.expected.first_bytes(sent.size)

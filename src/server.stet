@@ -6,17 +6,18 @@ import streams { LineReader }
 import tasks
 import server/config { Tokens }
 import server/saved_state
-import ./access { Role }
+import ./access { Role, TokenId }
 import ./autosave { Autosave }
 import ./crowding { Occupant }
 import ./desk { BlockNumber, Desk, MixIndex }
 import ./digest
 import ./hub { ClientId, Hub }
-import ./protocol { EngineerRequest, TabletRequest, UnknownCommand }
+import ./protocol { Effect, EngineerRequest, TabletRequest, UnknownCommand }
 import ./refusal { Refusal }
 import ./saver
 import ./session { OutOfTurn, Session }
 import ./show { SceneChange, Show }
+import ./turns { Turns }
 
 const limits = conns.Limits {
   max_unsent_bytes: 256 << 10,
@@ -29,11 +30,21 @@ const max_unsent_to_engineer = 16 << 20  // A script may ask for the whole desk 
 const shutdown_timeout = 4s
 const goodbye_timeout = 500ms
 
+// What a client has sent. Its connection isn't read while a line waits for its turn, so a backlog
+// stays in the network and not in memory.
+type Input {
+  reader: LineReader = LineReader.new_fail_fast(protocol.max_line_size),
+  unread: List<u8> = [],
+  is_waiting: Bool = false,  // The reader's line has yet to be carried out.
+  has_ended: Bool = false,
+}
+
 type Client {
   socket: net.ConnId,
-  reader: LineReader?,  // none once its connection is closing
+  input: Input? = Input {},  // none once its connection is closing
   last_heard: MonotonicTime,
   role: Role = :stranger,
+  token: TokenId? = none,
 }
 
 type Server {
@@ -43,6 +54,9 @@ type Server {
   connections: Conns<ClientId> = Conns<ClientId>.new(limits),
   clients: Map<ClientId, Client> = Map(),
   last_id: ClientId = 0,
+  waiting: [Turns; 3] = [Turns(), Turns(), Turns()],  // by the Effect of each client's next line
+  time_per_round: Duration = 10ms,
+  has_just_saved: Bool = false,
 }
   // A session lasts exactly as long as its tablet is being read, and is for its token's mix.
   claim every id: ClientId { @hub.sessions.get(id)?.mix == followed_mix(@clients.get(id)) }
@@ -50,7 +64,7 @@ type Server {
 
 spec fn followed_mix(listed: Client?) -> MixIndex? {
   client = try listed
-  if client.reader is not none and client.role is :performer(mix) { mix } else { none }
+  if client.input is not none and client.role is :performer(mix) { mix } else { none }
 }
 
 // A stranger may change nothing, and a performer only their own mix.
@@ -80,7 +94,7 @@ pub fn run(listener: net.ConnId, tokens: Tokens, take saved: Frozen<Show>) {
   claim never uses saved_state.Store
 
   var server = Server(tokens, saved)
-  while not tasks.is_canceled() { server.run_round(listener) }
+  while not tasks.is_canceled() { _ = server.run_round(listener) }
   tasks.uncanceled(shutdown_timeout, () => server.shut_down())
 }
 
@@ -98,17 +112,67 @@ fn Server.shut_down(edit self) {
   saver.stop()
 }
 
-// Waits for events, and handles them. The replies are only written during the next round's wait, so
-// one save covers all of a round's changes, and unless it overruns, it comes before anyone hears of
-// them.
-fn Server.run_round(edit self, listener: net.ConnId) {
-  tasks.cancel_when(() => @connections.wait_and_accept([listener]), () => @autosave.wait_for_work())
+// Waits for events, and carries out some of the lines that have come. Returns whose those were, in
+// order. The replies are only written during the next round's wait, so one save covers all of a
+// round's changes, and unless it overruns, it comes before anyone hears of them.
+fn Server.run_round(edit self, listener: net.ConnId) -> List<ClientId> {
+  is_idle = not @has_just_saved and @waiting.all(turns => turns.is_empty())
+  tasks.limit_waits(if is_idle { forever } else { 0s }, () => {
+    tasks.cancel_when(
+      () => @connections.wait_and_accept([listener]),
+      () => @autosave.wait_for_work(),
+    )
+  })
+
   tasks.uncanceled(forever, () => {
     @autosave.catch_up(@hub.desk)
     @handle_events()
-    for (tablet, sync) in @hub.start_syncs() { @send(tablet, protocol.sync_lines(sync)) }
-    @autosave.save_if_due(@hub.desk)
+
+    // A line that needs no save, and has just waited for one, mustn't wait for the next too.
+    var served = @take_turns(if @has_just_saved { [:nothing] } else { [:nothing, :mixes] })
+    scene_changer = if @has_just_saved { none } else { @serve_next(:scenes) }
+    if scene_changer is some(id) { served.push(id) }
+
+    if not served.is_empty() {
+      for (tablet, sync) in @hub.start_syncs() { @send(tablet, protocol.sync_lines(sync)) }
+    }
+
+    @has_just_saved = @autosave.save_if_due(@hub.desk) or scene_changer is not none
+    served
   })
+}
+
+// Carries out lines with these effects until none is left, or the round's time is up.
+fn Server.take_turns(edit self, effects: List<Effect>) -> List<ClientId> {
+  ends_at = Clock.monotonic() + @time_per_round
+  var served = List<ClientId>()
+  while effects.any(effect => not @waiting[Int(effect)].is_empty()) {
+    for effect in effects {
+      if @serve_next(effect) is some(id) { served.push(id) }
+    }
+
+    if Clock.monotonic() >= ends_at { break }
+  }
+
+  served
+}
+
+// Carries out the next line with this effect, if there is one, and returns whose it was.
+fn Server.serve_next(edit self, effect: Effect) -> ClientId? {
+  while @waiting[Int(effect)].next() is some(id) {
+    client = @clients.get(id) else continue  // It was reset while it waited.
+    input = client.input else continue
+    if input.reader.line().utf8() is some(line) {
+      @handle_line(id, client.role, copy line)
+    } else {
+      @dismiss(id, "unknown_command")
+    }
+
+    @queue_next_line(id)
+    return id
+  }
+
+  none
 }
 
 fn Server.handle_events(edit self) {
@@ -116,8 +180,7 @@ fn Server.handle_events(edit self) {
     match take event {
       :accepted(socket, _) => @admit(socket)
       :data(id, bytes) => @receive(id, bytes)
-      :read_closed(id) => @close(id)
-      :closed(id, _) => @forget(id)
+      :read_closed(id) | :closed(id, _) => @end_input(id)
       :writable(_) => {}  // A client whose buffer filled up has already been dropped.
     }
   }
@@ -125,12 +188,7 @@ fn Server.handle_events(edit self) {
 
 fn Server.admit(edit self, take socket: net.Conn) {
   @last_id += 1
-  client = Client {
-    socket: socket.id(),
-    reader: LineReader.new_fail_fast(protocol.max_line_size),
-    last_heard: Clock.monotonic(),
-  }
-
+  client = Client { socket: socket.id(), last_heard: Clock.monotonic() }
   if not @connections.add(@last_id, socket) { return }
   @clients[@last_id] = client
   if @clients.size > crowding.max_clients { @make_room() }
@@ -143,22 +201,42 @@ fn Server.make_room(edit self) {
 }
 
 fn Server.receive(edit self, id: ClientId, take bytes: List<u8>) {
-  while edit @clients.get(id) is some(client) {
-    edit reader = client.reader else return
-    has_line = reader.next_from_buffer(edit bytes, false) catch _ {
-      return @dismiss(id, "line_too_long")
-    }
+  edit client = @clients.get(id) else return
+  edit input = client.input else return
+  input.unread.append(bytes)
+  if not input.is_waiting { @queue_next_line(id) }
+}
 
-    if not has_line { return }
-    line: Text = reader.line().utf8() else return @dismiss(id, "unknown_command")
+// The lines that have already come are still carried out, even if nobody is left to hear replies.
+fn Server.end_input(edit self, id: ClientId) {
+  edit client = @clients.get(id) else return
+  if edit client.input is some(input) and input.is_waiting {
+    input.has_ended = true
+  } else {
+    @close(id)
+  }
+}
+
+fn Server.queue_next_line(edit self, id: ClientId) {
+  edit client = @clients.get(id) else return
+  edit input = client.input else return
+  has_line = input.reader.next_from_buffer(edit input.unread, false) catch _ {
+    return @dismiss(id, "line_too_long")
+  }
+
+  if has_line != input.is_waiting { @connections.pause(id, has_line) }
+  input.is_waiting = has_line
+  if has_line {
     client.last_heard = Clock.monotonic()
-    @handle_line(id, client.role, line)
+    @waiting[Int(protocol.effect_of(input.reader.line()))].add(client.token, id)
+  } else if input.has_ended {
+    @close(id)
   }
 }
 
 fn Server.handle_line(edit self, id: ClientId, role: Role, line: Str) {
   proved require @clients.get(id) is some(client)
-    and client.reader is not none
+    and client.input is not none
     and client.role == role
 
   claim stays_within(role, old @hub.desk, @hub.desk)
@@ -183,12 +261,13 @@ fn Server.handle_line(edit self, id: ClientId, role: Role, line: Str) {
 
 fn Server.sign_in(edit self, id: ClientId, token: Str) {
   proved require @clients.get(id) is some(stranger)
-    and stranger.reader is not none
+    and stranger.input is not none
     and stranger.role is :stranger
 
   edit client = @clients[id]
   role = access.role_of_token(client.socket, token, @tokens) else return @dismiss(id, "bad_token")
   client.role = role
+  client.token = access.id_of_token(token)
   match role {
     :performer(mix) => {
       key = digest.key_from(Random.bytes(digest.key_size))
@@ -255,8 +334,10 @@ fn Server.dismiss(edit self, id: ClientId, reason: Str) {
 // The client still gets the replies that are waiting for it, and takes up room until the
 // connection has closed.
 fn Server.close(edit self, id: ClientId) {
+  if not @connections.has(id) { return @forget(id) }
+  @connections.pause(id, false)
   @connections.close(id)
-  if edit @clients.get(id) is some(client) { client.reader = none }
+  if edit @clients.get(id) is some(client) { client.input = none }
   @hub.leave(id)
 }
 

@@ -9,7 +9,7 @@ import server/saved_state
 import ./block { Field }
 import ./desk { Mix }
 import ./model { view }
-import ./referee { Recording, token_of }
+import ./referee { Recording, Round, token_of }
 import ./saver { Jobs, Reports }
 import ./tablet { Tablet }
 
@@ -41,9 +41,9 @@ shared port Venue = Stage {
   judge,
 }
 
-fn Stage.publish(edit self, hub: Hub, traffic_so_far: Int) {
+fn Stage.publish(edit self, hub: Hub, served: List<ClientId>, traffic_so_far: Int) {
   @hub = hub
-  @recording.round_ends.push(traffic_so_far)
+  @recording.rounds.push(Round { served, traffic_so_far })
 }
 
 fn Stage.hear(edit self, name: Str, connection: Int, line: Str) -> Text? {
@@ -140,8 +140,8 @@ fn respond(
 fn serve(listener: net.ConnId, tokens: Tokens) {
   var server = Server(tokens, show.database.state())
   while not tasks.is_canceled() {
-    server.run_round(listener)
-    Venue.publish(server.hub, fake_net.Network.recorded_events().size)
+    served = server.run_round(listener)
+    Venue.publish(server.hub, served, fake_net.Network.recorded_events().size)
   }
 }
 
