@@ -180,7 +180,8 @@ the network or what's on the disk. Some assume that library code, such as the st
 - That each line is parsed rightly and reaches the right rule, and that replies and syncs are
   written out faithfully. Simulated tablets on two mixes drop, reconnect and race edits against
   recalls. At every step, each one that has acknowledged its sync is compared with the console.
-  Afterward, every line that the server sent is compared with a plain model's.
+  Afterward, every line that the server sent is compared with a plain model's. That's also
+  done with a slow disk and a stalled one, while lines wait their turn.
 - That the rules work together over hundreds of steps, against the same model, with three tablets,
   any two mixes and every field.
 - That a digest is computed as described, against a digest from another implementation, and that

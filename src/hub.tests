@@ -34,7 +34,7 @@ type Bench {
 
 fn Bench.new(layout: Layout) -> Bench {
   var bench = Bench { layout }
-  bench.model.store("scene")
+  _ = bench.model.store("scene")
   bench.held[2] = [none; block_count]
   for tablet in 0..3 {
     bench.reconnect(tablet)
@@ -130,7 +130,7 @@ fn Bench.take_step(edit self, step: Step) {
     }
     :store => {
       @scene = @hub.desk
-      @model.store("scene")
+      _ = @model.store("scene")
     }
     :recall => {
       @hub.recall(@scene)

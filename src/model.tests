@@ -23,9 +23,13 @@ pub data Follower {
   recalls_received: Int = -1,  // It may have missed a recall before it connected.
 }
 
+// A stall is only noticed when there's something to save.
+pub type ModelDisk = working | stalled(holds: Desk) | overrun
+
 pub data Model {
   console: Desk = Desk(),
   scenes: Map<Text, Desk> = Map(),
+  disk: ModelDisk = :working,
   recalls: Int = 0,
   followers: Map<Int, Follower> = Map(),
 }
@@ -46,7 +50,17 @@ pub fn Model.mark(edit self, place: Place, is_safe: Bool) {
   @console.mixes[place.mix].blocks[place.number].parameters[place.field].is_safe = is_safe
 }
 
-pub fn Model.store(edit self, name: Str) { @scenes[name] = @console }
+// Returns the reply. A stall never ends here.
+pub fn Model.store(edit self, name: Str) -> Text {
+  if @disk is :overrun { return "refused cannot_save" }
+  if @disk is :stalled(_) {
+    @disk = :overrun
+    return "unconfirmed"
+  }
+
+  @scenes[name] = @console
+  "ok"
+}
 
 pub fn Model.recall(edit self, name: Str) {
   @recalls += 1
@@ -93,6 +107,8 @@ pub fn Model.acknowledge(edit self, tablet: Int) {
 
 // Returns the sync that each tablet is sent.
 pub fn Model.end_round(edit self) -> Map<Int, ModelSync> {
+  if @disk is :stalled(saved) and saved != @console { @disk = :overrun }
+
   var syncs = Map<Int, ModelSync>()
   for tablet, edit follower in @followers {
     if follower.held is none or follower.on_its_way is not none { continue }

@@ -15,6 +15,7 @@ pub data Round { served: List<Int>, traffic_so_far: Int }
 pub data Recording {
   traffic: List<Traffic> = [],
   rounds: List<Round> = [],
+  stalls_after: Text? = none,                 // The disk stalls once this scene has been stored.
   reports: Map<Int, Map<Int, View>> = Map(),  // what each connection's tablet held when it reported
 }
 
@@ -72,7 +73,11 @@ fn Referee.answer(edit self, connection: Int, line: Str, recording: Recording) -
       @model.set(place_of(mix, number, field), i16(number_in(value)))
     ["safe", mix, number, field] => @model.mark(place_of(mix, number, field), true)
     ["unsafe", mix, number, field] => @model.mark(place_of(mix, number, field), false)
-    ["store", name] => @model.store(name)
+    ["store", name] => {
+      reply = @model.store(name)
+      if reply == "ok" and recording.stalls_after == name { @model.disk = :stalled(@model.console) }
+      return "{reply}\n"
+    }
     ["recall", name] => @model.recall(name)
     else => panic("the referee doesn't know this line: {line}")
   }

@@ -45,7 +45,7 @@ pub fn stop() {
   while queue.pop(reports) is :ok(_) {}
 }
 
-fn carry_out(job: Job) -> Report {
+pub fn carry_out(job: Job) -> Report {
   change = job.scene_change else return save_mixes(job)
 
   // One change holds both if it can, so that nobody waits for a second sync.

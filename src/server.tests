@@ -17,6 +17,17 @@ const port = 8090
 const roles: List<Text> = ["engineer", "mix1", "mix32"]
 const tokens_setting = roles.map(role => "{role}:{token_of(role)}").join(",")
 
+// An engineer's script begins by storing three scenes, and the disk is quick until this one's
+// saved.
+const last_first_scene = "2"
+
+// Under strain, a round has the least time that it can, so most lines have to wait their turn.
+table Strain   | time_per_round: Duration | save_time: Duration {
+  relaxed      | 10ms                     | 0s
+  slow_disk    | 0s                       | 60ms
+  stalled_disk | 0s                       | 1h
+}
+
 // The drummer is on the last mix, and the other tablets share the first.
 fn mix_of(tablet: Str) -> Int {
   if tablet == "drummer" { 32 } else { 1 }
@@ -86,8 +97,9 @@ fn matches(tablet: Tablet, mix: Mix) -> Bool {
   true
 }
 
-fn Stage.judge(self, traffic: [fake_net.Traffic]) {
-  model = referee.judge(Recording { ..@recording, traffic })
+fn Stage.judge(self, traffic: [fake_net.Traffic], strain: Strain) {
+  stalls_after: Text? = if strain is :stalled_disk { last_first_scene } else { none }
+  model = referee.judge(Recording { ..@recording, traffic, stalls_after })
   expect @hub.desk == model.console
   expect @hub.sessions.size == model.followers.size
 }
@@ -137,8 +149,22 @@ fn respond(
   steps
 }
 
-fn serve(listener: net.ConnId, tokens: Tokens) {
+fn save(strain: Strain) {
+  show.database.upkeep().run(() => {
+    var is_quick = true
+    while queue.pop(saver.jobs) is :ok(job) {
+      if not is_quick and tasks.sleep(strain.save_time) is not :woke { return }
+      _ = queue.put(saver.reports, saver.carry_out(job))
+      if job.scene_change is some(:store(name)) and name == last_first_scene { is_quick = false }
+    }
+  }) catch e {
+    panic("couldn't close the store: {e}")
+  }
+}
+
+fn serve(listener: net.ConnId, tokens: Tokens, strain: Strain) {
   var server = Server(tokens, show.database.state())
+  server.time_per_round = strain.time_per_round
   while not tasks.is_canceled() {
     served = server.run_round(listener)
     Venue.publish(server.hub, served, fake_net.Network.recorded_events().size)
@@ -147,7 +173,7 @@ fn serve(listener: net.ConnId, tokens: Tokens) {
 
 // Plays the scripts for a minute, and checks at every step that each tablet that has acknowledged
 // its sync matches the console. Then the referee checks all that the server sent.
-fn play(scripts: [Script]) {
+fn play(scripts: [Script], strain: Strain = :relaxed) {
   var actions = Map.of(scripts, script => (script.peer, script.actions.map(it => it.1).reversed()))
   peers = scripts.map(script => test_peers.Client {
     name: script.peer,
@@ -168,9 +194,9 @@ fn play(scripts: [Script]) {
           [],
           peers,
           (event, received) => respond(event, edit received, edit actions),
-          () => tasks.cancel_when(() => serve(listener.id(), tokens), saver.run),
+          () => tasks.cancel_when(() => serve(listener.id(), tokens, strain), () => save(strain)),
         )
-        Venue.judge(run.traffic)
+        Venue.judge(run.traffic, strain)
       },
     )
   }
@@ -303,17 +329,26 @@ fn play_on_poor_wireless(
   second: TabletMoves,
   drummer: TabletMoves,
   engineer: EngineerMoves,
+  strain: Strain = :relaxed,
 ) {
   fake_net.Network.set_faults(poor_wireless)
-  play([
-    tablet_script("first", first),
-    tablet_script("second", second),
-    tablet_script("drummer", drummer),
-    engineer_script(engineer),
-  ])
+  play(
+    [
+      tablet_script("first", first),
+      tablet_script("second", second),
+      tablet_script("drummer", drummer),
+      engineer_script(engineer),
+    ],
+    strain,
+  )
 
   expect Venue.tablets_in_step().sorted() == ["drummer", "first", "second"]
-  expect Venue.tablet("engineer").replies == ["ready"] + List<Text>.filled(3 + engineer.size, "ok")
+  replies = Venue.tablet("engineer").replies
+  if strain is :stalled_disk {
+    expect replies.size == 4 + engineer.size  // The referee has checked what each store got.
+  } else {
+    expect replies == ["ready"] + List<Text>.filled(3 + engineer.size, "ok")
+  }
 }
 
 test "tablets that drop, reconnect and edit during recalls always match once they acknowledge" (
@@ -333,7 +368,7 @@ test "tablets that keep editing through a run of recalls are refused exactly whe
     _ => List.filled_by(20, _ => (any_pause(edit rng), busy_tablet_move(edit rng))),
   )
   engineer = List.filled_by(20, _ => (any_pause(edit rng), busy_engineer_move(edit rng)))
-  play_on_poor_wireless(tablets[0], tablets[1], tablets[2], engineer)
+  play_on_poor_wireless(tablets[0], tablets[1], tablets[2], engineer, each(Strain.all))
 
   replies = ["first", "second", "drummer"].flat_map(name => Venue.tablet(name).replies)
   expect replies.has("ok") and replies.has("refused stale")
