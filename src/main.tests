@@ -204,15 +204,33 @@ test "mixing carries on while the disk fails, and is saved once it works" {
   })
 }
 
+// Returns whether the shutdown said that it had saved everything. Its log has to agree.
+fn shut_down_in_time() -> Bool {
+  since = checkpoint()
+  send_sigterm()
+  expect checkpoint().at - since.at <= 5000
+  has_warned = since.was_logged("unsaved changes may be lost")
+  expect since.exit_codes() == [if has_warned { 1 } else { 0 }]
+  not has_warned
+}
+
 test "a shutdown saves what a full disk had held back" {
   with_server(() => {
     set_disk_fault(:full)
-    expect send("ann", "set 1 1 level -30\n") == "ok\n"
+    expect send("ann", "set 1 7 level -300\n") == "ok\n"
     set_disk_fault(:ok)
-    send_sigterm()
+    expect shut_down_in_time()
     start([])
     sign_in_engineer("after")
-    expect send("after", "show 1 1\n").contains("level=-30")
+    expect send("after", "show 1 7\n").contains("level=-300")
+  })
+}
+
+test "a shutdown that can't save the mixes says so, and exits with 1" {
+  with_server(() => {
+    set_disk_fault(each(:full, :error, :slow(1m)))
+    expect send("ann", "set 1 7 level -300\n") == "ok\n"
+    expect not shut_down_in_time()
   })
 }
 
