@@ -674,6 +674,29 @@ test "whatever the disk does, mixing is prompt, and the disk holds a whole and r
   })
 }
 
+test "whatever the disk does, a shutdown has saved the console or says that it hasn't" (
+  moves: DiskMoves,
+  last_state: DiskState,
+) {
+  set_time_limit(120s)
+  with_server(() => {
+    var survivors = mix_through(moves)
+    switch_disk(last_state)
+    is_saved = shut_down_in_time()
+    if is_saved { survivors.levels = survivors.levels.last_items(1) }
+
+    // A disk that works again is enough, unless a stalled save may still be ahead in line.
+    if last_state is :quick and not moves.has(:switch(:stalled)) { expect is_saved }
+    if moves.all(move => move is not :switch(_)) { expect is_saved }
+
+    switch_disk(:quick)
+    start([])
+    sign_in_engineer("restarted")
+    cut_power_and_restart()
+    expect_after_restart(survivors)
+  })
+}
+
 // ## Clients that misbehave
 
 test "a tablet's dead connections displace nobody while there's room" {
