@@ -18,8 +18,6 @@
   If saves take over a quarter of a second, that can add up to more than half, though never to more
   than a second. The limit is taken to be for each save. The alternative is to answer sooner, and
   then a change that got `ok` could be lost on a disk that saves in time.
-- **Should a shutdown that can't save report a failure?** If the disk is still failing, the unsaved
-  changes are lost and the exit code is 0. The alternative is to say so in the log and exit with 1.
 
 ## Rules that must always hold
 1. A recall never moves a field that's marked recall-safe, and sets every other one from the scene.
@@ -45,6 +43,8 @@
   replaces a scene whose name has exactly the same bytes.
 - Saves have only caught up when one ends with the console unchanged since it began. So after a
   stall, they stay behind while edits keep coming faster than the disk saves them.
+- A shutdown also exits with 1 if the mixes are saved, but an `unconfirmed` store or delete is still
+  stuck on its way to the disk.
 - The lines that the server has read are carried out even if their client has hung up, and it keeps
   its place until then. They're dropped at a shutdown, or if the server resets that client.
 - A `store` takes the console as it is when its turn comes.

@@ -126,6 +126,11 @@ Saves are made one at a time, so a change that arrives during one waits for that
 own. A save is usually one flush, but after every few megabytes the store rewrites its journal, and
 a save then takes up to five.
 
+SIGTERM or Ctrl-C stops the server, which exits with 0 once everything is saved. If it can't save,
+it logs `unsaved changes may be lost` and exits with 1 within five seconds. But the system may keep
+a process alive until a stuck write or flush returns, even after `kill -9`, and the server can't
+limit that. The log line still comes on time, unless the log is on that disk too.
+
 ## What's proved
 
 The proofs are about the rules of the console and its tablets' sessions, for any number of tablets.
@@ -191,6 +196,7 @@ the network or what's on the disk. Some assume that library code, such as the st
 - That nobody hears of a change before it's on a working disk, that confirmed changes survive a
   power failure, and that mixing goes on while the disk is stalled, full or reports errors. The
   simulated disk only stalls in a flush, so a stuck write has only been tried by hand.
+- That a shutdown ends within five seconds, and only exits with 0 if the console is on disk.
 - That clients take turns, that each one's lines are all carried out in order, and that a backlog
   stays out of memory. A script also floods 700 real connections, and times other tokens' pings.
 - The limits on connections, silence, unread replies and scenes, each from both sides. A script

@@ -56,16 +56,17 @@ pub fn Autosave.change_scene(edit self, change: SceneChange, desk: Desk) -> Scen
   report.scene_outcome else panic("a job with a scene change has an outcome for it")
 }
 
-// Saves what's unsaved at a shutdown. It waits until the caller's deadline.
-pub fn Autosave.save_last(edit self, desk: Desk) {
-  if @last_save is :under_way(_) {
-    :ok(report) = queue.pop(reports) else return
+// For a shutdown. Keeps trying until everything is saved, or returns false at the caller's
+// deadline.
+pub fn Autosave.save_all(edit self, desk: Desk) -> Bool {
+  while not @has_saved(desk) {
+    if @last_save is not :under_way(_) { @begin(desk, none) }
+    :ok(report) = queue.pop(reports) else return false
     @finish(report, desk)
+    if @last_save is :failed(_) and tasks.sleep(retry_interval) is not :woke { return false }
   }
 
-  if @has_saved(desk) { return }
-  @begin(desk, none)
-  if queue.pop(reports) is :ok(report) { @finish(report, desk) }
+  true
 }
 
 fn Autosave.has_saved(self, desk: Desk) -> Bool { @last_save is :saved(saved) and saved == desk }

@@ -24,7 +24,7 @@ data Options is cli.Cli {
 }
 
 // The exit code is 2 for a bad option or setting, 3 if the data is in use, 4 if it's damaged, and
-// 1 for any other failure.
+// 1 for any other failure, such as a shutdown that couldn't save everything.
 fn main() {
   system.private_file_modes()
   Options { listen: address } = cli.read<Options>("mixsync")
@@ -42,11 +42,13 @@ fn serve(address: net.Address, tokens: Tokens, saved: Frozen<Show>) {
   listener = net.listen(address.host, address.port)
   port = LocalPort.of_conn(listener) else panic("a TCP listener has a port")
   Console.line("listening on {address.line_with_port(port)}")
-  tasks.cancel_when(
+  is_saved = tasks.cancel_when(
     () => server.run(listener.id(), tokens, saved),
     () => { _ = Signal.wait_for_term() },
   )
 
+  if not is_saved { Log.line("unsaved changes may be lost") }
+
   // Returning would wait for the saver's core, which a stalled disk may still be holding.
-  tasks.quit(0)
+  tasks.quit(if is_saved { 0 } else { 1 })
 }

@@ -205,10 +205,10 @@ test "mixing carries on while the disk fails, and is saved once it works" {
 }
 
 // Returns whether the shutdown said that it had saved everything. Its log has to agree.
-fn shut_down_in_time() -> Bool {
+fn shut_down_in_time(pause: Duration = 0s) -> Bool {
   since = checkpoint()
   send_sigterm()
-  expect checkpoint().at - since.at <= 5000
+  expect checkpoint().at - since.at <= (5s + pause).ms()
   has_warned = since.was_logged("unsaved changes may be lost")
   expect since.exit_codes() == [if has_warned { 1 } else { 0 }]
   not has_warned
@@ -582,6 +582,12 @@ fn switch_disk(state: DiskState) {
   set_disk_fault(fault, optional: true)
 }
 
+// After a failure the store repairs its journal with a blocking sync. Only the saver's core waits
+// for that on a real machine, but the simulator pauses every core.
+fn simulated_pause(earlier: [DiskMove], state: DiskState) -> Duration {
+  if earlier.any(move => move is :switch(:full | :failing)) { state.sync_time } else { 0s }
+}
+
 fn says_it_is_saving(since: scenarios.Checkpoint) -> Bool {
   news = since.log_lines()
     .last_where(line => line.contains(behind_message) or line.contains(caught_up_message))
@@ -596,7 +602,7 @@ data Survivors { levels: List<(Int, Int)> = [(-900, -900)], has_verse: List<Bool
 fn mix_through(moves: DiskMoves) -> Survivors {
   expect send("ann", "store flat\n") == "ok\n"
   since = checkpoint()
-  var survivors = Survivors {}, has_misbehaved = false, has_failed = false, pause = 0s
+  var survivors = Survivors {}, has_misbehaved = false, pause = 0s
   for step, move in moves {
     // A retry may be under way, and a change then has its own save to wait for too.
     timeout = (if says_it_is_saving(since) { 500ms } else { 1s }) + at_once + pause
@@ -604,11 +610,7 @@ fn mix_through(moves: DiskMoves) -> Survivors {
       :switch(state) => {
         switch_disk(state)
         if state is not :quick | :slow { has_misbehaved = true }
-        if state is :full | :failing { has_failed = true }
-
-        // After a failure the store repairs its journal with a blocking sync. Only the saver's core
-        // waits for that on a real machine, but the simulator pauses every core.
-        pause = if has_failed { state.sync_time } else { 0s }
+        pause = simulated_pause(moves[..step], state)
       }
       :pause => wait(2s)
       :fade(_) | :recall => {
@@ -682,7 +684,7 @@ test "whatever the disk does, a shutdown has saved the console or says that it h
   with_server(() => {
     var survivors = mix_through(moves)
     switch_disk(last_state)
-    is_saved = shut_down_in_time()
+    is_saved = shut_down_in_time(simulated_pause(moves, last_state))
     if is_saved { survivors.levels = survivors.levels.last_items(1) }
 
     // A disk that works again is enough, unless a stalled save may still be ahead in line.

@@ -88,7 +88,8 @@ fn Server.new(tokens: Tokens, take saved: Frozen<Show>) -> Server {
 }
 
 // Serves the clients of `listener` until the task is canceled. `saver.run` has to be running too.
-pub fn run(listener: net.ConnId, tokens: Tokens, take saved: Frozen<Show>) {
+// Returns whether the shutdown saved everything.
+pub fn run(listener: net.ConnId, tokens: Tokens, take saved: Frozen<Show>) -> Bool {
   // A disk that hangs can block whoever calls it, whatever their time limit.
   claim never uses files
   claim never uses saved_state.Store
@@ -98,8 +99,8 @@ pub fn run(listener: net.ConnId, tokens: Tokens, take saved: Frozen<Show>) {
   tasks.uncanceled(shutdown_timeout, () => server.shut_down())
 }
 
-// Writes the replies that are still waiting, and saves what's unsaved.
-fn Server.shut_down(edit self) {
+// Writes the replies that are still waiting, and saves what's unsaved. Returns whether it could.
+fn Server.shut_down(edit self) -> Bool {
   for id in @clients.keys() { @close(id) }
   tasks.limit_waits(goodbye_timeout, () => {
     while not @connections.is_empty() and not tasks.is_canceled() {
@@ -108,8 +109,9 @@ fn Server.shut_down(edit self) {
     }
   })
 
-  @autosave.save_last(@hub.desk)
+  is_saved = @autosave.save_all(@hub.desk)
   saver.stop()
+  is_saved
 }
 
 // Waits for events, and carries out some of the lines that have come. Returns whose those were, in
