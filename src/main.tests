@@ -69,6 +69,28 @@ test "the server doesn't start if a token's name isn't a role" {
   })
 }
 
+test "the server doesn't start with a token that has a space or is too long, and doesn't show it" {
+  with_server(() => {
+    send_sigterm()
+    since = checkpoint()
+    token = each("aaaaaaaa bbbbbbbbbbbbbbbbbb", "a".repeat(2042))
+    start(["TOKENS=engineer:{token}"])
+    expect since.exit_codes() == [2]
+    for part in ["aaaa", "bbbb"] {
+      expect not since.was_logged(part) and not since.output().contains(part)
+    }
+  })
+}
+
+test "the longest token that fits in a line signs in" {
+  with_server(() => {
+    send_sigterm()
+    token = "a".repeat(2041)
+    start(["TOKENS=engineer:{token}"])
+    expect send("after", "hello {token}\n") == "ready\n"
+  })
+}
+
 test "an engineer sets a field, and another sees it" {
   with_server(() => {
     expect send("ann", "set 32 64 level -60\nset 32 64 pan 100\n") == "ok\nok\n"
