@@ -1,5 +1,6 @@
 // These tests run the real main on a simulated network and clock.
 import codec
+import json
 import net
 import tasks
 import server/scenarios {
@@ -88,6 +89,54 @@ test "the longest token that fits in a line signs in" {
     token = "a".repeat(2041)
     start(["TOKENS=engineer:{token}"])
     expect send("after", "hello {token}\n") == "ready\n"
+  })
+}
+
+table TokenPiece | text: Str {
+  letter         | "a"
+  space          | " "
+  tab            | "\t"
+  colon          | ":"
+  comma          | ","
+  quote          | "\""
+  brace          | "\{"
+  accent         | "é"
+  no_break_space | "\u{a0}"
+}
+
+type TokenPieces = List<TokenPiece> where it.size <= 3
+type TokenSize = Int where 2039 <= it <= 2043
+
+test "every token that the server starts with can sign in" (
+  pieces: TokenPieces,
+  size: TokenSize?,
+  is_json: Bool,
+  is_first: Bool,
+) {
+  set_time_limit(120s)
+  var token = "the-secret{pieces.map(piece => piece.text).join("")}of-the-engineer"
+  if size is some(bytes) { token.add("z".repeat(bytes - token.size)) }
+  var entries = [(token, "engineer"), ("token-of-the-singer", "mix1")]
+  if not is_first { entries.reverse() }
+  setting = if is_json {
+    json.encode(Map.of_pairs(entries))
+  } else {
+    entries.map(((secret, name)) => "{name}:{secret}").join(",")
+  }
+
+  with_server(() => {
+    send_sigterm()
+    since = checkpoint()
+    start(["TOKENS={setting}"])
+    if since.exit_codes().is_empty() {
+      expect send("after", "hello {token}\n") == "ready\n"
+    } else {
+      expect since.exit_codes() == [2]
+      expect token.size > 2041
+        or pieces.any(piece => piece is :space | :tab or piece is :comma | :quote and not is_json)
+    }
+
+    expect not since.was_logged("secret") and not since.was_logged("of-the-")
   })
 }
 
