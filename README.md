@@ -12,9 +12,10 @@ fields alone, and digests leave them out.
       tmp/main --listen 127.0.0.1:9000
 
 `TOKENS` gives each token a role: `engineer`, or `mix1` to `mix32` for a performer's tablets. Make
-each from 16 random bytes, written as one word, such as in hex. Connections aren't encrypted, so
-keep the server on the production's own network. The mixes and scenes are saved in the folder that
-`DATA` names, which is `data` by default.
+each from 16 random bytes, written as one word, such as in hex. A token with a space in it, or of
+over 2,041 bytes, could never sign in, so the server refuses it and exits with 2. Connections aren't
+encrypted, so keep the server on the production's own network. The mixes and scenes are saved in the
+folder that `DATA` names, which is `data` by default.
 
 Connect with something like `nc 127.0.0.1 9000`, and type the lines marked `>`:
 
@@ -177,7 +178,7 @@ the network or what's on the disk. Some assume that library code, such as the st
   silent of the largest crowd. Keeping those times and resetting that client are only tested.
 - The loop that serves clients never uses the store or opens a file. That it's on another core from
   the code that does, and only waits half a second for it, is only tested.
-- The server's own code only panics if a 64-bit counter runs out, or at seven calls of `panic`. Each
+- The server's own code only panics if a 64-bit counter runs out, or at nine calls of `panic`. Each
   of those states an assumption, which is checked at run time.
 
 ## What's only tested
@@ -192,7 +193,8 @@ the network or what's on the disk. Some assume that library code, such as the st
 - That a digest is computed as described, against a digest from another implementation, and that
   each session has its own key.
 - That each of the 32 performers' tokens reads and changes its own mix alone, that a wrong token
-  gets the same answer however close it is, and that no token is logged.
+  gets the same answer however close it is, that every token that's accepted at startup can sign in,
+  and that no token is logged.
 - That nobody hears of a change before it's on a working disk, that confirmed changes survive a
   power failure, and that mixing goes on while the disk is stalled, full or reports errors. The
   simulated disk only stalls in a flush, so a stuck write has only been tried by hand.

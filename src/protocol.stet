@@ -48,6 +48,13 @@ pub fn parse_hello(line: Str) -> Text fails UnknownCommand {
   token
 }
 
+// Whether a client could send this token, in a line that ends with a bare line feed.
+pub fn fits_in_hello(token: Str) -> Bool {
+  line = "hello {token}\n"
+  parsed = parse_hello(line) catch _ { return false }
+  parsed == token and line.size <= max_line_size
+}
+
 pub fn parse_engineer_request(line: Str) -> EngineerRequest fails UnknownCommand | Refusal {
   match line.words().list() {
     ["set", mix, number, field, value] =>
