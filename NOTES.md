@@ -1,18 +1,6 @@
 # Notes
 
 ## Open questions about the spec
-- **Can a tablet edit a block that a recall didn't change?** Such a block is never sent again, so
-  to wait for it would lock it for good. The edit is accepted if the tablet has acknowledged what
-  the console now holds in that block, and the block isn't in a sync that's on its way. So
-  until it has caught up, a fader's first move there is accepted and its second is refused. The
-  alternative is to refuse both, and keep the whole mix locked for that time.
-- **Can a tablet edit a recall-safe field in a block that it's still waiting for?** The spec refuses
-  edits by the block, so that's refused too, until the tablet acknowledges the sync. The
-  alternative is to accept it, so that a singer can always turn their own level down.
-- **How does a tablet learn that someone else changed a recall-safe field?** That mustn't cause a
-  resend, so it isn't told. It can ask for the one value.
-- **What if the console changes while a sync is on its way?** The acknowledgment stands for the
-  console as it was when that sync was made, and the next sync follows at once.
 - **Is the half second for each save, or for a change's whole wait?** The disk makes one save at a
   time, so a change that arrives during one has to wait for the rest of it, and then for its own.
   If saves take over a quarter of a second, that can add up to more than half, though never to more
@@ -37,6 +25,13 @@
 - A scene holds values and not marks. A recall follows the marks as they are at that moment.
 - A tablet that has just connected is treated as having missed a recall, and its report counts as
   an acknowledgment.
+- Until a tablet has caught up with a recall, it may edit a block that the recall didn't change, if
+  it has acknowledged what the console holds there and the block isn't in a sync that's on its way.
+  So a fader's first move there is accepted, and its second is refused.
+- Edits are refused by the block, so a recall-safe field is locked with the rest of its block.
+- A tablet isn't told when someone else changes a recall-safe field. It can ask for the one value.
+- An acknowledgment stands for the console as it was when that sync was made. If the console has
+  changed since, the next sync follows at once.
 - No block is stale once a tablet has caught up with the latest recall. Between two edits of one
   field, the later one wins.
 - There's room for 1,000 scenes. A name is one printable word of up to 64 bytes, and `store`

@@ -17,6 +17,10 @@ over 2,041 bytes, could never sign in, so the server refuses it and exits with 2
 encrypted, so keep the server on the production's own network. The mixes and scenes are saved in the
 folder that `DATA` names, which is `data` by default.
 
+The server needs about 800 open files: one for each of its 768 connections, and some for itself and
+the store. It raises its own soft limit, so the hard one (`ulimit -Hn`) is what counts, and 1,024 is
+enough. With too few, silent strangers can keep newcomers waiting.
+
 Connect with something like `nc 127.0.0.1 9000`, and type the lines marked `>`:
 
     > hello change-me-engineer-token
