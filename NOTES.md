@@ -3,9 +3,9 @@
 ## Open questions about the spec
 - **Is the half second for each save, or for a change's whole wait?** The disk makes one save at a
   time, so a change that arrives during one has to wait for the rest of it, and then for its own.
-  If saves take over a quarter of a second, that can add up to more than half, though never to more
-  than a second. The limit is taken to be for each save. The alternative is to answer sooner, and
-  then a change that got `ok` could be lost on a disk that saves in time.
+  If saves take over a quarter of a second, that can add up to more than half, and at worst to about
+  a second. The limit is taken to be for each save. The alternative is to answer sooner, and then
+  a change that got `ok` could be lost on a disk that saves in time.
 
 ## Rules that must always hold
 1. A recall never moves a field that's marked recall-safe, and sets every other one from the scene.

@@ -57,8 +57,8 @@ signed in may send `ping`, which gets `pong`. A connection is closed once no byt
 way for five minutes.
 
 A client may send many lines at once, and they're carried out and answered in order. Tokens take
-turns, and so do the connections of each, so a backlog or a flood only slows the token that sent it.
-Others are served between one `store` or `delete` and the next.
+turns, and so do the connections of each, so more connections don't get a token more turns. Others
+are served between one `store` or `delete` and the next.
 
 `refused REASON` means that nothing changed. The reason is `stale`, `no_such_mix`, `no_such_block`,
 `no_such_field`, `no_such_scene`, `bad_value`, `bad_name`, `bad_report`, `too_many_scenes` or
@@ -176,7 +176,7 @@ the network or what's on the disk. Some assume that library code, such as the st
   changes any. That a token gets the right role is only tested.
 - A tablet's session follows the mix of its role, and the value that's looked up for a `get` comes
   from there. That this value is the one in the reply is only tested.
-- The server has a session for each signed-in tablet that it's still reading from, and no others.
+- The server has a session for each signed-in tablet whose lines it's still taking, and no others.
   Noticing that a connection has ended is only tested.
 - Given when each client was last heard, the one that's picked to leave a full server is the longest
   silent of the largest crowd. Keeping those times and resetting that client are only tested.

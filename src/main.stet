@@ -17,7 +17,7 @@ import server/saved_state
 import ./access
 import ./saver { Jobs, Reports }
 import ./server
-import ./show { database, Show }
+import ./show { database }
 
 data Options is cli.Cli {
   listen: net.Address,  // where tablets and engineers connect
@@ -32,18 +32,17 @@ fn main() {
   with saved_state.Store = database.open(),
       Jobs = queue.Queue<saver.Job>.new(1),
       Reports = queue.Queue<saver.Report>.new(1) {
-    saved = database.state()
-    cores.each(2, core => if core == 0 { serve(address, tokens, saved) } else { saver.run() })
+    cores.each(2, core => if core == 0 { serve(address, tokens) } else { saver.run() })
   }
 }
 
-fn serve(address: net.Address, tokens: Tokens, saved: Frozen<Show>) {
+fn serve(address: net.Address, tokens: Tokens) {
   _serving = serving.begin()
   listener = net.listen(address.host, address.port)
   port = LocalPort.of_conn(listener) else panic("a TCP listener has a port")
   Console.line("listening on {address.line_with_port(port)}")
   is_saved = tasks.cancel_when(
-    () => server.run(listener.id(), tokens, saved),
+    () => server.run(listener.id(), tokens, database.state()),
     () => { _ = Signal.wait_for_term() },
   )
 

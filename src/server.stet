@@ -56,7 +56,7 @@ type Server {
   last_id: ClientId = 0,
   waiting: [Turns; 3] = [Turns(), Turns(), Turns()],  // by the Effect of each client's next line
   time_per_round: Duration = 10ms,
-  has_just_saved: Bool = false,
+  has_just_saved: Bool = false,  // The last round may have waited for the disk.
 }
   // A session lasts exactly as long as its tablet is being read, and is for its token's mix.
   claim every id: ClientId { @hub.sessions.get(id)?.mix == followed_mix(@clients.get(id)) }
