@@ -140,7 +140,8 @@ limit that. The log line still comes on time, unless the log is on that disk too
 
 The proofs are about the rules of the console and its tablets' sessions, for any number of tablets.
 Unless they speak of a line, they stop short of parsing one and passing it to its rule. None covers
-the network or what's on the disk. Some assume that library code, such as the store, works as its authors say.
+the network or what's on the disk. Some assume that library code, such as the store, works as its
+authors say.
 
 **Edits and recalls**
 - An edit changes the value of one field, and a mark changes the mark of one field. Nothing else on
@@ -201,7 +202,7 @@ the network or what's on the disk. Some assume that library code, such as the st
   and that no token is logged.
 - That nobody hears of a change before it's on a working disk, that confirmed changes survive a
   power failure, and that mixing goes on while the disk is stalled, full or reports errors. The
-  simulated disk only stalls in a flush, so a stuck write has only been tried by hand.
+  tests only stall a flush, so a stuck write has only been tried by hand.
 - That a shutdown ends within five seconds, and only exits with 0 if the console is on disk.
 - That clients take turns, that each one's lines are all carried out in order, and that a backlog
   stays out of memory. A script also floods 700 real connections, and times other tokens' pings.

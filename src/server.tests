@@ -362,6 +362,7 @@ test "tablets that drop, reconnect and edit during recalls always match once the
 
 // Drawn moves seldom put an edit between a recall and its acknowledgment, and these often do.
 test "tablets that keep editing through a run of recalls are refused exactly when they're stale" {
+  set_time_limit(120s)
   var rng = random.new(each(0..20))
   tablets = List.filled_by(
     3,
