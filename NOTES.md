@@ -1,24 +1,32 @@
 # Notes
 
 ## Open questions about the spec
-- **Is the half second for each save, or for a change's whole wait?** The disk makes one save at a
-  time, so a change that arrives during one has to wait for the rest of it, and then for its own.
-  If saves take over a quarter of a second, that can add up to more than half, and at worst to about
-  a second. The limit is taken to be for each save. The alternative is to answer sooner, and then
-  a change that got `ok` could be lost on a disk that saves in time.
+- **Should a field stay locked after it's unmarked?** The engineer changes a recall-safe field, and
+  unmarks it before a watching tablet has seen that. The lock is only for recall-safe fields, so the
+  tablet's `set` is taken to be accepted, as on any other field, even if its sync is still on its
+  way. The alternative is to refuse it until the tablet has acknowledged that sync.
 
 ## Rules that must always hold
 1. A recall never moves a field that's marked recall-safe, and sets every other one from the scene.
-2. Changing a recall-safe field never causes a resend.
+2. Changing a recall-safe field never causes a resend. A watcher's update isn't one.
 3. Once a tablet acknowledges a sync, it has what the console has in every field that isn't
    recall-safe.
 4. A block is sent only when its digest differs from the last one that the tablet acknowledged.
 5. A tablet's edit to a block that it hasn't yet received since a recall is refused, and changes
    nothing.
 6. A performer can't change anybody else's mix.
-7. Whatever the disk does, nobody's mixing waits more than half a second for a save.
+7. Whatever the disk does, nobody's mixing waits more than half a second for a save. That's for each
+   save, so a change that arrives during one may wait for the rest of it, and then for its own.
 8. On a disk that saves within that time, a change that got `ok` survives a power failure.
 9. A late save never undoes a later one, and the disk never holds half a recall.
+10. Once a watcher has answered its updates and is owed nothing, the lines that it was sent and its
+    own accepted requests, taken in order, give it the console's value in every field that it
+    watches.
+11. A watching tablet never overwrites someone else's change to a recall-safe field before it has
+    seen that change.
+12. A performer hears nothing of anybody else's mix.
+13. A watcher that never answers holds up nobody, and doesn't grow the server's memory without
+    bound.
 
 ## Other rules that a user would notice
 - Marking or unmarking a field resends its block, since the tablet needs the marks for its digests.
@@ -28,12 +36,22 @@
 - Until a tablet has caught up with a recall, it may edit a block that the recall didn't change, if
   it has acknowledged what the console holds there and the block isn't in a sync that's on its way.
   So a fader's first move there is accepted, and its second is refused.
-- Edits are refused by the block, so a recall-safe field is locked with the rest of its block.
-- A tablet isn't told when someone else changes a recall-safe field. It can ask for the one value.
+- After a recall, edits are refused by the block, so a recall-safe field is locked with the rest of
+  its block.
+- A tablet that doesn't watch isn't told when someone else changes a recall-safe field. It can ask
+  for the one value.
+- A watcher is owed a field that it watches when another connection changes its value or its mark,
+  even one with the same token, and even if it's changed back. An engineer is also owed each value
+  that its own recall changes.
+- A watching tablet's `set` on a recall-safe field is refused while that field is owed to it, or is
+  in an update that it has yet to answer. That starts at its `watch`, and covers a `set` that would
+  change nothing.
+- A `seen` from a client that doesn't watch is out of turn. As with `ack`, one without a number
+  isn't a command.
 - An acknowledgment stands for the console as it was when that sync was made. If the console has
   changed since, the next sync follows at once.
-- No block is stale once a tablet has caught up with the latest recall. Between two edits of one
-  field, the later one wins.
+- No block is stale once a tablet has caught up with the latest recall. Between two accepted edits
+  of one field, the later one wins.
 - There's room for 1,000 scenes. A name is one printable word of up to 64 bytes, and `store`
   replaces a scene whose name has exactly the same bytes.
 - Saves have only caught up when one ends with the console unchanged since it began. So after a
@@ -45,7 +63,8 @@
 - A `store` takes the console as it is when its turn comes.
 - There's room for 768 connections. One more resets the longest silent connection of whoever has
   the most: one mix, the engineers, or the clients that haven't signed in.
-- A sync starts a silent tablet's five minutes again, but it's only sent one, so it lasts ten at
-  most. In a full server, silence is counted from the client's last whole line.
+- A sync or an update starts a silent client's five minutes again, but it's only sent one of each.
+  So a tablet lasts ten at most, or fifteen if it watches, and a watching engineer ten. In a full
+  server, silence is counted from the client's last whole line.
 - A client is reset if it reads nothing of what's waiting for 30 seconds, or falls 256 KiB behind
   (16 MiB for an engineer).
