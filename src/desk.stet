@@ -1,6 +1,6 @@
 // The console's live state, called the desk: every monitor mix, and every block in each.
 
-import ./block { Block, Edit, Field, is_recalled }
+import ./block { Block, Edit, Field, is_recalled, Parameter }
 
 pub const mix_count = 32
 pub const block_count = 65  // Block 0 is a mix's master, and the rest are its 64 inputs.
@@ -26,6 +26,13 @@ pub data Desk { mixes: [Mix; mix_count] }
 pub fn Desk.new() -> Desk { Desk { mixes: [Mix(); mix_count] } }
 
 pub fn Desk.block(self, mix: MixIndex, number: BlockNumber) -> Block { @mixes[mix].blocks[number] }
+
+// One field on the console.
+pub data FieldId { mix: MixIndex, number: BlockNumber, field: Field }
+
+pub fn Desk.parameter(self, id: FieldId) -> Parameter {
+  @mixes[id.mix].blocks[id.number].parameters[Int(id.field)]
+}
 
 // Apart from this one field of one block, the desks have the same values and marks.
 pub spec fn differ_only_in(

@@ -20,7 +20,8 @@ pub type RecallProgress = unsent | sent | received
 // `blocks` has none for each block that isn't sent.
 pub data Sync { number: Int, blocks: [Block?; block_count] }
 
-// The tablet reported twice, or acknowledged a sync that isn't the one on its way.
+// The client reported or asked to watch twice, or answered a sync or an update that isn't the one
+// on its way.
 pub data OutOfTurn {}
 
 pub type Session {
