@@ -1,16 +1,23 @@
-// The desk together with the tablets that follow it. Nothing here waits or uses the network.
+// The desk together with the tablets that follow it and the clients that watch it. Nothing here
+// waits or uses the network.
 
 part promises
 
-import ./block { Block, Edit, Field, is_recalled, match_apart_from_safe }
-import ./desk { block_count, BlockNumber, Desk, differ_only_in, is_edited, Mix, MixIndex }
+import ./block { Block, Edit, Field, is_recalled, match_apart_from_safe, Parameter }
+import ./desk { block_count, BlockNumber, Desk, differ_only_in, FieldId, is_edited, Mix, MixIndex }
 import ./digest { digest_of, SessionKey }
+import ./field_set { FieldSet }
 import ./refusal { Refusal }
-import ./session { Digests, Session, Sync }
+import ./session { Digests, OutOfTurn, Session, Sync }
+import ./watcher { Scope, Update, Watcher }
 
 pub type ClientId = Int
 
-pub type Hub { pub readonly desk: Desk, pub readonly sessions: Map<ClientId, Session> = Map() }
+pub type Hub {
+  pub readonly desk: Desk,
+  pub readonly sessions: Map<ClientId, Session> = Map(),
+  pub readonly watchers: Map<ClientId, Watcher> = Map(),
+}
 
 pub fn Hub.new(desk: Desk) -> Hub { Hub { desk } }
 
@@ -22,20 +29,33 @@ spec fn only_one_session_differs(a: Hub, b: Hub, tablet: ClientId) -> Bool {
 
 // ## Engineers
 
-pub fn Hub.set(edit self, mix: MixIndex, number: BlockNumber, change: Edit) {
+pub fn Hub.set(edit self, author: ClientId, mix: MixIndex, number: BlockNumber, change: Edit) {
   claim is_edited(old @desk, mix, number, change, @desk)
   claim identical(@sessions, old @sessions)
 
+  id = FieldId { mix, number, field: change.field }
+  was = @desk.parameter(id)
   @desk.apply(mix, number, change)
+  @note_change(author, id, was)
 }
 
-pub fn Hub.mark(edit self, mix: MixIndex, number: BlockNumber, field: Field, is_safe: Bool) {
+pub fn Hub.mark(
+  edit self,
+  author: ClientId,
+  mix: MixIndex,
+  number: BlockNumber,
+  field: Field,
+  is_safe: Bool,
+) {
   claim @desk.block(mix, number).is_safe(field) == is_safe
   claim @desk.block(mix, number).value(field) == (old @desk).block(mix, number).value(field)
   claim differ_only_in(old @desk, @desk, mix, number, field)
   claim identical(@sessions, old @sessions)
 
+  id = FieldId { mix, number, field }
+  was = @desk.parameter(id)
   @desk.mark(mix, number, field, is_safe)
+  @note_change(author, id, was)
 }
 
 pub fn Hub.recall(edit self, scene: Desk) {
@@ -55,8 +75,13 @@ pub fn Hub.recall(edit self, scene: Desk) {
       and now.sync_number == was.sync_number
   }
 
+  before = @desk
   @desk.recall(scene)
   for _, edit session in @sessions { session.note_recall() }
+
+  if @watchers.is_empty() { return }
+  moved = FieldSet.everything().filter(id => @desk.parameter(id) != before.parameter(id))
+  for _, edit watcher in @watchers { watcher.note_recall(moved) }
 }
 
 // ## Tablets
@@ -80,6 +105,7 @@ pub fn Hub.leave(edit self, client: ClientId) {
   claim not @sessions.has(client)
 
   _ = @sessions.swap_remove(client)
+  _ = @watchers.swap_remove(client)
 }
 
 pub fn Hub.report(edit self, tablet: ClientId, held: Digests) {
@@ -136,10 +162,10 @@ pub fn Hub.edit_from_tablet(edit self, tablet: ClientId, number: BlockNumber, ch
 
   session = @sessions[tablet]
   if session.is_stale(@desk.mixes[session.mix], number) { fail :stale }
-  @desk.apply(session.mix, number, change)
+  @set(tablet, session.mix, number, change)
 }
 
-// This is a performer's only way to learn a recall-safe value that someone else has changed.
+// This is how a tablet that doesn't watch learns a recall-safe value that someone else has changed.
 pub fn Hub.read_for_tablet(self, tablet: ClientId, number: BlockNumber, field: Field) -> i16 {
   require @sessions.has(tablet)
 
@@ -197,4 +223,30 @@ pub fn Hub.start_syncs(edit self) -> List<(ClientId, Sync)> {
   }
 
   syncs
+}
+
+// ## Watchers
+
+pub fn Hub.watch(edit self, client: ClientId, scope: Scope) fails OutOfTurn {
+  if @watchers.has(client) { fail OutOfTurn {} }
+  @watchers[client] = Watcher(scope)
+}
+
+// `was` is the field as it was before the author's request.
+fn Hub.note_change(edit self, author: ClientId, id: FieldId, was: Parameter) {
+  if @desk.parameter(id) == was { return }
+  for client, edit watcher in @watchers {
+    if client != author { watcher.note_change(@desk, id) }
+  }
+}
+
+// The caller has to send the update before the desk changes again, or drop its watcher.
+pub fn Hub.start_update(edit self, client: ClientId) -> Update? {
+  edit watcher = @watchers.get(client) else return none
+  watcher.next_update(@desk)
+}
+
+pub fn Hub.answer_update(edit self, client: ClientId, update_number: Int) fails OutOfTurn {
+  edit watcher = @watchers.get(client) else fail OutOfTurn {}
+  watcher.answer(update_number)
 }

@@ -6,10 +6,12 @@ import ./model { Follower, Model, Place, view }
 type Slot = Int where 0 <= it < 2
 type Value = lowest | zero | highest
 type TabletId = Int where 0 <= it < 3
+type EngineerId = Int where 3 <= it < 5
+type AnyoneId = Int where 0 <= it < 5
 
 type Step =
-  | set(mix: Slot, block: Slot, Field, Value)
-  | toggle_safe(mix: Slot, block: Slot, Field)
+  | set(EngineerId, mix: Slot, block: Slot, Field, Value)
+  | toggle_safe(EngineerId, mix: Slot, block: Slot, Field)
   | store
   | recall
   | end_round
@@ -19,6 +21,8 @@ type Step =
   | drop_out(TabletId)
   | reconnect(TabletId)
   | report(TabletId)
+  | watch(AnyoneId)
+  | see(AnyoneId)
 
 // The mixes and blocks that the slots stand for. Tablets 0 and 2 share the first mix.
 data Layout { mixes: [MixIndex; 2], numbers: [BlockNumber; 2] }
@@ -29,6 +33,7 @@ type Bench {
   scene: Desk = Desk(),
   model: Model = Model {},
   held: [[Block?; block_count]; 3] = [[Block(); block_count]; 3],  // what each tablet really has
+  shown: Map<Int, Map<Place, i16>> = Map(),                        // what each watcher displays
   connections: u8 = 0,
 }
 
@@ -59,7 +64,8 @@ fn edit_of(field: Field, value: Value) -> Edit {
 
 fn Bench.drop_out(edit self, tablet: TabletId) {
   @hub.leave(tablet)
-  _ = @model.followers.swap_remove(tablet)
+  @model.disconnect(tablet)
+  _ = @shown.swap_remove(tablet)
 }
 
 fn Bench.reconnect(edit self, tablet: TabletId) {
@@ -94,6 +100,50 @@ fn Bench.end_round(edit self) {
     expect sync.number == expected[tablet].number
     for number, block in sync.blocks { expect block == expected[tablet].blocks.get(number) }
   }
+
+  for client in @model.onlookers.keys() { @send_update(client) }
+}
+
+fn Bench.send_update(edit self, client: Int) {
+  expected = @model.make_update(client)
+  update = @hub.start_update(client)
+  expect update?.number == expected?.number
+  fields = update?.fields else return
+
+  var places = List<Place>()
+  fields.each(id => places.push(Place { mix: id.mix, number: id.number, field: Int(id.field) }))
+  expect expected?.parameters.keys() == places
+  for place in places { @show(client, place) }
+}
+
+// The client hears the field's value, or has just set it.
+fn Bench.show(edit self, client: Int, place: Place) {
+  if edit @shown.get(client) is some(values) { values[place] = @model.value(place) }
+}
+
+fn Bench.watch(edit self, client: AnyoneId) {
+  tablet = TabletId.of(client)
+  if tablet is not none and not @model.followers.has(client) { return }
+  scope: Scope = if tablet is some(id) { :safe_fields(@mix_of(id)) } else { :console }
+  if @model.onlookers.has(client) {
+    expect @hub.watch(client, scope) fails OutOfTurn {}
+  } else {
+    @hub.watch(client, scope)
+    @model.watch(client)
+    @shown[client] = Map()
+  }
+}
+
+fn Bench.see(edit self, client: AnyoneId) {
+  number = @model.onlookers.get(client)?.updates else 0
+  if @model.onlookers.get(client)?.on_its_way is not none {
+    expect @hub.answer_update(client, number - 1) fails OutOfTurn {}
+    expect @hub.answer_update(client, number + 1) fails OutOfTurn {}
+    @hub.answer_update(client, number)
+    @model.see(client)
+  }
+
+  expect @hub.answer_update(client, number) fails OutOfTurn {}
 }
 
 fn Bench.deliver(edit self, tablet: TabletId) {
@@ -109,6 +159,7 @@ fn Bench.edit_on_tablet(edit self, tablet: TabletId, number: BlockNumber, change
   if not @model.followers.has(tablet) { return }
   if @model.edit_from_tablet(tablet, number, Int(change.field), change.value) {
     @hub.edit_from_tablet(tablet, number, change)
+    @show(tablet, Place { mix: @mix_of(tablet), number, field: Int(change.field) })
   } else {
     expect @hub.edit_from_tablet(tablet, number, change) fails Refusal.stale
   }
@@ -117,16 +168,18 @@ fn Bench.edit_on_tablet(edit self, tablet: TabletId, number: BlockNumber, change
 fn Bench.take_step(edit self, step: Step) {
   Layout { mixes, numbers } = @layout
   match step {
-    :set(mix, block, field, value) => {
+    :set(engineer, mix, block, field, value) => {
       change = edit_of(field, value)
-      @hub.set(mixes[mix], numbers[block], change)
-      @model.set(Place { mix: mixes[mix], number: numbers[block], field: Int(field) }, change.value)
+      place = Place { mix: mixes[mix], number: numbers[block], field: Int(field) }
+      @hub.set(engineer, mixes[mix], numbers[block], change)
+      @model.set(engineer, place, change.value)
+      @show(engineer, place)
     }
-    :toggle_safe(mix, block, field) => {
+    :toggle_safe(engineer, mix, block, field) => {
       place = Place { mix: mixes[mix], number: numbers[block], field: Int(field) }
       is_safe = not @model.is_safe(place)
-      @hub.mark(mixes[mix], numbers[block], field, is_safe)
-      @model.mark(place, is_safe)
+      @hub.mark(engineer, mixes[mix], numbers[block], field, is_safe)
+      @model.mark(engineer, place, is_safe)
     }
     :store => {
       @scene = @hub.desk
@@ -147,6 +200,8 @@ fn Bench.take_step(edit self, step: Step) {
     :drop_out(tablet) => @drop_out(tablet)
     :reconnect(tablet) => @reconnect(tablet)
     :report(tablet) => @report(tablet)
+    :watch(client) => @watch(client)
+    :see(client) => @see(client)
   }
 }
 
@@ -156,9 +211,11 @@ fn expect_agreement(layout: Layout, steps: [Step]) {
     bench.take_step(step)
     expect bench.hub.desk == bench.model.console
     expect bench.hub.sessions.keys().sorted() == bench.model.followers.keys().sorted()
+    expect bench.hub.watchers.keys().sorted() == bench.model.onlookers.keys().sorted()
   }
 
-  // Once the changes stop, one more sync is enough.
+  // Once the changes stop, one more sync and one more update are enough.
+  for client in 0..5 { bench.see(client) }
   for tablet in 0..3 {
     if not bench.hub.sessions.has(tablet) { bench.reconnect(tablet) }
     bench.report(tablet)
@@ -170,6 +227,12 @@ fn expect_agreement(layout: Layout, steps: [Step]) {
     bench.deliver(tablet)
     for number, block in bench.hub.desk.mixes[bench.mix_of(tablet)].blocks {
       expect bench.held[tablet][number].map(it => view(it)) == view(block)
+    }
+  }
+
+  for client, values in bench.shown {
+    for place in bench.model.watched_places(client) {
+      expect values.get(place) == bench.model.value(place)
     }
   }
 }
@@ -185,8 +248,8 @@ test "the hub agrees with a plain model through a long show" {
     (mix, block, tablet) = (rng.below(2), rng.below(2), rng.below(3))
     (field, value) = (Field.all[rng.below(6)], Value.all[rng.below(3)])
     steps.push(match rng.below(30) {
-      0..=2 => :set(mix, block, field, value)
-      3 => :toggle_safe(mix, block, field)
+      0..=2 => :set(3 + rng.below(2), mix, block, field, value)
+      3 => :toggle_safe(3 + rng.below(2), mix, block, field)
       4 => :store
       5..=7 => :recall
       8..=12 => :end_round
@@ -195,6 +258,30 @@ test "the hub agrees with a plain model through a long show" {
       25 => :read_on_tablet(tablet, block, field)
       26 => :reconnect(tablet)
       else => :report(tablet)
+    })
+  }
+
+  expect_agreement(Layout { mixes: [31, 0], numbers: [0, 64] }, steps)
+}
+
+// With only two fields in each block, watchers' edits often meet other people's changes.
+test "the hub agrees with a plain model through a long show with watchers" {
+  var rng = random.new(each(0..8)), steps = List<Step>()
+  for _ in 0..600 {
+    (mix, block, tablet, engineer) = (rng.below(2), rng.below(2), rng.below(3), 3 + rng.below(2))
+    (field, value) = (Field.all[rng.below(2)], Value.all[rng.below(3)])
+    steps.push(match rng.below(40) {
+      0..=4 => :set(engineer, mix, block, field, value)
+      5..=7 => :toggle_safe(engineer, mix, block, field)
+      8 => :store
+      9 => :recall
+      10..=15 => :end_round
+      16..=19 => :deliver(tablet)
+      20..=26 => :edit_on_tablet(tablet, block, field, value)
+      27 => :reconnect(tablet)
+      28..=29 => :report(tablet)
+      30..=32 => :watch(rng.below(5))
+      else => :see(rng.below(5))
     })
   }
 

@@ -1,6 +1,6 @@
 // A plain model of SPEC.md and NOTES.md, which compares values and knows no digests. It keeps its
 // state in the server's records, but calls none of the server's rules.
-import ./block { Block }
+import ./block { Block, Parameter }
 import ./desk { Desk }
 import ./tablet { View }
 
@@ -23,6 +23,16 @@ pub data Follower {
   recalls_received: Int = -1,  // It may have missed a recall before it connected.
 }
 
+pub data ModelUpdate { number: Int, parameters: Map<Place, Parameter> }
+
+// One connection that watches.
+pub data Onlooker {
+  mix: Int?,  // none for an engineer
+  owed: Set<Place> = Set(),
+  on_its_way: ModelUpdate? = none,
+  updates: Int = 0,
+}
+
 // A stall is only noticed when there's something to save.
 pub type ModelDisk = working | stalled(holds: Desk) | overrun
 
@@ -32,6 +42,11 @@ pub data Model {
   disk: ModelDisk = :working,
   recalls: Int = 0,
   followers: Map<Int, Follower> = Map(),
+  onlookers: Map<Int, Onlooker> = Map(),
+}
+
+pub fn Model.parameter(self, place: Place) -> Parameter {
+  @console.mixes[place.mix].blocks[place.number].parameters[place.field]
 }
 
 pub fn Model.value(self, place: Place) -> i16 {
@@ -42,12 +57,16 @@ pub fn Model.is_safe(self, place: Place) -> Bool {
   @console.mixes[place.mix].blocks[place.number].parameters[place.field].is_safe
 }
 
-pub fn Model.set(edit self, place: Place, value: i16) {
+pub fn Model.set(edit self, author: Int, place: Place, value: i16) {
+  if @value(place) == value { return }
   @console.mixes[place.mix].blocks[place.number].parameters[place.field].value = value
+  @owe(place, author)
 }
 
-pub fn Model.mark(edit self, place: Place, is_safe: Bool) {
+pub fn Model.mark(edit self, author: Int, place: Place, is_safe: Bool) {
+  if @is_safe(place) == is_safe { return }
   @console.mixes[place.mix].blocks[place.number].parameters[place.field].is_safe = is_safe
+  @owe(place, author)
 }
 
 // Returns the reply. A stall never ends here.
@@ -65,14 +84,19 @@ pub fn Model.store(edit self, name: Str) -> Text {
 pub fn Model.recall(edit self, name: Str) {
   @recalls += 1
   scene = @scenes[name]
+  var moved = List<Place>()
   for index, edit mix in @console.mixes {
     for number, edit block in mix.blocks {
       stored = scene.mixes[index].blocks[number]
       for field, edit parameter in block.parameters {
-        if not parameter.is_safe { parameter.value = stored.parameters[field].value }
+        if parameter.is_safe or parameter.value == stored.parameters[field].value { continue }
+        parameter.value = stored.parameters[field].value
+        moved.push(Place { mix: index, number, field })
       }
     }
   }
+
+  for place in moved { @owe(place, none) }
 }
 
 fn Follower.lacks(self, console: Desk, number: Int) -> Bool {
@@ -93,7 +117,7 @@ pub fn Model.edit_from_tablet(edit self, tablet: Int, number: Int, field: Int, v
   current = view(@console.mixes[follower.mix].blocks[number])
   may_be_behind = follower.possible_views(number).any(it => it != current)
   if follower.recalls_received < @recalls and may_be_behind { return false }
-  @set(Place { mix: follower.mix, number, field }, value)
+  @set(tablet, Place { mix: follower.mix, number, field }, value)
   true
 }
 
@@ -127,4 +151,56 @@ pub fn Model.end_round(edit self) -> Map<Int, ModelSync> {
   }
 
   syncs
+}
+
+// ## Watching
+
+pub fn Model.watches(self, client: Int, place: Place) -> Bool {
+  mix = @onlookers[client].mix else return true
+  place.mix == mix and @is_safe(place)
+}
+
+pub fn Model.watched_places(self, client: Int) -> List<Place> {
+  var places = List<Place>()
+  for mix in 0..32 {
+    for number in 0..65 {
+      for field in 0..6 { places.push(Place { mix, number, field }) }
+    }
+  }
+
+  places.filter(place => @watches(client, place))
+}
+
+pub fn Model.watch(edit self, client: Int) {
+  @onlookers[client] = Onlooker { mix: @followers.get(client)?.mix }
+  @onlookers[client].owed = Set.of(@watched_places(client))
+}
+
+fn Model.owe(edit self, place: Place, author: Int?) {
+  for client in @onlookers.keys() {
+    if author != client and @watches(client, place) { @onlookers[client].owed.add(place) }
+  }
+}
+
+// Returns the update that the watcher is sent, if any.
+pub fn Model.make_update(edit self, client: Int) -> ModelUpdate? {
+  if @onlookers[client].on_its_way is not none { return none }
+  places = @onlookers[client].owed.keys()
+    .filter(place => @watches(client, place))
+    .sorted_by(place => (place.mix, place.number, place.field))
+  parameters = Map.of(places, place => (place, @parameter(place)))
+
+  edit onlooker = @onlookers[client]
+  onlooker.owed = Set()
+  if places.is_empty() and onlooker.updates > 0 { return none }
+  onlooker.updates += 1
+  onlooker.on_its_way = ModelUpdate { number: onlooker.updates, parameters }
+  onlooker.on_its_way
+}
+
+pub fn Model.see(edit self, client: Int) { @onlookers[client].on_its_way = none }
+
+pub fn Model.disconnect(edit self, client: Int) {
+  _ = @followers.swap_remove(client)
+  _ = @onlookers.swap_remove(client)
 }

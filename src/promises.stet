@@ -6,6 +6,7 @@ part of hub
 
 pub fn an_engineers_safe_edit_starts_no_sync(
   edit hub: Hub,
+  engineer: ClientId,
   mix: MixIndex,
   number: BlockNumber,
   change: Edit,
@@ -16,7 +17,7 @@ pub fn an_engineers_safe_edit_starts_no_sync(
 
   _ = hub.start_syncs()
   spec before = hub
-  hub.set(mix, number, change)
+  hub.set(engineer, mix, number, change)
   proof a_safe_edit_changes_no_digest(before.desk, mix, number, change, hub.desk)
   proof the_same_digests_leave_nothing_due(before, hub)
   hub.start_syncs().is_empty()
@@ -249,6 +250,7 @@ pub fn acknowledging_a_recall_unlocks_every_block(
   edit hub: Hub,
   scene: Desk,
   tablet: ClientId,
+  author: ClientId,
   later_change: Edit,
   number: BlockNumber,
   change: Edit,
@@ -276,7 +278,7 @@ pub fn acknowledging_a_recall_unlocks_every_block(
 
   // Whether or not it needed a sync, the tablet has now caught up with the recall.
   prove hub.sessions.has(tablet) and hub.sessions[tablet].last_recall is :received
-  hub.set(hub.sessions[tablet].mix, number, later_change)
+  hub.set(author, hub.sessions[tablet].mix, number, later_change)
   hub.edit_from_tablet(tablet, number, change) catch _ { return false }
   true
 }

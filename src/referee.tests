@@ -70,9 +70,9 @@ fn Referee.answer(edit self, connection: Int, line: Str, recording: Recording) -
       if not is_accepted { return "refused stale\n" }
     }
     ["set", mix, number, field, value] =>
-      @model.set(place_of(mix, number, field), i16(number_in(value)))
-    ["safe", mix, number, field] => @model.mark(place_of(mix, number, field), true)
-    ["unsafe", mix, number, field] => @model.mark(place_of(mix, number, field), false)
+      @model.set(connection, place_of(mix, number, field), i16(number_in(value)))
+    ["safe", mix, number, field] => @model.mark(connection, place_of(mix, number, field), true)
+    ["unsafe", mix, number, field] => @model.mark(connection, place_of(mix, number, field), false)
     ["store", name] => {
       reply = @model.store(name)
       if reply == "ok" and recording.stalls_after == name { @model.disk = :stalled(@model.console) }
@@ -142,7 +142,7 @@ pub fn judge(recording: Recording) -> Model {
     sent = without_key(transcript.sent.utf8_lossy())
     if transcript.has_ended {
       expect sent == transcript.expected.first_bytes(sent.size)
-      _ = referee.model.followers.swap_remove(connection)
+      referee.model.disconnect(connection)
     } else {
       expect sent == transcript.expected
     }

@@ -249,7 +249,7 @@ fn Server.handle_line(edit self, id: ClientId, role: Role, line: Str) {
   {
     match role {
       :stranger => @sign_in(id, protocol.parse_hello(line))
-      :engineer => @send(id, @serve_engineer(protocol.parse_engineer_request(line)))
+      :engineer => @send(id, @serve_engineer(id, protocol.parse_engineer_request(line)))
       :performer(_) => @serve_tablet(id, protocol.parse_tablet_request(line))
     }
   } catch e {
@@ -300,11 +300,11 @@ fn Server.serve_tablet(edit self, id: ClientId, request: TabletRequest) {
   }
 }
 
-fn Server.serve_engineer(edit self, request: EngineerRequest) -> Text {
+fn Server.serve_engineer(edit self, id: ClientId, request: EngineerRequest) -> Text {
   match request {
-    :set(mix, number, change) => @hub.set(mix, number, change)
+    :set(mix, number, change) => @hub.set(id, mix, number, change)
     :show(mix, number) => return protocol.block_line(number, @hub.desk.block(mix, number))
-    :mark(mix, number, field, is_safe) => @hub.mark(mix, number, field, is_safe)
+    :mark(mix, number, field, is_safe) => @hub.mark(id, mix, number, field, is_safe)
     :store(name) => return @change_scene(:store(name))
     :recall(name) => @hub.recall(@autosave.show.scene(name))
     :delete(name) => return @change_scene(:delete(name))
