@@ -38,6 +38,7 @@ test "a client can do nothing without a token" {
       ("hello a-guess", "bye bad_token\n"),
       ("hello", "bye unknown_command\n"),
       ("show 1 1", "bye unknown_command\n"),
+      ("watch", "bye unknown_command\n"),
     )
     reply = write_bytes("stranger", "{first_line}\nset 1 1 level 0\n", 1s)
     expect reply.bytes() == goodbye and reply.is_closed()
@@ -557,6 +558,173 @@ test "a singer's own safe level outlasts a recall, and nothing is resent" {
     expect send("tablet", "ack 2\nset 0 level -120\n") == "ok\n"
     expect send("ann", "recall verse\n") == "ok\n"
     expect send("tablet", "get 0 level\n") == "value -120\n"
+  })
+}
+
+// ## Watching
+
+const safe_pan_block = "block 7 level=-900 pan=0* mute=0 low=0 mid=0 high=0\n"
+
+// Signs in a tablet that holds nothing, and acknowledges its first sync.
+fn connect_new(connection: Str, performer: Str) {
+  _ = sign_in_tablet(connection, performer)
+  expect send(connection, "have\n").ends_with("sync 1\n")
+  expect send(connection, "ack 1\n") == ""
+}
+
+fn start_watching(connection: Str) {
+  expect send(connection, "watch\n").ends_with("update 1\n")
+  expect send(connection, "seen 1\n") == ""
+}
+
+// The singer's master level is recall-safe and at -60, and their tablet is in step.
+fn with_safe_level(scenario: fn()) {
+  with_server(() => {
+    expect send("ann", "safe 1 0 level\nset 1 0 level -60\n") == "ok\nok\n"
+    connect_new("tablet", "singer")
+    scenario()
+  })
+}
+
+fn with_watching_tablet(scenario: fn()) {
+  with_safe_level(() => {
+    start_watching("tablet")
+    scenario()
+  })
+}
+
+// Sends ann's lines, each of which has to get `ok` and nothing more.
+fn run_as_ann(lines: [Str], is_one_write: Bool = true) {
+  if is_one_write {
+    expect send("ann", lines.join("\n") + "\n") == "ok\n".repeat(lines.size)
+  } else {
+    for line in lines { expect send("ann", "{line}\n") == "ok\n" }
+  }
+}
+
+fn expect_out_of_turn(connection: Str, line: Str) {
+  reply = write_bytes(connection, "{line}\n", 1s)
+  expect reply.bytes() == "bye out_of_turn\n" and reply.is_closed()
+}
+
+test "a tablet's first update has its own recall-safe fields, and doesn't wait for its report" {
+  with_safe_level(() => {
+    expect send("tablet", "watch\n") == "ok\nnow 0 level -60*\nupdate 1\n"
+    _ = sign_in_tablet("drummer", "drummer")
+    expect send("drummer", "watch\n") == "ok\nupdate 1\n"
+  })
+}
+
+test "a field that's changed while it's unmarked is owed once it's marked again" {
+  with_watching_tablet(() => {
+    run_as_ann(["set 1 7 pan 5"])
+    expect receive("tablet") == panned_block(7, 5) + "sync 2\n"
+    run_as_ann(["unsafe 1 0 level", "set 1 0 level -300", "safe 1 0 level"], each(true, false))
+    expect receive("tablet") == "now 0 level -300*\nupdate 2\n"
+    expect send("tablet", "ack 2\nseen 2\n") == ""
+  })
+}
+
+test "an edit is only news to the other watchers of its mix, and only if it changes something" {
+  with_watching_tablet(() => {
+    for (name, performer) in [("second", "singer"), ("drummer", "drummer")] {
+      connect_new(name, performer)
+      start_watching(name)
+    }
+
+    expect send("tablet", "set 0 level -80\n") == "ok\n"
+    expect receive("second") == "now 0 level -80*\nupdate 2\n"
+    expect receive("drummer") == ""
+    expect send("second", "seen 2\n") == ""
+
+    run_as_ann(["set 1 0 level -80", "safe 1 0 level"])
+    for name in ["tablet", "second", "drummer"] { expect receive(name) == "" }
+    expect_out_of_turn("second", "seen 2")
+    expect_out_of_turn("tablet", "watch")
+  })
+}
+
+test "a seen for anything but the update on its way is out of turn, and so is a second watch" {
+  with_safe_level(() => {
+    client = each("tablet", "ann")
+    (is_watching, line) =
+      each((false, "seen 1"), (true, "seen 0"), (true, "seen 2"), (true, "watch"))
+    if is_watching { expect send(client, "watch\n").ends_with("update 1\n") }
+    expect_out_of_turn(client, line)
+  })
+}
+
+test "an engineer hears of the whole console, then of others' edits and of its own recall" {
+  with_watching_tablet(() => {
+    run_as_ann(["store verse"])
+    var whole_console = ""
+    for mix in 1..=32 {
+      for number in 0..=64 {
+        level = if mix == 1 and number == 0 { "level -60*" } else { "level -900" }
+        for field in [level, "pan 0", "mute 0", "low 0", "mid 0", "high 0"] {
+          whole_console.add("now {mix} {number} {field}\n")
+        }
+      }
+    }
+
+    expect send("ann", "watch\n") == "ok\n{whole_console}update 1\n"
+    expect send("ann", "seen 1\n") == ""
+    expect send("tablet", "set 7 level -120\n")
+      == "ok\nblock 7 level=-120 pan=0 mute=0 low=0 mid=0 high=0\nsync 2\n"
+    expect receive("ann") == "now 1 7 level -120\nupdate 2\n"
+    expect send("ann", "seen 2\nset 2 3 mute 1\n") == "ok\n"
+    expect send("ann", "recall verse\n") == "ok\nnow 1 7 level -900\nnow 2 3 mute 0\nupdate 3\n"
+    expect send("ann", "set 1 7 level -400\n") == "ok\n"
+    expect send("ann", "seen 3\n") == ""
+    expect receive("tablet") == ""
+  })
+}
+
+test "an engineer's own edit is never stale, and doesn't cancel what it's owed" {
+  with_server(() => {
+    expect send("bo", "watch\n").ends_with("update 1\n")
+    run_as_ann(["safe 32 64 high", "set 2 0 pan 5"])
+    expect send("bo", "set 32 64 high 9\nsafe 2 0 pan\nsafe 3 0 pan\n") == "ok\nok\nok\n"
+    expect send("bo", "seen 1\n") == "now 2 0 pan 5*\nnow 32 64 high 9*\nupdate 2\n"
+  })
+}
+
+test "a tablet that reconnects watches afresh, and a sync goes before an update" {
+  with_watching_tablet(() => {
+    scenarios.close("tablet")
+    run_as_ann(["set 1 0 level -300"])
+
+    key = sign_in_tablet("again", "singer")
+    var master = Block()
+    master.mark(:level, true)
+    digests =
+      List.filled_by(65, number => digest_of(key, if number == 0 { master } else { Block() }))
+    entries = List.filled_by(65, number => "{number}:{codec.hex(digests[number].be_bytes())}")
+    expect send("again", "have {entries.join(" ")}\n") == "sync 1\n"
+    expect send("again", "watch\n") == "ok\nnow 0 level -300*\nupdate 1\n"
+    expect send("again", "ack 1\nseen 1\n") == ""
+
+    run_as_ann(["safe 1 7 pan"])
+    expect receive("again") == "{safe_pan_block}sync 2\nnow 7 pan 0*\nupdate 2\n"
+  })
+}
+
+test "an update waits for the disk, for half a second at most" {
+  with_watching_tablet(() => {
+    set_disk_fault(:slow(200ms))
+    expect tasks.all(
+      () => send_within(199ms, "ann", "set 1 0 level -300\n"),
+      () => send_within(199ms, "tablet", ""),
+    ) == ("", "")
+    expect send_within(at_once, "tablet", "") == "now 0 level -300*\nupdate 2\n"
+    expect receive("ann") == "ok\n"
+    expect send("tablet", "seen 2\n") == ""
+
+    set_disk_fault(:slow(1m))
+    expect tasks.all(
+      () => send_and_wait(500ms, "ann", "set 1 0 level -400\n"),
+      () => send_and_wait(500ms, "tablet", ""),
+    ) == ("ok\n", "now 0 level -400*\nupdate 3\n")
   })
 }
 

@@ -1,12 +1,13 @@
-// Turns lines into requests, and blocks into lines. README.md describes the protocol.
+// Turns lines into requests, and syncs and updates into lines. README.md describes the protocol.
 
 import codec
 import ./block { Block, Edit, Field }
-import ./desk { block_count, BlockNumber, MixIndex }
+import ./desk { block_count, BlockNumber, Desk, MixIndex }
 import ./digest { Digest, SessionKey }
 import ./refusal { Refusal }
 import ./session { Digests, Sync }
 import ./show { is_scene_name, SceneName }
+import ./watcher { Update }
 
 pub const max_line_size = 2048  // including the line ending
 
@@ -21,6 +22,8 @@ pub type EngineerRequest =
   | recall(SceneName)
   | delete(SceneName)
   | scenes
+  | watch
+  | seen(update_number: Int)
   | ping
 
 pub type TabletRequest =
@@ -28,6 +31,8 @@ pub type TabletRequest =
   | acknowledge(sync_number: Int)
   | set(BlockNumber, Edit)
   | get(BlockNumber, Field)
+  | watch
+  | seen(update_number: Int)
   | ping
 
 // What a request may change on disk, which decides when its turn comes.
@@ -68,6 +73,8 @@ pub fn parse_engineer_request(line: Str) -> EngineerRequest fails UnknownCommand
     ["recall", name] => :recall(parse_scene_name(name))
     ["delete", name] => :delete(parse_scene_name(name))
     ["scenes"] => :scenes
+    ["watch"] => :watch
+    ["seen", number] => :seen(parse_count(number))
     ["ping"] => :ping
     else => fail UnknownCommand {}
   }
@@ -77,12 +84,19 @@ pub fn parse_tablet_request(line: Str) -> TabletRequest fails UnknownCommand | R
   words = line.words().list()
   match words {
     ["have", ..] => :report(parse_report(words[1..]))
-    ["ack", number] => :acknowledge(number.parse_digits(10) else fail UnknownCommand {})
+    ["ack", number] => :acknowledge(parse_count(number))
     ["set", number, field, value] => :set(parse_block_number(number), parse_edit(field, value))
     ["get", number, field] => :get(parse_block_number(number), parse_field(field))
+    ["watch"] => :watch
+    ["seen", number] => :seen(parse_count(number))
     ["ping"] => :ping
     else => fail UnknownCommand {}
   }
+}
+
+// The number of a sync or an update.
+fn parse_count(word: Str) -> Int fails UnknownCommand {
+  word.parse_digits(10) else fail UnknownCommand {}
 }
 
 // Each entry is BLOCK:DIGEST.
@@ -135,6 +149,21 @@ pub fn sync_lines(sync: Sync) -> Text {
   }
 
   "{lines}sync {sync.number}"
+}
+
+// A line for each field, and then one that ends the update.
+pub fn update_lines(update: Update, desk: Desk) -> Text {
+  var lines = ""
+  update.fields.each(id => {
+    parameter = desk.parameter(id)
+    lines.add("now ")
+    if update.scope is :console { lines.add("{id.mix + 1} ") }
+    lines.add("{id.number} {id.field.name} {parameter.value}")
+    lines.add(if parameter.is_safe { "*\n" } else { "\n" })
+  })
+
+  lines.add("update {update.number}")
+  lines
 }
 
 pub fn block_line(number: BlockNumber, block: Block) -> Text {

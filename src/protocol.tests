@@ -35,6 +35,12 @@ expect parse_tablet_request(
   each("ack", "ack x", "ack -1", "get 1", "get 2 1 pan")
 ) fails UnknownCommand {}
 
+test "watch takes nothing, and seen takes one number" {
+  line = each("watch 1", "seen", "seen x", "seen -1", "seen 1 1")
+  expect parse_tablet_request(line) fails UnknownCommand {}
+  expect parse_engineer_request(line) fails UnknownCommand {}
+}
+
 // The ranges are README.md's.
 test "each field takes the values in its range, and no others" {
   (name, lowest, highest) = each(
@@ -83,4 +89,5 @@ test "only a request that may change what's saved has an effect" {
   expect effect_of(
     each("", "hello store", "have", "ack 1", "get 7 pan", "show 1 7", "scenes", "ping")
   ) == :nothing
+  expect effect_of(each("watch", "seen 1")) == :nothing
 }

@@ -137,6 +137,7 @@ fn Server.run_round(edit self, listener: net.ConnId) -> List<ClientId> {
 
     if not served.is_empty() {
       for (tablet, sync) in @hub.start_syncs() { @send(tablet, protocol.sync_lines(sync)) }
+      @send_updates()
     }
 
     @has_just_saved = @autosave.save_if_due(@hub.desk) or scene_changer is not none
@@ -175,6 +176,12 @@ fn Server.serve_next(edit self, effect: Effect) -> ClientId? {
   }
 
   none
+}
+
+fn Server.send_updates(edit self) {
+  for id in @hub.watchers.keys() {
+    if @hub.start_update(id) is some(update) { @send(id, protocol.update_lines(update, @hub.desk)) }
+  }
 }
 
 fn Server.handle_events(edit self) {
@@ -249,8 +256,10 @@ fn Server.handle_line(edit self, id: ClientId, role: Role, line: Str) {
   {
     match role {
       :stranger => @sign_in(id, protocol.parse_hello(line))
-      :engineer => @send(id, @serve_engineer(id, protocol.parse_engineer_request(line)))
-      :performer(_) => @serve_tablet(id, protocol.parse_tablet_request(line))
+      :engineer => if @serve_engineer(id, protocol.parse_engineer_request(line)) is some(reply) {
+        @send(id, reply)
+      }
+      :performer(mix) => @serve_tablet(id, mix, protocol.parse_tablet_request(line))
     }
   } catch e {
     match e {
@@ -284,8 +293,9 @@ fn Server.sign_in(edit self, id: ClientId, token: Str) {
   }
 }
 
-// A report and an acknowledgment get no reply of their own. Any sync follows at the round's end.
-fn Server.serve_tablet(edit self, id: ClientId, request: TabletRequest) {
+// `have`, `ack` and `seen` get no reply of their own. Any sync or update follows at the round's
+// end.
+fn Server.serve_tablet(edit self, id: ClientId, mix: MixIndex, request: TabletRequest) {
   proved require @hub.sessions.has(id)
 
   match request {
@@ -296,11 +306,17 @@ fn Server.serve_tablet(edit self, id: ClientId, request: TabletRequest) {
       @send(id, "ok")
     }
     :get(number, field) => @send(id, "value {@hub.read_for_tablet(id, number, field)}")
+    :watch => {
+      @hub.watch(id, :safe_fields(mix))
+      @send(id, "ok")
+    }
+    :seen(update_number) => @hub.answer_update(id, update_number)
     :ping => @send(id, "pong")
   }
 }
 
-fn Server.serve_engineer(edit self, id: ClientId, request: EngineerRequest) -> Text {
+// Returns the reply, if there is one.
+fn Server.serve_engineer(edit self, id: ClientId, request: EngineerRequest) -> Text? {
   match request {
     :set(mix, number, change) => @hub.set(id, mix, number, change)
     :show(mix, number) => return protocol.block_line(number, @hub.desk.block(mix, number))
@@ -309,6 +325,11 @@ fn Server.serve_engineer(edit self, id: ClientId, request: EngineerRequest) -> T
     :recall(name) => @hub.recall(@autosave.show.scene(name))
     :delete(name) => return @change_scene(:delete(name))
     :scenes => return protocol.scenes_line(@autosave.show.scene_names())
+    :watch => @hub.watch(id, :console)
+    :seen(update_number) => {
+      @hub.answer_update(id, update_number)
+      return none
+    }
     :ping => return "pong"
   }
 
