@@ -150,7 +150,9 @@ pub fn Hub.edit_from_tablet(edit self, tablet: ClientId, number: BlockNumber, ch
 
   spec sender = old @sessions[tablet]
   spec current = digest_of(sender.key, (old @desk).block(sender.mix, number))
-  claim succeeds == (sender.last_recall is :received or sender.is_settled_on(number, current))
+  spec has_the_block = sender.last_recall is :received or sender.is_settled_on(number, current)
+  spec target = FieldId { mix: sender.mix, number, field: change.field }
+  claim succeeds == (has_the_block and not (old self).is_unseen_by(tablet, target))
   claim if fails { identical(self, old self) }
   claim if succeeds { is_edited(old @desk, sender.mix, number, change, @desk) }
   claim identical(@sessions, old @sessions)
@@ -162,6 +164,10 @@ pub fn Hub.edit_from_tablet(edit self, tablet: ClientId, number: BlockNumber, ch
 
   session = @sessions[tablet]
   if session.is_stale(@desk.mixes[session.mix], number) { fail :stale }
+  if @is_unseen_by(tablet, FieldId { mix: session.mix, number, field: change.field }) {
+    fail :stale
+  }
+
   @set(tablet, session.mix, number, change)
 }
 
@@ -238,6 +244,10 @@ fn Hub.note_change(edit self, author: ClientId, id: FieldId, was: Parameter) {
   for client, edit watcher in @watchers {
     if client != author { watcher.note_change(@desk, id) }
   }
+}
+
+pub fn Hub.is_unseen_by(self, client: ClientId, id: FieldId) -> Bool {
+  @watchers.get(client) is some(watcher) and watcher.has_yet_to_see(@desk, id)
 }
 
 // The caller has to send the update before the desk changes again, or drop its watcher.

@@ -157,9 +157,17 @@ fn Bench.deliver(edit self, tablet: TabletId) {
 
 fn Bench.edit_on_tablet(edit self, tablet: TabletId, number: BlockNumber, change: Edit) {
   if not @model.followers.has(tablet) { return }
-  if @model.edit_from_tablet(tablet, number, Int(change.field), change.value) {
+  place = Place { mix: @mix_of(tablet), number, field: Int(change.field) }
+  was = @model.value(place)
+  if @model.edit_from_tablet(tablet, number, place.field, change.value) {
     @hub.edit_from_tablet(tablet, number, change)
-    @show(tablet, Place { mix: @mix_of(tablet), number, field: Int(change.field) })
+
+    // A watcher's fader only ever moves a recall-safe field from where the console had it.
+    if @shown.get(tablet) is some(values) and @model.is_safe(place) {
+      expect values.get(place) == was
+    }
+
+    @show(tablet, place)
   } else {
     expect @hub.edit_from_tablet(tablet, number, change) fails Refusal.stale
   }

@@ -615,6 +615,78 @@ test "a tablet's first update has its own recall-safe fields, and doesn't wait f
   })
 }
 
+test "a recall-safe field is locked from the watch until the first update is answered" {
+  with_safe_level(() => {
+    update = "now 0 level -60*\nupdate 1\n"
+    if each(true, false) {
+      expect send("tablet", "watch\n") == "ok\n{update}"
+      expect send("tablet", "set 0 level -50\n") == "refused stale\n"
+    } else {
+      expect send("tablet", "watch\nset 0 level -50\n") == "ok\nrefused stale\n{update}"
+    }
+
+    expect send("tablet", "seen 1\nset 0 level -50\n") == "ok\n"
+  })
+}
+
+test "only seen unlocks a field that someone else has moved, and the rest of its block is free" {
+  with_watching_tablet(() => {
+    connect_new("spare", "singer")
+    run_as_ann(["set 1 0 level -300"])
+    expect receive("tablet") == "now 0 level -300*\nupdate 2\n"
+    expect send("tablet", "get 0 level\nset 0 level -50\n") == "value -300\nrefused stale\n"
+
+    sync = "block 0 level=-300* pan=5 mute=0 low=0 mid=0 high=0\nsync 2\n"
+    expect send("tablet", "set 0 pan 5\n") == "ok\n{sync}"
+    expect send("tablet", "ack 2\nset 0 level -290\n") == "refused stale\n"
+    expect send("tablet", "seen 2\nset 0 level -290\n") == "ok\n"
+    expect receive("spare") == sync
+  })
+}
+
+test "changes merge until the watcher answers, and one that's changed back is still owed" {
+  with_watching_tablet(() => {
+    run_as_ann(["set 1 0 level -300"])
+    expect receive("tablet") == "now 0 level -300*\nupdate 2\n"
+    run_as_ann(["safe 1 7 pan", "set 1 0 level -200", "set 1 0 level -300"], each(true, false))
+    expect receive("tablet") == "{safe_pan_block}sync 2\n"
+    expect send("tablet", "seen 2\n") == "now 0 level -300*\nnow 7 pan 0*\nupdate 3\n"
+    expect send("tablet", "set 0 level -290\n") == "refused stale\n"
+    expect send("tablet", "seen 3\nset 0 level -290\n") == "ok\n"
+  })
+}
+
+test "seen doesn't unlock a block that a recall has changed" {
+  with_watching_tablet(() => {
+    run_as_ann(["set 1 0 pan 5", "store verse", "set 1 0 pan 0"])
+    expect receive("tablet").ends_with("sync 2\n")
+    run_as_ann(["set 1 0 level -300", "recall verse", "set 1 0 pan 9"])
+    expect receive("tablet") == "now 0 level -300*\nupdate 2\n"
+    expect send("tablet", "seen 2\nset 0 level -290\n") == "refused stale\n"
+    expect send("tablet", "ack 2\n").ends_with("sync 3\n")
+    expect send("tablet", "ack 3\nset 0 level -290\n") == "ok\n"
+  })
+}
+
+test "a field that's unmarked is left to the syncs, and is no longer locked" {
+  with_watching_tablet(() => {
+    run_as_ann(["set 1 0 level -300"])
+    expect receive("tablet") == "now 0 level -300*\nupdate 2\n"
+    run_as_ann(["set 1 0 level -200", "unsafe 1 0 level"])
+    expect receive("tablet") == "block 0 level=-200 pan=0 mute=0 low=0 mid=0 high=0\nsync 2\n"
+    expect send("tablet", "set 0 level -190\n") == "ok\n"
+    expect send("tablet", "seen 2\n") == ""
+  })
+}
+
+test "a tablet that doesn't watch may still edit a recall-safe field that someone else has moved" {
+  with_watching_tablet(() => {
+    connect_new("spare", "singer")
+    run_as_ann(["set 1 0 level -300"])
+    expect send("spare", "set 0 level -50\n") == "ok\n"
+  })
+}
+
 test "a field that's changed while it's unmarked is owed once it's marked again" {
   with_watching_tablet(() => {
     run_as_ann(["set 1 7 pan 5"])

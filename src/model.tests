@@ -117,7 +117,14 @@ pub fn Model.edit_from_tablet(edit self, tablet: Int, number: Int, field: Int, v
   current = view(@console.mixes[follower.mix].blocks[number])
   may_be_behind = follower.possible_views(number).any(it => it != current)
   if follower.recalls_received < @recalls and may_be_behind { return false }
-  @set(tablet, Place { mix: follower.mix, number, field }, value)
+  place = Place { mix: follower.mix, number, field }
+  if @is_safe(place) and @onlookers.get(tablet) is some(onlooker) {
+    if onlooker.owed.has(place) or onlooker.on_its_way?.parameters.get(place) is not none {
+      return false
+    }
+  }
+
+  @set(tablet, place, value)
   true
 }
 

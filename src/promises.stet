@@ -225,8 +225,9 @@ pub fn a_recalled_block_is_locked_until_received(
     session.acknowledged[number] != digest_of(session.key, recalled.block(session.mix, number))
   is_on_its_way =
     session.phase is :awaiting_ack(sent) and sent[number] != session.acknowledged[number]
+  is_unseen = hub.is_unseen_by(tablet, FieldId { mix: session.mix, number, field: change.field })
   hub.edit_from_tablet(tablet, number, change) catch _ {
-    return (is_lacking or is_on_its_way) and hub.desk == recalled
+    return (is_lacking or is_on_its_way or is_unseen) and hub.desk == recalled
   }
 
   not is_lacking and not is_on_its_way
@@ -245,7 +246,7 @@ proof fn a_recall_is_only_received_whole(
 }
 
 // A recall doesn't lock a performer out: the next sync that it acknowledges frees every block, even
-// one that has been changed again since.
+// one that has been changed again since. Only a watched field that it has yet to see stays locked.
 pub fn acknowledging_a_recall_unlocks_every_block(
   edit hub: Hub,
   scene: Desk,
@@ -278,7 +279,9 @@ pub fn acknowledging_a_recall_unlocks_every_block(
 
   // Whether or not it needed a sync, the tablet has now caught up with the recall.
   prove hub.sessions.has(tablet) and hub.sessions[tablet].last_recall is :received
-  hub.set(author, hub.sessions[tablet].mix, number, later_change)
-  hub.edit_from_tablet(tablet, number, change) catch _ { return false }
+  own_mix = hub.sessions[tablet].mix
+  hub.set(author, own_mix, number, later_change)
+  is_unseen = hub.is_unseen_by(tablet, FieldId { mix: own_mix, number, field: change.field })
+  hub.edit_from_tablet(tablet, number, change) catch _ { return is_unseen }
   true
 }

@@ -37,6 +37,11 @@ pub fn Watcher.note_recall(edit self, moved: FieldSet) {
   if @scope is :console { @changed.add_all(moved) }
 }
 
+// Whether it watches the field, and may be showing an old value there.
+pub fn Watcher.has_yet_to_see(self, desk: Desk, id: FieldId) -> Bool {
+  @scope.covers(desk, id) and (@changed.has(id) or (@unanswered is some(sent) and sent.has(id)))
+}
+
 // Starts an update if one is due. The first is sent even if it's empty, so that the watcher knows
 // that it's in step.
 pub fn Watcher.next_update(edit self, desk: Desk) -> Update? {
