@@ -18,6 +18,7 @@ import ./saver
 import ./session { OutOfTurn, Session }
 import ./show { SceneChange, Show }
 import ./turns { Turns }
+import ./watcher { Scope }
 
 const limits = conns.Limits {
   max_unsent_bytes: 256 << 10,
@@ -45,6 +46,7 @@ type Client {
   last_heard: MonotonicTime,
   role: Role = :stranger,
   token: TokenId? = none,
+  is_waiting_for_update: Bool = false,
 }
 
 type Server {
@@ -55,16 +57,29 @@ type Server {
   clients: Map<ClientId, Client> = Map(),
   last_id: ClientId = 0,
   waiting: [Turns; 3] = [Turns(), Turns(), Turns()],  // by the Effect of each client's next line
+  waiting_for_updates: Turns = Turns(),
   time_per_round: Duration = 10ms,
   has_just_saved: Bool = false,  // The last round may have waited for the disk.
 }
   // A session lasts exactly as long as its tablet is being read, and is for its token's mix.
   claim every id: ClientId { @hub.sessions.get(id)?.mix == followed_mix(@clients.get(id)) }
+  // A watch ends with its client's lines too, and covers just what its token's role may hear of.
+  claim every id, watcher in @hub.watchers { allowed_scope(@clients.get(id)) == watcher.scope }
   claim every id, _ in @clients { id <= @last_id }
 
 spec fn followed_mix(listed: Client?) -> MixIndex? {
   client = try listed
   if client.input is not none and client.role is :performer(mix) { mix } else { none }
+}
+
+spec fn allowed_scope(listed: Client?) -> Scope? {
+  client = try listed
+  if client.input is none { return none }
+  match client.role {
+    :stranger => none
+    :engineer => :console
+    :performer(mix) => :safe_fields(mix)
+  }
 }
 
 // A stranger may change nothing, and a performer only their own mix.
@@ -118,7 +133,9 @@ fn Server.shut_down(edit self) -> Bool {
 // order. The replies are only written during the next round's wait, so one save covers all of a
 // round's changes, and unless it overruns, it comes before anyone hears of them.
 fn Server.run_round(edit self, listener: net.ConnId) -> List<ClientId> {
-  is_idle = not @has_just_saved and @waiting.all(turns => turns.is_empty())
+  is_idle = not @has_just_saved
+    and @waiting.all(turns => turns.is_empty())
+    and @waiting_for_updates.is_empty()
   tasks.limit_waits(if is_idle { forever } else { 0s }, () => {
     tasks.cancel_when(
       () => @connections.wait_and_accept([listener]),
@@ -137,9 +154,10 @@ fn Server.run_round(edit self, listener: net.ConnId) -> List<ClientId> {
 
     if not served.is_empty() {
       for (tablet, sync) in @hub.start_syncs() { @send(tablet, protocol.sync_lines(sync)) }
-      @send_updates()
+      @queue_updates()
     }
 
+    @send_updates()
     @has_just_saved = @autosave.save_if_due(@hub.desk) or scene_changer is not none
     served
   })
@@ -178,9 +196,25 @@ fn Server.serve_next(edit self, effect: Effect) -> ClientId? {
   none
 }
 
+fn Server.queue_updates(edit self) {
+  for id, watcher in @hub.watchers {
+    if not watcher.may_be_due() { continue }
+    edit client = @clients[id]
+    if not client.is_waiting_for_update { @waiting_for_updates.add(client.token, id) }
+    client.is_waiting_for_update = true
+  }
+}
+
+// An engineer's update may have 12,480 lines, so updates take turns too. This makes them until none
+// is left, or their time is up.
 fn Server.send_updates(edit self) {
-  for id in @hub.watchers.keys() {
-    if @hub.start_update(id) is some(update) { @send(id, protocol.update_lines(update, @hub.desk)) }
+  ends_at = Clock.monotonic() + @time_per_round
+  while @waiting_for_updates.next() is some(id) {
+    edit client = @clients.get(id) else continue  // It was reset while it waited.
+    client.is_waiting_for_update = false
+    update = @hub.start_update(id) else continue
+    @send(id, protocol.update_lines(update, @hub.desk))
+    if Clock.monotonic() >= ends_at { break }
   }
 }
 
@@ -296,7 +330,7 @@ fn Server.sign_in(edit self, id: ClientId, token: Str) {
 // `have`, `ack` and `seen` get no reply of their own. Any sync or update follows at the round's
 // end.
 fn Server.serve_tablet(edit self, id: ClientId, mix: MixIndex, request: TabletRequest) {
-  proved require @hub.sessions.has(id)
+  proved require @hub.sessions.get(id)?.mix == mix
 
   match request {
     :report(held) => @hub.report(id, held)
@@ -317,6 +351,8 @@ fn Server.serve_tablet(edit self, id: ClientId, mix: MixIndex, request: TabletRe
 
 // Returns the reply, if there is one.
 fn Server.serve_engineer(edit self, id: ClientId, request: EngineerRequest) -> Text? {
+  proved require allowed_scope(@clients.get(id)) is some(:console)
+
   match request {
     :set(mix, number, change) => @hub.set(id, mix, number, change)
     :show(mix, number) => return protocol.block_line(number, @hub.desk.block(mix, number))

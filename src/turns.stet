@@ -1,5 +1,5 @@
-// Whose line is carried out next. Tokens take turns, and so do the clients of each token, so that
-// more connections don't get a token more turns.
+// Whose line is carried out next, or whose update is made. Tokens take turns, and so do the clients
+// of each token, so that more connections don't get a token more turns.
 
 import ./access { TokenId }
 import ./hub { ClientId }

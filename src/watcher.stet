@@ -42,10 +42,13 @@ pub fn Watcher.has_yet_to_see(self, desk: Desk, id: FieldId) -> Bool {
   @scope.covers(desk, id) and (@changed.has(id) or (@unanswered is some(sent) and sent.has(id)))
 }
 
+// It may still get no update, if it has stopped watching all that changed.
+pub fn Watcher.may_be_due(self) -> Bool { @unanswered is none and not @changed.is_empty() }
+
 // Starts an update if one is due. The first is sent even if it's empty, so that the watcher knows
 // that it's in step.
 pub fn Watcher.next_update(edit self, desk: Desk) -> Update? {
-  if @unanswered is not none or @changed.is_empty() { return none }
+  if not @may_be_due() { return none }
   fields = @changed.filter(id => @scope.covers(desk, id))
   @changed = FieldSet()
   if fields.is_empty() and @update_number > 0 { return none }

@@ -1,5 +1,6 @@
 // Tries the built server at its limits, on real sockets: a full scene memory, eight tablets on
-// every mix, a crowd of strangers, a tablet that stops reading and a token that floods the server.
+// every mix, a crowd of strangers, a tablet that stops reading, a token that floods the server and
+// one that watches the whole console on 700 connections.
 //
 // It runs in an empty folder, with the program's path in PROGRAM and a free port in PORT.
 import exec
@@ -142,18 +143,74 @@ fn time_pings(edit client: Client, ends_at: MonotonicTime) -> List<Duration> {
   waits.sorted()
 }
 
+fn expect_prompt_pings(port: net.Port, role: Str, load: Str, ends_at: MonotonicTime) {
+  var client = sign_in(port, role)
+  waits = time_pings(edit client, ends_at)
+  usual = waits.get(waits.size * 3 / 4) else panic("{role} couldn't sign in during {load}")
+  Console.print("during {load}, three quarters of {role}'s pings took at most {usual}")
+  if usual > 100ms { panic("{load} held up {role}") }
+}
+
 fn ping_during_a_flood(port: net.Port) {
   crowd = List.filled_by(700, _ => sign_in(port, "mix2"))
   ends_at = Clock.monotonic() + 3s
   _ = tasks.all(
     () => tasks.each_index(crowd.size, at => flood(crowd[at], ends_at)),
-    () => tasks.map(["mix1", "engineer"], role => {
-      var client = sign_in(port, role)
-      waits = time_pings(edit client, ends_at)
-      usual = waits.get(waits.size * 3 / 4) else panic("{role} couldn't sign in during the flood")
-      Console.print("during a flood, three quarters of {role}'s pings took at most {usual}")
-      if usual > 100ms { panic("a flood held up {role}") }
-    }),
+    () => tasks.map(
+      ["mix1", "engineer"],
+      role => expect_prompt_pings(port, role, "a flood", ends_at),
+    ),
+  )
+}
+
+// Stores "loud", which differs from "flat" in every field.
+fn store_loud_scene(edit engineer: Client) {
+  for mix in 1..=mix_count {
+    for field in ["level", "pan", "mute", "low", "mid", "high"] {
+      engineer.run(List.filled_by(block_count, number => "set {mix} {number} {field} 1"))
+    }
+  }
+
+  engineer.run(["delete {0.zero_pad(64)}", "store loud"])
+}
+
+// Answers each update until `ends_at`. Only their endings are looked at, to keep up with the
+// server.
+fn watch_whole_console(engineer: Client, ends_at: MonotonicTime) {
+  engineer.send("watch")
+  var number = 0
+  while number == 0 or Clock.monotonic() < ends_at {
+    number += 1
+    ending = "update {number}\n"
+    var tail = List<u8>()
+    while not tail.ends_with(ending) {
+      bytes = engineer.socket.next() else panic("a watcher was closed")
+      tail = concat([tail.last_items(ending.size), bytes.last_items(ending.size)])
+    }
+
+    engineer.send("seen {number}")
+  }
+}
+
+// The last recall comes after `ends_at`, so that no watcher is left waiting.
+fn keep_recalling(port: net.Port, ends_at: MonotonicTime) {
+  var engineer = sign_in(port, "engineer"), scene = "flat", is_last = false
+  while not is_last and tasks.sleep(100ms) is :woke {
+    is_last = Clock.monotonic() >= ends_at
+    engineer.run(["recall {scene}"])
+    scene = if scene == "flat" { "loud" } else { "flat" }
+  }
+}
+
+// Every recall owes each watcher all 12,480 fields.
+fn ping_among_busy_watchers(port: net.Port, edit engineer: Client) {
+  store_loud_scene(edit engineer)
+  crowd = List.filled_by(700, _ => sign_in(port, "engineer"))
+  ends_at = Clock.monotonic() + 3s
+  _ = tasks.all(
+    () => tasks.each_index(crowd.size, at => watch_whole_console(crowd[at], ends_at)),
+    () => keep_recalling(port, ends_at),
+    () => expect_prompt_pings(port, "mix1", "a crowd's updates", ends_at),
   )
 }
 
@@ -173,5 +230,6 @@ fn main() {
   if engineer.read().words().count() != 1 + 1000 { panic("scenes were lost") }
   engineer.expect_line("block 64 level=-10 pan=0 mute=0 low=0 mid=0 high=0")
   ping_during_a_flood(port)
+  ping_among_busy_watchers(port, edit engineer)
   stop_server(restarted)
 }
