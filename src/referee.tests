@@ -2,7 +2,8 @@
 // that however the peers race, there's exactly one right answer to each.
 import fake_net { Traffic }
 import test_peers
-import ./model { Follower, Model, ModelSync, Place }
+import ./block { Parameter }
+import ./model { Follower, Model, ModelSync, ModelUpdate, Place }
 import ./tablet { View }
 
 const field_names: List<Text> = ["level", "pan", "mute", "low", "mid", "high"]
@@ -10,11 +11,13 @@ const field_names: List<Text> = ["level", "pan", "mute", "low", "mid", "high"]
 pub fn token_of(role: Str) -> Text { "the-token-of-{role}" }
 
 // `served` has the client of each line that was carried out, counting from 1 as they were accepted.
-pub data Round { served: List<Int>, traffic_so_far: Int }
+// `updated` has each that was sent an update.
+pub data Round { served: List<Int>, updated: List<Int>, traffic_so_far: Int }
 
 pub data Recording {
   traffic: List<Traffic> = [],
   rounds: List<Round> = [],
+  is_strained: Bool = false,                  // A round may stop after one update.
   stalls_after: Text? = none,                 // The disk stalls once this scene has been stored.
   reports: Map<Int, Map<Int, View>> = Map(),  // what each connection's tablet held when it reported
 }
@@ -54,6 +57,11 @@ fn Referee.answer(edit self, connection: Int, line: Str, recording: Recording) -
     }
     ["ack", _] => {
       @model.acknowledge(connection)
+      return ""
+    }
+    ["watch"] => @model.watch(connection)
+    ["seen", _] => {
+      @model.see(connection)
       return ""
     }
     ["get", number, field] => {
@@ -103,18 +111,45 @@ fn Referee.carry_out_line(edit self, client: Int, recording: Recording) {
   @transcripts[connection].expected.add(reply)
 }
 
+fn written(parameter: Parameter) -> Text {
+  "{parameter.value}{if parameter.is_safe { "*" } else { "" }}"
+}
+
 fn lines_of(sync: ModelSync) -> Text {
   var lines = ""
   for number, block in sync.blocks {
     lines.add("block {number}")
-    for at, parameter in block.parameters {
-      lines.add(" {field_names[at]}={parameter.value}{if parameter.is_safe { "*" } else { "" }}")
-    }
+    for at, parameter in block.parameters { lines.add(" {field_names[at]}={written(parameter)}") }
 
     lines.add("\n")
   }
 
   "{lines}sync {sync.number}\n"
+}
+
+fn lines_of_update(update: ModelUpdate, is_for_engineer: Bool) -> Text {
+  var lines = ""
+  for place, parameter in update.parameters {
+    mix = if is_for_engineer { "{place.mix + 1} " } else { "" }
+    lines.add("now {mix}{place.number} {field_names[place.field]} {written(parameter)}\n")
+  }
+
+  "{lines}update {update.number}\n"
+}
+
+fn Referee.send_updates(edit self, round: Round, is_strained: Bool) {
+  for client in round.updated {
+    connection = @accepted[client - 1]
+    update = @model.make_update(connection) else panic("no update was due")
+    lines = lines_of_update(update, @model.onlookers[connection].mix is none)
+    @transcripts[connection].expected.add(lines)
+  }
+
+  // Unless the round ran out of time, it has left no update due.
+  if is_strained and not round.updated.is_empty() { return }
+  for connection in @model.onlookers.keys() {
+    if not @transcripts[connection].has_ended { expect @model.make_update(connection) is none }
+  }
 }
 
 fn without_key(sent: Str) -> Text {
@@ -135,6 +170,8 @@ pub fn judge(recording: Recording) -> Model {
     for connection, sync in referee.model.end_round() {
       referee.transcripts[connection].expected.add(lines_of(sync))
     }
+
+    referee.send_updates(round, recording.is_strained)
   }
 
   for connection, transcript in referee.transcripts {

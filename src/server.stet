@@ -67,6 +67,9 @@ type Server {
   claim every id, watcher in @hub.watchers { allowed_scope(@clients.get(id)) == watcher.scope }
   claim every id, _ in @clients { id <= @last_id }
 
+// Whose lines a round carried out, and who was sent an update, in order.
+data Work { served: List<ClientId>, updated: List<ClientId> }
+
 spec fn followed_mix(listed: Client?) -> MixIndex? {
   client = try listed
   if client.input is not none and client.role is :performer(mix) { mix } else { none }
@@ -129,10 +132,10 @@ fn Server.shut_down(edit self) -> Bool {
   is_saved
 }
 
-// Waits for events, and carries out some of the lines that have come. Returns whose those were, in
-// order. The replies are only written during the next round's wait, so one save covers all of a
-// round's changes, and unless it overruns, it comes before anyone hears of them.
-fn Server.run_round(edit self, listener: net.ConnId) -> List<ClientId> {
+// Waits for events, and carries out some of the lines that have come. Replies, syncs and updates
+// are only written during the next round's wait, so one save covers all of a round's changes, and
+// unless it overruns, it comes before anyone hears of them.
+fn Server.run_round(edit self, listener: net.ConnId) -> Work {
   is_idle = not @has_just_saved
     and @waiting.all(turns => turns.is_empty())
     and @waiting_for_updates.is_empty()
@@ -157,9 +160,9 @@ fn Server.run_round(edit self, listener: net.ConnId) -> List<ClientId> {
       @queue_updates()
     }
 
-    @send_updates()
+    updated = @send_updates()
     @has_just_saved = @autosave.save_if_due(@hub.desk) or scene_changer is not none
-    served
+    Work { served, updated }
   })
 }
 
@@ -206,16 +209,20 @@ fn Server.queue_updates(edit self) {
 }
 
 // An engineer's update may have 12,480 lines, so updates take turns too. This makes them until none
-// is left, or their time is up.
-fn Server.send_updates(edit self) {
+// is left, or their time is up, and returns whose they were.
+fn Server.send_updates(edit self) -> List<ClientId> {
   ends_at = Clock.monotonic() + @time_per_round
+  var updated = List<ClientId>()
   while @waiting_for_updates.next() is some(id) {
     edit client = @clients.get(id) else continue  // It was reset while it waited.
     client.is_waiting_for_update = false
     update = @hub.start_update(id) else continue
     @send(id, protocol.update_lines(update, @hub.desk))
+    updated.push(id)
     if Clock.monotonic() >= ends_at { break }
   }
+
+  updated
 }
 
 fn Server.handle_events(edit self) {

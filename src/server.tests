@@ -7,7 +7,7 @@ import system { FakeDisk, FakeEnv }
 import test_peers { PeerEvent, Step, with_peers }
 import server/saved_state
 import ./block { Field }
-import ./desk { Mix }
+import ./desk { FieldId, Mix }
 import ./model { view }
 import ./referee { Recording, Round, token_of }
 import ./saver { Jobs, Reports }
@@ -44,17 +44,19 @@ shared port Venue = Stage {
   publish,
   hear,
   note_request,
+  start_watching,
   disconnect,
   tablet,
   console,
   tablets_in_step,
+  updated_clients,
   all_match,
   judge,
 }
 
-fn Stage.publish(edit self, hub: Hub, served: List<ClientId>, traffic_so_far: Int) {
+fn Stage.publish(edit self, hub: Hub, work: Work, traffic_so_far: Int) {
   @hub = hub
-  @recording.rounds.push(Round { served, traffic_so_far })
+  @recording.rounds.push(Round { served: work.served, updated: work.updated, traffic_so_far })
 }
 
 fn Stage.hear(edit self, name: Str, connection: Int, line: Str) -> Text? {
@@ -63,18 +65,33 @@ fn Stage.hear(edit self, name: Str, connection: Int, line: Str) -> Text? {
   tablet.hear(line)
 }
 
-fn Stage.disconnect(edit self, name: Str) { @tablets.get_or_insert(name, Tablet {}).key = none }
+fn Stage.disconnect(edit self, name: Str) {
+  edit tablet = @tablets.get_or_insert(name, Tablet {})
+  tablet.key = none
+  tablet.is_watching = false
+  tablet.requests = Deque()
+}
 
 // Returns false for a tablet that isn't signed in.
-fn Stage.note_request(edit self, name: Str) -> Bool {
+fn Stage.note_request(edit self, name: Str, line: Str) -> Bool {
   edit tablet = @tablets.get_or_insert(name, Tablet {})
   tablet.acknowledged_at_last_request = tablet.acknowledged
+  if tablet.key is not none { tablet.requests.push_back(line) }
   name == "engineer" or tablet.key is not none
+}
+
+// Returns false for a tablet that isn't signed in, or that's watching already.
+fn Stage.start_watching(edit self, name: Str) -> Bool {
+  if @tablet(name).is_watching or not @note_request(name, "watch") { return false }
+  @tablets[name].is_watching = true
+  true
 }
 
 fn Stage.tablet(self, name: Str) -> Tablet { @tablets.get(name) else Tablet {} }
 
 fn Stage.console(self) -> Mix { @hub.desk.mixes[0] }
+
+fn Stage.updated_clients(self) -> List<ClientId> { @recording.rounds.flat_map(it => it.updated) }
 
 // The tablets whose acknowledgment of their latest sync has reached the server.
 fn Stage.tablets_in_step(self) -> List<Text> {
@@ -87,6 +104,35 @@ fn Stage.tablets_in_step(self) -> List<Text> {
 
 fn Stage.all_match(self) -> Bool {
   @tablets_in_step().all(name => matches(@tablets[name], @hub.desk.mixes[mix_of(name) - 1]))
+    and @tablets.all(
+      (name, tablet) => not @is_up_to_date(tablet)
+        or has_safe_values(tablet, @hub.desk, mix_of(name) - 1)
+    )
+}
+
+// It has had all its replies, and the server has had its answer to its latest update and owes it
+// nothing.
+fn Stage.is_up_to_date(self, tablet: Tablet) -> Bool {
+  tablet.requests.is_empty() and @hub.watchers.any((id, watcher) => {
+    tablet.key is some(key)
+      and @hub.sessions.get(id)?.key == key
+      and watcher.unanswered is none
+      and watcher.changed.is_empty()
+  })
+}
+
+fn has_safe_values(tablet: Tablet, console: Desk, mix: MixIndex) -> Bool {
+  for number in 0..65 {
+    for field in Field.all {
+      parameter = console.parameter(FieldId { mix, number, field })
+      if parameter.is_safe
+          and tablet.safe_values.get("{number} {field.name}") != Int(parameter.value) {
+        return false
+      }
+    }
+  }
+
+  true
 }
 
 fn matches(tablet: Tablet, mix: Mix) -> Bool {
@@ -99,9 +145,15 @@ fn matches(tablet: Tablet, mix: Mix) -> Bool {
 
 fn Stage.judge(self, traffic: [fake_net.Traffic], strain: Strain) {
   stalls_after: Text? = if strain is :stalled_disk { last_first_scene } else { none }
-  model = referee.judge(Recording { ..@recording, traffic, stalls_after })
+  model = referee.judge(Recording {
+    ..@recording,
+    traffic,
+    is_strained: strain is not :relaxed,
+    stalls_after,
+  })
+
   expect @hub.desk == model.console
-  expect @hub.sessions.size == model.followers.size
+  expect @hub.sessions.size == model.followers.size and @hub.watchers.size == model.onlookers.size
 }
 
 with fake_net, Venue = Stage {}, Fs, Disk, FileInfo, FileControl = FakeDisk.new()
@@ -109,7 +161,7 @@ with Env = FakeEnv { vars: Map.of_pairs([("TOKENS", tokens_setting)]) }
 
 // ## The peers
 
-type Action = connect | drop | send(Text)
+type Action = connect | drop | watch | send(Text)
 
 // One peer's actions, each with the milliseconds since the one before.
 data Script { peer: Text, actions: List<(Int, Action)> }
@@ -125,7 +177,12 @@ fn act(peer: Str, action: Action) -> List<Step> {
       Venue.disconnect(peer)
       [Step { action: :reset }]
     }
-    :send(line) => if Venue.note_request(peer) { [test_peers.send(0, "{line}\n")] } else { [] }
+    :watch => if Venue.start_watching(peer) { [test_peers.send(0, "watch\n")] } else { [] }
+    :send(line) => if Venue.note_request(peer, line) {
+      [test_peers.send(0, "{line}\n")]
+    } else {
+      []
+    }
   }
 }
 
@@ -166,13 +223,14 @@ fn serve(listener: net.ConnId, tokens: Tokens, strain: Strain) {
   var server = Server(tokens, show.database.state())
   server.time_per_round = strain.time_per_round
   while not tasks.is_canceled() {
-    served = server.run_round(listener)
-    Venue.publish(server.hub, served, fake_net.Network.recorded_events().size)
+    work = server.run_round(listener)
+    Venue.publish(server.hub, work, fake_net.Network.recorded_events().size)
   }
 }
 
 // Plays the scripts for a minute, and checks at every step that each tablet that has acknowledged
-// its sync matches the console. Then the referee checks all that the server sent.
+// its sync matches the console, and that each that's up to date with its updates has the console's
+// recall-safe values. Then the referee checks all that the server sent.
 fn play(scripts: [Script], strain: Strain = :relaxed) {
   var actions = Map.of(scripts, script => (script.peer, script.actions.map(it => it.1).reversed()))
   peers = scripts.map(script => test_peers.Client {
@@ -262,7 +320,7 @@ test "an edit that races a recall only outlasts it if it was made on the recalle
 type Small = Int where 0 <= it < 3
 type Pause = Int where 1 <= it <= 100
 type Control { number: Small, field: Field }
-type TabletMove = adjust(Control, Small) | read(Control) | drop_out | reconnect
+type TabletMove = adjust(Control, Small) | read(Control) | watch | drop_out | reconnect
 type Performer = singer | drummer
 
 type EngineerMove =
@@ -291,6 +349,7 @@ fn tablet_script(peer: Str, moves: TabletMoves) -> Script {
         match move {
           :adjust(control, value) => :send("set {control.words_to_set(value)}")
           :read(control) => :send("get {control.words()}")
+          :watch => :watch
           :drop_out => :drop
           :reconnect => :connect
         },
@@ -397,6 +456,77 @@ fn busy_engineer_move(edit rng: random.Rng) -> EngineerMove {
     3..=4 => :adjust(performer, any_control(edit rng), rng.below(3))
     else => :recall(rng.below(3))
   }
+}
+
+// Everyone moves the same two fields, which are recall-safe for most of the time.
+test "watchers that move the same fields are sent exactly what they're owed, and refused in time" {
+  set_time_limit(120s)
+  var rng = random.new(each(0..8))
+  tablets = ["first", "second", "drummer"]
+  var scripts = tablets.map(name => {
+    moves = List.filled_by(20, _ => (any_pause(edit rng), watchers_move(edit rng)))
+    var script = tablet_script(name, moves)
+    script.actions.insert(1, (300, :watch))  // A later one may be stuck behind the tablet's edits.
+    script
+  })
+
+  var engineer =
+    engineer_script(List.filled_by(20, _ => (any_pause(edit rng), marking_move(edit rng))))
+  engineer.actions.insert(2, (1, :send("safe 1 0 level\nsafe 1 0 pan\nsafe 32 0 level\nwatch")))
+  scripts.push(engineer)
+
+  fake_net.Network.set_faults(poor_wireless)
+  play(scripts, each(Strain.all))
+
+  expect Venue.tablets_in_step().sorted() == ["drummer", "first", "second"]
+  expect tablets.flat_map(name => Venue.tablet(name).replies).has("refused stale")
+  expect ["first", "second", "engineer"].all(name => Venue.tablet(name).updates_received > 1)
+}
+
+fn shared_control(edit rng: random.Rng) -> Control {
+  Control { number: 0, field: Field.all[rng.below(2)] }
+}
+
+fn watchers_move(edit rng: random.Rng) -> TabletMove {
+  match rng.below(20) {
+    0 => :reconnect
+    1 => :read(shared_control(edit rng))
+    2..=7 => :watch
+    else => :adjust(shared_control(edit rng), rng.below(3))
+  }
+}
+
+fn marking_move(edit rng: random.Rng) -> EngineerMove {
+  performer = Performer.all[rng.below(2)]
+  match rng.below(10) {
+    0 => :recall(rng.below(3))
+    1..=2 => :unsafe(performer, shared_control(edit rng))
+    3..=5 => :safe(performer, shared_control(edit rng))
+    else => :adjust(performer, shared_control(edit rng), rng.below(3))
+  }
+}
+
+test "when time is short, a token's many watchers get one update before another token's" {
+  var scripts = List.filled_by(5, at => Script {
+    peer: "tablet-{at}",
+    actions: [(100, :connect), (500, :watch)],
+  })
+
+  scripts.push(Script {
+    peer: "mover",
+    actions: [(200, :connect), (3000, :send("set 0 level -50"))],
+  })
+
+  scripts.push(Script {
+    peer: "engineer",
+    actions: [(300, :connect), (100, :send("safe 1 0 level")), (1000, :send("watch"))],
+  })
+
+  play(scripts, :slow_disk)
+
+  // The engineer was the seventh to connect, and the last to watch.
+  updated = Venue.updated_clients()
+  expect updated.size == 6 + 6 and updated.last_items(6).find(7) == 1
 }
 
 // The drawn test found this, when each mix had a fixed share of eight connections.

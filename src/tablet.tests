@@ -12,6 +12,10 @@ pub data Tablet {
   blocks_received: Int = 0,
   replies: List<Text> = [],
   acknowledged_at_last_request: Map<Int, View> = Map(),
+  is_watching: Bool = false,
+  requests: Deque<Text> = Deque(),      // those that have yet to get a reply
+  safe_values: Map<Text, Int> = Map(),  // by words such as "0 level"
+  updates_received: Int = 0,
 }
 
 // Takes a line from the server, and returns the line to send back, if any.
@@ -31,20 +35,45 @@ pub fn Tablet.hear(edit self, line: Str) -> Text? {
       expect @blocks.get(number) != view  // It's never sent a block that it already has.
       @blocks[number] = view
       @blocks_received += 1
+      for word in words[2..] {
+        (field, value) = word.cut('=')
+        if value?.strip_suffix("*") is some(safe) {
+          @safe_values["{number} {field}"] = number_in(safe)
+        }
+      }
     }
     ["sync", number] => {
       @acknowledged = @blocks
       return "ack {number}\n"
     }
-    else => @replies.push(line)
+    ["now", ..] => {
+      (control, value) = line.trim_prefix("now ").cut_last(' ')
+      @safe_values[control] = number_in((value else "").trim_suffix("*"))
+    }
+    ["update", number] => {
+      @updates_received += 1
+      return "seen {number}\n"
+    }
+    else => {
+      @replies.push(line)
+      if @requests.pop_front() is some(request) and line == "ok" { @keep_own_edit(request) }
+    }
   }
 
   none
 }
 
+fn Tablet.keep_own_edit(edit self, request: Str) {
+  if request.words().list() is ["set", number, field, value] {
+    @safe_values["{number} {field}"] = number_in(value)
+  }
+}
+
+fn number_in(word: Str) -> Int { word.to_int() else panic("a bad value") }
+
 fn parse_value(word: Str) -> Int? {
   if word.ends_with("*") { return none }
-  (word.cut('=').1 else "").to_int() else panic("a bad value")
+  number_in(word.cut('=').1 else "")
 }
 
 fn digest(key: [u8; 16], view: View) -> Text {
