@@ -781,6 +781,21 @@ test "a tablet that reconnects watches afresh, and a sync goes before an update"
   })
 }
 
+test "a watcher that never answers is sent nothing more, and holds up nobody" {
+  with_watching_tablet(() => {
+    connect_new("silent", "singer")
+    expect send("silent", "watch\n") == "ok\nnow 0 level -60*\nupdate 1\n"
+    for level in 1..=20 {
+      expect send_within(at_once, "ann", "set 1 0 level {level}\n") == "ok\n"
+      expect send_within(at_once, "tablet", "") == "now 0 level {level}*\nupdate {level + 1}\n"
+      expect send("tablet", "seen {level + 1}\n") == ""
+    }
+
+    expect send("silent", "ping\n") == "pong\n"
+    expect send("silent", "seen 1\n") == "now 0 level 20*\nupdate 2\n"
+  })
+}
+
 test "an update waits for the disk, for half a second at most" {
   with_watching_tablet(() => {
     set_disk_fault(:slow(200ms))
