@@ -1,46 +1,56 @@
-// A set of the console's fields. Its size is fixed, however many changes it has to remember.
+// A set of the console's fields. It has a bit for each, however many changes it has to remember.
 
+import bitset { BitSet }
 import ./block { Field, field_count }
 import ./desk { block_count, FieldId, mix_count }
 
-type MixFields = [[Bool; field_count]; block_count]
+const fields_per_mix = block_count * field_count
+const fields_per_desk = mix_count * fields_per_mix
 
-// A mix has none until one of its fields is added, so that a small set is quick to go through.
-pub type FieldSet { mixes: [MixFields?; mix_count] }
+// Positions go in order of mix, block and field.
+type Position = Int where 0 <= it < fields_per_desk
 
-pub fn FieldSet.new() -> FieldSet { FieldSet { mixes: [none; mix_count] } }
+fn position_of(id: FieldId) -> Position {
+  id.mix * fields_per_mix + id.number * field_count + Int(id.field)
+}
+
+fn field_at(position: Position) -> FieldId {
+  FieldId {
+    mix: position / fields_per_mix,
+    number: position % fields_per_mix / field_count,
+    field: Field.all[position % field_count],
+  }
+}
+
+pub type FieldSet { positions: BitSet }
+  claim every position: Int {
+    if @positions.has(position) { 0 <= position < fields_per_desk }
+  }
+
+pub fn FieldSet.new() -> FieldSet { FieldSet { positions: BitSet() } }
 
 pub fn FieldSet.everything() -> FieldSet {
-  FieldSet { mixes: [some([[true; field_count]; block_count]); mix_count] }
+  FieldSet { positions: BitSet().complement(fields_per_desk) }
 }
 
-pub fn FieldSet.has(self, id: FieldId) -> Bool {
-  @mixes[id.mix] is some(blocks) and blocks[id.number][Int(id.field)]
-}
+pub fn FieldSet.has(self, id: FieldId) -> Bool { @positions.has(position_of(id)) }
 
-pub fn FieldSet.is_empty(self) -> Bool { @mixes.all(blocks => blocks is none) }
+pub fn FieldSet.is_empty(self) -> Bool { @positions.is_empty() }
 
-pub fn FieldSet.add(edit self, id: FieldId) {
-  if @mixes[id.mix] is none { @mixes[id.mix] = [[false; field_count]; block_count] }
-  if edit @mixes[id.mix] is some(blocks) { blocks[id.number][Int(id.field)] = true }
-}
+pub fn FieldSet.add(edit self, id: FieldId) { @positions.add(position_of(id)) }
 
-pub fn FieldSet.add_all(edit self, other: FieldSet) { other.each(id => @add(id)) }
+pub fn FieldSet.add_all(edit self, other: FieldSet) { @positions.add_all(other.positions) }
 
 pub fn FieldSet.filter(self, keep: fn(FieldId) -> Bool) -> FieldSet {
   var kept = FieldSet()
-  @each(id => if keep(id) { kept.add(id) })
+  for id in @list() {
+    if keep(id) { kept.add(id) }
+  }
+
   kept
 }
 
-// Visits the fields in order of mix, block and field.
-pub fn FieldSet.each(self, visit: fn(FieldId)) {
-  for mix in 0..mix_count {
-    blocks = @mixes[mix] else continue
-    for number in 0..block_count {
-      for field in Field.all {
-        if blocks[number][Int(field)] { visit(FieldId { mix, number, field }) }
-      }
-    }
-  }
+// The fields are in order of mix, block and field.
+pub fn FieldSet.list(self) -> List<FieldId> {
+  @positions.list().map(position => field_at(position))
 }

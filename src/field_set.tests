@@ -1,16 +1,10 @@
-fn listed(set: FieldSet) -> List<FieldId> {
-  var ids = List<FieldId>()
-  set.each(id => ids.push(id))
-  ids
-}
-
 fn set_of(ids: [FieldId]) -> FieldSet {
   var set = FieldSet()
   for id in ids { set.add(id) }
   set
 }
 
-expect listed(FieldSet.everything()).size == 12_480
+expect FieldSet.everything().list().size == 12_480
 
 test "a set lists each of its fields once, in order of mix, block and field" (
   first: List<FieldId>,
@@ -20,10 +14,10 @@ test "a set lists each of its fields once, in order of mix, block and field" (
   var set = set_of(first)
   set.add_all(set_of(second))
   ids = Set.of(first + second).keys().sorted_by(id => (id.mix, id.number, Int(id.field)))
-  expect listed(set) == ids
+  expect set.list() == ids
   expect ids.all(id => set.has(id)) and set.has(other) == ids.has(other)
 
   pans = set.filter(id => id.field is :pan)
-  expect listed(pans) == ids.filter(id => id.field is :pan)
-  expect pans.is_empty() == listed(pans).is_empty()
+  expect pans.list() == ids.filter(id => id.field is :pan)
+  expect pans.is_empty() == pans.list().is_empty()
 }

@@ -110,8 +110,7 @@ fn Bench.send_update(edit self, client: Int) {
   expect update?.number == expected?.number
   fields = update?.fields else return
 
-  var places = List<Place>()
-  fields.each(id => places.push(Place { mix: id.mix, number: id.number, field: Int(id.field) }))
+  places = fields.list().map(id => Place { mix: id.mix, number: id.number, field: Int(id.field) })
   expect expected?.parameters.keys() == places
   for place in places { @show(client, place) }
 }

@@ -154,13 +154,13 @@ pub fn sync_lines(sync: Sync) -> Text {
 // A line for each field, and then one that ends the update.
 pub fn update_lines(update: Update, desk: Desk) -> Text {
   var lines = ""
-  update.fields.each(id => {
+  for id in update.fields.list() {
     parameter = desk.parameter(id)
     lines.add("now ")
     if update.scope is :console { lines.add("{id.mix + 1} ") }
     lines.add("{id.number} {id.field.name} {parameter.value}")
     lines.add(if parameter.is_safe { "*\n" } else { "\n" })
-  })
+  }
 
   lines.add("update {update.number}")
   lines

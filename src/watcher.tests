@@ -9,9 +9,7 @@ fn desk_with_safe(ids: [FieldId]) -> Desk {
 }
 
 fn sent_fields(update: Update?) -> List<FieldId> {
-  var ids = List<FieldId>()
-  (update else panic("no update was sent")).fields.each(id => ids.push(id))
-  ids
+  (update else panic("no update was sent")).fields.list()
 }
 
 test "the first update has every watched field, even if that's none" {
