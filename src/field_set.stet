@@ -22,28 +22,59 @@ fn field_at(position: Position) -> FieldId {
   }
 }
 
+proof fn each_field_has_its_own_position() {
+  claim every id: FieldId { field_at(position_of(id)) == id }
+  claim every position: Position { position_of(field_at(position)) == position }
+}
+
 pub type FieldSet { positions: BitSet }
   claim every position: Int {
     if @positions.has(position) { 0 <= position < fields_per_desk }
   }
 
-pub fn FieldSet.new() -> FieldSet { FieldSet { positions: BitSet() } }
+pub fn FieldSet.new() -> FieldSet {
+  claim every id: FieldId { not result.has(id) }
+
+  FieldSet { positions: BitSet() }
+}
 
 pub fn FieldSet.everything() -> FieldSet {
+  claim every id: FieldId { result.has(id) }
+
   FieldSet { positions: BitSet().complement(fields_per_desk) }
 }
 
 pub fn FieldSet.has(self, id: FieldId) -> Bool { @positions.has(position_of(id)) }
 
-pub fn FieldSet.is_empty(self) -> Bool { @positions.is_empty() }
+pub fn FieldSet.is_empty(self) -> Bool {
+  claim result == every id: FieldId { not @has(id) }
 
-pub fn FieldSet.add(edit self, id: FieldId) { @positions.add(position_of(id)) }
+  proof each_field_has_its_own_position()
+  first = @positions.first_from(0) else return true
+  prove @has(field_at(first))
+  false
+}
 
-pub fn FieldSet.add_all(edit self, other: FieldSet) { @positions.add_all(other.positions) }
+pub fn FieldSet.add(edit self, id: FieldId) {
+  claim every other: FieldId { @has(other) == ((old self).has(other) or other == id) }
+
+  @positions.add(position_of(id))
+}
+
+pub fn FieldSet.add_all(edit self, other: FieldSet) {
+  claim every id: FieldId { @has(id) == ((old self).has(id) or other.has(id)) }
+
+  @positions.add_all(other.positions)
+}
 
 pub fn FieldSet.filter(self, keep: fn(FieldId) -> Bool) -> FieldSet {
+  claim every id: FieldId { result.has(id) == (@has(id) and keep(id)) }
+
+  ids = @list()
   var kept = FieldSet()
-  for id in @list() {
+  for at, id in ids {
+    invariant every other: FieldId { kept.has(other) == (ids[..at].has(other) and keep(other)) }
+
     if keep(id) { kept.add(id) }
   }
 
@@ -52,5 +83,8 @@ pub fn FieldSet.filter(self, keep: fn(FieldId) -> Bool) -> FieldSet {
 
 // The fields are in order of mix, block and field.
 pub fn FieldSet.list(self) -> List<FieldId> {
+  claim every id: FieldId { result.has(id) == @has(id) }
+
+  proof each_field_has_its_own_position()
   @positions.list().map(position => field_at(position))
 }

@@ -27,11 +27,41 @@ spec fn only_one_session_differs(a: Hub, b: Hub, tablet: ClientId) -> Bool {
   }
 }
 
+// If the field's value or mark has changed, it's added to what's owed to each watcher of it, apart
+// from the author. Nothing else about any watcher changes.
+spec fn tells_the_others(
+  before: Map<ClientId, Watcher>,
+  author: ClientId,
+  id: FieldId,
+  was: Parameter,
+  after: Hub,
+) -> Bool {
+  every client: ClientId {
+    after.watchers.has(client) == before.has(client)
+      and if before.get(client) is some(watcher) {
+        now = after.watchers[client]
+        is_news =
+          client != author and after.desk.parameter(id) != was and now.scope.covers(after.desk, id)
+        now.differs_only_in_changes(watcher) and every other: FieldId {
+          now.changed.has(other) == (watcher.changed.has(other) or (other == id and is_news))
+        }
+      }
+  }
+}
+
+spec fn only_one_watcher_differs(a: Hub, b: Hub, client: ClientId) -> Bool {
+  a.desk == b.desk and identical(a.sessions, b.sessions) and every other: ClientId {
+    other == client or identical(a.watchers.get(other), b.watchers.get(other))
+  }
+}
+
 // ## Engineers
 
 pub fn Hub.set(edit self, author: ClientId, mix: MixIndex, number: BlockNumber, change: Edit) {
   claim is_edited(old @desk, mix, number, change, @desk)
   claim identical(@sessions, old @sessions)
+  spec target = FieldId { mix, number, field: change.field }
+  claim tells_the_others(old @watchers, author, target, (old @desk).parameter(target), self)
 
   id = FieldId { mix, number, field: change.field }
   was = @desk.parameter(id)
@@ -51,6 +81,8 @@ pub fn Hub.mark(
   claim @desk.block(mix, number).value(field) == (old @desk).block(mix, number).value(field)
   claim differ_only_in(old @desk, @desk, mix, number, field)
   claim identical(@sessions, old @sessions)
+  spec target = FieldId { mix, number, field }
+  claim tells_the_others(old @watchers, author, target, (old @desk).parameter(target), self)
 
   id = FieldId { mix, number, field }
   was = @desk.parameter(id)
@@ -73,6 +105,16 @@ pub fn Hub.recall(edit self, scene: Desk) {
       and now.acknowledged == was.acknowledged
       and now.phase == was.phase
       and now.sync_number == was.sync_number
+  }
+
+  // Each watcher is owed every value that it moves and that the watcher watches, and no more.
+  claim every client: ClientId { @watchers.has(client) == (old @watchers).has(client) }
+  claim every client, now in @watchers {
+    was = (old @watchers)[client]
+    now.differs_only_in_changes(was) and every id: FieldId {
+      has_moved = @desk.parameter(id) != (old @desk).parameter(id)
+      now.changed.has(id) == (was.changed.has(id) or (has_moved and now.scope.covers(@desk, id)))
+    }
   }
 
   before = @desk
@@ -102,7 +144,10 @@ pub fn Hub.join(edit self, tablet: ClientId, key: SessionKey, mix: MixIndex) {
 
 pub fn Hub.leave(edit self, client: ClientId) {
   claim only_one_session_differs(old self, self, client)
-  claim not @sessions.has(client)
+  claim not @sessions.has(client) and not @watchers.has(client)
+  claim every other: ClientId {
+    other == client or identical(@watchers.get(other), (old @watchers).get(other))
+  }
 
   _ = @sessions.swap_remove(client)
   _ = @watchers.swap_remove(client)
@@ -156,6 +201,7 @@ pub fn Hub.edit_from_tablet(edit self, tablet: ClientId, number: BlockNumber, ch
   claim if fails { identical(self, old self) }
   claim if succeeds { is_edited(old @desk, sender.mix, number, change, @desk) }
   claim identical(@sessions, old @sessions)
+  claim tells_the_others(old @watchers, tablet, target, (old @desk).parameter(target), self)
 
   // A performer can't change anybody else's mix.
   claim every other: MixIndex {
@@ -234,12 +280,21 @@ pub fn Hub.start_syncs(edit self) -> List<(ClientId, Sync)> {
 // ## Watchers
 
 pub fn Hub.watch(edit self, client: ClientId, scope: Scope) fails OutOfTurn {
+  claim succeeds == not (old @watchers).has(client)
+  claim if fails { identical(self, old self) }
+  claim only_one_watcher_differs(old self, self, client)
+  claim if succeeds {
+    @watchers.get(client) is some(watcher) and watcher.scope == scope and watcher.update_number == 0
+  }
+
   if @watchers.has(client) { fail OutOfTurn {} }
   @watchers[client] = Watcher(scope)
 }
 
 // `was` is the field as it was before the author's request.
 fn Hub.note_change(edit self, author: ClientId, id: FieldId, was: Parameter) {
+  claim tells_the_others(old @watchers, author, id, was, self)
+
   if @desk.parameter(id) == was { return }
   for client, edit watcher in @watchers {
     if client != author { watcher.note_change(@desk, id) }
@@ -252,11 +307,35 @@ pub fn Hub.is_unseen_by(self, client: ClientId, id: FieldId) -> Bool {
 
 // The caller has to send the update before the desk changes again, or drop its watcher.
 pub fn Hub.start_update(edit self, client: ClientId) -> Update? {
+  claim only_one_watcher_differs(old self, self, client)
+  claim @watchers.get(client)?.scope == (old @watchers).get(client)?.scope
+  claim (result is not none) == ((old @watchers).get(client) is some(was) and was.is_due(@desk))
+  claim if (old @watchers).get(client) is some(was) {
+    if result is some(update) {
+      was.is_sent(update, @desk, @watchers[client])
+    } else {
+      was.is_passed_over(@desk, @watchers[client])
+    }
+  }
+
   edit watcher = @watchers.get(client) else return none
   watcher.next_update(@desk)
 }
 
 pub fn Hub.answer_update(edit self, client: ClientId, update_number: Int) fails OutOfTurn {
+  spec before = (old @watchers).get(client)
+  claim succeeds
+    == (before is some(was) and was.unanswered is not none and was.update_number == update_number)
+  claim if fails { identical(self, old self) }
+  claim only_one_watcher_differs(old self, self, client)
+  claim if succeeds and before is some(was) {
+    @watchers.get(client) is some(now)
+      and now.scope == was.scope
+      and identical(now.changed, was.changed)
+      and now.unanswered is none
+      and now.update_number == update_number
+  }
+
   edit watcher = @watchers.get(client) else fail OutOfTurn {}
   watcher.answer(update_number)
 }

@@ -24,16 +24,40 @@ pub type Watcher {
   pub readonly unanswered: FieldSet? = none,               // the fields of the update on its way
   pub readonly update_number: Int = 0,
 }
+  claim @update_number >= 0
+  claim if @update_number == 0 {
+    @unanswered is none and every id: FieldId { @changed.has(id) }
+  }
 
 pub fn Watcher.new(scope: Scope) -> Watcher { Watcher { scope } }
 
+pub spec fn Watcher.is_owed(self, desk: Desk, id: FieldId) -> Bool {
+  @changed.has(id) and @scope.covers(desk, id)
+}
+
+pub spec fn Watcher.differs_only_in_changes(self, other: Watcher) -> Bool {
+  @scope == other.scope
+    and identical(@unanswered, other.unanswered)
+    and @update_number == other.update_number
+}
+
 // Someone else has changed this field's value or mark, which left the console as `desk`.
 pub fn Watcher.note_change(edit self, desk: Desk, id: FieldId) {
+  claim @differs_only_in_changes(old self)
+  claim every other: FieldId {
+    @changed.has(other) == ((old @changed).has(other) or (other == id and @scope.covers(desk, id)))
+  }
+
   if @scope.covers(desk, id) { @changed.add(id) }
 }
 
 // A recall moves no recall-safe field, so it's only news to an engineer.
 pub fn Watcher.note_recall(edit self, moved: FieldSet) {
+  claim @differs_only_in_changes(old self)
+  claim every id: FieldId {
+    @changed.has(id) == ((old @changed).has(id) or (@scope is :console and moved.has(id)))
+  }
+
   if @scope is :console { @changed.add_all(moved) }
 }
 
@@ -42,12 +66,49 @@ pub fn Watcher.has_yet_to_see(self, desk: Desk, id: FieldId) -> Bool {
   @scope.covers(desk, id) and (@changed.has(id) or (@unanswered is some(sent) and sent.has(id)))
 }
 
+// It has answered its latest update and is owed something, or has yet to be sent its first.
+pub spec fn Watcher.is_due(self, desk: Desk) -> Bool {
+  @unanswered is none and (@update_number == 0 or any id: FieldId { @is_owed(desk, id) })
+}
+
 // It may still get no update, if it has stopped watching all that changed.
-pub fn Watcher.may_be_due(self) -> Bool { @unanswered is none and not @changed.is_empty() }
+pub fn Watcher.may_be_due(self) -> Bool {
+  claim every desk: Desk { result or not @is_due(desk) }
+
+  prove if @update_number == 0 { @changed.has(FieldId { mix: 0, number: 0, field: :level }) }
+  @unanswered is none and not @changed.is_empty()
+}
+
+// The update lists exactly what was owed, under a new number, and the watcher is waiting on it.
+pub spec fn Watcher.is_sent(self, update: Update, desk: Desk, after: Watcher) -> Bool {
+  update.scope == @scope
+    and update.number == @update_number + 1
+    and after.update_number == update.number
+    and after.unanswered is some(sent)
+    and every id: FieldId {
+      update.fields.has(id) == @is_owed(desk, id)
+        and sent.has(id) == update.fields.has(id)
+        and not after.changed.has(id)
+    }
+}
+
+// It's owed the same as before, and is waiting on the same update, if any.
+pub spec fn Watcher.is_passed_over(self, desk: Desk, after: Watcher) -> Bool {
+  after.differs_only_in_changes(self)
+    and every id: FieldId { after.is_owed(desk, id) == @is_owed(desk, id) }
+}
 
 // Starts an update if one is due. The first is sent even if it's empty, so that the watcher knows
 // that it's in step.
 pub fn Watcher.next_update(edit self, desk: Desk) -> Update? {
+  claim @scope == old @scope
+  claim (result is not none) == (old self).is_due(desk)
+  claim if result is some(update) {
+    (old self).is_sent(update, desk, self)
+  } else {
+    (old self).is_passed_over(desk, self)
+  }
+
   if not @may_be_due() { return none }
   fields = @changed.filter(id => @scope.covers(desk, id))
   @changed = FieldSet()
@@ -59,6 +120,13 @@ pub fn Watcher.next_update(edit self, desk: Desk) -> Update? {
 }
 
 pub fn Watcher.answer(edit self, update_number: Int) fails OutOfTurn {
+  claim succeeds == (old @unanswered is not none and update_number == old @update_number)
+  claim if succeeds {
+    identical(self, Watcher { ..old self, unanswered: none })
+  } else {
+    identical(self, old self)
+  }
+
   if @unanswered is none or update_number != @update_number { fail OutOfTurn {} }
   @unanswered = none
 }
