@@ -1,7 +1,7 @@
 // The desk together with the tablets that follow it and the clients that watch it. Nothing here
 // waits or uses the network.
 
-part promises
+part promises, watch_promises
 
 import ./block { Block, Edit, Field, is_recalled, match_apart_from_safe, Parameter }
 import ./desk { block_count, BlockNumber, Desk, differ_only_in, FieldId, is_edited, Mix, MixIndex }
@@ -302,6 +302,15 @@ fn Hub.note_change(edit self, author: ClientId, id: FieldId, was: Parameter) {
 }
 
 pub fn Hub.is_unseen_by(self, client: ClientId, id: FieldId) -> Bool {
+  // A tablet's field is only held back if it's recall-safe, and is owed or has yet to be answered.
+  claim if not @watchers.has(client) { not result }
+  claim if @watchers.get(client) is some(watcher) and watcher.scope == Scope.safe_fields(id.mix) {
+    is_on_its_way = watcher.unanswered is some(sent) and sent.has(id)
+    result
+      == (@desk.block(id.mix, id.number).is_safe(id.field)
+        and (watcher.changed.has(id) or is_on_its_way))
+  }
+
   @watchers.get(client) is some(watcher) and watcher.has_yet_to_see(@desk, id)
 }
 

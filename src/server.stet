@@ -9,7 +9,7 @@ import server/saved_state
 import ./access { Role, TokenId }
 import ./autosave { Autosave }
 import ./crowding { Occupant }
-import ./desk { BlockNumber, Desk, MixIndex }
+import ./desk { BlockNumber, Desk, FieldId, MixIndex }
 import ./digest
 import ./hub { ClientId, Hub }
 import ./protocol { Effect, EngineerRequest, TabletRequest, UnknownCommand }
@@ -292,6 +292,13 @@ fn Server.handle_line(edit self, id: ClientId, role: Role, line: Str) {
   claim stays_within(role, old @hub.desk, @hub.desk)
   claim if (old @hub.sessions).get(id) is some(sender) {
     spares_stale_blocks(sender, old @hub.desk, @hub.desk)
+  }
+
+  claim if role is :performer(_) {
+    every field: FieldId {
+      not (old @hub).is_unseen_by(id, field)
+        or @hub.desk.parameter(field) == (old @hub.desk).parameter(field)
+    }
   }
 
   {

@@ -1,0 +1,203 @@
+// The rules of watching that span several calls of the hub. As with those in promises, nothing
+// calls these functions, and each is proved for every hub and every input.
+part of hub
+
+// ## A watcher that's up to date has the console's values
+
+// What a watcher has for one field. `heard` is from its latest update that listed the field, and
+// `seen` from the latest that it has answered. Its own accepted edit replaces both.
+pub data Reading { heard: i16, seen: i16 }
+
+// Every call that changes a hub.
+pub type Call =
+  | set(author: ClientId, MixIndex, BlockNumber, Edit)
+  | mark(author: ClientId, FieldId, is_safe: Bool)
+  | recall(Desk)
+  | join(ClientId, SessionKey, MixIndex)
+  | leave(ClientId)
+  | report(ClientId, Digests)
+  | acknowledge(ClientId, Int)
+  | edit_from_tablet(ClientId, BlockNumber, Edit)
+  | start_syncs
+  | watch(ClientId, Scope)
+  | start_update(ClientId)
+  | answer_update(ClientId, Int)
+
+// If it watches the field, it has heard the console's value or is owed it, and has seen that value
+// unless it's owed it or has yet to answer for it.
+pub spec fn is_keeping_up(hub: Hub, client: ClientId, id: FieldId, reading: Reading) -> Bool {
+  if hub.watchers.get(client) is some(watcher) and watcher.scope.covers(hub.desk, id) {
+    value = hub.desk.parameter(id).value
+    is_on_its_way = watcher.unanswered is some(sent) and sent.has(id)
+    watcher.changed.has(id) or (reading.heard == value and (is_on_its_way or reading.seen == value))
+  }
+}
+
+// That's true of any client that doesn't watch yet, and it stays true whatever anyone does.
+pub fn a_watcher_keeps_up(
+  edit hub: Hub,
+  client: ClientId,
+  id: FieldId,
+  edit reading: Reading,
+  call: Call,
+) fails nothing {
+  proved require is_keeping_up(hub, client, id, reading)
+
+  claim is_keeping_up(hub, client, id, reading)
+
+  match call {
+    :set(author, mix, number, change) => {
+      hub.set(author, mix, number, change)
+      if author == client { reading.keep_own_edit(id, mix, number, change) }
+    }
+    :mark(author, marked, is_safe) => {
+      // A tablet has no request that marks a field.
+      if hub.watchers.get(author)?.scope is some(:safe_fields(_)) { return }
+      hub.mark(author, marked.mix, marked.number, marked.field, is_safe)
+    }
+    :recall(scene) => hub.recall(scene)
+    :join(tablet, key, mix) => hub.join(tablet, key, mix)
+    :leave(leaver) => hub.leave(leaver)
+    :report(tablet, held) => if hub.sessions.has(tablet) {
+      hub.report(tablet, held) catch _ {}
+    }
+    :acknowledge(tablet, number) => if hub.sessions.has(tablet) {
+      hub.acknowledge(tablet, number) catch _ {}
+    }
+    :edit_from_tablet(tablet, number, change) => {
+      mix = hub.sessions.get(tablet)?.mix else return
+      hub.edit_from_tablet(tablet, number, change) catch _ { return }
+      if tablet == client { reading.keep_own_edit(id, mix, number, change) }
+    }
+    :start_syncs => _ = hub.start_syncs()
+    :watch(newcomer, scope) => hub.watch(newcomer, scope) catch _ {}
+    :start_update(receiver) => {
+      update = hub.start_update(receiver) else return
+      if receiver == client and update.fields.has(id) {
+        reading.heard = hub.desk.parameter(id).value
+      }
+    }
+    :answer_update(sender, number) => {
+      hub.answer_update(sender, number) catch _ { return }
+      if sender == client { reading.seen = reading.heard }
+    }
+  }
+}
+
+fn Reading.keep_own_edit(edit self, id: FieldId, mix: MixIndex, number: BlockNumber, change: Edit) {
+  if id == (FieldId { mix, number, field: change.field }) {
+    @heard = change.value
+    @seen = change.value
+  }
+}
+
+// So a watcher that has answered its updates and is sent no more has the console's value.
+pub fn a_watcher_with_no_update_due_has_the_consoles_value(
+  edit hub: Hub,
+  client: ClientId,
+  id: FieldId,
+  reading: Reading,
+) -> Bool fails nothing {
+  require hub.watchers.get(client) is some(watcher) and watcher.unanswered is none
+  proved require is_keeping_up(hub, client, id, reading)
+
+  claim result
+
+  is_watched = match hub.watchers[client].scope {
+    :console => true
+    :safe_fields(mix) => id.mix == mix and hub.desk.block(mix, id.number).is_safe(id.field)
+  }
+
+  if hub.start_update(client) is not none or not is_watched { return true }
+  reading.heard == hub.desk.block(id.mix, id.number).value(id.field)
+}
+
+// ## A watching tablet never overwrites a change that it hasn't seen
+
+pub fn an_accepted_edit_was_made_on_a_seen_value(
+  edit hub: Hub,
+  tablet: ClientId,
+  id: FieldId,
+  reading: Reading,
+  change: Edit,
+) -> Bool fails nothing {
+  require is_watching_tablet(hub, tablet, id.mix), change.field == id.field
+  require hub.desk.block(id.mix, id.number).is_safe(id.field)
+  proved require is_keeping_up(hub, tablet, id, reading)
+
+  claim result
+
+  on_the_console = hub.desk.block(id.mix, id.number).value(id.field)
+  hub.edit_from_tablet(tablet, id.number, change) catch _ { return true }
+  reading.seen == on_the_console
+}
+
+fn is_watching_tablet(hub: Hub, tablet: ClientId, mix: MixIndex) -> Bool {
+  hub.sessions.get(tablet)?.mix == mix and hub.watchers.get(tablet)?.scope == Scope.safe_fields(mix)
+}
+
+// Whatever was on its way when someone else moved a recall-safe field, neither answering that nor
+// being sent the next update unlocks it. Nor does its being moved again, even back to where it was.
+pub fn a_moved_field_is_locked_until_seen(
+  edit hub: Hub,
+  tablet: ClientId,
+  author: ClientId,
+  id: FieldId,
+  moves: [Edit; 2],
+  earlier_update: Int?,
+  is_sent_the_next: Bool,
+  change: Edit,
+) -> Bool fails nothing {
+  require is_watching_tablet(hub, tablet, id.mix), author != tablet
+  require moves[0].field == id.field, change.field == id.field
+  require hub.desk.parameter(id).is_safe, hub.desk.parameter(id).value != moves[0].value
+
+  claim result
+
+  hub.set(author, id.mix, id.number, moves[0])
+  hub.set(author, id.mix, id.number, moves[1])
+  moved = hub.desk
+  if earlier_update is some(number) {
+    hub.answer_update(tablet, number) catch _ {}
+  }
+
+  if is_sent_the_next { _ = hub.start_update(tablet) }
+  hub.edit_from_tablet(tablet, id.number, change) catch _ { return hub.desk == moved }
+  false
+}
+
+// Watching doesn't lock a performer out: answering the next update frees every field.
+pub fn seeing_an_update_unlocks_every_field(
+  edit hub: Hub,
+  tablet: ClientId,
+  number: BlockNumber,
+  change: Edit,
+) -> Bool fails nothing {
+  require hub.sessions.get(tablet) is some(session) and session.last_recall is :received
+  require hub.watchers.get(tablet) is some(watcher) and watcher.unanswered is none
+
+  claim result
+
+  if hub.start_update(tablet) is some(update) {
+    hub.answer_update(tablet, update.number) catch _ { return false }
+  }
+
+  hub.edit_from_tablet(tablet, number, change) catch _ { return false }
+  true
+}
+
+// ## A performer hears nothing of anybody else's mix
+
+pub fn a_tablets_update_only_lists_its_own_safe_fields(
+  edit hub: Hub,
+  tablet: ClientId,
+  mix: MixIndex,
+  id: FieldId,
+) -> Bool fails nothing {
+  require is_watching_tablet(hub, tablet, mix)
+
+  claim result
+
+  update = hub.start_update(tablet) else return true
+  not update.fields.has(id) or (id.mix == mix and hub.desk.block(mix, id.number).is_safe(id.field))
+}
