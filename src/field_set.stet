@@ -22,11 +22,6 @@ fn field_at(position: Position) -> FieldId {
   }
 }
 
-proof fn each_field_has_its_own_position() {
-  claim every id: FieldId { field_at(position_of(id)) == id }
-  claim every position: Position { position_of(field_at(position)) == position }
-}
-
 pub type FieldSet { positions: BitSet }
   claim every position: Int {
     if @positions.has(position) { 0 <= position < fields_per_desk }
@@ -49,7 +44,6 @@ pub fn FieldSet.has(self, id: FieldId) -> Bool { @positions.has(position_of(id))
 pub fn FieldSet.is_empty(self) -> Bool {
   claim result == every id: FieldId { not @has(id) }
 
-  proof each_field_has_its_own_position()
   first = @positions.first_from(0) else return true
   prove @has(field_at(first))
   false
@@ -85,6 +79,5 @@ pub fn FieldSet.filter(self, keep: fn(FieldId) -> Bool) -> FieldSet {
 pub fn FieldSet.list(self) -> List<FieldId> {
   claim every id: FieldId { result.has(id) == @has(id) }
 
-  proof each_field_has_its_own_position()
   @positions.list().map(position => field_at(position))
 }

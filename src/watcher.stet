@@ -75,7 +75,6 @@ pub spec fn Watcher.is_due(self, desk: Desk) -> Bool {
 pub fn Watcher.may_be_due(self) -> Bool {
   claim every desk: Desk { result or not @is_due(desk) }
 
-  prove if @update_number == 0 { @changed.has(FieldId { mix: 0, number: 0, field: :level }) }
   @unanswered is none and not @changed.is_empty()
 }
 
