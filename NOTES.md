@@ -46,6 +46,9 @@
 - A watching tablet's `set` on a recall-safe field is refused while that field is owed to it, or is
   in an update that it has yet to answer. That starts at its `watch`, and covers a `set` that would
   change nothing.
+- When there are more updates due than the server can make at once, tokens take turns, as they do
+  with their lines. Changes go on merging into an update until its turn comes.
+- As with a sync, a client that has finished sending may be closed before its update is made.
 - A `seen` from a client that doesn't watch is out of turn. As with `ack`, one without a number
   isn't a command.
 - An acknowledgment stands for the console as it was when that sync was made. If the console has

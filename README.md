@@ -3,7 +3,7 @@
 A TCP server that holds a monitor console's state and keeps performers' tablets in step with it.
 A tablet reports a keyed digest of each parameter block that it holds, and is sent only the blocks
 whose digests differ, so a scene recall doesn't flood the wireless. Recalls leave recall-safe
-fields alone, and digests leave them out.
+fields alone, and digests leave them out. Tablets and engineers can also watch what others move.
 
 ## Running it
 
@@ -53,8 +53,8 @@ inputs. A block has these fields, in this order, and `*` after a value marks it 
 ## The protocol
 
 A request is a line of up to 2,048 bytes of UTF-8, and the first is `hello TOKEN`. Anyone who is
-signed in may send `ping`, which gets `pong`. A connection is closed once no byte has moved either
-way for five minutes.
+signed in may send `ping`, which gets `pong`, and may watch (see below). A connection is closed once
+no byte has moved either way for five minutes.
 
 A client may send many lines at once, and they're carried out and answered in order. Tokens take
 turns, and so do the connections of each, so more connections don't get a token more turns. Others
@@ -86,7 +86,7 @@ may or may not have happened.
 | `hello TOKEN` | `mix MIX key KEY`, with this session's 16-byte key in hex |
 | `have BLOCK:DIGEST …`, once, for all the blocks that it holds | the first sync, even if it's empty |
 | `ack N` | none |
-| `set BLOCK FIELD VALUE` | `ok`, or `refused stale` if it has yet to receive the block since a recall |
+| `set BLOCK FIELD VALUE` | `ok`, or `refused stale` if it has yet to receive the block since a recall, or to see a field that it watches |
 | `get BLOCK FIELD` | `value VALUE` |
 
 A sync is a `block` line for each block that differs, and then `sync N`. One may arrive between any
@@ -109,20 +109,62 @@ sync waits for that. A new tablet's session goes like this:
 
 A tablet doesn't write its own edits into the blocks that it holds, since the result comes back in
 a sync. Recall-safe fields are the exception. It keeps those itself after an `ok`, and reads them
-with `get` when it reconnects.
+with `get` when it reconnects, or watches them.
 
 A digest is the SipHash-2-4 of 18 bytes under the session's key, as a number in 16 hex digits. Each
 field gives three bytes: `01 00 00` if it's recall-safe, and otherwise `00` and its value as a
 big-endian signed 16-bit number. With the key `000102030405060708090a0b0c0d0e0f`, the block
 `level=-60 pan=20* mute=0 low=0 mid=0 high=150` has the digest `b29423dda7fc8896`.
 
+### Watching
+
+| Request | Reply |
+|-|-|
+| `watch`, once | `ok`, and the first update follows |
+| `seen N` | none |
+
+A tablet watches the recall-safe fields of its own mix, and an engineer every field of every mix,
+for as long as the connection lasts. An update is a line for each field that the watcher is owed,
+and then `update N`, counted from 1 apart from syncs. The line is `now BLOCK FIELD VALUE` for a
+tablet, and `now MIX BLOCK FIELD VALUE` for an engineer, with `*` after a recall-safe value. Lines
+go in order of mix, block and field, and give the console as it is when the update is made.
+
+The watcher answers `seen N`. Its next update waits for that, so changes merge. A second `watch`, or
+a `seen` for anything but the update on its way, gets `bye out_of_turn`.
+
+- The first update has every watched field, even if that's none. No later one is empty.
+- After that, a field is owed when another connection changes its value or its mark, even if it's
+  changed back. An engineer is also owed each value that its own recall changes.
+- A connection's own `set`, `safe` or `unsafe` neither makes a field owed to it nor cancels what is.
+- A tablet isn't told of a field that's no longer recall-safe, since its syncs cover that.
+
+A watching tablet's `set` on a recall-safe field gets `refused stale` while that field is owed to it
+or is in an update that it has yet to answer. Only `seen` unlocks it. The rest of its block isn't
+locked, and an engineer's edits are never stale. Here the engineer pulls a singer's level down:
+
+    > watch
+    ok
+    now 0 level -60*
+    update 1
+    > seen 1
+    now 0 level -300*
+    update 2
+    > set 0 level -50
+    refused stale
+    > seen 2
+    > set 0 level -290
+    ok
+
+Updates and syncs don't wait for each other's answers, and an update needs no `have`. One may arrive
+between any two replies, but never inside a sync, and when both are due the sync goes first.
+
 ## When the disk fails or stalls
 
-A change is saved before anyone hears of it, but replies and syncs wait for a save for half a second
-at most. If the save fails or overruns, the log says `the mixes aren't being saved`. Edits, marks,
-recalls and syncs then go on from memory with their usual answers, and a power failure would lose
-those changes. A failed save is tried again each second. Once the disk has caught up with the
-console, the log says `the mixes are being saved again`.
+A change is saved before anyone hears of it, but replies, syncs and updates wait for a save for half
+a second at most. If the save fails or overruns, the log says `the mixes aren't being saved`. Edits,
+marks, recalls, syncs and updates then go on from memory with their usual answers, and a power
+failure would lose those changes. A failed save is tried again each second. Once the disk has caught
+up with the console, the log says `the mixes are being saved again`.
 
 From an overrun until then, nobody waits for the disk, and `store` and `delete` get
 `refused cannot_save` at once.
@@ -138,10 +180,10 @@ limit that. The log line still comes on time, unless the log is on that disk too
 
 ## What's proved
 
-The proofs are about the rules of the console and its tablets' sessions, for any number of tablets.
-Unless they speak of a line, they stop short of parsing one and passing it to its rule. None covers
-the network or what's on the disk. Some assume that library code, such as the store, works as its
-authors say.
+The proofs are about the rules of the console, its tablets' sessions and its watchers, for any
+number of them. Unless they speak of a line, they stop short of parsing one and passing it to its
+rule. None covers the network or what's on the disk. Some assume that library code, such as the
+store, works as its authors say.
 
 **Edits and recalls**
 - An edit changes the value of one field, and a mark changes the mark of one field. Nothing else on
@@ -166,11 +208,30 @@ authors say.
 - After a recall, a tablet's edit is refused, and changes nothing, unless the tablet has caught up
   since, or has acknowledged the console's digest for that block and is being sent no other.
   Acknowledging an earlier sync doesn't count as catching up, and nor does being sent the next.
-- Any other edit is accepted. Acknowledging the sync that's made after a recall unlocks every block,
-  even one that has been edited again since.
+- Any other edit is accepted, unless it's to a watched field that the tablet has yet to see.
+  Acknowledging the sync that's made after a recall unlocks every block, even one that has been
+  edited again since.
 - Until a tablet catches up, an edit that's accepted was made on a block with the console's digest,
   whether or not the tablet had stored the sync that's on its way.
-- No line from a tablet, however it's parsed, changes a block for which its edit would be refused.
+- No line from a tablet, however it's parsed, changes a block that it has yet to receive since a
+  recall, or a watched field that it has yet to see.
+
+**Watching**
+- An edit or a mark that changes a field makes it owed to everyone else who watches it, and a recall
+  makes each value that it moves owed to all who watch it. Nothing else becomes owed, and none of
+  them cancels what was.
+- When a watcher's turn comes, it gets an update exactly if it has had none yet, or has answered the
+  last and is owed something. The update has the next number, and just the fields that are owed.
+  Giving it that turn, and writing the lines in order with the console's values, are only tested.
+- Whatever anyone does, a watcher that has answered its updates and is owed nothing has the
+  console's value in each field that it watches, from its updates and its own edits. That the values
+  in its `block` lines agree is only tested.
+- A watching tablet's edit to a recall-safe field is refused, and changes nothing, while the field
+  is owed or is in an unanswered update. So one that's accepted was made on the console's value,
+  which the tablet had seen or had set itself. Answering an earlier update doesn't unlock the field,
+  nor does being sent the next, nor its being moved back. Answering the next one does.
+- A tablet's update only has recall-safe fields of its own mix, and each watch covers just what its
+  client's role allows.
 
 **Clients**
 - No line from a performer changes another mix, and no line from a client that hasn't signed in
@@ -193,8 +254,9 @@ authors say.
   recalls. At every step, each one that has acknowledged its sync is compared with the console.
   Afterward, every line that the server sent is compared with a plain model's. That's also
   done with a slow disk and a stalled one, while lines wait their turn.
+- The same for updates, with tablets and an engineer that watch while they move the same fields.
 - That the rules work together over hundreds of steps, against the same model, with three tablets,
-  any two mixes and every field.
+  two engineers, any two mixes and every field.
 - That a digest is computed as described, against a digest from another implementation, and that
   each session has its own key.
 - That each of the 32 performers' tokens reads and changes its own mix alone, that a wrong token
@@ -206,5 +268,8 @@ authors say.
 - That a shutdown ends within five seconds, and only exits with 0 if the console is on disk.
 - That clients take turns, that each one's lines are all carried out in order, and that a backlog
   stays out of memory. A script also floods 700 real connections, and times other tokens' pings.
+- That updates take turns too, and that a watcher that never answers holds up nobody. The script
+  times pings while 700 connections watch the whole console through a run of recalls. That such a
+  watcher takes only a few kilobytes has only been measured by hand.
 - The limits on connections, silence, unread replies and scenes, each from both sides. A script
   also runs 256 tablets on real sockets.
