@@ -218,8 +218,8 @@ store, works as its authors say.
 
 **Watching**
 - An edit or a mark that changes a field makes it owed to everyone else who watches it, and a recall
-  makes each value that it moves owed to all who watch it. Nothing else becomes owed, and none of
-  them cancels what was.
+  makes each value that it moves owed to all who watch it. They make nothing else owed, and
+  cancel nothing.
 - When a watcher's turn comes, it gets an update exactly if it has had none yet, or has answered the
   last and is owed something. The update has the next number, and just the fields that are owed.
   Giving it that turn, and writing the lines in order with the console's values, are only tested.
@@ -229,7 +229,8 @@ store, works as its authors say.
 - A watching tablet's edit to a recall-safe field is refused, and changes nothing, while the field
   is owed or is in an unanswered update. So one that's accepted was made on the console's value,
   which the tablet had seen or had set itself. Answering an earlier update doesn't unlock the field,
-  nor does being sent the next, nor its being moved back. Answering the next one does.
+  nor does being sent the next, nor its being moved back. Answering an update that's made after the
+  last move does.
 - A tablet's update only has recall-safe fields of its own mix, and each watch covers just what its
   client's role allows.
 
