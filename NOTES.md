@@ -1,10 +1,11 @@
 # Notes
 
 ## Open questions about the spec
-- **Should a field stay locked after it's unmarked?** The engineer changes a recall-safe field, and
-  unmarks it before a watching tablet has seen that. The lock is only for recall-safe fields, so the
-  tablet's `set` is taken to be accepted, as on any other field, even if its sync is still on its
-  way. The alternative is to refuse it until the tablet has acknowledged that sync.
+- **Should `others` be exempt from rules 5 and 11?** Its ticket gives no `refused stale`, and it
+  adds to the console's levels and not the tablet's. But it doesn't lift those rules either, so
+  they're kept: `others` gets `refused stale` if a level that it would move is one that the tablet
+  couldn't `set`. The alternative is to accept it, and let a performer move levels that a recall or
+  the engineer has just changed, before their tablet shows that.
 
 ## Rules that must always hold
 1. A recall never moves a field that's marked recall-safe, and sets every other one from the scene.
@@ -23,10 +24,16 @@
     own accepted requests, taken in order, give it the console's value in every field that it
     watches.
 11. A watching tablet never overwrites someone else's change to a recall-safe field before it has
-    seen that change.
+    seen that change. A field that's unmarked is like any other from then on, even if the tablet has
+    yet to see a change from while it was marked.
 12. A performer hears nothing of anybody else's mix.
 13. A watcher that never answers holds up nobody, and doesn't grow the server's memory without
     bound.
+14. `others` moves every level that it should, or none. It's saved whole, and no sync or update
+    shows part of it.
+15. `others` keeps the balance: the levels that it moves all move by the same amount, except those
+    that stop at -900.
+16. `others` never turns on an input that's off.
 
 ## Other rules that a user would notice
 - Marking or unmarking a field resends its block, since the tablet needs the marks for its digests.
@@ -46,6 +53,9 @@
 - A watching tablet's `set` on a recall-safe field is refused while that field is owed to it, or is
   in an update that it has yet to answer. That starts at its `watch`, and covers a `set` that would
   change nothing.
+- Only a level that `others` would move can make it stale. So the master, the named input and the
+  inputs that are off never do, and an amount of 0 is always accepted.
+- An `others` that's stale and would also take a level above 100 gets `refused bad_value`.
 - When there are more updates due than the server can make at once, tokens take turns, as they do
   with their lines. Changes go on merging into an update until its turn comes.
 - As with a sync, a client that has finished sending may be closed before its update is made.
