@@ -9,6 +9,7 @@ import ./digest { digest_of, SessionKey }
 import ./field_set { FieldSet }
 import ./refusal { Refusal }
 import ./session { Digests, OutOfTurn, Session, Sync }
+import ./shift { Shift }
 import ./watcher { Scope, Update, Watcher }
 
 pub type ClientId = Int
@@ -208,13 +209,31 @@ pub fn Hub.edit_from_tablet(edit self, tablet: ClientId, number: BlockNumber, ch
     other == sender.mix or @desk.mixes[other] == (old @desk).mixes[other]
   }
 
-  session = @sessions[tablet]
-  if session.is_stale(@desk.mixes[session.mix], number) { fail :stale }
-  if @is_unseen_by(tablet, FieldId { mix: session.mix, number, field: change.field }) {
-    fail :stale
+  if @is_stale_for(tablet, number, change.field) { fail :stale }
+  @set(tablet, @sessions[tablet].mix, number, change)
+}
+
+// Every move is checked before any is made, so a refusal changes nothing.
+pub fn Hub.shift_from_tablet(edit self, tablet: ClientId, shift: Shift) fails Refusal {
+  require @sessions.has(tablet)
+
+  mix = @sessions[tablet].mix
+  moves = shift.moves_in(@desk.mixes[mix])
+  for number in 0..block_count {
+    if moves[number] is not none and @is_stale_for(tablet, number, :level) { fail :stale }
   }
 
-  @set(tablet, session.mix, number, change)
+  for number in 0..block_count {
+    if moves[number] is some(change) { @set(tablet, mix, number, change) }
+  }
+}
+
+fn Hub.is_stale_for(self, tablet: ClientId, number: BlockNumber, field: Field) -> Bool {
+  require @sessions.has(tablet)
+
+  session = @sessions[tablet]
+  session.is_stale(@desk.mixes[session.mix], number)
+    or @is_unseen_by(tablet, FieldId { mix: session.mix, number, field })
 }
 
 // This is how a tablet that doesn't watch learns a recall-safe value that someone else has changed.

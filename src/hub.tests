@@ -1,6 +1,7 @@
 // Takes the same steps on the hub and on a plain model of the spec, and compares them after each.
 import random
 import ./model { Follower, Model, Place, view }
+import ./tablet { level_after_others }
 
 // With few mixes, blocks and values, steps often meet and undo each other.
 type Slot = Int where 0 <= it < 2
@@ -17,6 +18,7 @@ type Step =
   | end_round
   | deliver(TabletId)
   | edit_on_tablet(TabletId, block: Slot, Field, Value)
+  | shift_on_tablet(TabletId, Shift)
   | read_on_tablet(TabletId, block: Slot, Field)
   | drop_out(TabletId)
   | reconnect(TabletId)
@@ -172,6 +174,27 @@ fn Bench.edit_on_tablet(edit self, tablet: TabletId, number: BlockNumber, change
   }
 }
 
+fn Bench.shift_on_tablet(edit self, tablet: TabletId, shift: Shift) {
+  if not @model.followers.has(tablet) { return }
+  reply = {
+    @hub.shift_from_tablet(tablet, shift)
+    "ok"
+  } catch refusal {
+    "refused {refusal.name}"
+  }
+
+  expect reply == @model.others(tablet, shift.spared, shift.amount)
+  if reply != "ok" { return }
+
+  // A watcher works out its levels from those that it displays, and not from the console's.
+  edit values = @shown.get(tablet) else return
+  for place, edit value in values {
+    if place.field == 0 and place.number != 0 and place.number != shift.spared {
+      value = i16(level_after_others(value, shift.amount))
+    }
+  }
+}
+
 fn Bench.take_step(edit self, step: Step) {
   Layout { mixes, numbers } = @layout
   match step {
@@ -200,6 +223,7 @@ fn Bench.take_step(edit self, step: Step) {
     :deliver(tablet) => @deliver(tablet)
     :edit_on_tablet(tablet, block, field, value) =>
       @edit_on_tablet(tablet, numbers[block], edit_of(field, value))
+    :shift_on_tablet(tablet, shift) => @shift_on_tablet(tablet, shift)
     :read_on_tablet(tablet, block, field) => if @model.followers.has(tablet) {
       place = Place { mix: @mix_of(tablet), number: numbers[block], field: Int(field) }
       expect @hub.read_for_tablet(tablet, numbers[block], field) == @model.value(place)
@@ -293,4 +317,34 @@ test "the hub agrees with a plain model through a long show with watchers" {
   }
 
   expect_agreement(Layout { mixes: [31, 0], numbers: [0, 64] }, steps)
+}
+
+// Only two inputs' levels change, so a shift often meets a recall, a mark or an unseen move.
+test "the hub agrees with a plain model through a long show with shifts" {
+  var rng = random.new(each(0..8)), steps = List<Step>()
+  for _ in 0..600 {
+    (mix, block, tablet, engineer) = (rng.below(2), rng.below(2), rng.below(3), 3 + rng.below(2))
+    value = Value.all[rng.below(3)]
+    shift = Shift {
+      spared: [1, 2, 64][rng.below(3)],
+      amount: [-200, -200, -1, 0, 1, 100][rng.below(6)],
+    }
+
+    steps.push(match rng.below(40) {
+      0..=2 => :set(engineer, mix, block, :level, value)
+      3..=4 => :toggle_safe(engineer, mix, block, :level)
+      5 => :store
+      6 => :recall
+      7..=12 => :end_round
+      13..=16 => :deliver(tablet)
+      17 => :edit_on_tablet(tablet, block, :level, value)
+      18..=28 => :shift_on_tablet(tablet, shift)
+      29 => :reconnect(tablet)
+      30..=31 => :report(tablet)
+      32..=34 => :watch(rng.below(5))
+      else => :see(rng.below(5))
+    })
+  }
+
+  expect_agreement(Layout { mixes: [31, 0], numbers: [1, 64] }, steps)
 }

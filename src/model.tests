@@ -2,7 +2,7 @@
 // state in the server's records, but calls none of the server's rules.
 import ./block { Block, Parameter }
 import ./desk { Desk }
-import ./tablet { View }
+import ./tablet { level_after_others, View }
 
 // What has to match in a block: each field's value, or none if it's recall-safe.
 pub fn view(block: Block) -> View {
@@ -111,21 +111,38 @@ fn Follower.possible_views(self, number: Int) -> List<View?> {
   views
 }
 
+fn Model.is_stale(self, tablet: Int, place: Place) -> Bool {
+  follower = @followers[tablet]
+  current = view(@console.mixes[place.mix].blocks[place.number])
+  may_be_behind = follower.possible_views(place.number).any(it => it != current)
+  if follower.recalls_received < @recalls and may_be_behind { return true }
+  @is_safe(place)
+    and @onlookers.get(tablet) is some(onlooker)
+    and (onlooker.owed.has(place) or onlooker.on_its_way?.parameters.get(place) is not none)
+}
+
 // Returns false if the edit is refused as stale.
 pub fn Model.edit_from_tablet(edit self, tablet: Int, number: Int, field: Int, value: i16) -> Bool {
-  follower = @followers[tablet]
-  current = view(@console.mixes[follower.mix].blocks[number])
-  may_be_behind = follower.possible_views(number).any(it => it != current)
-  if follower.recalls_received < @recalls and may_be_behind { return false }
-  place = Place { mix: follower.mix, number, field }
-  if @is_safe(place) and @onlookers.get(tablet) is some(onlooker) {
-    if onlooker.owed.has(place) or onlooker.on_its_way?.parameters.get(place) is not none {
-      return false
-    }
-  }
-
+  place = Place { mix: @followers[tablet].mix, number, field }
+  if @is_stale(tablet, place) { return false }
   @set(tablet, place, value)
   true
+}
+
+// Returns the reply.
+pub fn Model.others(edit self, tablet: Int, named: Int, amount: Int) -> Text {
+  var levels = Map<Place, Int>()
+  for number in 1..=64 {
+    place = Place { mix: @followers[tablet].mix, number, field: 0 }
+    was = Int(@value(place))
+    level = if number == named { was } else { level_after_others(was, amount) }
+    if level != was { levels[place] = level }
+  }
+
+  if levels.any((_, level) => level > 100) { return "refused bad_value" }
+  if levels.any((place, _) => @is_stale(tablet, place)) { return "refused stale" }
+  for place, level in levels { @set(tablet, place, i16(level)) }
+  "ok"
 }
 
 pub fn Model.acknowledge(edit self, tablet: Int) {

@@ -69,6 +69,11 @@ fn Tablet.keep_own_edit(edit self, request: Str) {
   }
 }
 
+// For any input but the one that's named.
+pub fn level_after_others(level: Int, amount: Int) -> Int {
+  if level == -900 or level + amount < -900 { -900 } else { level + amount }
+}
+
 fn number_in(word: Str) -> Int { word.to_int() else panic("a bad value") }
 
 fn parse_value(word: Str) -> Int? {
