@@ -815,6 +815,130 @@ test "an update waits for the disk, for half a second at most" {
   })
 }
 
+// ## More me
+
+// Mix 1 has its master and three inputs on, and mix 2 one. The engineer also sends `more` before
+// the singer's tablet connects.
+fn with_band(more: [Text], scenario: fn()) {
+  with_server(() => {
+    run_as_ann(["set 1 0 level -60", "set 1 1 level 100", "set 1 2 level -100"])
+    run_as_ann(["set 1 3 level -250", "set 2 2 level -100"] + more)
+    connect_new("tablet", "singer")
+    scenario()
+  })
+}
+
+fn block_at(number: Int, level: Int, mute: Int = 0) -> Text {
+  "block {number} level={level} pan=0 mute={mute} low=0 mid=0 high=0\n"
+}
+
+test "others moves the rest of the tablet's own inputs down, and back up" {
+  with_band([], () => {
+    expect send("tablet", "others 1 -30\n") == "ok\n{block_at(2, -130)}{block_at(3, -280)}sync 2\n"
+    expect send("ann", "show 2 2\n") == block_at(2, -100)
+    expect send("tablet", "ack 2\n") == ""
+    expect send("tablet", "others 1 30\n") == "ok\n{block_at(2, -100)}{block_at(3, -250)}sync 3\n"
+  })
+}
+
+test "others moves nothing if a level would go over the top" {
+  with_band([], () => {
+    expect send("tablet", "others 2 1\n") == "refused bad_value\n"
+    expect send("tablet", "others 1 200\n") == "ok\n{block_at(2, 100)}{block_at(3, -50)}sync 2\n"
+  })
+}
+
+test "others moves a muted input, and one that it takes down to off stays off" {
+  with_band(["set 1 2 mute 1", "set 1 64 level -880"], () => {
+    expect send("tablet", "others 3 -30\n")
+      == "ok\n{block_at(1, 70)}{block_at(2, -130, mute: 1)}{block_at(64, -900)}sync 2\n"
+    expect send("tablet", "ack 2\n") == ""
+    expect send("tablet", "others 3 30\n")
+      == "ok\n{block_at(1, 100)}{block_at(2, -100, mute: 1)}sync 3\n"
+    expect send("ann", "show 1 64\n") == block_at(64, -900)
+  })
+}
+
+test "others needs a tablet, an input and an amount in range" {
+  with_band([], () => {
+    for words in ["0 -30", "65 -30", "0 999"] {
+      expect send("tablet", "others {words}\n") == "refused no_such_block\n"
+    }
+
+    for words in ["1 201", "1 -201", "1 1.5"] {
+      expect send("tablet", "others {words}\n") == "refused bad_value\n"
+    }
+
+    expect send("tablet", "others 1 0\n") == "ok\n"
+    for (sender, line) in [("tablet", "others 1\n"), ("ann", "others 1 -30\n")] {
+      reply = write_bytes(sender, line, 1s)
+      expect reply.bytes() == "bye unknown_command\n" and reply.is_closed()
+    }
+  })
+}
+
+test "everyone hears of others as if the tablet had set each level" {
+  with_band(["safe 1 3 level"], () => {
+    connect_new("spare", "singer")
+    for name in ["tablet", "spare", "ann"] { start_watching(name) }
+
+    sync = "{block_at(2, -130)}sync 2\n"
+    expect send("tablet", "others 1 -30\n") == "ok\n{sync}"
+    expect receive("spare") == "{sync}now 3 level -280*\nupdate 2\n"
+    expect receive("ann") == "now 1 2 level -130\nnow 1 3 level -280*\nupdate 2\n"
+  })
+}
+
+test "others adds to the console's levels while a sync is on its way, and is saved" {
+  with_band([], () => {
+    expect send("tablet", "others 1 -30\n") == "ok\n{block_at(2, -130)}{block_at(3, -280)}sync 2\n"
+    expect send("tablet", "others 1 -30\n") == "ok\n"
+    expect send("tablet", "ack 2\n") == "{block_at(2, -160)}{block_at(3, -310)}sync 3\n"
+    cut_power_and_restart()
+    expect send("after", "show 1 3\n") == block_at(3, -310)
+  })
+}
+
+test "others is refused whole until the tablet has received each recalled block that it would move" {
+  with_band(["store verse", "set 1 3 level -400"], () => {
+    run_as_ann(["recall verse"])
+    expect receive("tablet") == "{block_at(3, -250)}sync 2\n"
+    expect send("tablet", "others 1 -30\nget 2 level\n") == "refused stale\nvalue -100\n"
+    expect send("tablet", "others 2 1\nothers 1 0\n") == "refused bad_value\nok\n"
+    expect send("tablet", "ack 2\nothers 1 -30\n")
+      == "ok\n{block_at(2, -130)}{block_at(3, -280)}sync 3\n"
+  })
+}
+
+test "a recall of the master, the named input or one that's now off doesn't hold others up" {
+  with_band(["store verse", "set 1 {each(0, 1, 4)} level -400"], () => {
+    run_as_ann(["recall verse"])
+    expect receive("tablet").ends_with("sync 2\n")
+    expect send("tablet", "others 1 -30\n") == "ok\n"
+    expect send("tablet", "ack 2\n") == "{block_at(2, -130)}{block_at(3, -280)}sync 3\n"
+  })
+}
+
+test "others is refused whole until a watching tablet has seen each safe level that it would move" {
+  with_band(["safe 1 3 level"], () => {
+    start_watching("tablet")
+    run_as_ann(["set 1 3 level -500"])
+    expect receive("tablet") == "now 3 level -500*\nupdate 2\n"
+    expect send("tablet", "others 1 30\nget 2 level\n") == "refused stale\nvalue -100\n"
+    expect send("tablet", "others 3 -30\n") == "ok\n{block_at(1, 70)}{block_at(2, -130)}sync 2\n"
+    expect send("tablet", "seen 2\nothers 1 30\nget 3 level\n") == "ok\nvalue -470\n"
+  })
+}
+
+test "an unseen level that has been unmarked doesn't hold others up" {
+  with_band(["safe 1 3 level"], () => {
+    start_watching("tablet")
+    run_as_ann(["set 1 3 level -500", "unsafe 1 3 level"], is_one_write: false)
+    expect receive("tablet") == "now 3 level -500*\nupdate 2\n{block_at(3, -500)}sync 2\n"
+    expect send("tablet", "others 1 30\nget 3 level\n") == "ok\nvalue -470\n"
+  })
+}
+
 // ## A slow disk
 
 const at_once = 10ms

@@ -6,6 +6,7 @@ import ./desk { block_count, BlockNumber, Desk, MixIndex }
 import ./digest { Digest, SessionKey }
 import ./refusal { Refusal }
 import ./session { Digests, Sync }
+import ./shift { Amount, InputNumber, Shift }
 import ./show { is_scene_name, SceneName }
 import ./watcher { Update }
 
@@ -30,6 +31,7 @@ pub type TabletRequest =
   | report(Digests)
   | acknowledge(sync_number: Int)
   | set(BlockNumber, Edit)
+  | others(Shift)
   | get(BlockNumber, Field)
   | watch
   | seen(update_number: Int)
@@ -41,7 +43,7 @@ pub type Effect = nothing | mixes | scenes
 pub fn effect_of(line: [u8]) -> Effect {
   command = line.words().first() else return :nothing
   match command {
-    "set" | "safe" | "unsafe" | "recall" => :mixes
+    "set" | "others" | "safe" | "unsafe" | "recall" => :mixes
     "store" | "delete" => :scenes
     else => :nothing
   }
@@ -86,6 +88,7 @@ pub fn parse_tablet_request(line: Str) -> TabletRequest fails UnknownCommand | R
     ["have", ..] => :report(parse_report(words[1..]))
     ["ack", number] => :acknowledge(parse_count(number))
     ["set", number, field, value] => :set(parse_block_number(number), parse_edit(field, value))
+    ["others", number, amount] => :others(parse_shift(number, amount))
     ["get", number, field] => :get(parse_block_number(number), parse_field(field))
     ["watch"] => :watch
     ["seen", number] => :seen(parse_count(number))
@@ -133,6 +136,12 @@ fn parse_edit(field_word: Str, value_word: Str) -> Edit fails Refusal {
   field = parse_field(field_word)
   value = value_word.to_int() else fail :bad_value
   Edit.checked(field, value) else fail :bad_value
+}
+
+fn parse_shift(number_word: Str, amount_word: Str) -> Shift fails Refusal {
+  spared = InputNumber.of(parse_block_number(number_word)) else fail :no_such_block
+  amount = amount_word.to_int() else fail :bad_value
+  Shift { spared, amount: Amount.of(amount) else fail :bad_value }
 }
 
 fn parse_scene_name(word: Str) -> SceneName fails Refusal {

@@ -41,6 +41,19 @@ test "watch takes nothing, and seen takes one number" {
   expect parse_engineer_request(line) fails UnknownCommand {}
 }
 
+test "others takes an input, and then an amount of up to 200 either way" {
+  (spared, amount) = (each(1, 64), each(-200, 0, 200))
+  expect parse_tablet_request("others {spared} {amount}") == :others(Shift { spared, amount })
+}
+
+test "others has its block checked before its amount" {
+  (block, amount) = (each("0", "65", "-1", "x"), each("-201", "201", "x", "99999999999999999999"))
+  expect parse_tablet_request("others {block} {amount}") fails Refusal.no_such_block
+  expect parse_tablet_request("others 1 {amount}") fails Refusal.bad_value
+}
+
+expect parse_tablet_request(each("others", "others 0", "others 0 0 0")) fails UnknownCommand {}
+
 // The ranges are README.md's.
 test "each field takes the values in its range, and no others" {
   (name, lowest, highest) = each(
@@ -81,6 +94,7 @@ test "only a request that may change what's saved has an effect" {
     ("store a", Effect.scenes),
     (" delete\ta", Effect.scenes),
     ("set 7 pan 5", Effect.mixes),
+    ("others 1 -30", Effect.mixes),
     ("safe 1 7 pan", Effect.mixes),
     ("unsafe 1 7 pan", Effect.mixes),
     ("recall a", Effect.mixes),

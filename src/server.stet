@@ -353,6 +353,10 @@ fn Server.serve_tablet(edit self, id: ClientId, mix: MixIndex, request: TabletRe
       @hub.edit_from_tablet(id, number, change)
       @send(id, "ok")
     }
+    :others(shift) => {
+      @hub.shift_from_tablet(id, shift)
+      @send(id, "ok")
+    }
     :get(number, field) => @send(id, "value {@hub.read_for_tablet(id, number, field)}")
     :watch => {
       @hub.watch(id, :safe_fields(mix))
