@@ -939,6 +939,18 @@ test "an unseen level that has been unmarked doesn't hold others up" {
   })
 }
 
+// This runs many times, with a crash, a power loss or a bad disk at each write in turn.
+test "whatever fails, others is saved whole or not at all" {
+  with_band(["set 1 64 level -400"], () => {
+    _ = simulate(() => send("tablet", "others 1 -30\n"))
+
+    sign_in_engineer("after")
+    levels = send("after", "show 1 2\nshow 1 3\nshow 1 64\n")
+    expect levels == block_at(2, -100) + block_at(3, -250) + block_at(64, -400)
+      or levels == block_at(2, -130) + block_at(3, -280) + block_at(64, -430)
+  })
+}
+
 // ## A slow disk
 
 const at_once = 10ms

@@ -77,6 +77,8 @@ fn Referee.answer(edit self, connection: Int, line: Str, recording: Recording) -
       )
       if not is_accepted { return "refused stale\n" }
     }
+    ["others", named, amount] =>
+      return "{@model.others(connection, number_in(named), number_in(amount))}\n"
     ["set", mix, number, field, value] =>
       @model.set(connection, place_of(mix, number, field), i16(number_in(value)))
     ["safe", mix, number, field] => @model.mark(connection, place_of(mix, number, field), true)

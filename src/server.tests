@@ -11,6 +11,7 @@ import ./desk { FieldId, Mix }
 import ./model { view }
 import ./referee { Recording, Round, token_of }
 import ./saver { Jobs, Reports }
+import ./shift { Amount }
 import ./tablet { Tablet }
 
 const port = 8090
@@ -320,8 +321,15 @@ test "an edit that races a recall only outlasts it if it was made on the recalle
 type Small = Int where 0 <= it < 3
 type Pause = Int where 1 <= it <= 100
 type Control { number: Small, field: Field }
-type TabletMove = adjust(Control, Small) | read(Control) | watch | drop_out | reconnect
 type Performer = singer | drummer
+
+type TabletMove =
+  | adjust(Control, Small)
+  | others(Small, Amount)
+  | read(Control)
+  | watch
+  | drop_out
+  | reconnect
 
 type EngineerMove =
   | adjust(Performer, Control, Small)
@@ -348,6 +356,7 @@ fn tablet_script(peer: Str, moves: TabletMoves) -> Script {
         pause,
         match move {
           :adjust(control, value) => :send("set {control.words_to_set(value)}")
+          :others(input, amount) => :send("others {input + 1} {amount}")
           :read(control) => :send("get {control.words()}")
           :watch => :watch
           :drop_out => :drop
@@ -503,6 +512,56 @@ fn marking_move(edit rng: random.Rng) -> EngineerMove {
     1..=2 => :unsafe(performer, shared_control(edit rng))
     3..=5 => :safe(performer, shared_control(edit rng))
     else => :adjust(performer, shared_control(edit rng), rng.below(3))
+  }
+}
+
+// Everyone moves the levels of the same two inputs, which start on, and one of them recall-safe.
+test "tablets whose others race each other, edits and recalls are sent just what the model says" {
+  set_time_limit(120s)
+  var rng = random.new(each(0..4))
+  tablets = ["first", "second", "drummer"]
+  var scripts = tablets.map(name => {
+    moves = List.filled_by(20, _ => (any_pause(edit rng), more_me_move(edit rng)))
+    var script = tablet_script(name, moves)
+    script.actions.insert(1, (300, :watch))
+    script
+  })
+
+  var engineer =
+    engineer_script(List.filled_by(20, _ => (any_pause(edit rng), leveling_move(edit rng))))
+  setup = [1, 32].map(mix => "set {mix} 1 level 0\nset {mix} 2 level 0\nsafe {mix} 1 level")
+  engineer.actions.insert(1, (100, :send("{setup.join("\n")}\nwatch")))
+  scripts.push(engineer)
+
+  fake_net.Network.set_faults(poor_wireless)
+  play(scripts, each(Strain.all))
+
+  expect Venue.tablets_in_step().sorted() == ["drummer", "first", "second"]
+  replies = tablets.flat_map(name => Venue.tablet(name).replies)
+  expect replies.has("refused stale") and replies.has("refused bad_value")
+  expect tablets.all(name => Venue.tablet(name).blocks_received > 65)
+}
+
+fn input_level(edit rng: random.Rng) -> Control {
+  Control { number: 1 + rng.below(2), field: :level }
+}
+
+fn more_me_move(edit rng: random.Rng) -> TabletMove {
+  match rng.below(20) {
+    0 => :reconnect
+    1..=2 => :watch
+    3..=5 => :adjust(input_level(edit rng), rng.below(3))
+    else => :others(rng.below(3), [-200, -30, 30, 200][rng.below(4)])
+  }
+}
+
+fn leveling_move(edit rng: random.Rng) -> EngineerMove {
+  performer = Performer.all[rng.below(2)]
+  match rng.below(10) {
+    0..=2 => :recall(rng.below(3))
+    3 => :unsafe(performer, input_level(edit rng))
+    4..=5 => :safe(performer, input_level(edit rng))
+    else => :adjust(performer, input_level(edit rng), rng.below(3))
   }
 }
 

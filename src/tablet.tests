@@ -64,8 +64,14 @@ pub fn Tablet.hear(edit self, line: Str) -> Text? {
 }
 
 fn Tablet.keep_own_edit(edit self, request: Str) {
-  if request.words().list() is ["set", number, field, value] {
-    @safe_values["{number} {field}"] = number_in(value)
+  match request.words().list() {
+    ["set", number, field, value] => @safe_values["{number} {field}"] = number_in(value)
+    ["others", named, amount] => for number in 1..=64 {
+      if number != number_in(named) and edit @safe_values.get("{number} level") is some(level) {
+        level = level_after_others(level, number_in(amount))
+      }
+    }
+    else => {}
   }
 }
 
