@@ -9,7 +9,7 @@ import ./digest { digest_of, SessionKey }
 import ./field_set { FieldSet }
 import ./refusal { Refusal }
 import ./session { Digests, OutOfTurn, Session, Sync }
-import ./shift { Shift }
+import ./shift { InputNumber, is_shifted, Shift }
 import ./watcher { Scope, Update, Watcher }
 
 pub type ClientId = Int
@@ -45,6 +45,21 @@ spec fn tells_the_others(
           client != author and after.desk.parameter(id) != was and now.scope.covers(after.desk, id)
         now.differs_only_in_changes(watcher) and every other: FieldId {
           now.changed.has(other) == (watcher.changed.has(other) or (other == id and is_news))
+        }
+      }
+  }
+}
+
+// The same, for each field that has changed.
+spec fn tells_the_others_of_each(before: Hub, author: ClientId, after: Hub) -> Bool {
+  every client: ClientId {
+    after.watchers.has(client) == before.watchers.has(client)
+      and if before.watchers.get(client) is some(watcher) {
+        now = after.watchers[client]
+        now.differs_only_in_changes(watcher) and every id: FieldId {
+          has_changed = after.desk.parameter(id) != before.desk.parameter(id)
+          is_news = client != author and has_changed and now.scope.covers(after.desk, id)
+          now.changed.has(id) == (watcher.changed.has(id) or is_news)
         }
       }
   }
@@ -217,6 +232,35 @@ pub fn Hub.edit_from_tablet(edit self, tablet: ClientId, number: BlockNumber, ch
 pub fn Hub.shift_from_tablet(edit self, tablet: ClientId, shift: Shift) fails Refusal {
   require @sessions.has(tablet)
 
+  spec sender = old @sessions[tablet]
+  spec own_mix = (old @desk).mixes[sender.mix]
+  spec may_move_all = every number: BlockNumber {
+    if shift.would_move(own_mix, number) { (old self).may_set(tablet, number, :level) }
+  }
+
+  claim if not shift.fits(own_mix) {
+    fails Refusal.bad_value
+  } else if not may_move_all {
+    fails Refusal.stale
+  } else {
+    succeeds and is_shifted(old @desk, sender.mix, shift, @desk)
+  }
+
+  claim if fails { identical(self, old self) }
+  claim identical(@sessions, old @sessions)
+  claim tells_the_others_of_each(old self, tablet, self)
+
+  // It changes no block that the tablet couldn't have edited with `set`.
+  claim every number: BlockNumber {
+    (old self).may_set(tablet, number, :level)
+      or @desk.block(sender.mix, number) == (old @desk).block(sender.mix, number)
+  }
+
+  // A performer can't change anybody else's mix.
+  claim every other: MixIndex {
+    other == sender.mix or @desk.mixes[other] == (old @desk).mixes[other]
+  }
+
   mix = @sessions[tablet].mix
   moves = shift.moves_in(@desk.mixes[mix])
   for number in 0..block_count {
@@ -224,12 +268,35 @@ pub fn Hub.shift_from_tablet(edit self, tablet: ClientId, shift: Shift) fails Re
   }
 
   for number in 0..block_count {
+    invariant identical(@sessions, old @sessions)
+    invariant tells_the_others_of_each(old self, tablet, self)
+    invariant every id: FieldId {
+      was = (old @desk).parameter(id)
+      now = @desk.parameter(id)
+      if id.mix == mix and id.field is :level and id.number < number {
+        now.is_safe == was.is_safe and now.value == shift.wanted_level(id.number, was.value)
+      } else {
+        now == was
+      }
+    }
+
     if moves[number] is some(change) { @set(tablet, mix, number, change) }
   }
 }
 
+// The tablet has received the block since the latest recall, or has no need to, and has seen the
+// field if it watches it.
+spec fn Hub.may_set(self, tablet: ClientId, number: BlockNumber, field: Field) -> Bool {
+  @sessions.get(tablet) is some(sender)
+    and (sender.last_recall is :received
+      or sender.is_settled_on(number, digest_of(sender.key, @desk.block(sender.mix, number))))
+    and not @is_unseen_by(tablet, FieldId { mix: sender.mix, number, field })
+}
+
 fn Hub.is_stale_for(self, tablet: ClientId, number: BlockNumber, field: Field) -> Bool {
   require @sessions.has(tablet)
+
+  claim result == not @may_set(tablet, number, field)
 
   session = @sessions[tablet]
   session.is_stale(@desk.mixes[session.mix], number)

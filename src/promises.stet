@@ -48,6 +48,28 @@ pub fn a_tablets_safe_edit_starts_no_sync(
   hub.start_syncs().is_empty()
 }
 
+pub fn a_shift_of_safe_levels_starts_no_sync(edit hub: Hub, tablet: ClientId, shift: Shift) -> Bool
+    fails nothing {
+  require hub.sessions.has(tablet)
+  proved require every number: BlockNumber {
+    mix = hub.desk.mixes[hub.sessions[tablet].mix]
+    if shift.would_move(mix, number) { mix.blocks[number].is_safe(:level) }
+  }
+
+  claim result
+
+  _ = hub.start_syncs()
+  spec before = hub
+  hub.shift_from_tablet(tablet, shift) catch _ { return hub.start_syncs().is_empty() }
+  prove every mix: MixIndex, number: BlockNumber {
+    match_apart_from_safe(before.desk.block(mix, number), hub.desk.block(mix, number))
+  }
+
+  prove have_the_same_digests(before.desk, hub.desk)
+  proof the_same_digests_leave_nothing_due(before, hub)
+  hub.start_syncs().is_empty()
+}
+
 // So it doesn't add a block to a later sync either.
 pub proof fn a_safe_edit_changes_no_digest(
   before: Desk,
@@ -284,4 +306,48 @@ pub fn acknowledging_a_recall_unlocks_every_block(
   is_unseen = hub.is_unseen_by(tablet, FieldId { mix: own_mix, number, field: change.field })
   hub.edit_from_tablet(tablet, number, change) catch _ { return is_unseen }
   true
+}
+
+// ## Asking for "more me" never spoils a mix
+
+// Take any two inputs that are on, apart from the spared one. Whether or not the shift is accepted,
+// the gap between them stays as it was, unless one of them has stopped at -900.
+pub fn a_shift_keeps_the_balance(
+  edit hub: Hub,
+  tablet: ClientId,
+  shift: Shift,
+  a: InputNumber,
+  b: InputNumber,
+) -> Bool fails nothing {
+  require hub.sessions.has(tablet), a != shift.spared, b != shift.spared
+
+  claim result
+
+  mix = hub.sessions[tablet].mix
+  (first, second) =
+    (FieldId { mix, number: a, field: :level }, FieldId { mix, number: b, field: :level })
+  gap = Int(hub.desk.parameter(first).value) - hub.desk.parameter(second).value
+  hub.shift_from_tablet(tablet, shift) catch _ {}
+  (first_level, second_level) = (hub.desk.parameter(first).value, hub.desk.parameter(second).value)
+  first_level <= -900 or second_level <= -900 or Int(first_level) - second_level == gap
+}
+
+// In any mix, a level that's off stays off, and none is turned up by more than was asked for, or
+// past the top.
+pub fn a_shift_springs_no_loud_surprise(
+  edit hub: Hub,
+  tablet: ClientId,
+  shift: Shift,
+  mix: MixIndex,
+  number: BlockNumber,
+) -> Bool fails nothing {
+  require hub.sessions.has(tablet)
+
+  claim result
+
+  id = FieldId { mix, number, field: :level }
+  was = Int(hub.desk.parameter(id).value)
+  hub.shift_from_tablet(tablet, shift) catch _ {}
+  now = hub.desk.parameter(id).value
+  if was == -900 { now == -900 } else { now <= was or (now <= was + shift.amount and now <= 100) }
 }

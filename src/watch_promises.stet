@@ -5,7 +5,8 @@ part of hub
 // ## A watcher that's up to date has the console's values
 
 // What a watcher has for one field. `heard` is from its latest update that listed the field, and
-// `seen` from the latest that it has answered. Its own accepted edit replaces both.
+// `seen` from the latest that it has answered. Its own accepted edit replaces both, and its own
+// accepted shift moves both.
 pub data Reading { heard: i16, seen: i16 }
 
 // Every call that changes a hub.
@@ -18,6 +19,7 @@ pub type Call =
   | report(ClientId, Digests)
   | acknowledge(ClientId, Int)
   | edit_from_tablet(ClientId, BlockNumber, Edit)
+  | shift_from_tablet(ClientId, Shift)
   | start_syncs
   | watch(ClientId, Scope)
   | start_update(ClientId)
@@ -69,6 +71,11 @@ pub fn a_watcher_keeps_up(
       hub.edit_from_tablet(tablet, number, change) catch _ { return }
       if tablet == client { reading.keep_own_edit(id, mix, number, change) }
     }
+    :shift_from_tablet(tablet, shift) => {
+      mix = hub.sessions.get(tablet)?.mix else return
+      hub.shift_from_tablet(tablet, shift) catch _ { return }
+      if tablet == client { reading.keep_own_shift(id, mix, shift) }
+    }
     :start_syncs => _ = hub.start_syncs()
     :watch(newcomer, scope) => hub.watch(newcomer, scope) catch _ {}
     :start_update(receiver) => {
@@ -89,6 +96,22 @@ fn Reading.keep_own_edit(edit self, id: FieldId, mix: MixIndex, number: BlockNum
     @heard = change.value
     @seen = change.value
   }
+}
+
+// The tablet works from the levels that it has, and not from the console's.
+fn Reading.keep_own_shift(edit self, id: FieldId, mix: MixIndex, shift: Shift) {
+  if id.mix != mix or id.field is not :level or id.number == 0 or id.number == shift.spared {
+    return
+  }
+
+  @heard = shifted_on_tablet(@heard, shift)
+  @seen = shifted_on_tablet(@seen, shift)
+}
+
+// A level only seems to go over the top if it's out of date, so that's left to an update.
+fn shifted_on_tablet(level: i16, shift: Shift) -> i16 {
+  wanted = max(Int(level) + shift.amount, -900)
+  if level <= -900 or wanted > 100 { level } else { i16(wanted) }
 }
 
 // So a watcher that has answered its updates and is sent no more has the console's value.
@@ -130,6 +153,23 @@ pub fn an_accepted_edit_was_made_on_a_seen_value(
   on_the_console = hub.desk.block(id.mix, id.number).value(id.field)
   hub.edit_from_tablet(tablet, id.number, change) catch _ { return true }
   reading.seen == on_the_console
+}
+
+pub fn a_shift_only_moves_a_seen_value(
+  edit hub: Hub,
+  tablet: ClientId,
+  id: FieldId,
+  reading: Reading,
+  shift: Shift,
+) -> Bool fails nothing {
+  require is_watching_tablet(hub, tablet, id.mix), hub.desk.parameter(id).is_safe
+  proved require is_keeping_up(hub, tablet, id, reading)
+
+  claim result
+
+  on_the_console = hub.desk.parameter(id).value
+  hub.shift_from_tablet(tablet, shift) catch _ {}
+  hub.desk.parameter(id).value == on_the_console or reading.seen == on_the_console
 }
 
 fn is_watching_tablet(hub: Hub, tablet: ClientId, mix: MixIndex) -> Bool {
