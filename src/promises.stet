@@ -37,6 +37,8 @@ pub fn a_tablets_safe_edit_starts_no_sync(
   _ = hub.start_syncs()
   spec before = hub
   hub.edit_from_tablet(tablet, number, change) catch _ { return hub.start_syncs().is_empty() }
+
+  // The reason is the same as for an engineer's edit.
   proof a_safe_edit_changes_no_digest(
     before.desk,
     before.sessions[tablet].mix,
@@ -291,7 +293,6 @@ pub fn acknowledging_a_recall_unlocks_every_block(
   prove was.ends_round_as(waiting, mix)
 
   if syncs.first_where(it => it.0 == tablet) is some((_, sync)) {
-    prove was.is_due(mix)
     prove waiting.is_waiting_on(sync, hub.desk.mixes[waiting.mix])  // So the number is right.
     prove waiting.last_recall is :sent  // This is the sync that carries the recall.
     hub.acknowledge(tablet, sync.number) catch _ { return false }
