@@ -1,6 +1,6 @@
 // Tries the built server at its limits, on real sockets: a full scene memory, eight tablets on
-// every mix, a crowd of strangers, a tablet that stops reading, a token that floods the server and
-// one that watches the whole console on 700 connections.
+// every mix, a crowd of strangers, a tablet that stops reading, a token that floods the server, one
+// that watches the whole console on 700 connections, and one that keeps shifting a watched mix.
 //
 // It runs in an empty folder, with the program's path in PROGRAM and a free port in PORT.
 import exec
@@ -214,6 +214,36 @@ fn ping_among_busy_watchers(port: net.Port, edit engineer: Client) {
   )
 }
 
+// Each request moves 63 levels, and each batch leaves them 100 lower and then puts them back.
+fn keep_shifting(edit tablet: Client, ends_at: MonotonicTime) {
+  batch = List<Text>.filled(100, "others 1 -1") + List<Text>.filled(100, "others 1 1")
+  while Clock.monotonic() < ends_at { tablet.run(batch) }
+}
+
+// Every input's level is on and recall-safe, so each move is owed to all 700 watchers.
+fn ping_during_shifts(port: net.Port, edit engineer: Client) {
+  engineer.run(["recall loud"] + List.filled_by(block_count, number => "safe 2 {number} level"))
+  var crowd = List.filled_by(700, _ => sign_in(port, "mix2"))
+  for edit watcher in crowd { watcher.run(["watch"]) }
+
+  var tablet = sign_in(port, "mix2")
+  tablet.send("have")
+  while tablet.read() != "sync 1" {}
+  tablet.send("ack 1")
+
+  ends_at = Clock.monotonic() + 3s
+  _ = tasks.all(
+    () => keep_shifting(edit tablet, ends_at),
+    () => expect_prompt_pings(port, "mix1", "a run of shifts", ends_at),
+  )
+
+  tablet.run(["others 1 -200"])
+  for number in 0..block_count {
+    tablet.send("get {number} level")
+    tablet.expect_line(if number <= 1 { "value 1" } else { "value -199" })
+  }
+}
+
 fn main() {
   port = settings.port("PORT") else panic("PORT isn't set")
   server = start_server(port)
@@ -231,5 +261,6 @@ fn main() {
   engineer.expect_line("block 64 level=-10 pan=0 mute=0 low=0 mid=0 high=0")
   ping_during_a_flood(port)
   ping_among_busy_watchers(port, edit engineer)
+  ping_during_shifts(port, edit engineer)
   stop_server(restarted)
 }
