@@ -3,7 +3,8 @@
 A TCP server that holds a monitor console's state and keeps performers' tablets in step with it.
 A tablet reports a keyed digest of each parameter block that it holds, and is sent only the blocks
 whose digests differ, so a scene recall doesn't flood the wireless. Recalls leave recall-safe
-fields alone, and digests leave them out. Tablets and engineers can also watch what others move.
+fields alone, and digests leave them out. Tablets and engineers can also watch what others move,
+and a performer who wants "more me" can bring every other input down in one request.
 
 ## Running it
 
@@ -87,6 +88,7 @@ may or may not have happened.
 | `have BLOCK:DIGEST …`, once, for all the blocks that it holds | the first sync, even if it's empty |
 | `ack N` | none |
 | `set BLOCK FIELD VALUE` | `ok`, or `refused stale` if it has yet to receive the block since a recall, or to see a field that it watches |
+| `others BLOCK AMOUNT` | `ok`, once it has moved the level of every other input (see below) |
 | `get BLOCK FIELD` | `value VALUE` |
 
 A sync is a `block` line for each block that differs, and then `sync N`. One may arrive between any
@@ -116,6 +118,31 @@ field gives three bytes: `01 00 00` if it's recall-safe, and otherwise `00` and 
 big-endian signed 16-bit number. With the key `000102030405060708090a0b0c0d0e0f`, the block
 `level=-60 pan=20* mute=0 low=0 mid=0 high=150` has the digest `b29423dda7fc8896`.
 
+### More me
+
+`others BLOCK AMOUNT` adds AMOUNT to the level that the console has for every input of the tablet's
+mix but BLOCK. Muted inputs and recall-safe levels move like the rest. An input at -900 is off and
+stays off, and one that would go below -900 stops there. The master, the other fields and the marks
+stay as they are. With inputs 1 to 3 on, at 100, -100 and -250:
+
+    > others 1 -30
+    ok
+    block 2 level=-130 pan=0 mute=0 low=0 mid=0 high=0
+    block 3 level=-280 pan=0 mute=0 low=0 mid=0 high=0
+    sync 2
+
+The first of these that applies is the reply, and then nothing moves:
+
+| Reply | When |
+|-|-|
+| `refused no_such_block` | BLOCK isn't an input, from 1 to 64 |
+| `refused bad_value` | AMOUNT isn't a whole number from -200 to 200, or a level would go above 100 |
+| `refused stale` | a level would move that this tablet's `set` would be refused for |
+
+It's one change, so it's saved whole, and no sync or update shows part of it. Everyone hears of each
+level that moves as if this tablet had sent a `set` for it, so the tablet works out its recall-safe
+levels itself after the `ok`.
+
 ### Watching
 
 | Request | Reply |
@@ -135,12 +162,14 @@ a `seen` for anything but the update on its way, gets `bye out_of_turn`.
 - The first update has every watched field, even if that's none. No later one is empty.
 - After that, a field is owed when another connection changes its value or its mark, even if it's
   changed back. An engineer is also owed each value that its own recall changes.
-- A connection's own `set`, `safe` or `unsafe` neither makes a field owed to it nor cancels what is.
+- A connection's own `set`, `others`, `safe` or `unsafe` neither makes a field owed to it nor
+  cancels what is.
 - A tablet isn't told of a field that's no longer recall-safe, since its syncs cover that.
 
 A watching tablet's `set` on a recall-safe field gets `refused stale` while that field is owed to it
-or is in an update that it has yet to answer. Only `seen` unlocks it. The rest of its block isn't
-locked, and an engineer's edits are never stale. Here the engineer pulls a singer's level down:
+or is in an update that it has yet to answer. Only `seen` unlocks it, unless the field is unmarked,
+and from then on it's like any other. The rest of its block isn't locked, and an engineer's edits
+are never stale. Here the engineer pulls a singer's level down:
 
     > watch
     ok
@@ -186,10 +215,22 @@ rule. None covers the network or what's on the disk. Some assume that library co
 store, works as its authors say.
 
 **Edits and recalls**
-- An edit changes the value of one field, and a mark changes the mark of one field. Nothing else on
+- An edit (`set`) changes the value of one field, and a mark changes the mark of one field. Nothing else on
   the console changes.
 - A recall leaves every mark and every recall-safe value alone, and sets every other field from the
   scene. Storing that scene and finding it again are only tested.
+
+**More me**
+- An `others` that's accepted moves every level that it should, by its amount or down to -900, and
+  changes nothing else on the console. One that's refused changes nothing.
+- It keeps the gap between any two of the other inputs, unless one of them ends up off. It never
+  turns on an input that's off, or takes one above 100.
+- It gets `bad_value` exactly if a level would go above 100. Otherwise it gets `stale` exactly if it
+  would move a level that the tablet couldn't `set`. Checking its two numbers is only tested.
+- Each level that it moves is owed to everyone else who watches it, and nothing else is. One that
+  only moves recall-safe levels starts no sync.
+- A watching tablet only moves recall-safe levels that it has seen or had set itself, and by working
+  them out from its own, it keeps the console's values.
 
 **Syncs**
 - Changing a recall-safe field changes no digest and starts no sync, whether an engineer or a tablet
@@ -256,6 +297,9 @@ store, works as its authors say.
   Afterward, every line that the server sent is compared with a plain model's. That's also
   done with a slow disk and a stalled one, while lines wait their turn.
 - The same for updates, with tablets and an engineer that watch while they move the same fields.
+- The same for `others`, racing edits, marks and recalls, and that a crash or a power failure leaves
+  all of one on the disk or none. The script times pings while one tablet keeps moving 63 levels
+  that 700 others watch.
 - That the rules work together over hundreds of steps, against the same model, with three tablets,
   two engineers, any two mixes and every field.
 - That a digest is computed as described, against a digest from another implementation, and that
