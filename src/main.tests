@@ -899,7 +899,7 @@ test "others adds to the console's levels while a sync is on its way, and is sav
   })
 }
 
-test "others is refused whole until the tablet has received each recalled block that it would move" {
+test "others is refused whole until the tablet has each recalled block that it would move" {
   with_band(["store verse", "set 1 3 level -400"], () => {
     run_as_ann(["recall verse"])
     expect receive("tablet") == "{block_at(3, -250)}sync 2\n"
