@@ -215,8 +215,8 @@ rule. None covers the network or what's on the disk. Some assume that library co
 store, works as its authors say.
 
 **Edits and recalls**
-- An edit (`set`) changes the value of one field, and a mark changes the mark of one field. Nothing else on
-  the console changes.
+- An edit (`set`) changes the value of one field, and a mark changes the mark of one field. Nothing
+  else on the console changes.
 - A recall leaves every mark and every recall-safe value alone, and sets every other field from the
   scene. Storing that scene and finding it again are only tested.
 
