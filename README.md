@@ -214,6 +214,11 @@ number of them. Unless they speak of a line, they stop short of parsing one and 
 rule. None covers the network or what's on the disk. Some assume that library code, such as the
 store, works as its authors say.
 
+Syncs and the lock after a recall go by digests. The bytes that are digested are proved to cover
+every mark, and every value that isn't recall-safe. That any change to them alters the digest is
+only tested, and rests on SipHash not colliding. So below, two blocks *match* if their digests are
+equal, though their recall-safe values may differ. Only watching protects those values.
+
 **Edits and recalls**
 - An edit (`set`) changes the value of one field, and a mark changes the mark of one field. Nothing
   else on the console changes.
@@ -227,40 +232,38 @@ store, works as its authors say.
   turns on an input that's off, or takes one above 100.
 - It gets `bad_value` exactly if a level would go above 100. Otherwise it gets `stale` exactly if it
   would move a level that the tablet couldn't `set`. Checking its two numbers is only tested.
-- Each level that it moves is owed to everyone else who watches it, and nothing else is. One that
-  only moves recall-safe levels starts no sync.
-- A watching tablet only moves recall-safe levels that it has seen or had set itself, and by working
-  them out from its own, it keeps the console's values.
+- Each level that it moves is owed to everyone else who watches it, and nothing else is. If all
+  those levels are recall-safe, it starts no sync.
+- From a watching tablet, it never moves a recall-safe level whose latest change the tablet has yet
+  to see. So that tablet can work out the new level from its own copy.
 
 **Syncs**
-- Changing a recall-safe field changes no digest and starts no sync, whether an engineer or a tablet
-  does it. The 18 bytes of a block cover every other value and every mark. That the digest is the
-  SipHash of all 18, so that any other change alters it, is only tested.
-- A sync has exactly the blocks whose digests differ from those that the tablet last acknowledged.
+- Changing a recall-safe value changes no digest and starts no sync, whether an engineer or a tablet
+  does it.
+- A sync has exactly the blocks that don't match those that the tablet last acknowledged.
 - Whenever syncs are made, there's one for each tablet that has just reported, and for each that
-  differs from its mix and has none on its way. There's none for any other. Sending them is only
-  tested.
-- A tablet that stores a sync and acknowledges it holds every block of its mix, with the digest that
-  the console's had when the sync was made. This takes the tablet's word for what it held before.
-  That the two are then equal in every field that isn't recall-safe rests on the digest, as above,
-  and on SipHash not colliding.
+  differs from its mix and has none on its way. There's none for any other. Making them after each
+  change, and sending them, are only tested.
+- Once a tablet stores a sync and acknowledges it, all its blocks match the console's as they were
+  when the sync was made. This assumes that it still held just what it last reported or
+  acknowledged. One that writes updates into its blocks may not, and can be left with a wrong value
+  in a field that was marked and then unmarked (see REVIEWS.md).
 
 **Stale edits**
-- After a recall, a tablet's edit is refused, and changes nothing, unless the tablet has caught up
-  since, or has acknowledged the console's digest for that block and is being sent no other.
-  Acknowledging an earlier sync doesn't count as catching up, and nor does being sent the next.
+- A tablet catches up with a recall by acknowledging a sync that was made after it, or by needing
+  none. Acknowledging an earlier sync doesn't count, and nor does being sent the next.
+- Until then, a block is locked unless the one that the tablet acknowledged matches the console's,
+  and no other is on its way. An edit to a locked block is refused, and changes nothing. So one
+  that's accepted was made on a matching block, whether or not the tablet had stored its next sync.
 - Any other edit is accepted, unless it's to a watched field that the tablet has yet to see.
-  Acknowledging the sync that's made after a recall unlocks every block, even one that has been
-  edited again since.
-- Until a tablet catches up, an edit that's accepted was made on a block with the console's digest,
-  whether or not the tablet had stored the sync that's on its way.
-- No line from a tablet, however it's parsed, changes a block that it has yet to receive since a
-  recall, or a watched field that it has yet to see.
+  Catching up unlocks every block, even one that has been edited again since.
+- No line from a tablet, however it's parsed, changes a locked block, or a watched field that the
+  tablet has yet to see.
 
 **Watching**
 - An edit or a mark that changes a field makes it owed to everyone else who watches it, and a recall
-  makes each value that it moves owed to all who watch it. They make nothing else owed, and
-  cancel nothing.
+  makes each value that it moves owed to all who watch it. They make nothing else owed. They cancel
+  nothing, except that a tablet is no longer owed a field once it's unmarked.
 - When a watcher's turn comes, it gets an update exactly if it has had none yet, or has answered the
   last and is owed something. The update has the next number, and just the fields that are owed.
   Giving it that turn, and writing the lines in order with the console's values, are only tested.
@@ -285,7 +288,8 @@ store, works as its authors say.
 - Given when each client was last heard, the one that's picked to leave a full server is the longest
   silent of the largest crowd. Keeping those times and resetting that client are only tested.
 - The loop that serves clients never uses the store or opens a file. That it's on another core from
-  the code that does, and only waits half a second for it, is only tested.
+  the code that does, and only waits half a second for it, is only tested. It does write the log, so
+  if that's a file on a disk whose writes are stuck, everyone waits.
 - The server's own code only panics if a 64-bit counter runs out, or at nine calls of `panic`. Each
   of those states an assumption, which is checked at run time.
 
