@@ -251,7 +251,8 @@ equal, though their recall-safe values may differ. Only watching protects those 
 
 **Stale edits**
 - A tablet catches up with a recall by acknowledging a sync that was made after it, or by needing
-  none. Acknowledging an earlier sync doesn't count, and nor does being sent the next.
+  none. Acknowledging an earlier sync doesn't count, and nor does being sent the next. A tablet that
+  has just connected has to catch up too.
 - Until then, a block is locked unless the one that the tablet acknowledged matches the console's,
   and no other is on its way. An edit to a locked block is refused, and changes nothing. So one
   that's accepted was made on a matching block, whether or not the tablet had stored its next sync.
