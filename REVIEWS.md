@@ -69,3 +69,71 @@ Each was seen, and is either documented or comes from a library, so none is coun
    a `set` and a `store` got `ok`, and a shutdown straight after logged nothing and exited with 0.
    Both changes were in the moved folder, so a restart lacked them. Three seconds after such a move,
    a `store` was refused and the log said why.
+
+## 2027-01-07, at 40379b3
+
+A second look at the same code, where the review above didn't go. One more bug, which takes a slow
+disk, and five more things for the owner to decide. All that's listed above is still open.
+
+### What was tried
+All of it was on the built server, over real sockets, with disk faults injected by strace. Apart
+from what's listed below, it held. A real power failure and a really full disk are still untried.
+- Disks that are steadily slow, at 40 to 120 ms a flush, for up to four minutes at a time.
+- Stalls of 100 s in each of flushes, writes, `stat` and truncation, and in all at once, and of 40 s
+  on one processor. With the log on a pipe, nobody waited over half a second.
+- 60 kills during `others` and `store`, with 990 scenes. 24 fell inside a rewrite of the journal.
+  Every confirmed change was kept, and no `others` was split.
+- A failed flush whose edit is then undone, a failed `store` or `delete` followed by a kill or a
+  shutdown, a limit on file size, and memory limits down to 32 MB.
+- A console with every field set and marked, in 1,000 scenes, and 400,000 edits after that.
+- Bursts of 3,000 connections with 1,024 open files, 40,000 tablets that reset in mid-request, a
+  shutdown during a flood, a port that's in use, and a restart on the same port.
+- A `set` followed at once by a bad line or the end of input. Its `ok` still waits for the disk.
+
+### Bug: a minute after starting, a save takes ten flushes, and a change that got `ok` can be lost
+Use a disk that never stalls or fails, but takes 80 ms over each flush. Start a fresh server, and
+slow it with:
+
+    strace -f -o /dev/null -p PID -e trace=fsync,fdatasync -e inject=fsync,fdatasync:delay_enter=80000
+
+As the only client, have the engineer send `set 1 1 level -1`, then `-2` and so on, each after the
+last one's `ok`. When an `ok` takes half a second, `kill -9` the server, start it again, and send
+`show 1 1`.
+
+**The right answer:** no `ok` takes that long, and each change is saved before its `ok`. README.md
+says that a save is usually one flush, and up to five after every few megabytes. That's 400 ms at
+most on this disk, so rule 8 applies to it.
+
+**What it did:** 60 s after the start, with about 1 MB saved, `set 1 1 level -725` overran and got
+`ok` unsaved. After the kill, the level was -724. That happened in five runs of five, and as often
+at 90 ms.
+- The save waits for up to ten flushes. It took 408 ms at 40 ms a flush, and overran at 60 ms. It's
+  also slow a minute after a restart. The rewrites that README.md describes took five, as it says.
+- A `store` at that moment gets `unconfirmed`, and the next gets `refused cannot_save`.
+- It sets off item 4 above with no stall. At 80 ms a flush, with a tablet's fader making 50 moves a
+  second, every `store` from 62 s to 180 s got `refused cannot_save`, until the fader stopped.
+
+The log does say `the mixes aren't being saved`. On a fast disk, nobody would notice.
+
+### For the owner to decide
+Each was seen, and is either documented or comes from a library, so none is counted as a bug.
+
+8. **A watching tablet can still undo a cut that it hasn't seen, if the level isn't recall-safe.**
+   It shows input 3 at -60 and has yet to acknowledge a sync. The engineer pulls that to -600, as
+   for feedback, and the tablet's nudge to -50 gets `ok`, which is 55 dB up. Should someone else's
+   edit lock a block until the tablet has received it, as a recall does?
+9. **A connection that a tablet has given up on can still edit.** The tablet reconnected and set its
+   master to -600. A `set 0 level 0` then came on the old connection, as one that the wireless had
+   held up might, and the master went to 0. A mix may have several tablets, so the server can't
+   tell. Should a tablet be able to end its earlier session when it signs in?
+10. **A recall that changes nothing in a mix can refuse that performer's fader.** The tablet had
+    a sync to acknowledge, and the recall only changed mix 2. On mix 1, `set 3 level -110` got `ok`,
+    and then `set 3 level -120` and `others 1 -10` got `refused stale`. Should a recall lock only
+    the mixes that it changes?
+11. **Scene names that look the same can be different scenes.** After `store café`, recalling it
+    with the accent typed as a separate character got `refused no_such_scene`, and storing that
+    made a second scene. So did `verse` with a zero-width space after it, and that space alone is
+    a valid name. Should such names be merged or refused?
+12. **A wrong `DATA` starts the show with every mix off.** With a folder that didn't exist, the
+    server started empty, and a tablet was sent its master at -900 and unmarked. Only the log warns
+    of it, and suggests `DATA_THERE=1`. Should README.md tell people to set that?
