@@ -951,6 +951,72 @@ test "whatever fails, others is saved whole or not at all" {
   })
 }
 
+// ## Other people's changes
+
+// The tablet shows input 3 at -60, and has yet to acknowledge sync 2, which is for another block.
+fn with_slow_tablet(is_watching: Bool, scenario: fn()) {
+  with_server(() => {
+    run_as_ann(["set 1 3 level -60"])
+    connect_new("tablet", "singer")
+    if is_watching { start_watching("tablet") }
+    run_as_ann(["set 1 7 pan 5"])
+    expect receive("tablet") == "{panned_block(7, 5)}sync 2\n"
+    scenario()
+  })
+}
+
+test "a tablet can't undo a cut until it acknowledges a sync that was made after it" {
+  with_slow_tablet(each(true, false), () => {
+    run_as_ann(["set 1 3 level -600"])
+    expect send("tablet", "set 3 level -50\nothers 1 -10\n") == "refused stale\n".repeat(2)
+    for pan in [10, 20] { expect send("tablet", "set 3 pan {pan}\n") == "ok\n" }
+
+    expect send("tablet", "ack 2\n")
+      == "block 3 level=-600 pan=20 mute=0 low=0 mid=0 high=0\nsync 3\n"
+    expect send("tablet", "set 3 level -590\n") == "refused stale\n"
+    expect send("tablet", "ack 3\nset 3 level -590\n")
+      == "ok\nblock 3 level=-590 pan=20 mute=0 low=0 mid=0 high=0\nsync 4\n"
+    expect send("tablet", "set 3 level -580\n") == "ok\n"
+  })
+}
+
+test "a tablet's edit locks the field for the other tablets on its mix, and for nobody else" {
+  with_server(() => {
+    for name in ["tablet", "spare"] { connect_new(name, "singer") }
+    expect send("spare", "set 5 level -200\n") == "ok\n{block_at(5, -200)}sync 2\n"
+    expect receive("tablet") == "{block_at(5, -200)}sync 2\n"
+    expect send("tablet", "set 5 level -100\n") == "refused stale\n"
+    expect send("spare", "set 5 level -210\n") == "ok\n"
+
+    expect send("tablet", "ack 2\n") == "{block_at(5, -210)}sync 3\n"
+    expect send("tablet", "set 5 level -100\n") == "refused stale\n"
+    expect send("tablet", "ack 3\nset 5 level -100\n") == "ok\n{block_at(5, -100)}sync 4\n"
+    run_as_ann(["set 1 5 level -300"])
+  })
+}
+
+test "a set that changes nothing locks nothing, and one that's undone locks until no sync is needed" {
+  with_slow_tablet(false, () => {
+    run_as_ann(["set 1 4 level -900"])
+    expect send("tablet", "set 4 level -900\n") == "ok\n"
+    run_as_ann(["set 1 3 level -600", "set 1 3 level -60"], each(true, false))
+    expect send("tablet", "set 3 level -50\n") == "refused stale\n"
+
+    expect send("tablet", "ack 2\n") == ""
+    expect send("tablet", "ping\n") == "pong\n"
+    expect send("tablet", "set 3 level -50\n") == "ok\n{block_at(3, -50)}sync 3\n"
+  })
+}
+
+test "a fader doesn't undo a recall that took back its last move, which no sync had shown" {
+  with_slow_tablet(false, () => {
+    run_as_ann(["store verse"])
+    expect send("tablet", "set 3 level 0\n") == "ok\n"
+    run_as_ann(["recall verse"])
+    expect send("tablet", "set 3 level 10\nset 3 pan 10\n") == "refused stale\nok\n"
+  })
+}
+
 // ## A slow disk
 
 const at_once = 10ms
