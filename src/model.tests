@@ -12,7 +12,12 @@ pub fn view(block: Block) -> View {
 // One field on the console, by the positions of its mix, block and field.
 pub data Place { mix: Int, number: Int, field: Int }
 
-pub data ModelSync { number: Int, blocks: Map<Int, Block>, recalls_covered: Int }
+pub data ModelSync {
+  number: Int,
+  blocks: Map<Int, Block>,
+  recalls_covered: Int,
+  changes_covered: Int,
+}
 
 // One tablet's connection.
 pub data Follower {
@@ -20,7 +25,9 @@ pub data Follower {
   held: Map<Int, View>? = none,  // what it has acknowledged, or none until it has reported
   on_its_way: ModelSync? = none,
   syncs: Int = 0,
-  recalls_received: Int = -1,  // It may have missed a recall before it connected.
+  recalls_received: Int = -1,           // It may have missed a recall before it connected.
+  changed_at: Map<Place, Int> = Map(),  // the number of someone else's latest change to each field
+  changes_received: Int = 0,
 }
 
 pub data ModelUpdate { number: Int, parameters: Map<Place, Parameter> }
@@ -41,6 +48,7 @@ pub data Model {
   scenes: Map<Text, Desk> = Map(),
   disk: ModelDisk = :working,
   recalls: Int = 0,
+  changes: Int = 0,
   followers: Map<Int, Follower> = Map(),
   onlookers: Map<Int, Onlooker> = Map(),
 }
@@ -60,13 +68,13 @@ pub fn Model.is_safe(self, place: Place) -> Bool {
 pub fn Model.set(edit self, author: Int, place: Place, value: i16) {
   if @value(place) == value { return }
   @console.mixes[place.mix].blocks[place.number].parameters[place.field].value = value
-  @owe(place, author)
+  @note_change(place, author)
 }
 
 pub fn Model.mark(edit self, author: Int, place: Place, is_safe: Bool) {
   if @is_safe(place) == is_safe { return }
   @console.mixes[place.mix].blocks[place.number].parameters[place.field].is_safe = is_safe
-  @owe(place, author)
+  @note_change(place, author)
 }
 
 // Returns the reply. A stall never ends here.
@@ -96,7 +104,16 @@ pub fn Model.recall(edit self, name: Str) {
     }
   }
 
-  for place in moved { @owe(place, none) }
+  for place in moved { @note_change(place, none) }
+}
+
+fn Model.note_change(edit self, place: Place, author: Int?) {
+  @changes += 1
+  for tablet, edit follower in @followers {
+    if author != tablet { follower.changed_at[place] = @changes }
+  }
+
+  @owe(place, author)
 }
 
 fn Follower.lacks(self, console: Desk, number: Int) -> Bool {
@@ -116,8 +133,11 @@ fn Model.is_stale(self, tablet: Int, place: Place) -> Bool {
   current = view(@console.mixes[place.mix].blocks[place.number])
   may_be_behind = follower.possible_views(place.number).any(it => it != current)
   if follower.recalls_received < @recalls and may_be_behind { return true }
-  @is_safe(place)
-    and @onlookers.get(tablet) is some(onlooker)
+  if not @is_safe(place) {
+    return follower.changed_at.get(place) is some(change) and change > follower.changes_received
+  }
+
+  @onlookers.get(tablet) is some(onlooker)
     and (onlooker.owed.has(place) or onlooker.on_its_way?.parameters.get(place) is not none)
 }
 
@@ -151,6 +171,7 @@ pub fn Model.acknowledge(edit self, tablet: Int) {
   edit held = follower.held else panic("a sync only follows a report")
   for number, block in sync.blocks { held[number] = view(block) }
   follower.recalls_received = sync.recalls_covered
+  follower.changes_received = sync.changes_covered
 }
 
 // Returns the sync that each tablet is sent.
@@ -167,9 +188,16 @@ pub fn Model.end_round(edit self) -> Map<Int, ModelSync> {
 
     if blocks.is_empty() and follower.syncs > 0 {
       follower.recalls_received = @recalls
+      follower.changes_received = @changes
     } else {
       follower.syncs += 1
-      syncs[tablet] = ModelSync { number: follower.syncs, blocks, recalls_covered: @recalls }
+      syncs[tablet] = ModelSync {
+        number: follower.syncs,
+        blocks,
+        recalls_covered: @recalls,
+        changes_covered: @changes,
+      }
+
       follower.on_its_way = syncs[tablet]
     }
   }

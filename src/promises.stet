@@ -309,6 +309,56 @@ pub fn acknowledging_a_recall_unlocks_every_block(
   true
 }
 
+// ## A tablet never overwrites someone else's change before catching up with it
+
+// Someone else changes a field, by any call at all, and leaves it unmarked. Whatever was on its way
+// then, neither acknowledging that nor being sent the next sync lets the tablet change the field.
+pub fn a_changed_field_is_locked_until_received(
+  edit hub: Hub,
+  tablet: ClientId,
+  id: FieldId,
+  call: Call,
+  earlier_sync: Int?,
+  round_ends: Bool,
+  change: Edit,
+) -> Bool fails nothing {
+  require hub.sessions.get(tablet)?.mix == id.mix, change.field == id.field
+
+  claim result
+
+  was = hub.desk.parameter(id)
+  match call {
+    :set(author, mix, number, other_change) if author != tablet =>
+      hub.set(author, mix, number, other_change)
+    :mark(author, marked, is_safe) if author != tablet =>
+      hub.mark(author, marked.mix, marked.number, marked.field, is_safe)
+    :recall(scene) => hub.recall(scene)
+    :edit_from_tablet(author, number, other_change)
+      if author != tablet and hub.sessions.has(author) => hub.edit_from_tablet(
+        author, number, other_change,
+      ) catch _ {}
+    :shift_from_tablet(author, shift)
+      if author != tablet and hub.sessions.has(author) => hub.shift_from_tablet(
+        author, shift,
+      ) catch _ {}
+    else => {}  // The other calls leave the desk alone.
+  }
+
+  changed = hub.desk
+  if changed.parameter(id) == was or changed.parameter(id).is_safe { return true }
+  if earlier_sync is some(sync_number) {
+    hub.acknowledge(tablet, sync_number) catch _ {}
+  }
+
+  if round_ends {
+    _ = hub.start_syncs()
+    if hub.sessions[tablet].phase is :idle { return true }  // It needs no sync.
+  }
+
+  hub.edit_from_tablet(tablet, id.number, change) catch _ { return hub.desk == changed }
+  false
+}
+
 // ## Asking for "more me" never spoils a mix
 
 // Take any two inputs that are on, apart from the spared one. Whether or not the shift is accepted,
