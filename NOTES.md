@@ -24,8 +24,7 @@
     own accepted requests, taken in order, give it the console's value in every field that it
     watches.
 11. A watching tablet never overwrites someone else's change to a recall-safe field before it has
-    seen that change. A field that's unmarked is like any other from then on, even if the tablet has
-    yet to see a change from while it was marked.
+    seen that change. Once the field is unmarked, rule 17 takes over.
 12. A performer hears nothing of anybody else's mix.
 13. A watcher that never answers holds up nobody, and doesn't grow the server's memory without
     bound.
@@ -34,6 +33,8 @@
 15. `others` keeps the balance: the levels that it moves all move by the same amount, except those
     that stop at -900.
 16. `others` never turns on an input that's off.
+17. A tablet never overwrites someone else's change to a field that isn't recall-safe before
+    catching up with it: it acknowledges a sync that was made after the change, or needs none.
 
 ## Other rules that a user would notice
 - Marking or unmarking a field resends its block, since the tablet needs the marks for its digests.
@@ -63,8 +64,12 @@
   isn't a command.
 - An acknowledgment stands for the console as it was when that sync was made. If the console has
   changed since, the next sync follows at once.
-- No block is stale once a tablet has caught up with the latest recall. Between two accepted edits
-  of one field, the later one wins.
+- Once a tablet has caught up with the latest recall, edits are only refused by the field. Between
+  two accepted edits of one field, the later one wins.
+- For rule 17, each value that a recall moves counts as someone else's change, and so does a change
+  from another connection with the same token. The lock covers a `set` that would change nothing.
+- A tablet is only found to need no sync when syncs are made, so a `set` in the same write as the
+  `ack` may still be refused.
 - There's room for 1,000 scenes. A name is one printable word of up to 64 bytes, and `store`
   replaces a scene whose name has exactly the same bytes.
 - Saves have only caught up when one ends with the console unchanged since it began. So after a

@@ -87,7 +87,7 @@ may or may not have happened.
 | `hello TOKEN` | `mix MIX key KEY`, with this session's 16-byte key in hex |
 | `have BLOCK:DIGEST …`, once, for all the blocks that it holds | the first sync, even if it's empty |
 | `ack N` | none |
-| `set BLOCK FIELD VALUE` | `ok`, or `refused stale` if it has yet to receive the block since a recall, or to see a field that it watches |
+| `set BLOCK FIELD VALUE` | `ok`, or `refused stale` if the field is locked (see below) |
 | `others BLOCK AMOUNT` | `ok`, once it has moved the level of every other input (see below) |
 | `get BLOCK FIELD` | `value VALUE` |
 
@@ -117,6 +117,18 @@ A digest is the SipHash-2-4 of 18 bytes under the session's key, as a number in 
 field gives three bytes: `01 00 00` if it's recall-safe, and otherwise `00` and its value as a
 big-endian signed 16-bit number. With the key `000102030405060708090a0b0c0d0e0f`, the block
 `level=-60 pan=20* mute=0 low=0 mid=0 high=150` has the digest `b29423dda7fc8896`.
+
+### Stale edits
+
+A tablet can't `set` what it may be showing wrongly. It *catches up* with a change by acknowledging
+a sync that was made after it, or by needing none.
+
+- Once another connection changes a field's value or mark, that field is locked until the tablet
+  catches up, even if it's changed back. The rest of the block stays free, and a tablet's own edits
+  lock nothing for it. This doesn't apply to a field that's recall-safe at the time of the `set`.
+- After a recall, or on a new connection, each block that the tablet has yet to receive is locked
+  whole until it catches up.
+- A watching tablet also has to see other people's changes to recall-safe fields (see below).
 
 ### More me
 
@@ -168,8 +180,8 @@ a `seen` for anything but the update on its way, gets `bye out_of_turn`.
 
 A watching tablet's `set` on a recall-safe field gets `refused stale` while that field is owed to it
 or is in an update that it has yet to answer. Only `seen` unlocks it, unless the field is unmarked,
-and from then on it's like any other. The rest of its block isn't locked, and an engineer's edits
-are never stale. Here the engineer pulls a singer's level down:
+which locks it until the tablet catches up. The rest of its block isn't locked, and an engineer's
+edits are never stale. Here the engineer pulls a singer's level down:
 
     > watch
     ok

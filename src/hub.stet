@@ -24,7 +24,7 @@ pub fn Hub.new(desk: Desk) -> Hub { Hub { desk } }
 
 spec fn only_one_session_differs(a: Hub, b: Hub, tablet: ClientId) -> Bool {
   a.desk == b.desk and every other: ClientId {
-    other == tablet or a.sessions.get(other) == b.sessions.get(other)
+    other == tablet or identical(a.sessions.get(other), b.sessions.get(other))
   }
 }
 
@@ -65,6 +65,22 @@ spec fn tells_the_others_of_each(before: Hub, author: ClientId, after: Hub) -> B
   }
 }
 
+// Each tablet but the author falls behind on every field of its mix whose value or mark has
+// changed. Nothing else about any session changes.
+spec fn leaves_the_others_behind(before: Hub, author: ClientId, after: Hub) -> Bool {
+  every tablet: ClientId {
+    after.sessions.has(tablet) == before.sessions.has(tablet)
+      and if before.sessions.get(tablet) is some(was) {
+        now = after.sessions[tablet]
+        now.differs_only_in_changes(was) and every id: FieldId {
+          has_changed = after.desk.parameter(id) != before.desk.parameter(id)
+          is_news = tablet != author and has_changed and id.mix == was.mix
+          now.unsent_changes.has(id) == (was.unsent_changes.has(id) or is_news)
+        }
+      }
+  }
+}
+
 spec fn only_one_watcher_differs(a: Hub, b: Hub, client: ClientId) -> Bool {
   a.desk == b.desk and identical(a.sessions, b.sessions) and every other: ClientId {
     other == client or identical(a.watchers.get(other), b.watchers.get(other))
@@ -75,7 +91,7 @@ spec fn only_one_watcher_differs(a: Hub, b: Hub, client: ClientId) -> Bool {
 
 pub fn Hub.set(edit self, author: ClientId, mix: MixIndex, number: BlockNumber, change: Edit) {
   claim is_edited(old @desk, mix, number, change, @desk)
-  claim identical(@sessions, old @sessions)
+  claim leaves_the_others_behind(old self, author, self)
   spec target = FieldId { mix, number, field: change.field }
   claim tells_the_others(old @watchers, author, target, (old @desk).parameter(target), self)
 
@@ -96,7 +112,7 @@ pub fn Hub.mark(
   claim @desk.block(mix, number).is_safe(field) == is_safe
   claim @desk.block(mix, number).value(field) == (old @desk).block(mix, number).value(field)
   claim differ_only_in(old @desk, @desk, mix, number, field)
-  claim identical(@sessions, old @sessions)
+  claim leaves_the_others_behind(old self, author, self)
   spec target = FieldId { mix, number, field }
   claim tells_the_others(old @watchers, author, target, (old @desk).parameter(target), self)
 
@@ -123,6 +139,15 @@ pub fn Hub.recall(edit self, scene: Desk) {
       and now.sync_number == was.sync_number
   }
 
+  // Each tablet falls behind on every value that it moves, and on no other.
+  claim every tablet, now in @sessions {
+    was = (old @sessions)[tablet]
+    identical(now.sent_changes, was.sent_changes) and every id: FieldId {
+      has_moved = @desk.parameter(id) != (old @desk).parameter(id)
+      now.unsent_changes.has(id) == (was.unsent_changes.has(id) or has_moved)
+    }
+  }
+
   // Each watcher is owed every value that it moves and that the watcher watches, and no more.
   claim every client: ClientId { @watchers.has(client) == (old @watchers).has(client) }
   claim every client, now in @watchers {
@@ -135,11 +160,36 @@ pub fn Hub.recall(edit self, scene: Desk) {
 
   before = @desk
   @desk.recall(scene)
-  for _, edit session in @sessions { session.note_recall() }
+  if @sessions.is_empty() and @watchers.is_empty() { return }
 
-  if @watchers.is_empty() { return }
   moved = FieldSet.everything().filter(id => @desk.parameter(id) != before.parameter(id))
+  for _, edit session in @sessions { session.note_recall(moved) }
   for _, edit watcher in @watchers { watcher.note_recall(moved) }
+}
+
+// `was` is the field as it was before the author's request.
+fn Hub.note_change(edit self, author: ClientId, id: FieldId, was: Parameter) {
+  claim tells_the_others(old @watchers, author, id, was, self)
+  claim every tablet: ClientId {
+    @sessions.has(tablet) == (old @sessions).has(tablet)
+      and if (old @sessions).get(tablet) is some(session) {
+        now = @sessions[tablet]
+        is_news = tablet != author and @desk.parameter(id) != was and id.mix == session.mix
+        now.differs_only_in_changes(session) and every other: FieldId {
+          now.unsent_changes.has(other)
+            == (session.unsent_changes.has(other) or (other == id and is_news))
+        }
+      }
+  }
+
+  if @desk.parameter(id) == was { return }
+  for tablet, edit session in @sessions {
+    if tablet != author { session.note_change(id) }
+  }
+
+  for client, edit watcher in @watchers {
+    if client != author { watcher.note_change(@desk, id) }
+  }
 }
 
 // ## Tablets
@@ -182,6 +232,7 @@ pub fn Hub.report(edit self, tablet: ClientId, held: Digests) {
       and now.acknowledged == held
       and now.phase is :reported
       and now.last_recall == was.last_recall
+      and identical(now.unsent_changes, was.unsent_changes)
   }
 
   @sessions[tablet].report(held)
@@ -200,6 +251,7 @@ pub fn Hub.acknowledge(edit self, tablet: ClientId, sync_number: Int) {
       and was.phase == :awaiting_ack(now.acknowledged)
       and now.phase is :idle
       and (now.last_recall is :received) == (was.last_recall is not :unsent)
+      and identical(now.unsent_changes, was.unsent_changes)
   }
 
   @sessions[tablet].acknowledge(sync_number)
@@ -213,10 +265,12 @@ pub fn Hub.edit_from_tablet(edit self, tablet: ClientId, number: BlockNumber, ch
   spec current = digest_of(sender.key, (old @desk).block(sender.mix, number))
   spec has_the_block = sender.last_recall is :received or sender.is_settled_on(number, current)
   spec target = FieldId { mix: sender.mix, number, field: change.field }
-  claim succeeds == (has_the_block and not (old self).is_unseen_by(tablet, target))
+  spec is_behind = not (old @desk).parameter(target).is_safe and sender.is_behind_on(target)
+  claim succeeds
+    == (has_the_block and not is_behind and not (old self).is_unseen_by(tablet, target))
   claim if fails { identical(self, old self) }
   claim if succeeds { is_edited(old @desk, sender.mix, number, change, @desk) }
-  claim identical(@sessions, old @sessions)
+  claim leaves_the_others_behind(old self, tablet, self)
   claim tells_the_others(old @watchers, tablet, target, (old @desk).parameter(target), self)
 
   // A performer can't change anybody else's mix.
@@ -247,7 +301,7 @@ pub fn Hub.shift_from_tablet(edit self, tablet: ClientId, shift: Shift) fails Re
   }
 
   claim if fails { identical(self, old self) }
-  claim identical(@sessions, old @sessions)
+  claim leaves_the_others_behind(old self, tablet, self)
   claim tells_the_others_of_each(old self, tablet, self)
 
   // It changes no block that the tablet couldn't have edited with `set`.
@@ -268,7 +322,7 @@ pub fn Hub.shift_from_tablet(edit self, tablet: ClientId, shift: Shift) fails Re
   }
 
   for number in 0..block_count {
-    invariant identical(@sessions, old @sessions)
+    invariant leaves_the_others_behind(old self, tablet, self)
     invariant tells_the_others_of_each(old self, tablet, self)
     invariant every id: FieldId {
       was = (old @desk).parameter(id)
@@ -284,12 +338,14 @@ pub fn Hub.shift_from_tablet(edit self, tablet: ClientId, shift: Shift) fails Re
   }
 }
 
-// The tablet has received the block since the latest recall, or has no need to, and has seen the
-// field if it watches it.
+// The tablet has received the block since the latest recall, or has no need to. It has caught up
+// with the field unless that's recall-safe, and has seen it if it watches it.
 spec fn Hub.may_set(self, tablet: ClientId, number: BlockNumber, field: Field) -> Bool {
   @sessions.get(tablet) is some(sender)
     and (sender.last_recall is :received
       or sender.is_settled_on(number, digest_of(sender.key, @desk.block(sender.mix, number))))
+    and (@desk.block(sender.mix, number).is_safe(field)
+      or not sender.is_behind_on(FieldId { mix: sender.mix, number, field }))
     and not @is_unseen_by(tablet, FieldId { mix: sender.mix, number, field })
 }
 
@@ -299,8 +355,10 @@ fn Hub.is_stale_for(self, tablet: ClientId, number: BlockNumber, field: Field) -
   claim result == not @may_set(tablet, number, field)
 
   session = @sessions[tablet]
+  id = FieldId { mix: session.mix, number, field }
   session.is_stale(@desk.mixes[session.mix], number)
-    or @is_unseen_by(tablet, FieldId { mix: session.mix, number, field })
+    or (not @desk.parameter(id).is_safe and session.is_behind_on(id))
+    or @is_unseen_by(tablet, id)
 }
 
 // This is how a tablet that doesn't watch learns a recall-safe value that someone else has changed.
@@ -344,6 +402,10 @@ pub fn Hub.start_syncs(edit self) -> List<(ClientId, Sync)> {
     was.ends_round_as(@sessions[tablet], @desk.mixes[was.mix])
   }
 
+  claim every tablet, was in old @sessions {
+    was.carries_changes_to(@sessions[tablet], @desk.mixes[was.mix])
+  }
+
   var syncs = List<(ClientId, Sync)>()
   for tablet, edit session in @sessions {
     invariant every id, was in old @sessions {
@@ -375,16 +437,6 @@ pub fn Hub.watch(edit self, client: ClientId, scope: Scope) fails OutOfTurn {
 
   if @watchers.has(client) { fail OutOfTurn {} }
   @watchers[client] = Watcher(scope)
-}
-
-// `was` is the field as it was before the author's request.
-fn Hub.note_change(edit self, author: ClientId, id: FieldId, was: Parameter) {
-  claim tells_the_others(old @watchers, author, id, was, self)
-
-  if @desk.parameter(id) == was { return }
-  for client, edit watcher in @watchers {
-    if client != author { watcher.note_change(@desk, id) }
-  }
 }
 
 pub fn Hub.is_unseen_by(self, client: ClientId, id: FieldId) -> Bool {

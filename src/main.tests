@@ -668,13 +668,14 @@ test "seen doesn't unlock a block that a recall has changed" {
   })
 }
 
-test "a field that's unmarked is left to the syncs, and is no longer locked" {
+test "a field that's unmarked is left to the syncs, and ack unlocks it without seen" {
   with_watching_tablet(() => {
     run_as_ann(["set 1 0 level -300"])
     expect receive("tablet") == "now 0 level -300*\nupdate 2\n"
     run_as_ann(["set 1 0 level -200", "unsafe 1 0 level"])
     expect receive("tablet") == "block 0 level=-200 pan=0 mute=0 low=0 mid=0 high=0\nsync 2\n"
-    expect send("tablet", "set 0 level -190\n") == "ok\n"
+    expect send("tablet", "set 0 level -190\n") == "refused stale\n"
+    expect send("tablet", "ack 2\nset 0 level -190\n") == "ok\n{block_at(0, -190)}sync 3\n"
     expect send("tablet", "seen 2\n") == ""
   })
 }
@@ -930,12 +931,14 @@ test "others is refused whole until a watching tablet has seen each safe level t
   })
 }
 
-test "an unseen level that has been unmarked doesn't hold others up" {
+test "an unseen level that has been unmarked holds others up until ack, and not until seen" {
   with_band(["safe 1 3 level"], () => {
     start_watching("tablet")
     run_as_ann(["set 1 3 level -500", "unsafe 1 3 level"], is_one_write: false)
     expect receive("tablet") == "now 3 level -500*\nupdate 2\n{block_at(3, -500)}sync 2\n"
-    expect send("tablet", "others 1 30\nget 3 level\n") == "ok\nvalue -470\n"
+    expect send("tablet", "others 1 30\n") == "refused stale\n"
+    expect send("tablet", "ack 2\nothers 1 30\nget 3 level\n")
+      == "ok\nvalue -470\n{block_at(2, -70)}{block_at(3, -470)}sync 3\n"
   })
 }
 

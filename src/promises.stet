@@ -102,7 +102,11 @@ pub spec fn have_the_same_digests(a: Desk, b: Desk) -> Bool {
 }
 
 proof fn the_same_digests_leave_nothing_due(before: Hub, after: Hub) {
-  require before.has_nothing_due(), identical(before.sessions, after.sessions)
+  require before.has_nothing_due()
+  require every tablet, now in after.sessions {
+    before.sessions.get(tablet) is some(was) and now.differs_only_in_changes(was)
+  }
+
   require have_the_same_digests(before.desk, after.desk)
 
   claim after.has_nothing_due()
@@ -249,9 +253,10 @@ pub fn a_recalled_block_is_locked_until_received(
     session.acknowledged[number] != digest_of(session.key, recalled.block(session.mix, number))
   is_on_its_way =
     session.phase is :awaiting_ack(sent) and sent[number] != session.acknowledged[number]
-  is_unseen = hub.is_unseen_by(tablet, FieldId { mix: session.mix, number, field: change.field })
+  id = FieldId { mix: session.mix, number, field: change.field }
+  is_field_locked = session.is_behind_on(id) or hub.is_unseen_by(tablet, id)
   hub.edit_from_tablet(tablet, number, change) catch _ {
-    return (is_lacking or is_on_its_way or is_unseen) and hub.desk == recalled
+    return (is_lacking or is_on_its_way or is_field_locked) and hub.desk == recalled
   }
 
   not is_lacking and not is_on_its_way
@@ -270,7 +275,8 @@ proof fn a_recall_is_only_received_whole(
 }
 
 // A recall doesn't lock a performer out: the next sync that it acknowledges frees every block, even
-// one that has been changed again since. Only a watched field that it has yet to see stays locked.
+// one that has been changed again since. Only a field that someone else has just changed, or a
+// watched one that it has yet to see, stays locked.
 pub fn acknowledging_a_recall_unlocks_every_block(
   edit hub: Hub,
   scene: Desk,
@@ -303,9 +309,12 @@ pub fn acknowledging_a_recall_unlocks_every_block(
   // Whether or not it needed a sync, the tablet has now caught up with the recall.
   prove hub.sessions.has(tablet) and hub.sessions[tablet].last_recall is :received
   own_mix = hub.sessions[tablet].mix
+  id = FieldId { mix: own_mix, number, field: change.field }
+  caught_up_with = hub.desk.parameter(id)
   hub.set(author, own_mix, number, later_change)
-  is_unseen = hub.is_unseen_by(tablet, FieldId { mix: own_mix, number, field: change.field })
-  hub.edit_from_tablet(tablet, number, change) catch _ { return is_unseen }
+  is_changed_again = author != tablet and hub.desk.parameter(id) != caught_up_with
+  is_unseen = hub.is_unseen_by(tablet, id)
+  hub.edit_from_tablet(tablet, number, change) catch _ { return is_changed_again or is_unseen }
   true
 }
 

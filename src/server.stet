@@ -294,6 +294,13 @@ fn Server.handle_line(edit self, id: ClientId, role: Role, line: Str) {
     spares_stale_blocks(sender, old @hub.desk, @hub.desk)
   }
 
+  claim if (old @hub.sessions).get(id) is some(sender) {
+    every field: FieldId {
+      was = (old @hub.desk).parameter(field)
+      was.is_safe or not sender.is_behind_on(field) or @hub.desk.parameter(field) == was
+    }
+  }
+
   claim if role is :performer(_) {
     every field: FieldId {
       not (old @hub).is_unseen_by(id, field)

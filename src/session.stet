@@ -1,8 +1,9 @@
 // What one connected tablet is known to hold, and so what it has to be sent.
 
 import ./block { Block }
-import ./desk { block_count, BlockNumber, Mix, MixIndex }
+import ./desk { block_count, BlockNumber, FieldId, Mix, MixIndex }
 import ./digest { Digest, digest_of, SessionKey }
+import ./field_set { FieldSet }
 
 // A digest for each block of a mix, or none for a block that the tablet doesn't hold.
 pub type Digests = [Digest?; block_count]
@@ -32,13 +33,28 @@ pub type Session {
   pub readonly sync_number: Int = 0,
   // A tablet that has just connected may have missed any number of recalls.
   pub readonly last_recall: RecallProgress = :unsent,
+  // The fields that others have changed since the latest sync was made, and before it was.
+  pub readonly unsent_changes: FieldSet = FieldSet(),
+  pub readonly sent_changes: FieldSet = FieldSet(),
 }
   claim if @last_recall is :sent { @phase is :awaiting_ack(_) }
+  claim every id: FieldId {
+    if @sent_changes.has(id) { @phase is :awaiting_ack(_) }
+  }
 
 pub fn Session.new(key: SessionKey, mix: MixIndex) -> Session { Session { key, mix } }
 
 pub spec fn Session.is_same_tablet_as(self, other: Session) -> Bool {
   @key == other.key and @mix == other.mix
+}
+
+pub spec fn Session.differs_only_in_changes(self, other: Session) -> Bool {
+  @is_same_tablet_as(other)
+    and @phase == other.phase
+    and @acknowledged == other.acknowledged
+    and @sync_number == other.sync_number
+    and @last_recall == other.last_recall
+    and identical(@sent_changes, other.sent_changes)
 }
 
 // Whether the tablet has acknowledged what `mix` now has in this block.
@@ -62,12 +78,32 @@ pub fn Session.is_stale(self, mix: Mix, number: BlockNumber) -> Bool {
   @last_recall is not :received and (not @holds(mix, number) or @is_being_sent(number))
 }
 
-pub fn Session.note_recall(edit self) { @last_recall = :unsent }
+// Whether someone else has changed this field, and the tablet has yet to catch up with that.
+pub fn Session.is_behind_on(self, id: FieldId) -> Bool {
+  @unsent_changes.has(id) or @sent_changes.has(id)
+}
+
+// Someone else has changed this field's value or mark.
+pub fn Session.note_change(edit self, id: FieldId) {
+  claim @differs_only_in_changes(old self)
+  claim every other: FieldId {
+    @unsent_changes.has(other)
+      == ((old @unsent_changes).has(other) or (other == id and id.mix == @mix))
+  }
+
+  if id.mix == @mix { @unsent_changes.add(id) }
+}
+
+pub fn Session.note_recall(edit self, moved: FieldSet) {
+  @last_recall = :unsent
+  @unsent_changes.add_all(moved)
+}
 
 // A report counts as the tablet's first acknowledgment.
 pub fn Session.report(edit self, held: Digests) fails OutOfTurn {
   claim succeeds == (old @phase is :awaiting_report)
   claim @last_recall == old @last_recall and @sync_number == old @sync_number
+  claim identical(@unsent_changes, old @unsent_changes)
   claim if succeeds {
     @acknowledged == held and @phase is :reported
   } else {
@@ -116,11 +152,25 @@ pub spec fn Session.ends_round_as(self, after: Session, mix: Mix) -> Bool {
     }
 }
 
+// The same goes for other people's changes to each field.
+pub spec fn Session.carries_changes_to(self, after: Session, mix: Mix) -> Bool {
+  opaque
+  every id: FieldId {
+    if @is_due(mix) {
+      not after.unsent_changes.has(id) and after.sent_changes.has(id) == @unsent_changes.has(id)
+    } else {
+      after.unsent_changes.has(id) == (@unsent_changes.has(id) and @phase is not :idle)
+        and after.sent_changes.has(id) == @sent_changes.has(id)
+    }
+  }
+}
+
 // Starts a sync if one is due. The first is sent even if it's empty, so that the tablet knows
 // that it's in step.
 pub fn Session.next_sync(edit self, mix: Mix) -> Sync? {
   claim @acknowledged == old @acknowledged
   claim (old self).ends_round_as(self, mix)
+  claim (old self).carries_changes_to(self, mix)
 
   // A block is sent exactly when its digest differs from the acknowledged one.
   claim if result is some(sync) {
@@ -167,6 +217,7 @@ pub fn Session.next_sync(edit self, mix: Mix) -> Sync? {
   current = digests_of(@key, mix)
   if @phase is :idle and current == @acknowledged {
     @last_recall = :received
+    @unsent_changes = FieldSet()
     return none
   }
 
@@ -177,6 +228,7 @@ pub fn Session.next_sync(edit self, mix: Mix) -> Sync? {
 
   @phase = :awaiting_ack(current)
   if @last_recall is :unsent { @last_recall = :sent }
+  @sent_changes = replace(edit @unsent_changes, FieldSet())
   @sync_number += 1
   Sync { number: @sync_number, blocks }
 }
@@ -203,9 +255,13 @@ pub fn Session.acknowledge(edit self, sync_number: Int) fails OutOfTurn {
     (@last_recall is :received) == (old @last_recall is not :unsent)
   }
 
+  // Nor does it count for a change that came after the sync.
+  claim identical(@unsent_changes, old @unsent_changes)
+
   :awaiting_ack(sent) = @phase else fail OutOfTurn {}
   if sync_number != @sync_number { fail OutOfTurn {} }
   @acknowledged = sent
+  @sent_changes = FieldSet()
   @phase = :idle
   if @last_recall is :sent { @last_recall = :received }
 }

@@ -206,7 +206,8 @@ pub fn a_moved_field_is_locked_until_seen(
   false
 }
 
-// Watching doesn't lock a performer out: answering the next update frees every field.
+// Watching doesn't lock a performer out: once it has caught up with its syncs, answering the next
+// update frees every field.
 pub fn seeing_an_update_unlocks_every_field(
   edit hub: Hub,
   tablet: ClientId,
@@ -215,6 +216,9 @@ pub fn seeing_an_update_unlocks_every_field(
 ) -> Bool fails nothing {
   require hub.sessions.get(tablet) is some(session) and session.last_recall is :received
   require hub.watchers.get(tablet) is some(watcher) and watcher.unanswered is none
+  proved require every id: FieldId {
+    hub.desk.parameter(id).is_safe or not hub.sessions[tablet].is_behind_on(id)
+  }
 
   claim result
 
