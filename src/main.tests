@@ -1020,6 +1020,69 @@ test "a fader doesn't undo a recall that took back its last move, which no sync 
   })
 }
 
+// The tablet has acknowledged input 3 at -100. While it sits on sync 2, that level is marked, moved
+// to -600 and unmarked, and the tablet answers each update.
+fn with_level_that_was_marked(scenario: fn()) {
+  with_server(() => {
+    run_as_ann(["set 1 3 level -100", "store verse"])
+    connect_new("tablet", "singer")
+    start_watching("tablet")
+    run_as_ann(["set 1 7 pan 5"])
+    expect receive("tablet") == "{panned_block(7, 5)}sync 2\n"
+    run_as_ann(["safe 1 3 level"])
+    expect receive("tablet") == "now 3 level -100*\nupdate 2\n"
+    expect send("tablet", "seen 2\n") == ""
+    run_as_ann(["set 1 3 level -600"])
+    expect receive("tablet") == "now 3 level -600*\nupdate 3\n"
+    expect send("tablet", "seen 3\n") == ""
+    scenario()
+  })
+}
+
+test "an update corrects an unmarked level that no sync will, and both answers unlock it" {
+  with_level_that_was_marked(() => {
+    is_recalled = each(true, false)
+    undo = if is_recalled { "recall verse" } else { "set 1 3 level -100" }
+    run_as_ann(["unsafe 1 3 level", undo], each(true, false))
+    expect send("tablet", "set 3 level -590\n") == "now 3 level -100\nupdate 4\nrefused stale\n"
+
+    is_seen_first = each(true, false)
+    if is_seen_first {
+      expect send("tablet", "seen 4\nset 3 level -590\n") == "refused stale\n"
+    }
+
+    expect send("tablet", "ack 2\n")
+      == if is_recalled { "{panned_block(7, 0)}sync 3\n" } else { "" }
+    if is_recalled { expect send("tablet", "ack 3\n") == "" }
+    if not is_seen_first {
+      expect send("tablet", "set 3 level -590\nothers 1 30\n") == "refused stale\n".repeat(2)
+      expect send("tablet", "seen 4\n") == ""
+    }
+
+    expect send("tablet", "set 3 level -90\n")
+      == "ok\n{block_at(3, -90)}sync {if is_recalled { 4 } else { 3 }}\n"
+  })
+}
+
+test "a level stays locked while its correction waits for an earlier update, or comes in a sync" {
+  with_level_that_was_marked(() => {
+    run_as_ann(["set 1 3 level -700"])
+    expect receive("tablet") == "now 3 level -700*\nupdate 4\n"
+    run_as_ann(["unsafe 1 3 level", "set 1 3 level -100"])
+    expect send("tablet", "ack 2\n") == ""
+    expect send("tablet", "set 3 level -690\n") == "refused stale\n"
+
+    if each(true, false) {
+      expect send("tablet", "seen 4\n") == "now 3 level -100\nupdate 5\n"
+      expect send("tablet", "seen 5\nset 3 level -90\n").starts_with("ok\n")
+    } else {
+      expect send("tablet", "set 3 mute 1\n") == "ok\n{block_at(3, -100, mute: 1)}sync 3\n"
+      expect send("tablet", "seen 4\nset 3 level -690\n") == "refused stale\n"
+      expect send("tablet", "ack 3\nset 3 level -90\n").starts_with("ok\n")
+    }
+  })
+}
+
 // ## A slow disk
 
 const at_once = 10ms
