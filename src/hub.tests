@@ -35,7 +35,8 @@ type Bench {
   scene: Desk = Desk(),
   model: Model = Model {},
   held: [[Block?; block_count]; 3] = [[Block(); block_count]; 3],  // what each tablet really has
-  shown: Map<Int, Map<Place, i16>> = Map(),                        // what each watcher displays
+  shown: Map<Int, Map<Place, i16>> = Map(),  // what each watcher displays
+  last_words: [Mix; 3] = [Mix(); 3],  // each tablet's last word on each field
   connections: u8 = 0,
 }
 
@@ -75,6 +76,7 @@ fn Bench.reconnect(edit self, tablet: TabletId) {
   @connections = @connections +% 1
   @hub.join(tablet, [@connections; 16], @mix_of(tablet))
   @model.followers[tablet] = Follower { mix: @mix_of(tablet) }
+  for number, block in @held[tablet] { @last_words[tablet].blocks[number] = block else Block() }
 }
 
 fn Bench.report(edit self, tablet: TabletId) {
@@ -100,10 +102,24 @@ fn Bench.end_round(edit self) {
   expect syncs.map(it => it.0).sorted() == expected.keys().sorted()
   for (tablet, sync) in syncs {
     expect sync.number == expected[tablet].number
-    for number, block in sync.blocks { expect block == expected[tablet].blocks.get(number) }
+    for number, block in sync.blocks {
+      expect block == expected[tablet].blocks.get(number)
+      if block is some(sent) { @last_words[tablet].blocks[number] = sent }
+    }
   }
 
   for client in @model.onlookers.keys() { @send_update(client) }
+  for tablet in 0..3 {
+    if @has_answered_everything(tablet) {
+      expect @last_words[tablet] == @hub.desk.mixes[@mix_of(tablet)]
+    }
+  }
+}
+
+fn Bench.has_answered_everything(self, tablet: TabletId) -> Bool {
+  @hub.sessions.get(tablet)?.phase is some(:idle)
+    and @hub.watchers.get(tablet) is some(watcher)
+    and watcher.unanswered is none
 }
 
 fn Bench.send_update(edit self, client: Int) {
@@ -114,7 +130,12 @@ fn Bench.send_update(edit self, client: Int) {
 
   places = fields.list().map(id => Place { mix: id.mix, number: id.number, field: Int(id.field) })
   expect expected?.parameters.keys() == places
-  for place in places { @show(client, place) }
+  for place in places {
+    @show(client, place)
+    if TabletId.of(client) is some(tablet) {
+      @last_words[tablet].blocks[place.number].parameters[place.field] = @model.parameter(place)
+    }
+  }
 }
 
 // The client hears the field's value, or has just set it.
@@ -168,6 +189,10 @@ fn Bench.edit_on_tablet(edit self, tablet: TabletId, number: BlockNumber, change
       expect values.get(place) == was
     }
 
+    // Nor does it move a field that it shows with the wrong mark.
+    edit word = @last_words[tablet].blocks[number].parameters[place.field]
+    if @shown.has(tablet) { expect word.is_safe == @model.is_safe(place) }
+    if word.is_safe { word.value = change.value }
     @show(tablet, place)
   } else {
     expect @hub.edit_from_tablet(tablet, number, change) fails Refusal.stale
@@ -185,6 +210,13 @@ fn Bench.shift_on_tablet(edit self, tablet: TabletId, shift: Shift) {
 
   expect reply == @model.others(tablet, shift.spared, shift.amount)
   if reply != "ok" { return }
+
+  for number in 1..block_count {
+    edit word = @last_words[tablet].blocks[number].parameters[0]
+    if word.is_safe and number != shift.spared {
+      word.value = i16(level_after_others(word.value, shift.amount))
+    }
+  }
 
   // A watcher works out its levels from those that it displays, and not from the console's.
   edit values = @shown.get(tablet) else return
@@ -259,6 +291,12 @@ fn expect_agreement(layout: Layout, steps: [Step]) {
     for number, block in bench.hub.desk.mixes[bench.mix_of(tablet)].blocks {
       expect bench.held[tablet][number].map(it => view(it)) == view(block)
     }
+  }
+
+  for client in 0..5 { bench.see(client) }
+  bench.end_round()
+  for tablet in 0..3 {
+    expect bench.has_answered_everything(tablet) == bench.shown.has(tablet)
   }
 
   for client, values in bench.shown {
@@ -343,6 +381,28 @@ test "the hub agrees with a plain model through a long show with shifts" {
       30..=31 => :report(tablet)
       32..=34 => :watch(rng.below(5))
       else => :see(rng.below(5))
+    })
+  }
+
+  expect_agreement(Layout { mixes: [31, 0], numbers: [1, 64] }, steps)
+}
+
+// One level is marked, moved and put back many times for each sync that's acknowledged.
+test "a watching tablet's last word is the console's through a long show with slow syncs" {
+  var rng = random.new(each(0..8)), steps: List<Step> = [:watch(0), :watch(1), :watch(2)]
+  for _ in 0..600 {
+    (block, tablet, engineer) = (rng.below(2), 2 * rng.below(2), 3 + rng.below(2))
+    value = Value.all[rng.below(2)]
+    steps.push(match rng.below(60) {
+      0..=5 => :set(engineer, 0, block, :level, value)
+      6..=13 => :toggle_safe(engineer, 0, 0, :level)
+      14..=15 => :recall
+      16..=33 => :end_round
+      34..=38 => :deliver(tablet)
+      39..=43 => :edit_on_tablet(tablet, block, :level, value)
+      44 => :shift_on_tablet(tablet, Shift { spared: 64, amount: -200 })
+      45 => :edit_on_tablet(tablet, 0, :pan, value)
+      else => :see(tablet)
     })
   }
 
