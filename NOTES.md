@@ -35,6 +35,9 @@
 16. `others` never turns on an input that's off.
 17. A tablet never overwrites someone else's change to a field that isn't recall-safe before
     catching up with it: it acknowledges a sync that was made after the change, or needs none.
+18. Once a watching tablet has answered everything and nothing is due, its last word on each field
+    of its mix is the console's value and mark. That's from the latest `block` or `now` line that
+    gives the field, and if that has a `*`, from the tablet's own accepted edits since.
 
 ## Other rules that a user would notice
 - Marking or unmarking a field resends its block, since the tablet needs the marks for its digests.
@@ -54,6 +57,8 @@
 - A watching tablet's `set` on a recall-safe field is refused while that field is owed to it, or is
   in an update that it has yet to answer. That starts at its `watch`, and covers a `set` that would
   change nothing.
+- A tablet that watches is only sent corrections once it has sent `have`, since until then it isn't
+  known which blocks its first sync will have.
 - Only a level that `others` would move can make it stale. So the master, the named input and the
   inputs that are off never do, and an amount of 0 is always accepted.
 - An `others` that's stale and would also take a level above 100 gets `refused bad_value`.

@@ -176,12 +176,19 @@ a `seen` for anything but the update on its way, gets `bye out_of_turn`.
   changed back. An engineer is also owed each value that its own recall changes.
 - A connection's own `set`, `others`, `safe` or `unsafe` neither makes a field owed to it nor
   cancels what is.
-- A tablet isn't told of a field that's no longer recall-safe, since its syncs cover that.
+- A field that's no longer recall-safe is usually left to the tablet's syncs. But if the tablet last
+  heard of it in an update, and its block is back to the digest that the tablet has, no sync will
+  bring it. The next update then has a *correction*, such as `now 3 level -100` with no `*`.
+
+So a tablet should show whatever the latest `block` or `now` line gave for a field, mark included.
+If that has a `*`, its own accepted edits since then count too. When it reconnects, its `have`
+should give the digests of what it shows.
 
 A watching tablet's `set` on a recall-safe field gets `refused stale` while that field is owed to it
 or is in an update that it has yet to answer. Only `seen` unlocks it, unless the field is unmarked,
-which locks it until the tablet catches up. The rest of its block isn't locked, and an engineer's
-edits are never stale. Here the engineer pulls a singer's level down:
+which locks it until the tablet has caught up, and has answered the sync or the correction that
+takes its `*` away. The rest of its block isn't locked, and an engineer's edits are never stale.
+Here the engineer pulls a singer's level down:
 
     > watch
     ok

@@ -142,10 +142,12 @@ pub fn Hub.recall(edit self, scene: Desk) {
   // Each tablet falls behind on every value that it moves, and on no other.
   claim every tablet, now in @sessions {
     was = (old @sessions)[tablet]
-    identical(now.sent_changes, was.sent_changes) and every id: FieldId {
-      has_moved = @desk.parameter(id) != (old @desk).parameter(id)
-      now.unsent_changes.has(id) == (was.unsent_changes.has(id) or has_moved)
-    }
+    identical(now.sent_changes, was.sent_changes)
+      and identical(now.starred, was.starred)
+      and every id: FieldId {
+        has_moved = @desk.parameter(id) != (old @desk).parameter(id)
+        now.unsent_changes.has(id) == (was.unsent_changes.has(id) or has_moved)
+      }
   }
 
   // Each watcher is owed every value that it moves and that the watcher watches, and no more.
@@ -233,6 +235,7 @@ pub fn Hub.report(edit self, tablet: ClientId, held: Digests) {
       and now.phase is :reported
       and now.last_recall == was.last_recall
       and identical(now.unsent_changes, was.unsent_changes)
+      and identical(now.starred, was.starred)
   }
 
   @sessions[tablet].report(held)
@@ -252,6 +255,7 @@ pub fn Hub.acknowledge(edit self, tablet: ClientId, sync_number: Int) {
       and now.phase is :idle
       and (now.last_recall is :received) == (was.last_recall is not :unsent)
       and identical(now.unsent_changes, was.unsent_changes)
+      and identical(now.starred, was.starred)
   }
 
   @sessions[tablet].acknowledge(sync_number)
@@ -440,33 +444,82 @@ pub fn Hub.watch(edit self, client: ClientId, scope: Scope) fails OutOfTurn {
 }
 
 pub fn Hub.is_unseen_by(self, client: ClientId, id: FieldId) -> Bool {
-  // A tablet's field is only held back if it's recall-safe, and is owed or has yet to be answered.
+  // A tablet's field is only held back if it's recall-safe, and is owed or has yet to be answered,
+  // or if its correction has yet to be.
   claim if not @watchers.has(client) { not result }
   claim if @watchers.get(client) is some(watcher) and watcher.scope == Scope.safe_fields(id.mix) {
     is_on_its_way = watcher.unanswered is some(sent) and sent.has(id)
-    result
-      == (@desk.block(id.mix, id.number).is_safe(id.field)
-        and (watcher.changed.has(id) or is_on_its_way))
+    is_safe = @desk.block(id.mix, id.number).is_safe(id.field)
+    is_being_corrected = watcher.unanswered is not none and watcher.corrected.has(id)
+    result == (is_being_corrected or (is_safe and (watcher.changed.has(id) or is_on_its_way)))
   }
 
   @watchers.get(client) is some(watcher) and watcher.has_yet_to_see(@desk, id)
 }
 
+fn Hub.corrections_for(self, client: ClientId) -> FieldSet {
+  claim every id: FieldId {
+    result.has(id)
+      == (@sessions.get(client) is some(session)
+        and session.needs_correction(@desk.mixes[session.mix], id))
+  }
+
+  session = @sessions.get(client) else return FieldSet()
+  session.corrections(@desk.mixes[session.mix])
+}
+
+pub fn Hub.may_have_update_for(self, client: ClientId) -> Bool {
+  claim result
+    or not (@watchers.get(client) is some(watcher)
+      and watcher.is_due(@desk, @corrections_for(client)))
+
+  watcher = @watchers.get(client) else return false
+  watcher.unanswered is none and watcher.may_be_due(@corrections_for(client))
+}
+
 // The caller has to send the update before the desk changes again, or drop its watcher.
 pub fn Hub.start_update(edit self, client: ClientId) -> Update? {
-  claim only_one_watcher_differs(old self, self, client)
+  spec corrections = (old self).corrections_for(client)
+  claim @desk == old @desk
+  claim every other: ClientId {
+    other == client
+      or (identical(@watchers.get(other), (old @watchers).get(other))
+        and identical(@sessions.get(other), (old @sessions).get(other)))
+  }
+
   claim @watchers.get(client)?.scope == (old @watchers).get(client)?.scope
-  claim (result is not none) == ((old @watchers).get(client) is some(was) and was.is_due(@desk))
+  claim (result is not none)
+    == ((old @watchers).get(client) is some(was) and was.is_due(@desk, corrections))
   claim if (old @watchers).get(client) is some(was) {
     if result is some(update) {
-      was.is_sent(update, @desk, @watchers[client])
+      was.is_sent(update, @desk, corrections, @watchers[client])
     } else {
       was.is_passed_over(@desk, @watchers[client])
     }
   }
 
+  // A tablet's session only notes which of the update's fields are given as recall-safe.
+  claim @sessions.has(client) == (old @sessions).has(client)
+  claim if (old @sessions).get(client) is some(was) {
+    now = @sessions[client]
+    now.differs_only_in_stars(was) and every id: FieldId {
+      now.starred.has(id)
+        == if result is some(update) and update.fields.has(id) {
+          @desk.block(was.mix, id.number).is_safe(id.field)
+        } else {
+          was.starred.has(id)
+        }
+    }
+  }
+
+  unmarked = @corrections_for(client)
   edit watcher = @watchers.get(client) else return none
-  watcher.next_update(@desk)
+  update = try watcher.next_update(@desk, unmarked)
+  if edit @sessions.get(client) is some(session) {
+    session.note_update(@desk.mixes[session.mix], update.fields)
+  }
+
+  update
 }
 
 pub fn Hub.answer_update(edit self, client: ClientId, update_number: Int) fails OutOfTurn {

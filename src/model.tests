@@ -28,6 +28,8 @@ pub data Follower {
   recalls_received: Int = -1,           // It may have missed a recall before it connected.
   changed_at: Map<Place, Int> = Map(),  // the number of someone else's latest change to each field
   changes_received: Int = 0,
+  starred: Set<Place> = Set(),   // Its last word on these is a `now` line with a star,
+  replaced: Set<Place> = Set(),  // and was on these, until the sync that's on its way.
 }
 
 pub data ModelUpdate { number: Int, parameters: Map<Place, Parameter> }
@@ -134,7 +136,11 @@ fn Model.is_stale(self, tablet: Int, place: Place) -> Bool {
   may_be_behind = follower.possible_views(place.number).any(it => it != current)
   if follower.recalls_received < @recalls and may_be_behind { return true }
   if not @is_safe(place) {
-    return follower.changed_at.get(place) is some(change) and change > follower.changes_received
+    told = @onlookers.get(tablet)?.on_its_way?.parameters.get(place)
+    return (follower.changed_at.get(place) is some(change) and change > follower.changes_received)
+      or follower.starred.has(place)
+      or follower.replaced.has(place)
+      or told?.is_safe == false
   }
 
   @onlookers.get(tablet) is some(onlooker)
@@ -172,6 +178,7 @@ pub fn Model.acknowledge(edit self, tablet: Int) {
   for number, block in sync.blocks { held[number] = view(block) }
   follower.recalls_received = sync.recalls_covered
   follower.changes_received = sync.changes_covered
+  follower.replaced = Set()
 }
 
 // Returns the sync that each tablet is sent.
@@ -199,6 +206,8 @@ pub fn Model.end_round(edit self) -> Map<Int, ModelSync> {
       }
 
       follower.on_its_way = syncs[tablet]
+      follower.replaced = Set.of(follower.starred.keys().filter(place => blocks.has(place.number)))
+      follower.starred = follower.starred.difference(follower.replaced)
     }
   }
 
@@ -234,13 +243,30 @@ fn Model.owe(edit self, place: Place, author: Int?) {
   }
 }
 
+// The unmarked fields that a tablet still shows with a star, in blocks that it won't be sent.
+fn Model.left_wrong(self, client: Int) -> List<Place> {
+  follower = @followers.get(client) else return []
+  follower.starred.keys().filter(place => {
+    current = view(@console.mixes[place.mix].blocks[place.number])
+    not @is_safe(place) and follower.possible_views(place.number).reversed()[0] == current
+  })
+}
+
 // Returns the update that the watcher is sent, if any.
 pub fn Model.make_update(edit self, client: Int) -> ModelUpdate? {
   if @onlookers[client].on_its_way is not none { return none }
-  places = @onlookers[client].owed.keys()
-    .filter(place => @watches(client, place))
-    .sorted_by(place => (place.mix, place.number, place.field))
+  owed = @onlookers[client].owed.keys().filter(place => @watches(client, place))
+  places = (owed + @left_wrong(client)).sorted_by(place => (place.mix, place.number, place.field))
   parameters = Map.of(places, place => (place, @parameter(place)))
+  if edit @followers.get(client) is some(follower) {
+    for place, parameter in parameters {
+      if parameter.is_safe {
+        follower.starred.add(place)
+      } else {
+        follower.starred.swap_remove(place)
+      }
+    }
+  }
 
   edit onlooker = @onlookers[client]
   onlooker.owed = Set()

@@ -200,8 +200,8 @@ fn Server.serve_next(edit self, effect: Effect) -> ClientId? {
 }
 
 fn Server.queue_updates(edit self) {
-  for id, watcher in @hub.watchers {
-    if not watcher.may_be_due() { continue }
+  for id, _ in @hub.watchers {
+    if not @hub.may_have_update_for(id) { continue }
     edit client = @clients[id]
     if not client.is_waiting_for_update { @waiting_for_updates.add(client.token, id) }
     client.is_waiting_for_update = true

@@ -36,6 +36,8 @@ pub type Session {
   // The fields that others have changed since the latest sync was made, and before it was.
   pub readonly unsent_changes: FieldSet = FieldSet(),
   pub readonly sent_changes: FieldSet = FieldSet(),
+  // The fields that the tablet last heard of in an update, as recall-safe. No digest reflects that.
+  pub readonly starred: FieldSet = FieldSet(),
 }
   claim if @last_recall is :sent { @phase is :awaiting_ack(_) }
   claim every id: FieldId {
@@ -54,6 +56,17 @@ pub spec fn Session.differs_only_in_changes(self, other: Session) -> Bool {
     and @acknowledged == other.acknowledged
     and @sync_number == other.sync_number
     and @last_recall == other.last_recall
+    and identical(@sent_changes, other.sent_changes)
+    and identical(@starred, other.starred)
+}
+
+pub spec fn Session.differs_only_in_stars(self, other: Session) -> Bool {
+  @is_same_tablet_as(other)
+    and @phase == other.phase
+    and @acknowledged == other.acknowledged
+    and @sync_number == other.sync_number
+    and @last_recall == other.last_recall
+    and identical(@unsent_changes, other.unsent_changes)
     and identical(@sent_changes, other.sent_changes)
 }
 
@@ -78,9 +91,10 @@ pub fn Session.is_stale(self, mix: Mix, number: BlockNumber) -> Bool {
   @last_recall is not :received and (not @holds(mix, number) or @is_being_sent(number))
 }
 
-// Whether someone else has changed this field, and the tablet has yet to catch up with that.
+// For a field that isn't recall-safe. The tablet has yet to catch up with someone else's change to
+// it, or may still be showing it as recall-safe.
 pub fn Session.is_behind_on(self, id: FieldId) -> Bool {
-  @unsent_changes.has(id) or @sent_changes.has(id)
+  @unsent_changes.has(id) or @sent_changes.has(id) or @starred.has(id)
 }
 
 // Someone else has changed this field's value or mark.
@@ -99,11 +113,47 @@ pub fn Session.note_recall(edit self, moved: FieldSet) {
   @unsent_changes.add_all(moved)
 }
 
+// What the tablet will have acknowledged for this block, once it has answered any sync on its way.
+pub fn Session.latest_digest(self, number: BlockNumber) -> Digest? {
+  if @phase is :awaiting_ack(sent) { sent[number] } else { @acknowledged[number] }
+}
+
+// The tablet shows this field as recall-safe, though it no longer is. Its block is back to the
+// digest that the tablet has, so no sync will say so, and an update has to.
+pub fn Session.needs_correction(self, mix: Mix, id: FieldId) -> Bool {
+  @starred.has(id)
+    and id.mix == @mix
+    and not mix.blocks[id.number].is_safe(id.field)
+    and @latest_digest(id.number) == digest_of(@key, mix.blocks[id.number])
+}
+
+pub fn Session.corrections(self, mix: Mix) -> FieldSet {
+  claim every id: FieldId { result.has(id) == @needs_correction(mix, id) }
+
+  @starred.filter(id => @needs_correction(mix, id))
+}
+
+// The tablet is being sent an update with these fields.
+pub fn Session.note_update(edit self, mix: Mix, fields: FieldSet) {
+  claim @differs_only_in_stars(old self)
+  claim every id: FieldId {
+    @starred.has(id)
+      == if fields.has(id) {
+        mix.blocks[id.number].is_safe(id.field)
+      } else {
+        (old @starred).has(id)
+      }
+  }
+
+  @starred = @starred.filter(id => not fields.has(id))
+  @starred.add_all(fields.filter(id => mix.blocks[id.number].is_safe(id.field)))
+}
+
 // A report counts as the tablet's first acknowledgment.
 pub fn Session.report(edit self, held: Digests) fails OutOfTurn {
   claim succeeds == (old @phase is :awaiting_report)
   claim @last_recall == old @last_recall and @sync_number == old @sync_number
-  claim identical(@unsent_changes, old @unsent_changes)
+  claim identical(@unsent_changes, old @unsent_changes) and identical(@starred, old @starred)
   claim if succeeds {
     @acknowledged == held and @phase is :reported
   } else {
@@ -152,15 +202,20 @@ pub spec fn Session.ends_round_as(self, after: Session, mix: Mix) -> Bool {
     }
 }
 
-// The same goes for other people's changes to each field.
+// The same goes for other people's changes to each field. A block that's sent replaces what updates
+// have said of its fields, and the tablet is behind on those until it acknowledges the sync.
 pub spec fn Session.carries_changes_to(self, after: Session, mix: Mix) -> Bool {
   opaque
   every id: FieldId {
     if @is_due(mix) {
-      not after.unsent_changes.has(id) and after.sent_changes.has(id) == @unsent_changes.has(id)
+      is_replaced = @starred.has(id) and not @holds(mix, id.number)
+      not after.unsent_changes.has(id)
+        and after.sent_changes.has(id) == (@unsent_changes.has(id) or is_replaced)
+        and after.starred.has(id) == (@starred.has(id) and not is_replaced)
     } else {
       after.unsent_changes.has(id) == (@unsent_changes.has(id) and @phase is not :idle)
         and after.sent_changes.has(id) == @sent_changes.has(id)
+        and after.starred.has(id) == @starred.has(id)
     }
   }
 }
@@ -229,6 +284,8 @@ pub fn Session.next_sync(edit self, mix: Mix) -> Sync? {
   @phase = :awaiting_ack(current)
   if @last_recall is :unsent { @last_recall = :sent }
   @sent_changes = replace(edit @unsent_changes, FieldSet())
+  @sent_changes.add_all(@starred.filter(id => blocks[id.number] is not none))
+  @starred = @starred.filter(id => blocks[id.number] is none)
   @sync_number += 1
   Sync { number: @sync_number, blocks }
 }
@@ -256,7 +313,7 @@ pub fn Session.acknowledge(edit self, sync_number: Int) fails OutOfTurn {
   }
 
   // Nor does it count for a change that came after the sync.
-  claim identical(@unsent_changes, old @unsent_changes)
+  claim identical(@unsent_changes, old @unsent_changes) and identical(@starred, old @starred)
 
   :awaiting_ack(sent) = @phase else fail OutOfTurn {}
   if sync_number != @sync_number { fail OutOfTurn {} }

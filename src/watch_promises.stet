@@ -232,7 +232,7 @@ pub fn seeing_an_update_unlocks_every_field(
 
 // ## A performer hears nothing of anybody else's mix
 
-pub fn a_tablets_update_only_lists_its_own_safe_fields(
+pub fn a_tablets_update_only_lists_its_own_mix(
   edit hub: Hub,
   tablet: ClientId,
   mix: MixIndex,
@@ -242,6 +242,9 @@ pub fn a_tablets_update_only_lists_its_own_safe_fields(
 
   claim result
 
+  // It only lists a field that isn't recall-safe to take back an earlier update.
+  was_starred = hub.sessions[tablet].starred.has(id)
   update = hub.start_update(tablet) else return true
-  not update.fields.has(id) or (id.mix == mix and hub.desk.block(mix, id.number).is_safe(id.field))
+  not update.fields.has(id)
+    or (id.mix == mix and (was_starred or hub.desk.block(mix, id.number).is_safe(id.field)))
 }

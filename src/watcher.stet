@@ -22,6 +22,7 @@ pub type Watcher {
   pub readonly scope: Scope,
   pub readonly changed: FieldSet = FieldSet.everything(),  // It's owed those that it still watches.
   pub readonly unanswered: FieldSet? = none,               // the fields of the update on its way
+  pub readonly corrected: FieldSet = FieldSet(),           // those of them that are corrections
   pub readonly update_number: Int = 0,
 }
   claim @update_number >= 0
@@ -38,6 +39,7 @@ pub spec fn Watcher.is_owed(self, desk: Desk, id: FieldId) -> Bool {
 pub spec fn Watcher.differs_only_in_changes(self, other: Watcher) -> Bool {
   @scope == other.scope
     and identical(@unanswered, other.unanswered)
+    and identical(@corrected, other.corrected)
     and @update_number == other.update_number
 }
 
@@ -61,31 +63,42 @@ pub fn Watcher.note_recall(edit self, moved: FieldSet) {
   if @scope is :console { @changed.add_all(moved) }
 }
 
-// Whether it watches the field, and may be showing an old value there.
+// Whether it may be showing an old value in a field that it watches, or is being sent a correction.
 pub fn Watcher.has_yet_to_see(self, desk: Desk, id: FieldId) -> Bool {
+  if @unanswered is not none and @corrected.has(id) { return true }
   @scope.covers(desk, id) and (@changed.has(id) or (@unanswered is some(sent) and sent.has(id)))
 }
 
 // It has answered its latest update and is owed something, or has yet to be sent its first.
-pub spec fn Watcher.is_due(self, desk: Desk) -> Bool {
-  @unanswered is none and (@update_number == 0 or any id: FieldId { @is_owed(desk, id) })
+// `corrections` are the fields that a tablet has to be told are no longer recall-safe.
+pub spec fn Watcher.is_due(self, desk: Desk, corrections: FieldSet) -> Bool {
+  @unanswered is none
+    and (@update_number == 0 or any id: FieldId { @is_owed(desk, id) or corrections.has(id) })
 }
 
 // It may still get no update, if it has stopped watching all that changed.
-pub fn Watcher.may_be_due(self) -> Bool {
-  claim every desk: Desk { result or not @is_due(desk) }
+pub fn Watcher.may_be_due(self, corrections: FieldSet) -> Bool {
+  claim every desk: Desk { result or not @is_due(desk, corrections) }
 
-  @unanswered is none and not @changed.is_empty()
+  @unanswered is none and not (@changed.is_empty() and corrections.is_empty())
 }
 
-// The update lists exactly what was owed, under a new number, and the watcher is waiting on it.
-pub spec fn Watcher.is_sent(self, update: Update, desk: Desk, after: Watcher) -> Bool {
+// The update lists exactly what was owed and the corrections, under a new number, and the watcher
+// is waiting on it.
+pub spec fn Watcher.is_sent(
+  self,
+  update: Update,
+  desk: Desk,
+  corrections: FieldSet,
+  after: Watcher,
+) -> Bool {
   update.scope == @scope
     and update.number == @update_number + 1
     and after.update_number == update.number
     and after.unanswered is some(sent)
     and every id: FieldId {
-      update.fields.has(id) == @is_owed(desk, id)
+      update.fields.has(id) == (@is_owed(desk, id) or corrections.has(id))
+        and after.corrected.has(id) == corrections.has(id)
         and sent.has(id) == update.fields.has(id)
         and not after.changed.has(id)
     }
@@ -99,21 +112,23 @@ pub spec fn Watcher.is_passed_over(self, desk: Desk, after: Watcher) -> Bool {
 
 // Starts an update if one is due. The first is sent even if it's empty, so that the watcher knows
 // that it's in step.
-pub fn Watcher.next_update(edit self, desk: Desk) -> Update? {
+pub fn Watcher.next_update(edit self, desk: Desk, corrections: FieldSet) -> Update? {
   claim @scope == old @scope
-  claim (result is not none) == (old self).is_due(desk)
+  claim (result is not none) == (old self).is_due(desk, corrections)
   claim if result is some(update) {
-    (old self).is_sent(update, desk, self)
+    (old self).is_sent(update, desk, corrections, self)
   } else {
     (old self).is_passed_over(desk, self)
   }
 
-  if not @may_be_due() { return none }
-  fields = @changed.filter(id => @scope.covers(desk, id))
+  if not @may_be_due(corrections) { return none }
+  var fields = @changed.filter(id => @scope.covers(desk, id))
+  fields.add_all(corrections)
   @changed = FieldSet()
   if fields.is_empty() and @update_number > 0 { return none }
 
   @unanswered = fields
+  @corrected = corrections
   @update_number += 1
   Update { number: @update_number, scope: @scope, fields }
 }
