@@ -2,9 +2,10 @@
 import codec
 import json
 import net
+import streams { LineReader }
 import tasks
 import server/scenarios {
-  checkpoint, power_loss, send_sigterm, set_disk_fault, start, wait, write_bytes,
+  checkpoint, power_loss, send_sigterm, set_disk_fault, start, wait, write_bytes, write_bytes_until,
 }
 import ./block { Block }
 import ./digest { digest_of, key_from, SessionKey }
@@ -1151,6 +1152,118 @@ test "a store that overruns is unconfirmed, and doesn't undo a later one" {
     cut_power_and_restart()
     expect send("after", "set 1 7 pan 0\nrecall verse\nshow 1 7\n")
       == "ok\nok\nblock 7 level=-900 pan=5 mute=0 low=0 mid=0 high=0\n"
+  })
+}
+
+// A client on a socket of the test's own, which can send without waiting for replies.
+type Caller { socket: net.Conn, lines: LineReader = LineReader.new(1 << 10) }
+
+// Returns the next reply, and acknowledges any sync before it. Returns none at `deadline`.
+fn Caller.next_reply(edit self, deadline: MonotonicTime) -> Text? {
+  loop {
+    has_line = tasks.limit_waits(
+      deadline - Clock.monotonic(),
+      () => @socket.next_line(edit @lines),
+    ) catch _ {
+      false
+    }
+
+    if not has_line { return none }
+    line = @lines.line().utf8_lossy()
+    if line.strip_prefix("sync ") is some(number) {
+      @socket.add("ack {number}\n")
+    } else if not line.starts_with("block ") {
+      return line
+    }
+  }
+}
+
+// The singer moves input 5 to a new level at each interval, whether or not the last move has been
+// answered, until this is canceled. Returns how long each move that was answered had to wait.
+fn keep_fading(edit singer: Caller, interval: Duration) -> List<Duration> {
+  var sent_at = List<MonotonicTime>(), waits = List<Duration>()
+  while not tasks.is_canceled() {
+    singer.socket.add("set 5 level {-(sent_at.size % 899)}\n")
+    sent_at.push(Clock.monotonic())
+    next_move_at = Clock.monotonic() + interval
+    while singer.next_reply(next_move_at) is some(reply) {
+      expect reply == "ok"
+      waits.push(Clock.monotonic() - sent_at[waits.size])
+    }
+  }
+
+  waits
+}
+
+// Runs the scenario once the fader has been moving for a second, and returns the moves' waits.
+fn with_moving_fader(
+  flush: Duration,
+  interval: Duration,
+  scenario: concurrent fn(),
+) -> List<Duration> {
+  var singer = Caller { socket: dial("singer") }
+  singer.socket.add("have\n")
+  expect singer.next_reply(Clock.monotonic() + 1s) is none
+  set_disk_fault(:slow(flush))
+  tasks.cancel_when(
+    () => keep_fading(edit singer, interval),
+    () => {
+      wait(1s)
+      scenario()
+    },
+  )
+}
+
+// One flush takes `stall`, and two seconds after that at most, saving has to have resumed.
+fn expect_recovery_from(stall: Duration, flush: Duration, interval: Duration) {
+  since = checkpoint()
+  set_disk_fault(:slow(stall))
+  lead_in = max(flush, interval) + at_once
+  wait(lead_in)
+  set_disk_fault(:slow(flush))
+  wait(stall + 2s - lead_in)
+  expect times_logged(since, behind_message) == 1 and times_logged(since, caught_up_message) == 1
+}
+
+fn expect_ok_to_mean_saved() {
+  expect send("ann", "store chorus\n") == "ok\n"
+  reply = write_bytes_until("ann", "set 2 1 level -123\n", 1s, reply => reply.contains("\n"))
+  expect reply.bytes() == "ok\n"
+  power_loss()
+}
+
+fn expect_chorus_after_restart() {
+  set_disk_fault(:ok)
+  start([])
+  sign_in_engineer("after")
+  expect send("after", "scenes\nshow 2 1\n") == "scenes chorus\n{block_at(1, -123)}"
+}
+
+test "saving resumes within two seconds of a stall, though a fader keeps moving" {
+  with_server(() => {
+    _ = with_moving_fader(50ms, 20ms, () => {
+      expect_recovery_from(1s, 50ms, 20ms)
+      expect_ok_to_mean_saved()
+    })
+
+    expect_chorus_after_restart()
+  })
+}
+
+test "while every save overruns, a moving fader only waits for the first, and store is refused" {
+  with_server(() => {
+    since = checkpoint()
+    waits = with_moving_fader(50ms, 20ms, () => {
+      set_disk_fault(:slow(1s))
+      for _ in 0..10 {
+        wait(1s)
+        expect send_within(at_once, "ann", "store chorus\n") == "refused cannot_save\n"
+      }
+    })
+
+    // The stall began after 50 moves, and the overrun came within 30 more.
+    expect waits.size > 550 and waits[80..].all(taken => taken <= at_once)
+    expect times_logged(since, behind_message) == 1 and times_logged(since, caught_up_message) == 0
   })
 }
 
