@@ -1225,14 +1225,14 @@ fn expect_recovery_from(stall: Duration, flush: Duration, interval: Duration) {
   expect times_logged(since, behind_message) == 1 and times_logged(since, caught_up_message) == 1
 }
 
-fn expect_ok_to_mean_saved() {
+fn store_chorus_and_edit() {
   expect send("ann", "store chorus\n") == "ok\n"
   reply = write_bytes_until("ann", "set 2 1 level -123\n", 1s, reply => reply.contains("\n"))
   expect reply.bytes() == "ok\n"
-  power_loss()
 }
 
-fn expect_chorus_after_restart() {
+fn expect_chorus_after_power_loss() {
+  power_loss()
   set_disk_fault(:ok)
   start([])
   sign_in_engineer("after")
@@ -1243,10 +1243,35 @@ test "saving resumes within two seconds of a stall, though a fader keeps moving"
   with_server(() => {
     _ = with_moving_fader(50ms, 20ms, () => {
       expect_recovery_from(1s, 50ms, 20ms)
-      expect_ok_to_mean_saved()
+      store_chorus_and_edit()
     })
 
-    expect_chorus_after_restart()
+    expect_chorus_after_power_loss()
+  })
+}
+
+type FlushMs = Int where 1 <= it <= 450
+type IntervalMs = Int where 10 <= it <= 200
+type StallMs = Int where 600 <= it <= 3000
+type Stalls = List<StallMs> where 1 <= it.size <= 3
+
+test "whatever the pace of the disk and the fader, saving resumes within two seconds of each stall" (
+  flush_ms: FlushMs,
+  interval_ms: IntervalMs,
+  stalls: Stalls,
+) {
+  set_time_limit(120s)
+  (flush, interval) = (Duration.from_ms(flush_ms), Duration.from_ms(interval_ms))
+  with_server(() => {
+    _ = with_moving_fader(flush, interval, () => {
+      for stall in stalls {
+        expect_recovery_from(Duration.from_ms(stall), flush, interval)
+      }
+
+      store_chorus_and_edit()
+    })
+
+    expect_chorus_after_power_loss()
   })
 }
 
