@@ -77,8 +77,8 @@
   `ack` may still be refused.
 - There's room for 1,000 scenes. A name is one printable word of up to 64 bytes, and `store`
   replaces a scene whose name has exactly the same bytes.
-- Saves have only caught up when one ends with the console unchanged since it began. So after a
-  stall, they stay behind while edits keep coming faster than the disk saves them.
+- If a save ends in time after an overrun, and the next overruns again, people wait half a second
+  for that one too. The log says nothing new, since saving hadn't resumed.
 - A shutdown also exits with 1 if the mixes are saved, but an `unconfirmed` store or delete is still
   stuck on its way to the disk.
 - The lines that the server has read are carried out even if their client has hung up, and it keeps

@@ -214,8 +214,9 @@ marks, recalls, syncs and updates then go on from memory with their usual answer
 failure would lose those changes. A failed save is tried again each second. Once the disk has caught
 up with the console, the log says `the mixes are being saved again`.
 
-From an overrun until then, nobody waits for the disk, and `store` and `delete` get
-`refused cannot_save` at once.
+After an overrun, nobody waits for the disk, and `store` and `delete` get `refused cannot_save` at
+once. That lasts until the disk has caught up, or has made one save in under half a second. The next
+save is then waited for as usual, so saving resumes even while a fader keeps moving.
 
 Saves are made one at a time, so a change that arrives during one waits for that and then for its
 own. A save is usually one flush, but after every few megabytes the store rewrites its journal, and

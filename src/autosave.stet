@@ -11,10 +11,12 @@ const max_wait = 500ms
 const retry_interval = 1s
 
 // Only one save is under way at a time, so a late one can't undo a later one.
-type LastSave = saved(Desk) | under_way(Desk) | failed(retry_at: MonotonicTime)
+type LastSave = saved(Desk) | under_way(Desk, since: MonotonicTime) | failed(retry_at: MonotonicTime)
 
-// Saves are `behind` from when one overruns until they've caught up, and nobody waits for those.
-type Health = working | failing | behind
+// Saves are `behind` from when one overruns, and nobody waits for those. While edits keep coming
+// they would never catch up that way, so once one ends in time they're `recovering`, and are waited
+// for again.
+type Health = working | failing | behind | recovering
 
 pub type Autosave {
   pub readonly show: Frozen<Show>,  // what's on disk, as of the latest save that has ended
@@ -30,7 +32,7 @@ pub fn Autosave.new(take show: Frozen<Show>) -> Autosave {
 pub fn Autosave.wait_for_work(self) {
   match @last_save {
     :saved(_) => _ = tasks.sleep(forever)
-    :under_way(_) => _ = queue.wait_for_item(reports)
+    :under_way(_, _) => _ = queue.wait_for_item(reports)
     :failed(retry_at) => _ = tasks.sleep(retry_at - Clock.monotonic())
   }
 }
@@ -39,7 +41,7 @@ pub fn Autosave.wait_for_work(self) {
 pub fn Autosave.catch_up(edit self, desk: Desk) {
   if @health is not :behind { return }
   if queue.try_pop(reports) is :ok(report) { @finish(report, desk) }
-  if @is_due(desk) { @begin(desk, none) }
+  if @health is :behind and @is_due(desk) { @begin(desk, none) }
 }
 
 // Returns whether it waited for a save.
@@ -60,7 +62,7 @@ pub fn Autosave.change_scene(edit self, change: SceneChange, desk: Desk) -> Scen
 // deadline.
 pub fn Autosave.save_all(edit self, desk: Desk) -> Bool {
   while not @has_saved(desk) {
-    if @last_save is not :under_way(_) { @begin(desk, none) }
+    if @last_save is not :under_way(_, _) { @begin(desk, none) }
     :ok(report) = queue.pop(reports) else return false
     @finish(report, desk)
     if @last_save is :failed(_) and tasks.sleep(retry_interval) is not :woke { return false }
@@ -74,7 +76,7 @@ fn Autosave.has_saved(self, desk: Desk) -> Bool { @last_save is :saved(saved) an
 fn Autosave.is_due(self, desk: Desk) -> Bool {
   match @last_save {
     :saved(saved) => saved != desk
-    :under_way(_) => false
+    :under_way(_, _) => false
     :failed(retry_at) => retry_at <= Clock.monotonic()
   }
 }
@@ -83,7 +85,10 @@ fn Autosave.is_due(self, desk: Desk) -> Bool {
 fn Autosave.save(edit self, desk: Desk, scene_change: SceneChange?) -> Report? {
   @begin(desk, scene_change)
   :ok(report) = tasks.limit_waits(max_wait, () => queue.pop(reports)) else {
-    Log.line("the mixes aren't being saved: the disk has taken over {max_wait}")
+    if @health is not :recovering {
+      Log.line("the mixes aren't being saved: the disk has taken over {max_wait}")
+    }
+
     @health = :behind
     return none
   }
@@ -95,11 +100,11 @@ fn Autosave.save(edit self, desk: Desk, scene_change: SceneChange?) -> Report? {
 fn Autosave.begin(edit self, desk: Desk, scene_change: SceneChange?) {
   job = Job { desk, has_new_mixes: not @has_saved(desk), scene_change }
   if not queue.try_put(jobs, job) { panic("the saver has finished its last job") }
-  @last_save = :under_way(desk)
+  @last_save = :under_way(desk, Clock.monotonic())
 }
 
 fn Autosave.finish(edit self, report: Report, desk: Desk) {
-  :under_way(saved) = @last_save else panic("each report is for the save that's under way")
+  :under_way(saved, since) = @last_save else panic("each report is for the save that's under way")
   @show = report.show
   if report.mixes_failure is some(failure) {
     @last_save = :failed(Clock.monotonic() + retry_interval)
@@ -112,6 +117,8 @@ fn Autosave.finish(edit self, report: Report, desk: Desk) {
     if @health is not :working and @has_saved(desk) {
       Log.line("the mixes are being saved again")
       @health = :working
+    } else if @health is :behind and Clock.monotonic() - since < max_wait {
+      @health = :recovering
     }
   }
 }
