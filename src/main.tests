@@ -1292,6 +1292,34 @@ test "while every save overruns, a moving fader only waits for the first, and st
   })
 }
 
+// Expects `ok` in under half a second.
+fn Caller.run_promptly(edit self, request: Str) {
+  @socket.add("{request}\n")
+  expect @next_reply(Clock.monotonic() + 499ms) == "ok"
+}
+
+test "with 80 ms flushes, no save overruns in the first minutes after a start or a restart" {
+  set_time_limit(120s)
+  run_as_written()
+  with_server(() => {
+    since = checkpoint()
+    for _ in 0..2 {
+      var engineer = Caller { socket: dial("engineer") }, count = 0
+      set_disk_fault(:slow(80ms))
+      ends_at = Clock.monotonic() + 130s
+      while Clock.monotonic() < ends_at {
+        engineer.run_promptly("set 1 1 level -{count % 899 + 1}")
+        count += 1
+      }
+
+      set_disk_fault(:ok)
+      start([])
+    }
+
+    expect not since.was_logged(behind_message)
+  })
+}
+
 table DiskState | sync_time: Duration {
   quick         | 0s
   slow          | 400ms
