@@ -1320,6 +1320,33 @@ test "with 80 ms flushes, no save overruns in the first minutes after a start or
   })
 }
 
+// Whatever the store did on a schedule of its own, a save could find itself waiting behind.
+test "a server that has nothing to save doesn't rewrite its data, however long it runs" {
+  with_server(() => {
+    run_as_ann(["store the-encore", "set 1 1 level -30", "set 1 1 level -40"])
+    writes = scenarios.count_writes_containing("the-encore")
+    expect writes > 0
+    wait(48h)
+    expect scenarios.count_writes_containing("the-encore") == writes
+  })
+}
+
+test "a save that meets a rewrite of the journal takes five flushes at most" {
+  set_time_limit(120s)
+  run_as_written()
+  with_server(() => {
+    var engineer = Caller { socket: dial("engineer") }, longest = 0s
+    set_disk_fault(:slow(90ms))
+    for _ in 0..300 {
+      started = Clock.monotonic()
+      engineer.run_promptly("store verse")
+      longest = max(longest, Clock.monotonic() - started)
+    }
+
+    expect longest > 4 * 90ms  // So there was a rewrite.
+  })
+}
+
 table DiskState | sync_time: Duration {
   quick         | 0s
   slow          | 400ms

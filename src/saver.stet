@@ -4,6 +4,7 @@
 import error
 import queue
 import server/rules
+import server/saved_state
 import ./desk { Desk }
 import ./refusal { Refusal }
 import ./show { database, SceneChange, Show }
@@ -30,6 +31,9 @@ pub fn reports(take request: queue.Request<Report>) -> queue.Response<Report> {
 
 // Carries out jobs until their queue is closed, and then closes the store.
 pub fn run() {
+  // The store does nothing between jobs, or a save could have to wait for that too.
+  claim never uses saved_state.Store except [carry_out, saved_state.Database.close]
+
   database.upkeep().run(() => {
     while queue.pop(jobs) is :ok(job) { _ = queue.put(reports, carry_out(job)) }
   }) catch e {
