@@ -79,6 +79,7 @@
   replaces a scene whose name has exactly the same bytes.
 - If a save ends in time after an overrun, and the next overruns again, people wait half a second
   for that one too. The log says nothing new, since saving hadn't resumed.
+- A scene that's deleted or replaced stays in the data files until the journal is next rewritten.
 - A shutdown also exits with 1 if the mixes are saved, but an `unconfirmed` store or delete is still
   stuck on its way to the disk.
 - The lines that the server has read are carried out even if their client has hung up, and it keeps

@@ -220,7 +220,8 @@ save is then waited for as usual, so saving resumes even while a fader keeps mov
 
 Saves are made one at a time, so a change that arrives during one waits for that and then for its
 own. A save is usually one flush, but after every few megabytes the store rewrites its journal, and
-a save then takes up to five.
+a save then takes up to five. So every `ok` is safe on a disk whose flushes take 90 ms or less. The
+store does nothing between saves.
 
 SIGTERM or Ctrl-C stops the server, which exits with 0 once everything is saved. If it can't save,
 it logs `unsaved changes may be lost` and exits with 1 within five seconds. But the system may keep

@@ -11,7 +11,10 @@ const max_wait = 500ms
 const retry_interval = 1s
 
 // Only one save is under way at a time, so a late one can't undo a later one.
-type LastSave = saved(Desk) | under_way(Desk, since: MonotonicTime) | failed(retry_at: MonotonicTime)
+type LastSave =
+  | saved(Desk)
+  | under_way(Desk, since: MonotonicTime)
+  | failed(retry_at: MonotonicTime)
 
 // Saves are `behind` from when one overruns, and nobody waits for those. While edits keep coming
 // they would never catch up that way, so once one ends in time they're `recovering`, and are waited

@@ -31,14 +31,13 @@ pub fn reports(take request: queue.Request<Report>) -> queue.Response<Report> {
 
 // Carries out jobs until their queue is closed, and then closes the store.
 pub fn run() {
-  // The store does nothing between jobs, or a save could have to wait for that too.
+  // The store does nothing between jobs, or a save could have to wait for that too. So it runs
+  // without `database.upkeep`, which erases old rows on a schedule and takes ten flushes over it.
+  // The saves themselves still keep the journal from growing.
   claim never uses saved_state.Store except [carry_out, saved_state.Database.close]
 
-  database.upkeep().run(() => {
-    while queue.pop(jobs) is :ok(job) { _ = queue.put(reports, carry_out(job)) }
-  }) catch e {
-    Log.line("couldn't close the store: {e}")
-  }
+  while queue.pop(jobs) is :ok(job) { _ = queue.put(reports, carry_out(job)) }
+  database.close() catch e { Log.line("couldn't close the store: {e}") }
 
   queue.close(reports)
 }

@@ -208,15 +208,11 @@ fn respond(
 }
 
 fn save(strain: Strain) {
-  show.database.upkeep().run(() => {
-    var is_quick = true
-    while queue.pop(saver.jobs) is :ok(job) {
-      if not is_quick and tasks.sleep(strain.save_time) is not :woke { return }
-      _ = queue.put(saver.reports, saver.carry_out(job))
-      if job.scene_change is some(:store(name)) and name == last_first_scene { is_quick = false }
-    }
-  }) catch e {
-    panic("couldn't close the store: {e}")
+  var is_quick = true
+  while queue.pop(saver.jobs) is :ok(job) {
+    if not is_quick and tasks.sleep(strain.save_time) is not :woke { return }
+    _ = queue.put(saver.reports, saver.carry_out(job))
+    if job.scene_change is some(:store(name)) and name == last_first_scene { is_quick = false }
   }
 }
 
