@@ -3,73 +3,22 @@
 // that watches the whole console on 700 connections, and one that keeps shifting a watched mix.
 //
 // It runs in an empty folder, with the program's path in PROGRAM and a free port in PORT.
-import exec
 import net
 import settings
-import streams { LineReader }
 import tasks
+import ./client { Client, mix_count, sign_in, start_server, stop_server }
 
-const mix_count = 32
 const block_count = 65
 const tablets_per_mix = 8
 
-type Client { socket: net.Conn, lines: LineReader = LineReader.new(1 << 20) }
-
-fn Client.send(self, line: Str) { @socket.add("{line}\n") }
-
-fn Client.read(edit self) -> Text {
-  if not @socket.next_line(edit @lines) { panic("the server closed the connection") }
-  @lines.line().utf8_lossy()
-}
-
-fn Client.expect_line(edit self, expected: Str) {
-  line = @read()
-  if line != expected { panic("expected {expected}, but got {line}") }
-}
-
-// Sends the commands together, and expects each to succeed.
-fn Client.run(edit self, commands: [Text]) {
-  @send(commands.join("\n"))
-  for _ in commands { @expect_line("ok") }
-}
-
 // Reads and acknowledges a sync that has every block, with this pan.
-fn Client.take_whole_mix(edit self, pan: Int, sync_number: Int) {
+fn take_whole_mix(edit tablet: Client, pan: Int, sync_number: Int) {
   for number in 0..block_count {
-    @expect_line("block {number} level=-900 pan={pan} mute=0 low=0 mid=0 high=0")
+    tablet.expect_line("block {number} level=-900 pan={pan} mute=0 low=0 mid=0 high=0")
   }
 
-  @expect_line("sync {sync_number}")
-  @send("ack {sync_number}")
-}
-
-fn token_of(role: Str) -> Text { "a-long-token-for-{role}" }
-
-fn sign_in(port: net.Port, role: Str) -> Client {
-  var client = Client { socket: net.connect("127.0.0.1", port) }
-  client.send("hello {token_of(role)}")
-  _ = client.read()
-  client
-}
-
-fn start_server(port: net.Port) -> exec.Child {
-  program = Env.get("PROGRAM") else panic("PROGRAM isn't set")
-  roles = ["engineer"] + List.filled_by(mix_count, index => "mix{index + 1}")
-  tokens = roles.map(role => "{role}:{token_of(role)}").join(",")
-  command = exec.any_program(program, ["--listen", "127.0.0.1:{port}"])
-  options = exec.Start {
-    output: :pipe,
-    error: :inherit,
-    env: [exec.Variable { name: "TOKENS", value: tokens }],
-  }
-
-  :started(server) = exec.start(command, options) else panic("the server didn't start")
-  if Exec.stream(server, :output)?.next() is none { panic("the server didn't start") }
-  server
-}
-
-fn stop_server(take server: exec.Child) {
-  if exec.stop(server, :term, 10s) is not :exited(0) { panic("the server didn't stop cleanly") }
+  tablet.expect_line("sync {sync_number}")
+  tablet.send("ack {sync_number}")
 }
 
 // Stores "flat", and then fills the memory with scenes that differ from it in every block.
@@ -91,13 +40,13 @@ fn recall_to_a_full_house(port: net.Port, edit engineer: Client) {
   for index in 0..mix_count * tablets_per_mix {
     var tablet = sign_in(port, "mix{index % mix_count + 1}")
     tablet.send("have")
-    tablet.take_whole_mix(5, 1)
+    take_whole_mix(edit tablet, 5, 1)
     tablets.push(tablet)
   }
 
   started = Clock.monotonic()
   engineer.run(["recall flat"])
-  for edit tablet in tablets { tablet.take_whole_mix(0, 2) }
+  for edit tablet in tablets { take_whole_mix(edit tablet, 0, 2) }
   Console.print("{tablets.size} tablets had a recall in {Clock.monotonic() - started}")
 
   // The longest silent stranger was reset to make room, which a read reports as :malformed.
@@ -131,12 +80,12 @@ fn flood(tablet: Client, ends_at: MonotonicTime) {
 }
 
 // Returns how long each ping waited, with the longest last.
-fn time_pings(edit client: Client, ends_at: MonotonicTime) -> List<Duration> {
+fn time_pings(edit pinger: Client, ends_at: MonotonicTime) -> List<Duration> {
   var waits = List<Duration>()
   while tasks.sleep(20ms) is :woke and Clock.monotonic() < ends_at {
     started = Clock.monotonic()
-    client.send("ping")
-    client.expect_line("pong")
+    pinger.send("ping")
+    pinger.expect_line("pong")
     waits.push(Clock.monotonic() - started)
   }
 
@@ -144,8 +93,8 @@ fn time_pings(edit client: Client, ends_at: MonotonicTime) -> List<Duration> {
 }
 
 fn expect_prompt_pings(port: net.Port, role: Str, load: Str, ends_at: MonotonicTime) {
-  var client = sign_in(port, role)
-  waits = time_pings(edit client, ends_at)
+  var pinger = sign_in(port, role)
+  waits = time_pings(edit pinger, ends_at)
   usual = waits.get(waits.size * 3 / 4) else panic("{role} couldn't sign in during {load}")
   Console.print("during {load}, three quarters of {role}'s pings took at most {usual}")
   if usual > 100ms { panic("{load} held up {role}") }
