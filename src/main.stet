@@ -13,6 +13,7 @@ import serving
 import system
 import tasks
 import server/config { Tokens }
+import server/rate
 import server/saved_state
 import ./access
 import ./saver { Jobs, Reports }
@@ -32,8 +33,15 @@ fn main() {
   with saved_state.Store = database.open(),
       Jobs = queue.Queue<saver.Job>.new(1),
       Reports = queue.Queue<saver.Report>.new(1) {
-    cores.each(2, core => if core == 0 { serve(address, tokens) } else { saver.run() })
+    cores.each(2, core => serve_or_save(core, address, tokens))
   }
+}
+
+// Log isn't listed, since a write to standard error may wait for the disk.
+fn serve_or_save(core: Int, address: net.Address, tokens: Tokens)
+    uses network, tasks, Clock, Console, Jobs, Random, Reports, Signal, rate.Rates,
+      saved_state.Store, tasks.Exit.quit {
+  if core == 0 { serve(address, tokens) } else { saver.run() }
 }
 
 fn serve(address: net.Address, tokens: Tokens) {
