@@ -16,8 +16,9 @@
 5. A tablet's edit to a block that it hasn't yet received since a recall is refused, and changes
    nothing.
 6. A performer can't change anybody else's mix.
-7. Whatever the disk does, nobody's mixing waits more than half a second for a save. That's for each
-   save, so a change that arrives during one may wait for the rest of it, and then for its own.
+7. Whatever the disk does, log included, nobody's mixing waits more than half a second for a save.
+   That's for each save, so a change that arrives during one may wait for the rest of it, and then
+   for its own.
 8. On a disk that saves within that time, a change that got `ok` survives a power failure.
 9. A late save never undoes a later one, and the disk never holds half a recall.
 10. Once a watcher has answered its updates and is owed nothing, the lines that it was sent and its

@@ -223,10 +223,16 @@ own. A save is usually one flush, but after every few megabytes the store rewrit
 a save then takes up to five. So every `ok` is safe on a disk whose flushes take 90 ms or less. The
 store does nothing between saves.
 
+The log goes to standard error, which may be a file on the same disk. The server's lines wait in
+memory for a thread that writes them in order, so they may come late, and `kill -9` loses those that
+are still waiting. The store is the exception. It writes its own lines, about disk failures and large
+rewrites, during a save. So on a stalled log they can overtake others, and make that save overrun.
+
 SIGTERM or Ctrl-C stops the server, which exits with 0 once everything is saved. If it can't save,
 it logs `unsaved changes may be lost` and exits with 1 within five seconds. But the system may keep
 a process alive until a stuck write or flush returns, even after `kill -9`, and the server can't
-limit that. The log line still comes on time, unless the log is on that disk too.
+limit that. The log line still comes on time, unless the log is on that disk too, and then the
+server waits until its lines are written.
 
 ## What's proved
 
@@ -310,8 +316,9 @@ equal, though their recall-safe values may differ. Only watching protects those 
 - Given when each client was last heard, the one that's picked to leave a full server is the longest
   silent of the largest crowd. Keeping those times and resetting that client are only tested.
 - The loop that serves clients never uses the store or opens a file. That it's on another core from
-  the code that does, and only waits half a second for it, is only tested. It does write the log, so
-  if that's a file on a disk whose writes are stuck, everyone waits.
+  the code that does, and only waits half a second for it, is only tested. The compiler also checks
+  that the loop's log lines go to a queue, and that the saver only uses the store to save and to
+  close it.
 - The server's own code only panics if a 64-bit counter runs out, or at nine calls of `panic`. Each
   of those states an assumption, which is checked at run time.
 

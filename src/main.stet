@@ -16,6 +16,7 @@ import server/config { Tokens }
 import server/rate
 import server/saved_state
 import ./access
+import ./late_log { Entries }
 import ./saver { Jobs, Reports }
 import ./server
 import ./show { database }
@@ -30,18 +31,28 @@ fn main() {
   system.private_file_modes()
   Options { listen: address } = cli.read<Options>("mixsync")
   tokens = access.read_tokens()
+
+  // The store logs while it holds its lock, when it can't reach a queue. So it writes its own
+  // lines, which only holds up the saver.
   with saved_state.Store = database.open(),
+      Entries = queue.Queue<late_log.Entry>.new(system.no_limit),
       Jobs = queue.Queue<saver.Job>.new(1),
       Reports = queue.Queue<saver.Report>.new(1) {
-    cores.each(2, core => serve_or_save(core, address, tokens))
+    cores.each(3, core => if core == 2 {
+      late_log.run()
+    } else {
+      serve_or_save(core, address, tokens)
+    })
   }
 }
 
 // Log isn't listed, since a write to standard error may wait for the disk.
 fn serve_or_save(core: Int, address: net.Address, tokens: Tokens)
-    uses network, tasks, Clock, Console, Jobs, Random, Reports, Signal, rate.Rates,
-      saved_state.Store, tasks.Exit.quit {
-  if core == 0 { serve(address, tokens) } else { saver.run() }
+    uses network, tasks, Clock, Console, Entries, Jobs, Log.implement, Random, Reports, Signal,
+      rate.Rates, saved_state.Store {
+  with Log = late_log.Queued {} {
+    if core == 0 { serve(address, tokens) } else { saver.run() }
+  }
 }
 
 fn serve(address: net.Address, tokens: Tokens) {
@@ -56,6 +67,6 @@ fn serve(address: net.Address, tokens: Tokens) {
 
   if not is_saved { Log.line("unsaved changes may be lost") }
 
-  // Returning would wait for the saver's core, which a stalled disk may still be holding.
-  tasks.quit(if is_saved { 0 } else { 1 })
+  // Just returning would wait for the saver's core, which a stalled disk may still be holding.
+  late_log.quit_after_lines(if is_saved { 0 } else { 1 })
 }
