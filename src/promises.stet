@@ -138,6 +138,10 @@ pub fn a_sync_brings_a_tablet_into_step(
     prove every number: BlockNumber { hub.sessions[tablet].holds(mix, number) }
   } else {
     // It's only left without a sync if it lacks nothing.
+    prove syncs.count(it => it.0 == tablet) == 0
+    prove not was.is_due(mix)
+    prove was.ends_round_as(waiting, mix)
+    prove waiting.phase is :idle
     prove every number: BlockNumber { waiting.holds(mix, number) }
     prove has_the_digests_of(was.key, held, mix)
   }
@@ -275,8 +279,8 @@ proof fn a_recall_is_only_received_whole(
 }
 
 // A recall doesn't lock a performer out: the next sync that it acknowledges frees every block, even
-// one that has been changed again since. Only a field that someone else has just changed, or a
-// watched one that it has yet to see, stays locked.
+// one that has been changed again since. Only a field that someone else has just changed, or one
+// that's waiting on an update, stays locked.
 pub fn acknowledging_a_recall_unlocks_every_block(
   edit hub: Hub,
   scene: Desk,
@@ -297,6 +301,8 @@ pub fn acknowledging_a_recall_unlocks_every_block(
   syncs = hub.start_syncs()
   spec waiting = hub.sessions[tablet]
   prove was.ends_round_as(waiting, mix)
+  prove was.carries_changes_to(waiting, mix)
+  prove every id: FieldId { not waiting.unsent_changes.has(id) }
 
   if syncs.first_where(it => it.0 == tablet) is some((_, sync)) {
     prove waiting.is_waiting_on(sync, hub.desk.mixes[waiting.mix])  // So the number is right.
@@ -304,18 +310,29 @@ pub fn acknowledging_a_recall_unlocks_every_block(
     hub.acknowledge(tablet, sync.number) catch _ { return false }
   } else {
     prove syncs.count(it => it.0 == tablet) == 0
+    prove not was.is_due(mix)
+    prove waiting.phase is :idle
   }
 
   // Whether or not it needed a sync, the tablet has now caught up with the recall.
   prove hub.sessions.has(tablet) and hub.sessions[tablet].last_recall is :received
   own_mix = hub.sessions[tablet].mix
   id = FieldId { mix: own_mix, number, field: change.field }
+  prove hub.sessions[tablet].phase is :idle
+  prove not hub.sessions[tablet].unsent_changes.has(id)
+  proof an_idle_tablet_has_nothing_on_its_way(hub.sessions[tablet], id)
   caught_up_with = hub.desk.parameter(id)
   hub.set(author, own_mix, number, later_change)
   is_changed_again = author != tablet and hub.desk.parameter(id) != caught_up_with
-  is_unseen = hub.is_unseen_by(tablet, id)
+  is_unseen = hub.sessions[tablet].starred.has(id) or hub.is_unseen_by(tablet, id)
   hub.edit_from_tablet(tablet, number, change) catch _ { return is_changed_again or is_unseen }
   true
+}
+
+proof fn an_idle_tablet_has_nothing_on_its_way(session: Session, id: FieldId) {
+  require session.phase is :idle
+
+  claim not session.sent_changes.has(id)
 }
 
 // ## A tablet never overwrites someone else's change before catching up with it
@@ -355,17 +372,30 @@ pub fn a_changed_field_is_locked_until_received(
 
   changed = hub.desk
   if changed.parameter(id) == was or changed.parameter(id).is_safe { return true }
+  prove hub.sessions.has(tablet) and hub.sessions[tablet].mix == id.mix
+  prove hub.sessions[tablet].unsent_changes.has(id)
   if earlier_sync is some(sync_number) {
     hub.acknowledge(tablet, sync_number) catch _ {}
   }
 
+  spec session = hub.sessions[tablet]
+  spec mix = changed.mixes[session.mix]
+  prove session.mix == id.mix and session.unsent_changes.has(id)
   if round_ends {
     _ = hub.start_syncs()
+    proof a_change_is_only_received_whole(session, hub.sessions[tablet], mix, id)
     if hub.sessions[tablet].phase is :idle { return true }  // It needs no sync.
   }
 
   hub.edit_from_tablet(tablet, id.number, change) catch _ { return hub.desk == changed }
   false
+}
+
+proof fn a_change_is_only_received_whole(was: Session, now: Session, mix: Mix, id: FieldId) {
+  require was.unsent_changes.has(id), was.ends_round_as(now, mix), was.carries_changes_to(now, mix)
+
+  claim now.is_same_tablet_as(was)
+  claim now.phase is :idle or now.is_behind_on(id)
 }
 
 // ## Asking for "more me" never spoils a mix
