@@ -1,7 +1,7 @@
 // The desk together with the tablets that follow it and the clients that watch it. Nothing here
 // waits or uses the network.
 
-part promises, watch_promises
+part promises, watch_promises, last_word_promises
 
 import ./block { Block, Edit, Field, is_recalled, match_apart_from_safe, Parameter }
 import ./desk { block_count, BlockNumber, Desk, differ_only_in, FieldId, is_edited, Mix, MixIndex }
