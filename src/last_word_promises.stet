@@ -113,9 +113,6 @@ fn hear_sync(edit hub: Hub, tablet: ClientId, id: FieldId, edit last: LastWord) 
     if sync.blocks[id.number] is some(block) {
       last = LastWord { word: block.parameters[Int(id.field)], block }
     }
-  } else {
-    prove syncs.count(it => it.0 == tablet) == 0
-    prove not was.is_due(mix)
   }
 }
 

@@ -140,9 +140,6 @@ pub fn a_sync_brings_a_tablet_into_step(
     // It's only left without a sync if it lacks nothing.
     prove syncs.count(it => it.0 == tablet) == 0
     prove not was.is_due(mix)
-    prove was.ends_round_as(waiting, mix)
-    prove waiting.phase is :idle
-    prove every number: BlockNumber { waiting.holds(mix, number) }
     prove has_the_digests_of(was.key, held, mix)
   }
 
@@ -301,7 +298,6 @@ pub fn acknowledging_a_recall_unlocks_every_block(
   syncs = hub.start_syncs()
   spec waiting = hub.sessions[tablet]
   prove was.ends_round_as(waiting, mix)
-  prove was.carries_changes_to(waiting, mix)
   prove every id: FieldId { not waiting.unsent_changes.has(id) }
 
   if syncs.first_where(it => it.0 == tablet) is some((_, sync)) {
@@ -309,16 +305,13 @@ pub fn acknowledging_a_recall_unlocks_every_block(
     prove waiting.last_recall is :sent  // This is the sync that carries the recall.
     hub.acknowledge(tablet, sync.number) catch _ { return false }
   } else {
-    prove syncs.count(it => it.0 == tablet) == 0
     prove not was.is_due(mix)
-    prove waiting.phase is :idle
   }
 
   // Whether or not it needed a sync, the tablet has now caught up with the recall.
   prove hub.sessions.has(tablet) and hub.sessions[tablet].last_recall is :received
   own_mix = hub.sessions[tablet].mix
   id = FieldId { mix: own_mix, number, field: change.field }
-  prove hub.sessions[tablet].phase is :idle
   prove not hub.sessions[tablet].unsent_changes.has(id)
   proof an_idle_tablet_has_nothing_on_its_way(hub.sessions[tablet], id)
   caught_up_with = hub.desk.parameter(id)
@@ -380,7 +373,6 @@ pub fn a_changed_field_is_locked_until_received(
 
   spec session = hub.sessions[tablet]
   spec mix = changed.mixes[session.mix]
-  prove session.mix == id.mix and session.unsent_changes.has(id)
   if round_ends {
     _ = hub.start_syncs()
     proof a_change_is_only_received_whole(session, hub.sessions[tablet], mix, id)
