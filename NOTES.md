@@ -1,11 +1,7 @@
 # Notes
 
 ## Open questions about the spec
-- **Should `others` be exempt from rules 5 and 11?** Its ticket gives no `refused stale`, and it
-  adds to the console's levels and not the tablet's. But it doesn't lift those rules either, so
-  they're kept: `others` gets `refused stale` if a level that it would move is one that the tablet
-  couldn't `set`. The alternative is to accept it, and let a performer move levels that a recall or
-  the engineer has just changed, before their tablet shows that.
+None.
 
 ## Rules that must always hold
 1. A recall never moves a field that's marked recall-safe, and sets every other one from the scene.

@@ -16,7 +16,10 @@ and a performer who wants "more me" can bring every other input down in one requ
 each from 16 random bytes, written as one word, such as in hex. A token with a space in it, or of
 over 2,041 bytes, could never sign in, so the server refuses it and exits with 2. Connections aren't
 encrypted, so keep the server on the production's own network. The mixes and scenes are saved in the
-folder that `DATA` names, which is `data` by default.
+folder that `DATA` names, which is `data` by default. Once there's data in it, set `DATA_THERE=1`,
+so that a wrong `DATA` stops the server and doesn't start the show with every mix off. Stop the
+server before you move that folder, since it takes a moment to notice, and saves to the old one
+until then.
 
 The server needs about 800 open files: one for each of its 768 connections, and some for itself and
 the store. It raises its own soft limit, so the hard one (`ulimit -Hn`) is what counts, and 1,024 is
@@ -78,7 +81,9 @@ are served between one `store` or `delete` and the next.
 | `scenes` | `scenes NAME …` |
 
 If the disk fails partway or takes over half a second, `store` and `delete` get `unconfirmed`, and
-may or may not have happened.
+may or may not have happened. A `recall` of that name then gives whichever scene is known to be
+saved, which changes if a late save ends. Scene names are compared byte for byte, so two that look
+the same may be different scenes.
 
 ### Tablets
 
@@ -127,8 +132,16 @@ a sync that was made after it, or by needing none.
   catches up, even if it's changed back. The rest of the block stays free, and a tablet's own edits
   lock nothing for it. This doesn't apply to a field that's recall-safe at the time of the `set`.
 - After a recall, or on a new connection, each block that the tablet has yet to receive is locked
-  whole until it catches up.
+  whole until it catches up. That includes a block whose own edit is still on its way back, so a
+  recall may briefly lock a mix that it didn't change.
 - A watching tablet also has to see other people's changes to recall-safe fields (see below).
+
+`others` keeps all these rules, for each level that it would move. A mix's connections are all
+equal, old or new, so one that a tablet has given up on can edit for as long as it's open.
+
+**Every tablet should watch.** Only watching protects recall-safe values. A tablet that doesn't can
+overwrite someone else's change to one, and can miss a recall that was made while the field was
+briefly unmarked.
 
 ### More me
 
@@ -211,8 +224,9 @@ between any two replies, but never inside a sync, and when both are due the sync
 A change is saved before anyone hears of it, but replies, syncs and updates wait for a save for half
 a second at most. If the save fails or overruns, the log says `the mixes aren't being saved`. Edits,
 marks, recalls, syncs and updates then go on from memory with their usual answers, and a power
-failure would lose those changes. A failed save is tried again each second. Once the disk has caught
-up with the console, the log says `the mixes are being saved again`.
+failure would lose those changes. Only the log says that edits aren't being saved, and no client is
+told. A failed save is tried again each second. Once the disk has caught up with the console, the
+log says `the mixes are being saved again`.
 
 After an overrun, nobody waits for the disk, and `store` and `delete` get `refused cannot_save` at
 once. That lasts until the disk has caught up, or has made one save in under half a second. The next

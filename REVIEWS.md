@@ -1,5 +1,7 @@
 # Reviews
 
+Everything in the two reviews of 2027-01-07 has since been fixed, or settled as README.md says.
+
 ## 2027-01-07, at b416c24
 
 One bug, which takes a narrow run of events, and seven things for the owner to decide.
