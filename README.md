@@ -239,8 +239,9 @@ store does nothing between saves.
 
 The log goes to standard error, which may be a file on the same disk. The server's lines wait in
 memory for a thread that writes them in order, so they may come late, and `kill -9` loses those that
-are still waiting. The store is the exception. It writes its own lines, about disk failures and large
-rewrites, during a save. So on a stalled log they can overtake others, and make that save overrun.
+are still waiting. The store is the exception. It writes its own lines, about disk failures and
+large rewrites, during a save. So on a stalled log they can overtake others, and make that save
+overrun.
 
 SIGTERM or Ctrl-C stops the server, which exits with 0 once everything is saved. If it can't save,
 it logs `unsaved changes may be lost` and exits with 1 within five seconds. But the system may keep
@@ -287,8 +288,7 @@ equal, though their recall-safe values may differ. Only watching protects those 
   change, and sending them, are only tested.
 - Once a tablet stores a sync and acknowledges it, all its blocks match the console's as they were
   when the sync was made. This assumes that it still held just what it last reported or
-  acknowledged. One that writes updates into its blocks may not, and can be left with a wrong value
-  in a field that was marked and then unmarked (see REVIEWS.md).
+  acknowledged. For one that also takes in updates, see its last word, under Watching.
 
 **Stale edits**
 - A tablet catches up with a recall by acknowledging a sync that was made after it, or by needing
@@ -297,28 +297,35 @@ equal, though their recall-safe values may differ. Only watching protects those 
 - Until then, a block is locked unless the one that the tablet acknowledged matches the console's,
   and no other is on its way. An edit to a locked block is refused, and changes nothing. So one
   that's accepted was made on a matching block, whether or not the tablet had stored its next sync.
-- Any other edit is accepted, unless it's to a watched field that the tablet has yet to see.
-  Catching up unlocks every block, even one that has been edited again since.
-- No line from a tablet, however it's parsed, changes a locked block, or a watched field that the
-  tablet has yet to see.
+- Someone else's edit, mark, `others` or recall locks each field that it changes, while that field
+  isn't recall-safe. Acknowledging an earlier sync doesn't unlock it, nor does being sent the next,
+  nor its being changed back. Catching up does. A tablet's own edits lock no field for it.
+- Any other edit is accepted, unless it's to a field that the tablet has yet to see in an update, or
+  whose `*` has yet to be taken back. Catching up with a recall unlocks every block, even one that
+  has been edited again since.
+- No line from a tablet, however it's parsed, changes a locked block or field, or a watched field
+  that the tablet has yet to see.
 
 **Watching**
 - An edit or a mark that changes a field makes it owed to everyone else who watches it, and a recall
   makes each value that it moves owed to all who watch it. They make nothing else owed. They cancel
   nothing, except that a tablet is no longer owed a field once it's unmarked.
 - When a watcher's turn comes, it gets an update exactly if it has had none yet, or has answered the
-  last and is owed something. The update has the next number, and just the fields that are owed.
-  Giving it that turn, and writing the lines in order with the console's values, are only tested.
+  last and is owed something or needs a correction. The update has the next number, and just those
+  fields. Giving it that turn, and writing the lines in order with the console's values, are only
+  tested.
 - Whatever anyone does, a watcher that has answered its updates and is owed nothing has the
-  console's value in each field that it watches, from its updates and its own edits. That the values
-  in its `block` lines agree is only tested.
+  console's value in each field that it watches, from its updates and its own edits.
+- Whatever anyone does, once a watching tablet has answered everything and nothing is due, its last
+  word on each field is the console's value and mark, unless SipHash has collided. This starts from
+  a tablet that has reported truly and watches. One that watches before it reports is only tested.
 - A watching tablet's edit to a recall-safe field is refused, and changes nothing, while the field
   is owed or is in an unanswered update. So one that's accepted was made on the console's value,
   which the tablet had seen or had set itself. Answering an earlier update doesn't unlock the field,
   nor does being sent the next, nor its being moved back. Answering an update that's made after the
   last move does.
-- A tablet's update only has recall-safe fields of its own mix, and each watch covers just what its
-  client's role allows.
+- A tablet's update only has fields of its own mix, which are recall-safe or were in an earlier
+  update. Each watch covers just what its client's role allows.
 
 **Clients**
 - No line from a performer changes another mix, and no line from a client that hasn't signed in
@@ -348,15 +355,19 @@ equal, though their recall-safe values may differ. Only watching protects those 
   all of one on the disk or none. The script times pings while one tablet keeps moving 63 levels
   that 700 others watch.
 - That the rules work together over hundreds of steps, against the same model, with three tablets,
-  two engineers, any two mixes and every field.
+  two engineers, any two mixes and every field. Each watching tablet's last word is compared with
+  the console too.
 - That a digest is computed as described, against a digest from another implementation, and that
   each session has its own key.
 - That each of the 32 performers' tokens reads and changes its own mix alone, that a wrong token
   gets the same answer however close it is, that every token that's accepted at startup can sign in,
   and that no token is logged.
 - That nobody hears of a change before it's on a working disk, that confirmed changes survive a
-  power failure, and that mixing goes on while the disk is stalled, full or reports errors. The
-  tests only stall a flush, so a stuck write has only been tried by hand.
+  power failure, and that mixing goes on while the disk is stalled, full or reports errors.
+- That saving resumes within two seconds of a stall while a fader moves, with flushes of up to
+  450 ms. That no save overruns in the first minutes at 80 ms a flush, or in a rewrite at 90 ms.
+- That nobody waits for a log on a stalled disk, and that its lines come later and in order. A
+  script slows the real writes and flushes with strace, and is skipped where that can't run.
 - That a shutdown ends within five seconds, and only exits with 0 if the console is on disk.
 - That clients take turns, that each one's lines are all carried out in order, and that a backlog
   stays out of memory. A script also floods 700 real connections, and times other tokens' pings.
