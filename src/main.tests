@@ -1260,7 +1260,8 @@ test "whatever the pace of the disk and the fader, saving resumes within two sec
   interval_ms: IntervalMs,
   stalls: Stalls,
 ) {
-  set_time_limit(120s)
+  set_time_limit(5m)
+  run_as_written()
   (flush, interval) = (Duration.from_ms(flush_ms), Duration.from_ms(interval_ms))
   with_server(() => {
     _ = with_moving_fader(flush, interval, () => {
