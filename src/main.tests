@@ -342,6 +342,19 @@ test "scenes can be replaced, listed and deleted, and survive a power failure wi
   })
 }
 
+test "scene names that look the same are different scenes if their bytes differ" {
+  with_server(() => {
+    (composed, decomposed) = ("caf\u{e9}", "cafe\u{301}")
+    run_as_ann(["store {composed}"])
+    for name in [decomposed, "Caf\u{e9}"] {
+      expect send("ann", "recall {name}\n") == "refused no_such_scene\n"
+    }
+
+    run_as_ann(["store {decomposed}", "delete {composed}"], is_one_write: false)
+    expect send("ann", "scenes\n") == "scenes {decomposed}\n"
+  })
+}
+
 test "scenes can be recalled while the disk fails, but not stored" {
   with_server(() => {
     expect send("ann", "store verse\n") == "ok\n"
@@ -1081,6 +1094,71 @@ test "a level stays locked while its correction waits for an earlier update, or 
       expect send("tablet", "seen 4\nset 3 level -690\n") == "refused stale\n"
       expect send("tablet", "ack 3\nset 3 level -90\n").starts_with("ok\n")
     }
+  })
+}
+
+test "a correction waits for the tablet's report" {
+  with_server(() => {
+    run_as_ann(["safe 1 3 level"])
+    key = sign_in_tablet("tablet", "singer")
+    expect send("tablet", "watch\n") == "ok\nnow 3 level -900*\nupdate 1\n"
+    expect send("tablet", "seen 1\n") == ""
+    run_as_ann(["unsafe 1 3 level"])
+    expect receive("tablet") == ""
+
+    expect send("tablet", report_of_untouched_mix(key)) == "sync 1\nnow 3 level -900\nupdate 2\n"
+    expect send("tablet", "ack 1\n") == ""
+    expect send("tablet", "set 3 level -90\n") == "refused stale\n"
+    expect send("tablet", "seen 2\n") == ""
+    expect send("tablet", "set 3 level -90\n") == "ok\n{block_at(3, -90)}sync 2\n"
+  })
+}
+
+test "a lock covers a set that would change nothing, and a bad value is refused first" {
+  with_server(() => {
+    connect_new("tablet", "singer")
+    run_as_ann(["set 1 3 level -600"])
+    expect receive("tablet") == "{block_at(3, -600)}sync 2\n"
+    expect send("tablet", "get 3 level\n") == "value -600\n"
+    expect send("tablet", "set 3 level -600\n") == "refused stale\n"
+    expect send("tablet", "set 3 level 101\n") == "refused bad_value\n"
+
+    expect send("tablet", "ack 2\n") == ""
+    expect send("tablet", "set 3 level -600\n") == "ok\n"
+    expect receive("tablet") == ""
+  })
+}
+
+test "one tablet's others locks just the levels that it moved, and only for the other tablets" {
+  with_server(() => {
+    run_as_ann(["set 1 1 level -50", "set 1 2 level -100"])
+    for name in ["tablet", "spare"] { connect_new(name, "singer") }
+    sync = "{block_at(2, -130)}sync 2\n"
+    expect send("spare", "others 1 -30\n") == "ok\n{sync}"
+    expect receive("tablet") == sync
+
+    expect send("tablet", "set 2 level -90\n") == "refused stale\n"
+    expect send("tablet", "others 1 10\n") == "refused stale\n"
+    expect send("tablet", "others 2 10\n") == "ok\n"
+    expect send("spare", "set 1 level -60\n") == "refused stale\n"
+    expect send("spare", "set 2 level -120\n") == "ok\n"
+    expect send("tablet", "ack 2\n") == "{block_at(1, -40)}{block_at(2, -120)}sync 3\n"
+  })
+}
+
+test "a recall briefly locks a mix that it didn't change" {
+  with_server(() => {
+    run_as_ann(["set 1 3 level -100", "store v", "set 2 3 level -50"])
+    connect_new("tablet", "singer")
+    expect send("tablet", "set 7 pan 5\n") == "ok\n{panned_block(7, 5)}sync 2\n"
+    expect send("tablet", "set 7 pan 0\n") == "ok\n"
+    run_as_ann(["recall v"])
+
+    expect send("tablet", "set 3 level -110\n") == "ok\n"
+    expect send("tablet", "set 3 level -120\n") == "refused stale\n"
+    expect send("tablet", "ack 2\n") == "{block_at(3, -110)}{panned_block(7, 0)}sync 3\n"
+    expect send("tablet", "ack 3\n") == ""
+    expect send("tablet", "set 3 level -120\n") == "ok\n{block_at(3, -120)}sync 4\n"
   })
 }
 

@@ -34,17 +34,20 @@ pub fn sign_in(port: net.Port, role: Str) -> Client {
   client
 }
 
-pub fn start_server(port: net.Port, log: exec.Stdio = :inherit) -> exec.Child {
+pub fn server_command(port: net.Port) -> exec.Command {
   program = Env.get("PROGRAM") else panic("PROGRAM isn't set")
-  roles = ["engineer"] + List.filled_by(mix_count, index => "mix{index + 1}")
-  tokens = roles.map(role => "{role}:{token_of(role)}").join(",")
-  command = exec.any_program(program, ["--listen", "127.0.0.1:{port}"])
-  options = exec.Start {
-    output: :pipe,
-    error: log,
-    env: [exec.Variable { name: "TOKENS", value: tokens }],
-  }
+  exec.any_program(program, ["--listen", "127.0.0.1:{port}"])
+}
 
+// There's a token for the engineer, and one for each mix.
+pub fn tokens_variable() -> exec.Variable {
+  roles = ["engineer"] + List.filled_by(mix_count, index => "mix{index + 1}")
+  exec.Variable { name: "TOKENS", value: roles.map(role => "{role}:{token_of(role)}").join(",") }
+}
+
+pub fn start_server(port: net.Port, log: exec.Stdio = :inherit) -> exec.Child {
+  command = server_command(port)
+  options = exec.Start { output: :pipe, error: log, env: [tokens_variable()] }
   :started(server) = exec.start(command, options) else panic("the server didn't start")
   if Exec.stream(server, :output)?.next() is none { panic("the server didn't start") }
   server
