@@ -12,16 +12,6 @@ pub table Field | lowest: i16 | highest: i16 | initial: i16 {
 
 pub const field_count = 6
 
-// A new value for one field.
-pub data Edit { field: Field, value: i16 } where field.lowest <= value <= field.highest
-
-pub fn Edit.checked(field: Field, value: Int) -> Edit? {
-  claim (result is not none) == (field.lowest <= value <= field.highest)
-  claim if result is some(change) { change.field == field and change.value == value }
-
-  if field.lowest <= value <= field.highest { Edit { field, value: i16(value) } } else { none }
-}
-
 // `is_safe` is the engineer's mark that recalls must leave this parameter alone.
 pub data Parameter { value: i16, is_safe: Bool = false }
 
@@ -46,11 +36,11 @@ pub spec fn match_apart_from_safe(a: Block, b: Block) -> Bool {
   }
 }
 
-pub fn Block.apply(edit self, change: Edit) {
-  claim @value(change.field) == change.value
-  claim if @is_safe(change.field) { match_apart_from_safe(old self, self) }
+pub fn Block.set(edit self, field: Field, value: i16) {
+  claim @value(field) == value
+  claim if @is_safe(field) { match_apart_from_safe(old self, self) }
 
-  @parameters[Int(change.field)].value = change.value
+  @parameters[Int(field)].value = value
 }
 
 pub fn Block.mark(edit self, field: Field, is_safe: Bool) {

@@ -1,6 +1,6 @@
 // The console's live state, called the desk: every monitor mix, and every block in each.
 
-import ./block { Block, Edit, Field, is_recalled, Parameter }
+import ./block { Block, Field, is_recalled, Parameter }
 
 pub const mix_count = 32
 pub const block_count = 65  // Block 0 is a mix's master, and the rest are its 64 inputs.
@@ -31,45 +31,41 @@ pub fn Desk.block(self, mix: MixIndex, number: BlockNumber) -> Block { @mixes[mi
 pub data FieldId { mix: MixIndex, number: BlockNumber, field: Field }
 
 pub fn Desk.parameter(self, id: FieldId) -> Parameter {
+  claim result.value == @block(id.mix, id.number).value(id.field)
+  claim result.is_safe == @block(id.mix, id.number).is_safe(id.field)
+
   @mixes[id.mix].blocks[id.number].parameters[Int(id.field)]
 }
 
-// Apart from this one field of one block, the desks have the same values and marks.
-pub spec fn differ_only_in(
-  a: Desk,
-  b: Desk,
-  mix: MixIndex,
-  number: BlockNumber,
-  field: Field,
-) -> Bool {
-  every any_mix: MixIndex, any_number: BlockNumber, any_field: Field {
-    (any_mix == mix and any_number == number and any_field == field)
-      or a.mixes[any_mix].blocks[any_number].parameters[Int(any_field)]
-        == b.mixes[any_mix].blocks[any_number].parameters[Int(any_field)]
-  }
+// A new value for one field.
+pub data Edit { id: FieldId, value: i16 } where id.field.lowest <= value <= id.field.highest
+
+pub fn Edit.checked(id: FieldId, value: Int) -> Edit? {
+  claim (result is not none) == (id.field.lowest <= value <= id.field.highest)
+  claim if result is some(change) { change.id == id and change.value == value }
+
+  if id.field.lowest <= value <= id.field.highest { Edit { id, value: i16(value) } } else { none }
+}
+
+// Apart from this one field, the desks have the same values and marks.
+pub spec fn differ_only_in(a: Desk, b: Desk, id: FieldId) -> Bool {
+  every other: FieldId { other == id or a.parameter(other) == b.parameter(other) }
 }
 
 // The field has its new value and keeps its mark, and nothing else has changed.
-pub spec fn is_edited(
-  before: Desk,
-  mix: MixIndex,
-  number: BlockNumber,
-  change: Edit,
-  after: Desk,
-) -> Bool {
-  was = before.block(mix, number)
-  now = after.block(mix, number)
-  now.value(change.field) == change.value
-    and now.is_safe(change.field) == was.is_safe(change.field)
-    and differ_only_in(before, after, mix, number, change.field)
+pub spec fn is_edited(before: Desk, change: Edit, after: Desk) -> Bool {
+  after.parameter(change.id).value == change.value
+    and after.parameter(change.id).is_safe == before.parameter(change.id).is_safe
+    and differ_only_in(before, after, change.id)
 }
 
-pub fn Desk.apply(edit self, mix: MixIndex, number: BlockNumber, change: Edit) {
-  @mixes[mix].blocks[number].apply(change)
+pub fn Desk.apply(edit self, change: Edit) {
+  id = change.id
+  @mixes[id.mix].blocks[id.number].set(id.field, change.value)
 }
 
-pub fn Desk.mark(edit self, mix: MixIndex, number: BlockNumber, field: Field, is_safe: Bool) {
-  @mixes[mix].blocks[number].mark(field, is_safe)
+pub fn Desk.mark(edit self, id: FieldId, is_safe: Bool) {
+  @mixes[id.mix].blocks[id.number].mark(id.field, is_safe)
 }
 
 // A scene is the desk as it was when the scene was stored. Only its values are recalled.

@@ -1,11 +1,12 @@
-import ./block { Edit, Field }
+import ./block { Field }
+import ./desk { Edit }
 
 // The expected digest comes from another implementation of SipHash-2-4.
 test "the digest of README.md's example" {
   var block = Block()
-  block.apply(Edit { field: :level, value: -60 })
-  block.apply(Edit { field: :pan, value: 20 })
-  block.apply(Edit { field: :high, value: 150 })
+  block.set(:level, -60)
+  block.set(:pan, 20)
+  block.set(:high, 150)
   block.mark(:pan, true)
   expect digest_of(key_from(List.filled_by(16, at => u8(at))), block) == 0xb29423dda7fc8896
 }
@@ -15,9 +16,10 @@ test "an edit changes the digest unless its field is safe" (
   before: Block,
   change: Edit,
 ) {
+  field = change.id.field
   var after = before
-  after.apply(change)
-  is_hidden = before.is_safe(change.field) or before.value(change.field) == change.value
+  after.set(field, change.value)
+  is_hidden = before.is_safe(field) or before.value(field) == change.value
   expect (digest_of(key, after) == digest_of(key, before)) == is_hidden
 }
 

@@ -3,8 +3,10 @@
 
 part promises, watch_promises, last_word_promises
 
-import ./block { Block, Edit, Field, is_recalled, match_apart_from_safe, Parameter }
-import ./desk { block_count, BlockNumber, Desk, differ_only_in, FieldId, is_edited, Mix, MixIndex }
+import ./block { Block, Field, field_count, is_recalled, match_apart_from_safe, Parameter }
+import ./desk {
+  block_count, BlockNumber, Desk, differ_only_in, Edit, FieldId, is_edited, Mix, MixIndex,
+}
 import ./digest { digest_of, SessionKey }
 import ./field_set { FieldSet }
 import ./refusal { Refusal }
@@ -89,36 +91,24 @@ spec fn only_one_watcher_differs(a: Hub, b: Hub, client: ClientId) -> Bool {
 
 // ## Engineers
 
-pub fn Hub.set(edit self, author: ClientId, mix: MixIndex, number: BlockNumber, change: Edit) {
-  claim is_edited(old @desk, mix, number, change, @desk)
+pub fn Hub.set(edit self, author: ClientId, change: Edit) {
+  claim is_edited(old @desk, change, @desk)
   claim leaves_the_others_behind(old self, author, self)
-  spec target = FieldId { mix, number, field: change.field }
-  claim tells_the_others(old @watchers, author, target, (old @desk).parameter(target), self)
+  claim tells_the_others(old @watchers, author, change.id, (old @desk).parameter(change.id), self)
 
-  id = FieldId { mix, number, field: change.field }
-  was = @desk.parameter(id)
-  @desk.apply(mix, number, change)
-  @note_change(author, id, was)
+  was = @desk.parameter(change.id)
+  @desk.apply(change)
+  @note_change(author, change.id, was)
 }
 
-pub fn Hub.mark(
-  edit self,
-  author: ClientId,
-  mix: MixIndex,
-  number: BlockNumber,
-  field: Field,
-  is_safe: Bool,
-) {
-  claim @desk.block(mix, number).is_safe(field) == is_safe
-  claim @desk.block(mix, number).value(field) == (old @desk).block(mix, number).value(field)
-  claim differ_only_in(old @desk, @desk, mix, number, field)
+pub fn Hub.mark(edit self, author: ClientId, id: FieldId, is_safe: Bool) {
+  claim @desk.parameter(id) == Parameter { value: (old @desk).parameter(id).value, is_safe }
+  claim differ_only_in(old @desk, @desk, id)
   claim leaves_the_others_behind(old self, author, self)
-  spec target = FieldId { mix, number, field }
-  claim tells_the_others(old @watchers, author, target, (old @desk).parameter(target), self)
+  claim tells_the_others(old @watchers, author, id, (old @desk).parameter(id), self)
 
-  id = FieldId { mix, number, field }
   was = @desk.parameter(id)
-  @desk.mark(mix, number, field, is_safe)
+  @desk.mark(id, is_safe)
   @note_change(author, id, was)
 }
 
@@ -261,19 +251,24 @@ pub fn Hub.acknowledge(edit self, tablet: ClientId, sync_number: Int) {
   @sessions[tablet].acknowledge(sync_number)
 }
 
-pub fn Hub.edit_from_tablet(edit self, tablet: ClientId, number: BlockNumber, change: Edit)
-    fails Refusal {
-  require @sessions.has(tablet)
+// Whether this is a tablet, and the field is in its mix.
+pub fn Hub.is_own_field(self, tablet: ClientId, id: FieldId) -> Bool {
+  @sessions.get(tablet)?.mix == id.mix
+}
+
+pub fn Hub.edit_from_tablet(edit self, tablet: ClientId, change: Edit) fails Refusal {
+  require @is_own_field(tablet, change.id)
 
   spec sender = old @sessions[tablet]
-  spec current = digest_of(sender.key, (old @desk).block(sender.mix, number))
-  spec has_the_block = sender.last_recall is :received or sender.is_settled_on(number, current)
-  spec target = FieldId { mix: sender.mix, number, field: change.field }
+  spec current = digest_of(sender.key, (old @desk).block(sender.mix, change.id.number))
+  spec has_the_block =
+    sender.last_recall is :received or sender.is_settled_on(change.id.number, current)
+  spec target = change.id
   spec is_behind = not (old @desk).parameter(target).is_safe and sender.is_behind_on(target)
   claim succeeds
     == (has_the_block and not is_behind and not (old self).is_unseen_by(tablet, target))
   claim if fails { identical(self, old self) }
-  claim if succeeds { is_edited(old @desk, sender.mix, number, change, @desk) }
+  claim if succeeds { is_edited(old @desk, change, @desk) }
   claim leaves_the_others_behind(old self, tablet, self)
   claim tells_the_others(old @watchers, tablet, target, (old @desk).parameter(target), self)
 
@@ -282,8 +277,8 @@ pub fn Hub.edit_from_tablet(edit self, tablet: ClientId, number: BlockNumber, ch
     other == sender.mix or @desk.mixes[other] == (old @desk).mixes[other]
   }
 
-  if @is_stale_for(tablet, number, change.field) { fail :stale }
-  @set(tablet, @sessions[tablet].mix, number, change)
+  if @is_stale_for(tablet, change.id) { fail :stale }
+  @set(tablet, change)
 }
 
 // Every move is checked before any is made, so a refusal changes nothing.
@@ -293,7 +288,9 @@ pub fn Hub.shift_from_tablet(edit self, tablet: ClientId, shift: Shift) fails Re
   spec sender = old @sessions[tablet]
   spec own_mix = (old @desk).mixes[sender.mix]
   spec may_move_all = every number: BlockNumber {
-    if shift.would_move(own_mix, number) { (old self).may_set(tablet, number, :level) }
+    if shift.would_move(own_mix, number) {
+      (old self).may_set(tablet, FieldId { mix: sender.mix, number, field: :level })
+    }
   }
 
   claim if not shift.fits(own_mix) {
@@ -308,10 +305,9 @@ pub fn Hub.shift_from_tablet(edit self, tablet: ClientId, shift: Shift) fails Re
   claim leaves_the_others_behind(old self, tablet, self)
   claim tells_the_others_of_each(old self, tablet, self)
 
-  // It changes no block that the tablet couldn't have edited with `set`.
-  claim every number: BlockNumber {
-    (old self).may_set(tablet, number, :level)
-      or @desk.block(sender.mix, number) == (old @desk).block(sender.mix, number)
+  // It changes no field that the tablet couldn't have edited with `set`.
+  claim every id: FieldId {
+    (old self).may_set(tablet, id) or @desk.parameter(id) == (old @desk).parameter(id)
   }
 
   // A performer can't change anybody else's mix.
@@ -320,9 +316,9 @@ pub fn Hub.shift_from_tablet(edit self, tablet: ClientId, shift: Shift) fails Re
   }
 
   mix = @sessions[tablet].mix
-  moves = shift.moves_in(@desk.mixes[mix])
+  moves = shift.moves_in(@desk, mix)
   for number in 0..block_count {
-    if moves[number] is not none and @is_stale_for(tablet, number, :level) { fail :stale }
+    if moves[number] is some(change) and @is_stale_for(tablet, change.id) { fail :stale }
   }
 
   for number in 0..block_count {
@@ -338,40 +334,40 @@ pub fn Hub.shift_from_tablet(edit self, tablet: ClientId, shift: Shift) fails Re
       }
     }
 
-    if moves[number] is some(change) { @set(tablet, mix, number, change) }
+    if moves[number] is some(change) { @set(tablet, change) }
   }
 }
 
 // The tablet has received the block since the latest recall, or has no need to. It has caught up
 // with the field unless that's recall-safe, and has seen it if it watches it.
-spec fn Hub.may_set(self, tablet: ClientId, number: BlockNumber, field: Field) -> Bool {
+spec fn Hub.may_set(self, tablet: ClientId, id: FieldId) -> Bool {
   @sessions.get(tablet) is some(sender)
+    and id.mix == sender.mix
     and (sender.last_recall is :received
-      or sender.is_settled_on(number, digest_of(sender.key, @desk.block(sender.mix, number))))
-    and (@desk.block(sender.mix, number).is_safe(field)
-      or not sender.is_behind_on(FieldId { mix: sender.mix, number, field }))
-    and not @is_unseen_by(tablet, FieldId { mix: sender.mix, number, field })
+      or sender.is_settled_on(id.number, digest_of(sender.key, @desk.block(id.mix, id.number))))
+    and (@desk.parameter(id).is_safe or not sender.is_behind_on(id))
+    and not @is_unseen_by(tablet, id)
 }
 
-fn Hub.is_stale_for(self, tablet: ClientId, number: BlockNumber, field: Field) -> Bool {
-  require @sessions.has(tablet)
+fn Hub.is_stale_for(self, tablet: ClientId, id: FieldId) -> Bool {
+  require @is_own_field(tablet, id)
 
-  claim result == not @may_set(tablet, number, field)
+  claim result == not @may_set(tablet, id)
 
   session = @sessions[tablet]
-  id = FieldId { mix: session.mix, number, field }
-  session.is_stale(@desk.mixes[session.mix], number)
+  session.is_stale(@desk.mixes[id.mix], id.number)
     or (not @desk.parameter(id).is_safe and session.is_behind_on(id))
     or @is_unseen_by(tablet, id)
 }
 
 // This is how a tablet that doesn't watch learns a recall-safe value that someone else has changed.
-pub fn Hub.read_for_tablet(self, tablet: ClientId, number: BlockNumber, field: Field) -> i16 {
-  require @sessions.has(tablet)
+pub fn Hub.read_for_tablet(self, tablet: ClientId, id: FieldId) -> i16 {
+  require @is_own_field(tablet, id)
 
-  claim result == @desk.mixes[@sessions[tablet].mix].blocks[number].parameters[Int(field)].value
+  claim result
+    == @desk.mixes[@sessions[tablet].mix].blocks[id.number].parameters[Int(id.field)].value
 
-  @desk.block(@sessions[tablet].mix, number).value(field)
+  @desk.parameter(id).value
 }
 
 spec fn Hub.has_nothing_due(self) -> Bool {

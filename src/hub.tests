@@ -1,5 +1,6 @@
 // Takes the same steps on the hub and on a plain model of the spec, and compares them after each.
 import random
+import ./block { Field }
 import ./model { Follower, Model, Place, view }
 import ./tablet { level_after_others }
 
@@ -54,13 +55,21 @@ fn Bench.new(layout: Layout) -> Bench {
 
 fn Bench.mix_of(self, tablet: TabletId) -> MixIndex { @layout.mixes[tablet % 2] }
 
-fn edit_of(field: Field, value: Value) -> Edit {
+fn Bench.field_at(self, mix: Slot, block: Slot, field: Field) -> FieldId {
+  FieldId { mix: @layout.mixes[mix], number: @layout.numbers[block], field }
+}
+
+fn place_of(id: FieldId) -> Place {
+  Place { mix: id.mix, number: id.number, field: Int(id.field) }
+}
+
+fn edit_of(id: FieldId, value: Value) -> Edit {
   Edit {
-    field,
+    id,
     value: match value {
-      :lowest => field.lowest
+      :lowest => id.field.lowest
       :zero => 0
-      :highest => field.highest
+      :highest => id.field.highest
     },
   }
 }
@@ -128,7 +137,7 @@ fn Bench.send_update(edit self, client: Int) {
   expect update?.number == expected?.number
   fields = update?.fields else return
 
-  places = fields.list().map(id => Place { mix: id.mix, number: id.number, field: Int(id.field) })
+  places = fields.list().map(place_of)
   expect expected?.parameters.keys() == places
   for place in places {
     @show(client, place)
@@ -177,12 +186,12 @@ fn Bench.deliver(edit self, tablet: TabletId) {
   @model.acknowledge(tablet)
 }
 
-fn Bench.edit_on_tablet(edit self, tablet: TabletId, number: BlockNumber, change: Edit) {
+fn Bench.edit_on_tablet(edit self, tablet: TabletId, change: Edit) {
   if not @model.followers.has(tablet) { return }
-  place = Place { mix: @mix_of(tablet), number, field: Int(change.field) }
+  place = place_of(change.id)
   was = @model.value(place)
-  if @model.edit_from_tablet(tablet, number, place.field, change.value) {
-    @hub.edit_from_tablet(tablet, number, change)
+  if @model.edit_from_tablet(tablet, place.number, place.field, change.value) {
+    @hub.edit_from_tablet(tablet, change)
 
     // A watcher's fader only ever moves a recall-safe field from where the console had it.
     if @shown.get(tablet) is some(values) and @model.is_safe(place) {
@@ -190,12 +199,12 @@ fn Bench.edit_on_tablet(edit self, tablet: TabletId, number: BlockNumber, change
     }
 
     // Nor does it move a field that it shows with the wrong mark.
-    edit word = @last_words[tablet].blocks[number].parameters[place.field]
+    edit word = @last_words[tablet].blocks[place.number].parameters[place.field]
     if @shown.has(tablet) { expect word.is_safe == @model.is_safe(place) }
     if word.is_safe { word.value = change.value }
     @show(tablet, place)
   } else {
-    expect @hub.edit_from_tablet(tablet, number, change) fails Refusal.stale
+    expect @hub.edit_from_tablet(tablet, change) fails Refusal.stale
   }
 }
 
@@ -228,20 +237,18 @@ fn Bench.shift_on_tablet(edit self, tablet: TabletId, shift: Shift) {
 }
 
 fn Bench.take_step(edit self, step: Step) {
-  Layout { mixes, numbers } = @layout
   match step {
     :set(engineer, mix, block, field, value) => {
-      change = edit_of(field, value)
-      place = Place { mix: mixes[mix], number: numbers[block], field: Int(field) }
-      @hub.set(engineer, mixes[mix], numbers[block], change)
-      @model.set(engineer, place, change.value)
-      @show(engineer, place)
+      change = edit_of(@field_at(mix, block, field), value)
+      @hub.set(engineer, change)
+      @model.set(engineer, place_of(change.id), change.value)
+      @show(engineer, place_of(change.id))
     }
     :toggle_safe(engineer, mix, block, field) => {
-      place = Place { mix: mixes[mix], number: numbers[block], field: Int(field) }
-      is_safe = not @model.is_safe(place)
-      @hub.mark(engineer, mixes[mix], numbers[block], field, is_safe)
-      @model.mark(engineer, place, is_safe)
+      id = @field_at(mix, block, field)
+      is_safe = not @model.is_safe(place_of(id))
+      @hub.mark(engineer, id, is_safe)
+      @model.mark(engineer, place_of(id), is_safe)
     }
     :store => {
       @scene = @hub.desk
@@ -254,11 +261,11 @@ fn Bench.take_step(edit self, step: Step) {
     :end_round => @end_round()
     :deliver(tablet) => @deliver(tablet)
     :edit_on_tablet(tablet, block, field, value) =>
-      @edit_on_tablet(tablet, numbers[block], edit_of(field, value))
+      @edit_on_tablet(tablet, edit_of(@field_at(tablet % 2, block, field), value))
     :shift_on_tablet(tablet, shift) => @shift_on_tablet(tablet, shift)
     :read_on_tablet(tablet, block, field) => if @model.followers.has(tablet) {
-      place = Place { mix: @mix_of(tablet), number: numbers[block], field: Int(field) }
-      expect @hub.read_for_tablet(tablet, numbers[block], field) == @model.value(place)
+      id = @field_at(tablet % 2, block, field)
+      expect @hub.read_for_tablet(tablet, id) == @model.value(place_of(id))
     }
     :drop_out(tablet) => @drop_out(tablet)
     :reconnect(tablet) => @reconnect(tablet)

@@ -43,12 +43,8 @@ pub fn a_tablets_last_word_stays_on_course(
   claim is_on_course(hub, tablet, id, last)
 
   match call {
-    :set(author, mix, number, change) => if author != tablet {
-      hub.set(author, mix, number, change)
-    }
-    :mark(author, marked, is_safe) => if author != tablet {
-      hub.mark(author, marked.mix, marked.number, marked.field, is_safe)
-    }
+    :set(author, change) => if author != tablet { hub.set(author, change) }
+    :mark(author, marked, is_safe) => if author != tablet { hub.mark(author, marked, is_safe) }
     :recall(scene) => hub.recall(scene)
     :join(other, key, mix) => if other != tablet { hub.join(other, key, mix) }
     :leave(other) => if other != tablet { hub.leave(other) }
@@ -58,12 +54,9 @@ pub fn a_tablets_last_word_stays_on_course(
     :acknowledge(sender, number) => if hub.sessions.has(sender) {
       hub.acknowledge(sender, number) catch _ {}
     }
-    :edit_from_tablet(sender, number, change) => if hub.sessions.has(sender) {
-      hub.edit_from_tablet(sender, number, change) catch _ { return }
-      if sender == tablet
-          and number == id.number
-          and change.field == id.field
-          and last.word.is_safe {
+    :edit_from_tablet(sender, change) => if hub.is_own_field(sender, change.id) {
+      hub.edit_from_tablet(sender, change) catch _ { return }
+      if sender == tablet and change.id == id and last.word.is_safe {
         last.word.value = change.value
       }
     }

@@ -7,45 +7,32 @@ part of hub
 pub fn an_engineers_safe_edit_starts_no_sync(
   edit hub: Hub,
   engineer: ClientId,
-  mix: MixIndex,
-  number: BlockNumber,
   change: Edit,
 ) -> Bool fails nothing {
-  require hub.desk.block(mix, number).is_safe(change.field)
+  require hub.desk.parameter(change.id).is_safe
 
   claim result
 
   _ = hub.start_syncs()
   spec before = hub
-  hub.set(engineer, mix, number, change)
-  proof a_safe_edit_changes_no_digest(before.desk, mix, number, change, hub.desk)
+  hub.set(engineer, change)
+  proof a_safe_edit_changes_no_digest(before.desk, change, hub.desk)
   proof the_same_digests_leave_nothing_due(before, hub)
   hub.start_syncs().is_empty()
 }
 
-pub fn a_tablets_safe_edit_starts_no_sync(
-  edit hub: Hub,
-  tablet: ClientId,
-  number: BlockNumber,
-  change: Edit,
-) -> Bool fails nothing {
-  require hub.sessions.has(tablet)
-  require hub.desk.block(hub.sessions[tablet].mix, number).is_safe(change.field)
+pub fn a_tablets_safe_edit_starts_no_sync(edit hub: Hub, tablet: ClientId, change: Edit) -> Bool
+    fails nothing {
+  require hub.is_own_field(tablet, change.id), hub.desk.parameter(change.id).is_safe
 
   claim result
 
   _ = hub.start_syncs()
   spec before = hub
-  hub.edit_from_tablet(tablet, number, change) catch _ { return hub.start_syncs().is_empty() }
+  hub.edit_from_tablet(tablet, change) catch _ { return hub.start_syncs().is_empty() }
 
   // The reason is the same as for an engineer's edit.
-  proof a_safe_edit_changes_no_digest(
-    before.desk,
-    before.sessions[tablet].mix,
-    number,
-    change,
-    hub.desk,
-  )
+  proof a_safe_edit_changes_no_digest(before.desk, change, hub.desk)
   proof the_same_digests_leave_nothing_due(before, hub)
   hub.start_syncs().is_empty()
 }
@@ -63,35 +50,37 @@ pub fn a_shift_of_safe_levels_starts_no_sync(edit hub: Hub, tablet: ClientId, sh
   _ = hub.start_syncs()
   spec before = hub
   hub.shift_from_tablet(tablet, shift) catch _ { return hub.start_syncs().is_empty() }
-  prove every mix: MixIndex, number: BlockNumber {
-    match_apart_from_safe(before.desk.block(mix, number), hub.desk.block(mix, number))
-  }
-
-  prove have_the_same_digests(before.desk, hub.desk)
+  proof safe_values_change_no_digest(before.desk, hub.desk)
   proof the_same_digests_leave_nothing_due(before, hub)
   hub.start_syncs().is_empty()
 }
 
 // So it doesn't add a block to a later sync either.
-pub proof fn a_safe_edit_changes_no_digest(
-  before: Desk,
-  mix: MixIndex,
-  number: BlockNumber,
-  change: Edit,
-  after: Desk,
-) {
-  require is_edited(before, mix, number, change, after)
-  require before.block(mix, number).is_safe(change.field)
+pub proof fn a_safe_edit_changes_no_digest(before: Desk, change: Edit, after: Desk) {
+  require is_edited(before, change, after), before.parameter(change.id).is_safe
 
   claim have_the_same_digests(before, after)
 
-  prove every any_mix: MixIndex, any_number: BlockNumber {
-    match_apart_from_safe(before.block(any_mix, any_number), after.block(any_mix, any_number))
+  safe_values_change_no_digest(before, after)
+}
+
+proof fn safe_values_change_no_digest(a: Desk, b: Desk) {
+  require every id: FieldId {
+    a.parameter(id) == b.parameter(id) or (a.parameter(id).is_safe and b.parameter(id).is_safe)
   }
 
-  prove every key: SessionKey, any_mix: MixIndex, any_number: BlockNumber {
-    digest_of(key, before.block(any_mix, any_number))
-      == digest_of(key, after.block(any_mix, any_number))
+  claim have_the_same_digests(a, b)
+
+  prove every mix: MixIndex, number: BlockNumber {
+    every at in 0..field_count {
+      id = FieldId { mix, number, field: Field.all[at] }
+      a.block(mix, number).parameters[at] == a.parameter(id)
+        and b.block(mix, number).parameters[at] == b.parameter(id)
+    }
+  }
+
+  prove every mix: MixIndex, number: BlockNumber {
+    match_apart_from_safe(a.block(mix, number), b.block(mix, number))
   }
 }
 
@@ -202,13 +191,13 @@ pub fn an_accepted_edit_was_made_on_the_consoles_values(
   edit hub: Hub,
   tablet: ClientId,
   has_stored_its_sync: Bool,
-  number: BlockNumber,
   change: Edit,
 ) -> Bool fails nothing {
-  require hub.sessions.get(tablet) is some(session) and session.last_recall is not :received
+  require hub.is_own_field(tablet, change.id), hub.sessions[tablet].last_recall is not :received
 
   claim result
 
+  number = change.id.number
   var sender = copy hub.sessions[tablet]
   if has_stored_its_sync {
     sender.acknowledge(sender.sync_number) catch _ {}
@@ -216,7 +205,7 @@ pub fn an_accepted_edit_was_made_on_the_consoles_values(
 
   on_the_console = digest_of(sender.key, hub.desk.block(sender.mix, number))
 
-  hub.edit_from_tablet(tablet, number, change) catch _ { return true }
+  hub.edit_from_tablet(tablet, change) catch _ { return true }
   sender.acknowledged[number] == on_the_console
 }
 
@@ -228,13 +217,13 @@ pub fn a_recalled_block_is_locked_until_received(
   tablet: ClientId,
   earlier_sync: Int?,
   round_ends: Bool,
-  number: BlockNumber,
   change: Edit,
 ) -> Bool fails nothing {
-  require hub.sessions.has(tablet)
+  require hub.is_own_field(tablet, change.id)
 
   claim result
 
+  (id, number) = (change.id, change.id.number)
   hub.recall(scene)
   recalled = hub.desk
   if earlier_sync is some(sync_number) {
@@ -254,9 +243,8 @@ pub fn a_recalled_block_is_locked_until_received(
     session.acknowledged[number] != digest_of(session.key, recalled.block(session.mix, number))
   is_on_its_way =
     session.phase is :awaiting_ack(sent) and sent[number] != session.acknowledged[number]
-  id = FieldId { mix: session.mix, number, field: change.field }
   is_field_locked = session.is_behind_on(id) or hub.is_unseen_by(tablet, id)
-  hub.edit_from_tablet(tablet, number, change) catch _ {
+  hub.edit_from_tablet(tablet, change) catch _ {
     return (is_lacking or is_on_its_way or is_field_locked) and hub.desk == recalled
   }
 
@@ -284,10 +272,9 @@ pub fn acknowledging_a_recall_unlocks_every_block(
   tablet: ClientId,
   author: ClientId,
   later_change: Edit,
-  number: BlockNumber,
   change: Edit,
 ) -> Bool fails nothing {
-  require hub.sessions.get(tablet) is some(session) and session.phase is :reported | :idle
+  require hub.is_own_field(tablet, change.id), hub.sessions[tablet].phase is :reported | :idle
 
   claim result
 
@@ -310,15 +297,14 @@ pub fn acknowledging_a_recall_unlocks_every_block(
 
   // Whether or not it needed a sync, the tablet has now caught up with the recall.
   prove hub.sessions.has(tablet) and hub.sessions[tablet].last_recall is :received
-  own_mix = hub.sessions[tablet].mix
-  id = FieldId { mix: own_mix, number, field: change.field }
+  id = change.id
   prove not hub.sessions[tablet].unsent_changes.has(id)
   proof an_idle_tablet_has_nothing_on_its_way(hub.sessions[tablet], id)
   caught_up_with = hub.desk.parameter(id)
-  hub.set(author, own_mix, number, later_change)
+  hub.set(author, later_change)
   is_changed_again = author != tablet and hub.desk.parameter(id) != caught_up_with
   is_unseen = hub.sessions[tablet].starred.has(id) or hub.is_unseen_by(tablet, id)
-  hub.edit_from_tablet(tablet, number, change) catch _ { return is_changed_again or is_unseen }
+  hub.edit_from_tablet(tablet, change) catch _ { return is_changed_again or is_unseen }
   true
 }
 
@@ -335,26 +321,24 @@ proof fn an_idle_tablet_has_nothing_on_its_way(session: Session, id: FieldId) {
 pub fn a_changed_field_is_locked_until_received(
   edit hub: Hub,
   tablet: ClientId,
-  id: FieldId,
   call: Call,
   earlier_sync: Int?,
   round_ends: Bool,
   change: Edit,
 ) -> Bool fails nothing {
-  require hub.sessions.get(tablet)?.mix == id.mix, change.field == id.field
+  require hub.is_own_field(tablet, change.id)
 
   claim result
 
+  id = change.id
   was = hub.desk.parameter(id)
   match call {
-    :set(author, mix, number, other_change) if author != tablet =>
-      hub.set(author, mix, number, other_change)
-    :mark(author, marked, is_safe) if author != tablet =>
-      hub.mark(author, marked.mix, marked.number, marked.field, is_safe)
+    :set(author, other_change) if author != tablet => hub.set(author, other_change)
+    :mark(author, marked, is_safe) if author != tablet => hub.mark(author, marked, is_safe)
     :recall(scene) => hub.recall(scene)
-    :edit_from_tablet(author, number, other_change)
-      if author != tablet and hub.sessions.has(author) => hub.edit_from_tablet(
-        author, number, other_change,
+    :edit_from_tablet(author, other_change)
+      if author != tablet and hub.is_own_field(author, other_change.id) => hub.edit_from_tablet(
+        author, other_change,
       ) catch _ {}
     :shift_from_tablet(author, shift)
       if author != tablet and hub.sessions.has(author) => hub.shift_from_tablet(
@@ -379,7 +363,7 @@ pub fn a_changed_field_is_locked_until_received(
     if hub.sessions[tablet].phase is :idle { return true }  // It needs no sync.
   }
 
-  hub.edit_from_tablet(tablet, id.number, change) catch _ { return hub.desk == changed }
+  hub.edit_from_tablet(tablet, change) catch _ { return hub.desk == changed }
   false
 }
 

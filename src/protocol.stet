@@ -1,8 +1,8 @@
 // Turns lines into requests, and syncs and updates into lines. README.md describes the protocol.
 
 import codec
-import ./block { Block, Edit, Field }
-import ./desk { block_count, BlockNumber, Desk, MixIndex }
+import ./block { Block, Field }
+import ./desk { block_count, BlockNumber, Desk, Edit, FieldId, MixIndex }
 import ./digest { Digest, SessionKey }
 import ./refusal { Refusal }
 import ./session { Digests, Sync }
@@ -16,8 +16,8 @@ pub const max_line_size = 2048  // including the line ending
 pub data UnknownCommand {}
 
 pub type EngineerRequest =
-  | set(MixIndex, BlockNumber, Edit)
-  | mark(MixIndex, BlockNumber, Field, is_safe: Bool)
+  | set(Edit)
+  | mark(FieldId, is_safe: Bool)
   | show(MixIndex, BlockNumber)
   | store(SceneName)
   | recall(SceneName)
@@ -30,12 +30,20 @@ pub type EngineerRequest =
 pub type TabletRequest =
   | report(Digests)
   | acknowledge(sync_number: Int)
-  | set(BlockNumber, Edit)
+  | set(Edit)
   | others(Shift)
-  | get(BlockNumber, Field)
+  | get(FieldId)
   | watch
   | seen(update_number: Int)
   | ping
+
+pub spec fn TabletRequest.stays_within(self, mix: MixIndex) -> Bool {
+  match self {
+    :set(change) => change.id.mix == mix
+    :get(id) => id.mix == mix
+    else => true
+  }
+}
 
 // What a request may change on disk, which decides when its turn comes.
 pub type Effect = nothing | mixes | scenes
@@ -65,12 +73,10 @@ pub fn fits_in_hello(token: Str) -> Bool {
 pub fn parse_engineer_request(line: Str) -> EngineerRequest fails UnknownCommand | Refusal {
   match line.words().list() {
     ["set", mix, number, field, value] =>
-      :set(parse_mix(mix), parse_block_number(number), parse_edit(field, value))
+      :set(parse_edit(parse_field_id(parse_mix(mix), number, field), value))
     ["show", mix, number] => :show(parse_mix(mix), parse_block_number(number))
-    ["safe", mix, number, field] =>
-      :mark(parse_mix(mix), parse_block_number(number), parse_field(field), true)
-    ["unsafe", mix, number, field] =>
-      :mark(parse_mix(mix), parse_block_number(number), parse_field(field), false)
+    ["safe", mix, number, field] => :mark(parse_field_id(parse_mix(mix), number, field), true)
+    ["unsafe", mix, number, field] => :mark(parse_field_id(parse_mix(mix), number, field), false)
     ["store", name] => :store(parse_scene_name(name))
     ["recall", name] => :recall(parse_scene_name(name))
     ["delete", name] => :delete(parse_scene_name(name))
@@ -82,14 +88,18 @@ pub fn parse_engineer_request(line: Str) -> EngineerRequest fails UnknownCommand
   }
 }
 
-pub fn parse_tablet_request(line: Str) -> TabletRequest fails UnknownCommand | Refusal {
+// A tablet's lines name no mix. Every field in them is in its own, which is `mix`.
+pub fn parse_tablet_request(line: Str, mix: MixIndex) -> TabletRequest
+    fails UnknownCommand | Refusal {
+  claim if succeeds { result.stays_within(mix) }
+
   words = line.words().list()
   match words {
     ["have", ..] => :report(parse_report(words[1..]))
     ["ack", number] => :acknowledge(parse_count(number))
-    ["set", number, field, value] => :set(parse_block_number(number), parse_edit(field, value))
+    ["set", number, field, value] => :set(parse_edit(parse_field_id(mix, number, field), value))
     ["others", number, amount] => :others(parse_shift(number, amount))
-    ["get", number, field] => :get(parse_block_number(number), parse_field(field))
+    ["get", number, field] => :get(parse_field_id(mix, number, field))
     ["watch"] => :watch
     ["seen", number] => :seen(parse_count(number))
     ["ping"] => :ping
@@ -130,12 +140,15 @@ fn parse_block_number(word: Str) -> BlockNumber fails Refusal {
   BlockNumber.of(number) else fail :no_such_block
 }
 
-fn parse_field(word: Str) -> Field fails Refusal { Field.from_name(word) else fail :no_such_field }
+fn parse_field_id(mix: MixIndex, number_word: Str, field_word: Str) -> FieldId fails Refusal {
+  number = parse_block_number(number_word)
+  field = Field.from_name(field_word) else fail :no_such_field
+  FieldId { mix, number, field }
+}
 
-fn parse_edit(field_word: Str, value_word: Str) -> Edit fails Refusal {
-  field = parse_field(field_word)
+fn parse_edit(id: FieldId, value_word: Str) -> Edit fails Refusal {
   value = value_word.to_int() else fail :bad_value
-  Edit.checked(field, value) else fail :bad_value
+  Edit.checked(id, value) else fail :bad_value
 }
 
 fn parse_shift(number_word: Str, amount_word: Str) -> Shift fails Refusal {

@@ -314,7 +314,7 @@ fn Server.handle_line(edit self, id: ClientId, role: Role, line: Str) {
       :engineer => if @serve_engineer(id, protocol.parse_engineer_request(line)) is some(reply) {
         @send(id, reply)
       }
-      :performer(mix) => @serve_tablet(id, mix, protocol.parse_tablet_request(line))
+      :performer(mix) => @serve_tablet(id, mix, protocol.parse_tablet_request(line, mix))
     }
   } catch e {
     match e {
@@ -351,20 +351,20 @@ fn Server.sign_in(edit self, id: ClientId, token: Str) {
 // `have`, `ack` and `seen` get no reply of their own. Any sync or update follows at the round's
 // end.
 fn Server.serve_tablet(edit self, id: ClientId, mix: MixIndex, request: TabletRequest) {
-  proved require @hub.sessions.get(id)?.mix == mix
+  proved require @hub.sessions.get(id)?.mix == mix, request.stays_within(mix)
 
   match request {
     :report(held) => @hub.report(id, held)
     :acknowledge(sync_number) => @hub.acknowledge(id, sync_number)
-    :set(number, change) => {
-      @hub.edit_from_tablet(id, number, change)
+    :set(change) => {
+      @hub.edit_from_tablet(id, change)
       @send(id, "ok")
     }
     :others(shift) => {
       @hub.shift_from_tablet(id, shift)
       @send(id, "ok")
     }
-    :get(number, field) => @send(id, "value {@hub.read_for_tablet(id, number, field)}")
+    :get(field) => @send(id, "value {@hub.read_for_tablet(id, field)}")
     :watch => {
       @hub.watch(id, :safe_fields(mix))
       @send(id, "ok")
@@ -379,9 +379,9 @@ fn Server.serve_engineer(edit self, id: ClientId, request: EngineerRequest) -> T
   proved require allowed_scope(@clients.get(id)) is some(:console)
 
   match request {
-    :set(mix, number, change) => @hub.set(id, mix, number, change)
+    :set(change) => @hub.set(id, change)
     :show(mix, number) => return protocol.block_line(number, @hub.desk.block(mix, number))
-    :mark(mix, number, field, is_safe) => @hub.mark(id, mix, number, field, is_safe)
+    :mark(field, is_safe) => @hub.mark(id, field, is_safe)
     :store(name) => return @change_scene(:store(name))
     :recall(name) => @hub.recall(@autosave.show.scene(name))
     :delete(name) => return @change_scene(:delete(name))

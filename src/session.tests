@@ -1,5 +1,3 @@
-import ./block { Edit }
-
 const key: SessionKey = [7; 16]
 
 fn sent_blocks(sync: Sync?) -> List<Int> {
@@ -34,11 +32,11 @@ test "changes wait for the acknowledgment, and one that's undone meanwhile is se
   var mix = Mix(), session = session_in_step_with(mix)
   expect session.next_sync(mix) is none
 
-  mix.blocks[3].apply(Edit { field: :pan, value: 9 })
+  mix.blocks[3].set(:pan, 9)
   expect sent_blocks(session.next_sync(mix)) == [3]
 
   mix.blocks[3] = Block()
-  mix.blocks[4].apply(Edit { field: :mute, value: 1 })
+  mix.blocks[4].set(:mute, 1)
   expect session.next_sync(mix) is none
   session.acknowledge(2)
   expect sent_blocks(session.next_sync(mix)) == [3, 4]

@@ -1,7 +1,7 @@
 // A performer's "more me" control, which moves all of a mix's inputs but one by the same amount.
 
-import ./block { Edit, Field }
-import ./desk { block_count, BlockNumber, Desk, FieldId, Mix, MixIndex }
+import ./block { Field }
+import ./desk { block_count, BlockNumber, Desk, Edit, FieldId, Mix, MixIndex }
 import ./refusal { Refusal }
 
 pub type InputNumber = Int where 1 <= it < block_count
@@ -45,23 +45,24 @@ pub spec fn is_shifted(before: Desk, mix: MixIndex, shift: Shift, after: Desk) -
   }
 }
 
-pub fn Shift.moves_in(self, mix: Mix) -> Moves fails Refusal {
-  claim if @fits(mix) { succeeds } else { fails Refusal.bad_value }
+pub fn Shift.moves_in(self, desk: Desk, mix: MixIndex) -> Moves fails Refusal {
+  claim if @fits(desk.mixes[mix]) { succeeds } else { fails Refusal.bad_value }
   claim if succeeds {
     every number: BlockNumber {
-      (result[number] is not none) == @would_move(mix, number)
+      (result[number] is not none) == @would_move(desk.mixes[mix], number)
         and if result[number] is some(change) {
-          change.field is :level
-            and change.value == @wanted_level(number, mix.blocks[number].value(:level))
+          change.id == (FieldId { mix, number, field: :level })
+            and change.value == @wanted_level(number, desk.block(mix, number).value(:level))
         }
     }
   }
 
   var moves: Moves = [none; block_count]
   for number in 1..block_count {
-    level = mix.blocks[number].value(:level)
+    id = FieldId { mix, number, field: :level }
+    level = desk.parameter(id).value
     if number == @spared or level <= off or @amount == 0 { continue }
-    moves[number] = Edit.checked(:level, max(Int(level) + @amount, off)) else fail :bad_value
+    moves[number] = Edit.checked(id, max(Int(level) + @amount, off)) else fail :bad_value
   }
 
   moves

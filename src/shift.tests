@@ -1,16 +1,17 @@
 // The master and the first inputs have these levels, and the rest are off.
 fn mix_with(levels: [i16]) -> Mix {
   var mix = Mix()
-  for number, value in levels { mix.blocks[number].apply(Edit { field: :level, value }) }
+  for number, value in levels { mix.blocks[number].set(:level, value) }
   mix
 }
 
 // Each block that moves, with its new level.
 fn moved(mix: Mix, spared: InputNumber, amount: Amount) -> List<(Int, i16)> {
-  var levels = List<(Int, i16)>()
-  for number, move in (Shift { spared, amount }).moves_in(mix) {
+  var desk = Desk(), levels = List<(Int, i16)>()
+  desk.mixes[31] = mix
+  for number, move in (Shift { spared, amount }).moves_in(desk, 31) {
     change = move else continue
-    expect change.field is :level
+    expect change.id == FieldId { mix: 31, number, field: :level }
     levels.push((number, change.value))
   }
 

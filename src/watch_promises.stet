@@ -11,14 +11,14 @@ pub data Reading { heard: i16, seen: i16 }
 
 // Every call that changes a hub.
 pub type Call =
-  | set(author: ClientId, MixIndex, BlockNumber, Edit)
+  | set(author: ClientId, Edit)
   | mark(author: ClientId, FieldId, is_safe: Bool)
   | recall(Desk)
   | join(ClientId, SessionKey, MixIndex)
   | leave(ClientId)
   | report(ClientId, Digests)
   | acknowledge(ClientId, Int)
-  | edit_from_tablet(ClientId, BlockNumber, Edit)
+  | edit_from_tablet(ClientId, Edit)
   | shift_from_tablet(ClientId, Shift)
   | start_syncs
   | watch(ClientId, Scope)
@@ -48,14 +48,14 @@ pub fn a_watcher_keeps_up(
   claim is_keeping_up(hub, client, id, reading)
 
   match call {
-    :set(author, mix, number, change) => {
-      hub.set(author, mix, number, change)
-      if author == client { reading.keep_own_edit(id, mix, number, change) }
+    :set(author, change) => {
+      hub.set(author, change)
+      if author == client { reading.keep_own_edit(id, change) }
     }
     :mark(author, marked, is_safe) => {
       // A tablet has no request that marks a field.
       if hub.watchers.get(author)?.scope is some(:safe_fields(_)) { return }
-      hub.mark(author, marked.mix, marked.number, marked.field, is_safe)
+      hub.mark(author, marked, is_safe)
     }
     :recall(scene) => hub.recall(scene)
     :join(tablet, key, mix) => hub.join(tablet, key, mix)
@@ -66,10 +66,9 @@ pub fn a_watcher_keeps_up(
     :acknowledge(tablet, number) => if hub.sessions.has(tablet) {
       hub.acknowledge(tablet, number) catch _ {}
     }
-    :edit_from_tablet(tablet, number, change) => {
-      mix = hub.sessions.get(tablet)?.mix else return
-      hub.edit_from_tablet(tablet, number, change) catch _ { return }
-      if tablet == client { reading.keep_own_edit(id, mix, number, change) }
+    :edit_from_tablet(tablet, change) => if hub.is_own_field(tablet, change.id) {
+      hub.edit_from_tablet(tablet, change) catch _ { return }
+      if tablet == client { reading.keep_own_edit(id, change) }
     }
     :shift_from_tablet(tablet, shift) => {
       mix = hub.sessions.get(tablet)?.mix else return
@@ -91,8 +90,8 @@ pub fn a_watcher_keeps_up(
   }
 }
 
-fn Reading.keep_own_edit(edit self, id: FieldId, mix: MixIndex, number: BlockNumber, change: Edit) {
-  if id == (FieldId { mix, number, field: change.field }) {
+fn Reading.keep_own_edit(edit self, id: FieldId, change: Edit) {
+  if change.id == id {
     @heard = change.value
     @seen = change.value
   }
@@ -128,11 +127,11 @@ pub fn a_watcher_with_no_update_due_has_the_consoles_value(
 
   is_watched = match hub.watchers[client].scope {
     :console => true
-    :safe_fields(mix) => id.mix == mix and hub.desk.block(mix, id.number).is_safe(id.field)
+    :safe_fields(mix) => id.mix == mix and hub.desk.parameter(id).is_safe
   }
 
   if hub.start_update(client) is not none or not is_watched { return true }
-  reading.heard == hub.desk.block(id.mix, id.number).value(id.field)
+  reading.heard == hub.desk.parameter(id).value
 }
 
 // ## A watching tablet never overwrites a change that it hasn't seen
@@ -140,18 +139,16 @@ pub fn a_watcher_with_no_update_due_has_the_consoles_value(
 pub fn an_accepted_edit_was_made_on_a_seen_value(
   edit hub: Hub,
   tablet: ClientId,
-  id: FieldId,
   reading: Reading,
   change: Edit,
 ) -> Bool fails nothing {
-  require is_watching_tablet(hub, tablet, id.mix), change.field == id.field
-  require hub.desk.block(id.mix, id.number).is_safe(id.field)
-  proved require is_keeping_up(hub, tablet, id, reading)
+  require is_watching_tablet(hub, tablet, change.id.mix), hub.desk.parameter(change.id).is_safe
+  proved require is_keeping_up(hub, tablet, change.id, reading)
 
   claim result
 
-  on_the_console = hub.desk.block(id.mix, id.number).value(id.field)
-  hub.edit_from_tablet(tablet, id.number, change) catch _ { return true }
+  on_the_console = hub.desk.parameter(change.id).value
+  hub.edit_from_tablet(tablet, change) catch _ { return true }
   reading.seen == on_the_console
 }
 
@@ -189,32 +186,28 @@ pub fn a_moved_field_is_locked_until_seen(
   change: Edit,
 ) -> Bool fails nothing {
   require is_watching_tablet(hub, tablet, id.mix), author != tablet
-  require moves[0].field == id.field, change.field == id.field
+  require moves[0].id == id, change.id == id
   require hub.desk.parameter(id).is_safe, hub.desk.parameter(id).value != moves[0].value
 
   claim result
 
-  hub.set(author, id.mix, id.number, moves[0])
-  hub.set(author, id.mix, id.number, moves[1])
+  hub.set(author, moves[0])
+  hub.set(author, moves[1])
   moved = hub.desk
   if earlier_update is some(number) {
     hub.answer_update(tablet, number) catch _ {}
   }
 
   if is_sent_the_next { _ = hub.start_update(tablet) }
-  hub.edit_from_tablet(tablet, id.number, change) catch _ { return hub.desk == moved }
+  hub.edit_from_tablet(tablet, change) catch _ { return hub.desk == moved }
   false
 }
 
 // Watching doesn't lock a performer out: once it has caught up with its syncs, answering the next
 // update frees every field.
-pub fn seeing_an_update_unlocks_every_field(
-  edit hub: Hub,
-  tablet: ClientId,
-  number: BlockNumber,
-  change: Edit,
-) -> Bool fails nothing {
-  require hub.sessions.get(tablet) is some(session) and session.last_recall is :received
+pub fn seeing_an_update_unlocks_every_field(edit hub: Hub, tablet: ClientId, change: Edit) -> Bool
+    fails nothing {
+  require hub.is_own_field(tablet, change.id), hub.sessions[tablet].last_recall is :received
   require hub.watchers.get(tablet) is some(watcher) and watcher.unanswered is none
   proved require every id: FieldId {
     hub.desk.parameter(id).is_safe or not hub.sessions[tablet].is_behind_on(id)
@@ -226,7 +219,7 @@ pub fn seeing_an_update_unlocks_every_field(
     hub.answer_update(tablet, update.number) catch _ { return false }
   }
 
-  hub.edit_from_tablet(tablet, number, change) catch _ { return false }
+  hub.edit_from_tablet(tablet, change) catch _ { return false }
   true
 }
 
@@ -245,6 +238,5 @@ pub fn a_tablets_update_only_lists_its_own_mix(
   // It only lists a field that isn't recall-safe to take back an earlier update.
   was_starred = hub.sessions[tablet].starred.has(id)
   update = hub.start_update(tablet) else return true
-  not update.fields.has(id)
-    or (id.mix == mix and (was_starred or hub.desk.block(mix, id.number).is_safe(id.field)))
+  not update.fields.has(id) or (id.mix == mix and (was_starred or hub.desk.parameter(id).is_safe))
 }

@@ -4,7 +4,7 @@ const other_level = FieldId { mix: 1, number: 0, field: :level }
 
 fn desk_with_safe(ids: [FieldId]) -> Desk {
   var desk = Desk()
-  for id in ids { desk.mark(id.mix, id.number, id.field, true) }
+  for id in ids { desk.mark(id, true) }
   desk
 }
 
