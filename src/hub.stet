@@ -444,9 +444,9 @@ pub fn Hub.is_unseen_by(self, client: ClientId, id: FieldId) -> Bool {
   // or if its correction has yet to be.
   claim if not @watchers.has(client) { not result }
   claim if @watchers.get(client) is some(watcher) and watcher.scope == Scope.safe_fields(id.mix) {
-    is_on_its_way = watcher.unanswered is some(sent) and sent.has(id)
+    is_on_its_way = watcher.unanswered is some(sent) and sent.fields.has(id)
     is_safe = @desk.block(id.mix, id.number).is_safe(id.field)
-    is_being_corrected = watcher.unanswered is not none and watcher.corrected.has(id)
+    is_being_corrected = watcher.unanswered is some(sent) and sent.corrections.has(id)
     result == (is_being_corrected or (is_safe and (watcher.changed.has(id) or is_on_its_way)))
   }
 
@@ -475,7 +475,6 @@ pub fn Hub.may_have_update_for(self, client: ClientId) -> Bool {
 
 // The caller has to send the update before the desk changes again, or drop its watcher.
 pub fn Hub.start_update(edit self, client: ClientId) -> Update? {
-  spec corrections = (old self).corrections_for(client)
   claim @desk == old @desk
   claim every other: ClientId {
     other == client
@@ -485,10 +484,11 @@ pub fn Hub.start_update(edit self, client: ClientId) -> Update? {
 
   claim @watchers.get(client)?.scope == (old @watchers).get(client)?.scope
   claim (result is not none)
-    == ((old @watchers).get(client) is some(was) and was.is_due(@desk, corrections))
+    == ((old @watchers).get(client) is some(was)
+      and was.is_due(@desk, (old self).corrections_for(client)))
   claim if (old @watchers).get(client) is some(was) {
     if result is some(update) {
-      was.is_sent(update, @desk, corrections, @watchers[client])
+      was.is_sent(update, @desk, (old self).corrections_for(client), @watchers[client])
     } else {
       was.is_passed_over(@desk, @watchers[client])
     }
@@ -508,9 +508,9 @@ pub fn Hub.start_update(edit self, client: ClientId) -> Update? {
     }
   }
 
-  unmarked = @corrections_for(client)
+  corrections = @corrections_for(client)
   edit watcher = @watchers.get(client) else return none
-  update = try watcher.next_update(@desk, unmarked)
+  update = try watcher.next_update(@desk, corrections)
   if edit @sessions.get(client) is some(session) {
     session.note_update(@desk.mixes[session.mix], update.fields)
   }

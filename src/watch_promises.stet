@@ -30,7 +30,7 @@ pub type Call =
 pub spec fn is_keeping_up(hub: Hub, client: ClientId, id: FieldId, reading: Reading) -> Bool {
   if hub.watchers.get(client) is some(watcher) and watcher.scope.covers(hub.desk, id) {
     value = hub.desk.parameter(id).value
-    is_on_its_way = watcher.unanswered is some(sent) and sent.has(id)
+    is_on_its_way = watcher.unanswered is some(sent) and sent.fields.has(id)
     watcher.changed.has(id) or (reading.heard == value and (is_on_its_way or reading.seen == value))
   }
 }

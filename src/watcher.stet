@@ -17,12 +17,15 @@ pub fn Scope.covers(self, desk: Desk, id: FieldId) -> Bool {
 // The values aren't kept, since an update is written out as soon as it's made.
 pub data Update { number: Int, scope: Scope, fields: FieldSet }
 
+// An update that's on its way. `corrections` are those of its fields that a tablet is being told
+// are no longer recall-safe.
+pub data SentUpdate { fields: FieldSet, corrections: FieldSet }
+
 // Only one update is on its way at a time, so changes are merged while a slow watcher catches up.
 pub type Watcher {
   pub readonly scope: Scope,
   pub readonly changed: FieldSet = FieldSet.everything(),  // It's owed those that it still watches.
-  pub readonly unanswered: FieldSet? = none,               // the fields of the update on its way
-  pub readonly corrected: FieldSet = FieldSet(),           // those of them that are corrections
+  pub readonly unanswered: SentUpdate? = none,
   pub readonly update_number: Int = 0,
 }
   claim @update_number >= 0
@@ -39,7 +42,6 @@ pub spec fn Watcher.is_owed(self, desk: Desk, id: FieldId) -> Bool {
 pub spec fn Watcher.differs_only_in_changes(self, other: Watcher) -> Bool {
   @scope == other.scope
     and identical(@unanswered, other.unanswered)
-    and identical(@corrected, other.corrected)
     and @update_number == other.update_number
 }
 
@@ -65,8 +67,9 @@ pub fn Watcher.note_recall(edit self, moved: FieldSet) {
 
 // Whether it may be showing an old value in a field that it watches, or is being sent a correction.
 pub fn Watcher.has_yet_to_see(self, desk: Desk, id: FieldId) -> Bool {
-  if @unanswered is not none and @corrected.has(id) { return true }
-  @scope.covers(desk, id) and (@changed.has(id) or (@unanswered is some(sent) and sent.has(id)))
+  if @unanswered is some(sent) and sent.corrections.has(id) { return true }
+  @scope.covers(desk, id)
+    and (@changed.has(id) or (@unanswered is some(sent) and sent.fields.has(id)))
 }
 
 // It has answered its latest update and is owed something, or has yet to be sent its first.
@@ -98,8 +101,8 @@ pub spec fn Watcher.is_sent(
     and after.unanswered is some(sent)
     and every id: FieldId {
       update.fields.has(id) == (@is_owed(desk, id) or corrections.has(id))
-        and after.corrected.has(id) == corrections.has(id)
-        and sent.has(id) == update.fields.has(id)
+        and sent.corrections.has(id) == corrections.has(id)
+        and sent.fields.has(id) == update.fields.has(id)
         and not after.changed.has(id)
     }
 }
@@ -127,8 +130,7 @@ pub fn Watcher.next_update(edit self, desk: Desk, corrections: FieldSet) -> Upda
   @changed = FieldSet()
   if fields.is_empty() and @update_number > 0 { return none }
 
-  @unanswered = fields
-  @corrected = corrections
+  @unanswered = SentUpdate { fields, corrections }
   @update_number += 1
   Update { number: @update_number, scope: @scope, fields }
 }
