@@ -1,7 +1,7 @@
 // The desk together with the tablets that follow it and the clients that watch it. Nothing here
 // waits or uses the network.
 
-part promises, watch_promises, last_word_promises
+part locks, promises, watch_promises, last_word_promises
 
 import ./block { Block, Field, field_count, is_recalled, match_apart_from_safe, Parameter }
 import ./desk {
@@ -260,17 +260,11 @@ pub fn Hub.edit_from_tablet(edit self, tablet: ClientId, change: Edit) fails Ref
   require @is_own_field(tablet, change.id)
 
   spec sender = old @sessions[tablet]
-  spec current = digest_of(sender.key, (old @desk).block(sender.mix, change.id.number))
-  spec has_the_block =
-    sender.last_recall is :received or sender.is_settled_on(change.id.number, current)
-  spec target = change.id
-  spec is_behind = not (old @desk).parameter(target).is_safe and sender.is_behind_on(target)
-  claim succeeds
-    == (has_the_block and not is_behind and not (old self).is_unseen_by(tablet, target))
+  claim succeeds == (old self).may_set(tablet, change.id)
   claim if fails { identical(self, old self) }
   claim if succeeds { is_edited(old @desk, change, @desk) }
   claim leaves_the_others_behind(old self, tablet, self)
-  claim tells_the_others(old @watchers, tablet, target, (old @desk).parameter(target), self)
+  claim tells_the_others(old @watchers, tablet, change.id, (old @desk).parameter(change.id), self)
 
   // A performer can't change anybody else's mix.
   claim every other: MixIndex {
@@ -302,13 +296,9 @@ pub fn Hub.shift_from_tablet(edit self, tablet: ClientId, shift: Shift) fails Re
   }
 
   claim if fails { identical(self, old self) }
+  claim (old self).spares_locked_fields(tablet, @desk)
   claim leaves_the_others_behind(old self, tablet, self)
   claim tells_the_others_of_each(old self, tablet, self)
-
-  // It changes no field that the tablet couldn't have edited with `set`.
-  claim every id: FieldId {
-    (old self).may_set(tablet, id) or @desk.parameter(id) == (old @desk).parameter(id)
-  }
 
   // A performer can't change anybody else's mix.
   claim every other: MixIndex {
@@ -336,28 +326,6 @@ pub fn Hub.shift_from_tablet(edit self, tablet: ClientId, shift: Shift) fails Re
 
     if moves[number] is some(change) { @set(tablet, change) }
   }
-}
-
-// The tablet has received the block since the latest recall, or has no need to. It has caught up
-// with the field unless that's recall-safe, and has seen it if it watches it.
-spec fn Hub.may_set(self, tablet: ClientId, id: FieldId) -> Bool {
-  @sessions.get(tablet) is some(sender)
-    and id.mix == sender.mix
-    and (sender.last_recall is :received
-      or sender.is_settled_on(id.number, digest_of(sender.key, @desk.block(id.mix, id.number))))
-    and (@desk.parameter(id).is_safe or not sender.is_behind_on(id))
-    and not @is_unseen_by(tablet, id)
-}
-
-fn Hub.is_stale_for(self, tablet: ClientId, id: FieldId) -> Bool {
-  require @is_own_field(tablet, id)
-
-  claim result == not @may_set(tablet, id)
-
-  session = @sessions[tablet]
-  session.is_stale(@desk.mixes[id.mix], id.number)
-    or (not @desk.parameter(id).is_safe and session.is_behind_on(id))
-    or @is_unseen_by(tablet, id)
 }
 
 // This is how a tablet that doesn't watch learns a recall-safe value that someone else has changed.
@@ -437,20 +405,6 @@ pub fn Hub.watch(edit self, client: ClientId, scope: Scope) fails OutOfTurn {
 
   if @watchers.has(client) { fail OutOfTurn {} }
   @watchers[client] = Watcher(scope)
-}
-
-pub fn Hub.is_unseen_by(self, client: ClientId, id: FieldId) -> Bool {
-  // A tablet's field is only held back if it's recall-safe, and is owed or has yet to be answered,
-  // or if its correction has yet to be.
-  claim if not @watchers.has(client) { not result }
-  claim if @watchers.get(client) is some(watcher) and watcher.scope == Scope.safe_fields(id.mix) {
-    is_on_its_way = watcher.unanswered is some(sent) and sent.fields.has(id)
-    is_safe = @desk.block(id.mix, id.number).is_safe(id.field)
-    is_being_corrected = watcher.unanswered is some(sent) and sent.corrections.has(id)
-    result == (is_being_corrected or (is_safe and (watcher.changed.has(id) or is_on_its_way)))
-  }
-
-  @watchers.get(client) is some(watcher) and watcher.has_yet_to_see(@desk, id)
 }
 
 fn Hub.corrections_for(self, client: ClientId) -> FieldSet {

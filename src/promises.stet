@@ -243,7 +243,7 @@ pub fn a_recalled_block_is_locked_until_received(
     session.acknowledged[number] != digest_of(session.key, recalled.block(session.mix, number))
   is_on_its_way =
     session.phase is :awaiting_ack(sent) and sent[number] != session.acknowledged[number]
-  is_field_locked = session.is_behind_on(id) or hub.is_unseen_by(tablet, id)
+  is_field_locked = hub.is_locked_by_change(tablet, id) or hub.is_locked_by_update(tablet, id)
   hub.edit_from_tablet(tablet, change) catch _ {
     return (is_lacking or is_on_its_way or is_field_locked) and hub.desk == recalled
   }
@@ -303,7 +303,7 @@ pub fn acknowledging_a_recall_unlocks_every_block(
   caught_up_with = hub.desk.parameter(id)
   hub.set(author, later_change)
   is_changed_again = author != tablet and hub.desk.parameter(id) != caught_up_with
-  is_unseen = hub.sessions[tablet].starred.has(id) or hub.is_unseen_by(tablet, id)
+  is_unseen = hub.sessions[tablet].starred.has(id) or hub.is_locked_by_update(tablet, id)
   hub.edit_from_tablet(tablet, change) catch _ { return is_changed_again or is_unseen }
   true
 }
@@ -371,7 +371,7 @@ proof fn a_change_is_only_received_whole(was: Session, now: Session, mix: Mix, i
   require was.unsent_changes.has(id), was.ends_round_as(now, mix), was.carries_changes_to(now, mix)
 
   claim now.is_same_tablet_as(was)
-  claim now.phase is :idle or now.is_behind_on(id)
+  claim now.phase is :idle or now.unsent_changes.has(id) or now.sent_changes.has(id)
 }
 
 // ## Asking for "more me" never spoils a mix

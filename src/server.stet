@@ -9,13 +9,13 @@ import server/saved_state
 import ./access { Role, TokenId }
 import ./autosave { Autosave }
 import ./crowding { Occupant }
-import ./desk { BlockNumber, Desk, FieldId, MixIndex }
+import ./desk { Desk, MixIndex }
 import ./digest
 import ./hub { ClientId, Hub }
 import ./protocol { Effect, EngineerRequest, TabletRequest, UnknownCommand }
 import ./refusal { Refusal }
 import ./saver
-import ./session { OutOfTurn, Session }
+import ./session { OutOfTurn }
 import ./show { SceneChange, Show }
 import ./turns { Turns }
 import ./watcher { Scope }
@@ -89,15 +89,6 @@ spec fn allowed_scope(listed: Client?) -> Scope? {
 spec fn stays_within(role: Role, before: Desk, after: Desk) -> Bool {
   every mix: MixIndex {
     role is :engineer or role == :performer(mix) or after.mixes[mix] == before.mixes[mix]
-  }
-}
-
-// Until a tablet has caught up with a recall, it may change no block that it has yet to receive.
-spec fn spares_stale_blocks(sender: Session, before: Desk, after: Desk) -> Bool {
-  sender.last_recall is :received or every number: BlockNumber {
-    was = before.block(sender.mix, number)
-    sender.is_settled_on(number, digest.digest_of(sender.key, was))
-      or after.block(sender.mix, number) == was
   }
 }
 
@@ -290,23 +281,7 @@ fn Server.handle_line(edit self, id: ClientId, role: Role, line: Str) {
     and client.role == role
 
   claim stays_within(role, old @hub.desk, @hub.desk)
-  claim if (old @hub.sessions).get(id) is some(sender) {
-    spares_stale_blocks(sender, old @hub.desk, @hub.desk)
-  }
-
-  claim if (old @hub.sessions).get(id) is some(sender) {
-    every field: FieldId {
-      was = (old @hub.desk).parameter(field)
-      was.is_safe or not sender.is_behind_on(field) or @hub.desk.parameter(field) == was
-    }
-  }
-
-  claim if role is :performer(_) {
-    every field: FieldId {
-      not (old @hub).is_unseen_by(id, field)
-        or @hub.desk.parameter(field) == (old @hub.desk).parameter(field)
-    }
-  }
+  claim if role is :performer(_) { (old @hub).spares_locked_fields(id, @hub.desk) }
 
   {
     match role {

@@ -75,28 +75,6 @@ pub fn Session.holds(self, mix: Mix, number: BlockNumber) -> Bool {
   @acknowledged[number] == digest_of(@key, mix.blocks[number])
 }
 
-// The tablet has acknowledged this digest for the block, and no other is on its way.
-pub spec fn Session.is_settled_on(self, number: BlockNumber, digest: Digest) -> Bool {
-  @acknowledged[number] == digest and if @phase is :awaiting_ack(sent) { sent[number] == digest }
-}
-
-// Whether this block is in a sync that the tablet has yet to acknowledge.
-fn Session.is_being_sent(self, number: BlockNumber) -> Bool {
-  @phase is :awaiting_ack(sent) and sent[number] != @acknowledged[number]
-}
-
-// Once the tablet has caught up with the latest recall, no block is stale, or a fader couldn't be
-// moved twice in a row. Until then, it may only edit a block that it has no need to receive.
-pub fn Session.is_stale(self, mix: Mix, number: BlockNumber) -> Bool {
-  @last_recall is not :received and (not @holds(mix, number) or @is_being_sent(number))
-}
-
-// For a field that isn't recall-safe. The tablet has yet to catch up with someone else's change to
-// it, or may still be showing it as recall-safe.
-pub fn Session.is_behind_on(self, id: FieldId) -> Bool {
-  @unsent_changes.has(id) or @sent_changes.has(id) or @starred.has(id)
-}
-
 // Someone else has changed this field's value or mark.
 pub fn Session.note_change(edit self, id: FieldId) {
   claim @differs_only_in_changes(old self)

@@ -209,9 +209,7 @@ pub fn seeing_an_update_unlocks_every_field(edit hub: Hub, tablet: ClientId, cha
     fails nothing {
   require hub.is_own_field(tablet, change.id), hub.sessions[tablet].last_recall is :received
   require hub.watchers.get(tablet) is some(watcher) and watcher.unanswered is none
-  proved require every id: FieldId {
-    hub.desk.parameter(id).is_safe or not hub.sessions[tablet].is_behind_on(id)
-  }
+  proved require every id: FieldId { has_caught_up(hub.sessions[tablet], hub.desk, id) }
 
   claim result
 

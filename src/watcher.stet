@@ -65,13 +65,6 @@ pub fn Watcher.note_recall(edit self, moved: FieldSet) {
   if @scope is :console { @changed.add_all(moved) }
 }
 
-// Whether it may be showing an old value in a field that it watches, or is being sent a correction.
-pub fn Watcher.has_yet_to_see(self, desk: Desk, id: FieldId) -> Bool {
-  if @unanswered is some(sent) and sent.corrections.has(id) { return true }
-  @scope.covers(desk, id)
-    and (@changed.has(id) or (@unanswered is some(sent) and sent.fields.has(id)))
-}
-
 // It has answered its latest update and is owed something, or has yet to be sent its first.
 // `corrections` are the fields that a tablet has to be told are no longer recall-safe.
 pub spec fn Watcher.is_due(self, desk: Desk, corrections: FieldSet) -> Bool {

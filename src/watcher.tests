@@ -45,7 +45,7 @@ test "a tablet isn't told of a field that's no longer recall-safe, unless it nee
   var corrections = FieldSet()
   corrections.add(level)
   expect sent_fields(watcher.next_update(Desk(), corrections)) == [level]
-  expect watcher.has_yet_to_see(Desk(), level)
+  expect watcher.unanswered?.corrections.list() == [level]
   watcher.answer(2)
-  expect not watcher.has_yet_to_see(Desk(), level)
+  expect watcher.unanswered is none
 }
