@@ -59,13 +59,12 @@ pub spec fn is_edited(before: Desk, change: Edit, after: Desk) -> Bool {
     and differ_only_in(before, after, change.id)
 }
 
-pub fn Desk.apply(edit self, change: Edit) {
-  id = change.id
-  @mixes[id.mix].blocks[id.number].set(id.field, change.value)
-}
+pub fn Desk.put(edit self, id: FieldId, parameter: Parameter) {
+  claim @parameter(id) == parameter and differ_only_in(old self, self, id)
 
-pub fn Desk.mark(edit self, id: FieldId, is_safe: Bool) {
-  @mixes[id.mix].blocks[id.number].mark(id.field, is_safe)
+  edit block = @mixes[id.mix].blocks[id.number]
+  block.set(id.field, parameter.value)
+  block.mark(id.field, parameter.is_safe)
 }
 
 // A scene is the desk as it was when the scene was stored. Only its values are recalled.

@@ -1,7 +1,7 @@
 // The desk together with the tablets that follow it and the clients that watch it. Nothing here
 // waits or uses the network.
 
-part locks, promises, watch_promises, last_word_promises
+part locks, news, promises, watch_promises, last_word_promises
 
 import ./block { Block, Field, field_count, is_recalled, match_apart_from_safe, Parameter }
 import ./desk {
@@ -10,7 +10,7 @@ import ./desk {
 import ./digest { digest_of, SessionKey }
 import ./field_set { FieldSet }
 import ./refusal { Refusal }
-import ./session { Digests, OutOfTurn, Session, Sync }
+import ./session { Digests, OutOfTurn, RecallProgress, Session, Sync }
 import ./shift { InputNumber, is_shifted, Shift }
 import ./watcher { Scope, Update, Watcher }
 
@@ -30,59 +30,6 @@ spec fn only_one_session_differs(a: Hub, b: Hub, tablet: ClientId) -> Bool {
   }
 }
 
-// If the field's value or mark has changed, it's added to what's owed to each watcher of it, apart
-// from the author. Nothing else about any watcher changes.
-spec fn tells_the_others(
-  before: Map<ClientId, Watcher>,
-  author: ClientId,
-  id: FieldId,
-  was: Parameter,
-  after: Hub,
-) -> Bool {
-  every client: ClientId {
-    after.watchers.has(client) == before.has(client)
-      and if before.get(client) is some(watcher) {
-        now = after.watchers[client]
-        is_news =
-          client != author and after.desk.parameter(id) != was and now.scope.covers(after.desk, id)
-        now.differs_only_in_changes(watcher) and every other: FieldId {
-          now.changed.has(other) == (watcher.changed.has(other) or (other == id and is_news))
-        }
-      }
-  }
-}
-
-// The same, for each field that has changed.
-spec fn tells_the_others_of_each(before: Hub, author: ClientId, after: Hub) -> Bool {
-  every client: ClientId {
-    after.watchers.has(client) == before.watchers.has(client)
-      and if before.watchers.get(client) is some(watcher) {
-        now = after.watchers[client]
-        now.differs_only_in_changes(watcher) and every id: FieldId {
-          has_changed = after.desk.parameter(id) != before.desk.parameter(id)
-          is_news = client != author and has_changed and now.scope.covers(after.desk, id)
-          now.changed.has(id) == (watcher.changed.has(id) or is_news)
-        }
-      }
-  }
-}
-
-// Each tablet but the author falls behind on every field of its mix whose value or mark has
-// changed. Nothing else about any session changes.
-spec fn leaves_the_others_behind(before: Hub, author: ClientId, after: Hub) -> Bool {
-  every tablet: ClientId {
-    after.sessions.has(tablet) == before.sessions.has(tablet)
-      and if before.sessions.get(tablet) is some(was) {
-        now = after.sessions[tablet]
-        now.differs_only_in_changes(was) and every id: FieldId {
-          has_changed = after.desk.parameter(id) != before.desk.parameter(id)
-          is_news = tablet != author and has_changed and id.mix == was.mix
-          now.unsent_changes.has(id) == (was.unsent_changes.has(id) or is_news)
-        }
-      }
-  }
-}
-
 spec fn only_one_watcher_differs(a: Hub, b: Hub, client: ClientId) -> Bool {
   a.desk == b.desk and identical(a.sessions, b.sessions) and every other: ClientId {
     other == client or identical(a.watchers.get(other), b.watchers.get(other))
@@ -93,23 +40,44 @@ spec fn only_one_watcher_differs(a: Hub, b: Hub, client: ClientId) -> Bool {
 
 pub fn Hub.set(edit self, author: ClientId, change: Edit) {
   claim is_edited(old @desk, change, @desk)
-  claim leaves_the_others_behind(old self, author, self)
-  claim tells_the_others(old @watchers, author, change.id, (old @desk).parameter(change.id), self)
+  claim tells_the_others(old self, :author(author), self)
 
-  was = @desk.parameter(change.id)
-  @desk.apply(change)
-  @note_change(author, change.id, was)
+  @put(author, change.id, Parameter { ..@desk.parameter(change.id), value: change.value })
 }
 
 pub fn Hub.mark(edit self, author: ClientId, id: FieldId, is_safe: Bool) {
   claim @desk.parameter(id) == Parameter { value: (old @desk).parameter(id).value, is_safe }
   claim differ_only_in(old @desk, @desk, id)
-  claim leaves_the_others_behind(old self, author, self)
-  claim tells_the_others(old @watchers, author, id, (old @desk).parameter(id), self)
+  claim tells_the_others(old self, :author(author), self)
 
-  was = @desk.parameter(id)
-  @desk.mark(id, is_safe)
-  @note_change(author, id, was)
+  @put(author, id, Parameter { ..@desk.parameter(id), is_safe })
+}
+
+fn Hub.put(edit self, author: ClientId, id: FieldId, parameter: Parameter) {
+  claim @desk.parameter(id) == parameter and differ_only_in(old @desk, @desk, id)
+  claim every mix: MixIndex { mix == id.mix or @desk.mixes[mix] == (old @desk).mixes[mix] }
+  claim tells_the_others(old self, :author(author), self)
+
+  if @desk.parameter(id) == parameter { return }
+  @desk.put(id, parameter)
+  spec news = News { before: old @desk, cause: :author(author), after: @desk }
+  for tablet, edit session in @sessions {
+    invariant every other, was in old @sessions {
+      now = @sessions[other]
+      if _rest.has(other) { identical(now, was) } else { news.reaches_tablet(other, was, now) }
+    }
+
+    if tablet != author { session.note_change(id) }
+  }
+
+  for client, edit watcher in @watchers {
+    invariant every other, was in old @watchers {
+      now = @watchers[other]
+      if _rest.has(other) { identical(now, was) } else { news.reaches_watcher(other, was, now) }
+    }
+
+    if client != author { watcher.note_change(@desk, id) }
+  }
 }
 
 pub fn Hub.recall(edit self, scene: Desk) {
@@ -117,70 +85,30 @@ pub fn Hub.recall(edit self, scene: Desk) {
     is_recalled((old @desk).block(mix, number), scene.block(mix, number), @desk.block(mix, number))
   }
 
-  claim every _, session in @sessions { session.last_recall is :unsent }
-
-  // It resends nothing by itself, since what each tablet has acknowledged still stands.
-  claim every tablet: ClientId { @sessions.has(tablet) == (old @sessions).has(tablet) }
-  claim every tablet, now in @sessions {
-    was = (old @sessions)[tablet]
-    now.is_same_tablet_as(was)
-      and now.acknowledged == was.acknowledged
-      and now.phase == was.phase
-      and now.sync_number == was.sync_number
-  }
-
-  // Each tablet falls behind on every value that it moves, and on no other.
-  claim every tablet, now in @sessions {
-    was = (old @sessions)[tablet]
-    identical(now.sent_changes, was.sent_changes)
-      and identical(now.starred, was.starred)
-      and every id: FieldId {
-        has_moved = @desk.parameter(id) != (old @desk).parameter(id)
-        now.unsent_changes.has(id) == (was.unsent_changes.has(id) or has_moved)
-      }
-  }
-
-  // Each watcher is owed every value that it moves and that the watcher watches, and no more.
-  claim every client: ClientId { @watchers.has(client) == (old @watchers).has(client) }
-  claim every client, now in @watchers {
-    was = (old @watchers)[client]
-    now.differs_only_in_changes(was) and every id: FieldId {
-      has_moved = @desk.parameter(id) != (old @desk).parameter(id)
-      now.changed.has(id) == (was.changed.has(id) or (has_moved and now.scope.covers(@desk, id)))
-    }
-  }
+  claim tells_the_others(old self, :recall, self)
 
   before = @desk
   @desk.recall(scene)
   if @sessions.is_empty() and @watchers.is_empty() { return }
 
   moved = FieldSet.everything().filter(id => @desk.parameter(id) != before.parameter(id))
-  for _, edit session in @sessions { session.note_recall(moved) }
-  for _, edit watcher in @watchers { watcher.note_recall(moved) }
-}
+  spec news = News { before, cause: :recall, after: @desk }
+  for _, edit session in @sessions {
+    invariant every other, was in old @sessions {
+      now = @sessions[other]
+      if _rest.has(other) { identical(now, was) } else { news.reaches_tablet(other, was, now) }
+    }
 
-// `was` is the field as it was before the author's request.
-fn Hub.note_change(edit self, author: ClientId, id: FieldId, was: Parameter) {
-  claim tells_the_others(old @watchers, author, id, was, self)
-  claim every tablet: ClientId {
-    @sessions.has(tablet) == (old @sessions).has(tablet)
-      and if (old @sessions).get(tablet) is some(session) {
-        now = @sessions[tablet]
-        is_news = tablet != author and @desk.parameter(id) != was and id.mix == session.mix
-        now.differs_only_in_changes(session) and every other: FieldId {
-          now.unsent_changes.has(other)
-            == (session.unsent_changes.has(other) or (other == id and is_news))
-        }
-      }
+    session.note_recall(moved)
   }
 
-  if @desk.parameter(id) == was { return }
-  for tablet, edit session in @sessions {
-    if tablet != author { session.note_change(id) }
-  }
+  for _, edit watcher in @watchers {
+    invariant every other, was in old @watchers {
+      now = @watchers[other]
+      if _rest.has(other) { identical(now, was) } else { news.reaches_watcher(other, was, now) }
+    }
 
-  for client, edit watcher in @watchers {
-    if client != author { watcher.note_change(@desk, id) }
+    watcher.note_recall(moved)
   }
 }
 
@@ -263,8 +191,7 @@ pub fn Hub.edit_from_tablet(edit self, tablet: ClientId, change: Edit) fails Ref
   claim succeeds == (old self).may_set(tablet, change.id)
   claim if fails { identical(self, old self) }
   claim if succeeds { is_edited(old @desk, change, @desk) }
-  claim leaves_the_others_behind(old self, tablet, self)
-  claim tells_the_others(old @watchers, tablet, change.id, (old @desk).parameter(change.id), self)
+  claim tells_the_others(old self, :author(tablet), self)
 
   // A performer can't change anybody else's mix.
   claim every other: MixIndex {
@@ -297,8 +224,7 @@ pub fn Hub.shift_from_tablet(edit self, tablet: ClientId, shift: Shift) fails Re
 
   claim if fails { identical(self, old self) }
   claim (old self).spares_locked_fields(tablet, @desk)
-  claim leaves_the_others_behind(old self, tablet, self)
-  claim tells_the_others_of_each(old self, tablet, self)
+  claim tells_the_others(old self, :author(tablet), self)
 
   // A performer can't change anybody else's mix.
   claim every other: MixIndex {
@@ -312,8 +238,7 @@ pub fn Hub.shift_from_tablet(edit self, tablet: ClientId, shift: Shift) fails Re
   }
 
   for number in 0..block_count {
-    invariant leaves_the_others_behind(old self, tablet, self)
-    invariant tells_the_others_of_each(old self, tablet, self)
+    invariant tells_the_others(old self, :author(tablet), self)
     invariant every id: FieldId {
       was = (old @desk).parameter(id)
       now = @desk.parameter(id)

@@ -93,7 +93,7 @@ pub spec fn have_the_same_digests(a: Desk, b: Desk) -> Bool {
 proof fn the_same_digests_leave_nothing_due(before: Hub, after: Hub) {
   require before.has_nothing_due()
   require every tablet, now in after.sessions {
-    before.sessions.get(tablet) is some(was) and now.differs_only_in_changes(was)
+    before.sessions.get(tablet) is some(was) and now.differs_only_in_unsent_news(was)
   }
 
   require have_the_same_digests(before.desk, after.desk)
@@ -284,7 +284,7 @@ pub fn acknowledging_a_recall_unlocks_every_block(
   prove was.phase is :reported | :idle
   syncs = hub.start_syncs()
   spec waiting = hub.sessions[tablet]
-  prove was.ends_round_as(waiting, mix)
+  prove was.ends_round_as(waiting, mix) and waiting.is_same_tablet_as(was)
   prove every id: FieldId { not waiting.unsent_changes.has(id) }
 
   if syncs.first_where(it => it.0 == tablet) is some((_, sync)) {

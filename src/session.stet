@@ -50,12 +50,12 @@ pub spec fn Session.is_same_tablet_as(self, other: Session) -> Bool {
   @key == other.key and @mix == other.mix
 }
 
-pub spec fn Session.differs_only_in_changes(self, other: Session) -> Bool {
+// Only `unsent_changes` and `last_recall` may differ.
+pub spec fn Session.differs_only_in_unsent_news(self, other: Session) -> Bool {
   @is_same_tablet_as(other)
     and @phase == other.phase
     and @acknowledged == other.acknowledged
     and @sync_number == other.sync_number
-    and @last_recall == other.last_recall
     and identical(@sent_changes, other.sent_changes)
     and identical(@starred, other.starred)
 }
@@ -77,7 +77,7 @@ pub fn Session.holds(self, mix: Mix, number: BlockNumber) -> Bool {
 
 // Someone else has changed this field's value or mark.
 pub fn Session.note_change(edit self, id: FieldId) {
-  claim @differs_only_in_changes(old self)
+  claim @differs_only_in_unsent_news(old self) and @last_recall == old @last_recall
   claim every other: FieldId {
     @unsent_changes.has(other)
       == ((old @unsent_changes).has(other) or (other == id and id.mix == @mix))

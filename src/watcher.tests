@@ -1,10 +1,12 @@
+import ./block { Parameter }
+
 const level = FieldId { mix: 0, number: 0, field: :level }
 const pan = FieldId { mix: 0, number: 7, field: :pan }
 const other_level = FieldId { mix: 1, number: 0, field: :level }
 
 fn desk_with_safe(ids: [FieldId]) -> Desk {
   var desk = Desk()
-  for id in ids { desk.mark(id, true) }
+  for id in ids { desk.put(id, Parameter { value: 0, is_safe: true }) }
   desk
 }
 
