@@ -201,50 +201,13 @@ pub spec fn Session.carries_changes_to(self, after: Session, mix: Mix) -> Bool {
 // Starts a sync if one is due. The first is sent even if it's empty, so that the tablet knows
 // that it's in step.
 pub fn Session.next_sync(edit self, mix: Mix) -> Sync? {
-  claim @acknowledged == old @acknowledged
+  claim (result is not none) == (old self).is_due(mix)
+  claim if result is some(sync) { @is_waiting_on(sync, mix) }
   claim (old self).ends_round_as(self, mix)
   claim (old self).carries_changes_to(self, mix)
 
-  // A block is sent exactly when its digest differs from the acknowledged one.
-  claim if result is some(sync) {
-    every number: BlockNumber {
-      if @holds(mix, number) {
-        sync.blocks[number] is none
-      } else {
-        sync.blocks[number] == mix.blocks[number]
-      }
-    }
-  }
-
-  // Acknowledging it will stand for the whole mix as it is now.
-  claim if result is some(sync) {
-    sync.number == @sync_number
-      and @phase is :awaiting_ack(digests)
-      and every number: BlockNumber { digests[number] == digest_of(@key, mix.blocks[number]) }
-  }
-
   // No number is used twice, so an earlier acknowledgment can't pass for this sync's.
   claim if result is some(sync) { sync.number > old @sync_number }
-
-  // A tablet that has acknowledged everything is left alone exactly when it matches the mix.
-  claim if old @phase is :idle {
-    (result is none) == every number: BlockNumber { @holds(mix, number) }
-  }
-
-  claim if old @phase is :reported { result is not none }
-  claim if old @phase is :awaiting_report | :awaiting_ack(_) { result is none }
-  claim if result is none { @phase == old @phase }
-
-  // A recall is only counted as sent in a sync that's made after it, and only counted as received
-  // here if the tablet needs nothing from it.
-  claim @last_recall
-    == if result is not none and old @last_recall is :unsent {
-      RecallProgress.sent
-    } else if result is none and @phase is :idle {
-      RecallProgress.received
-    } else {
-      old @last_recall
-    }
 
   if @phase is :awaiting_report | :awaiting_ack(_) { return none }
   current = digests_of(@key, mix)
