@@ -24,6 +24,23 @@ pub type Hub {
 
 pub fn Hub.new(desk: Desk) -> Hub { Hub { desk } }
 
+// Every call that changes a hub. The promises take one to prove a rule whatever anyone does, so a
+// new call needs a case here.
+pub type Call =
+  | set(author: ClientId, Edit)
+  | mark(author: ClientId, FieldId, is_safe: Bool)
+  | recall(Desk)
+  | join(ClientId, SessionKey, MixIndex)
+  | leave(ClientId)
+  | report(ClientId, Digests)
+  | acknowledge(ClientId, Int)
+  | edit_from_tablet(ClientId, Edit)
+  | shift_from_tablet(ClientId, Shift)
+  | start_syncs
+  | watch(ClientId, Scope)
+  | start_update(ClientId)
+  | answer_update(ClientId, Int)
+
 spec fn only_one_session_differs(a: Hub, b: Hub, tablet: ClientId) -> Bool {
   a.desk == b.desk and every other: ClientId {
     other == tablet or identical(a.sessions.get(other), b.sessions.get(other))

@@ -9,22 +9,6 @@ part of hub
 // accepted shift moves both.
 pub data Reading { heard: i16, seen: i16 }
 
-// Every call that changes a hub.
-pub type Call =
-  | set(author: ClientId, Edit)
-  | mark(author: ClientId, FieldId, is_safe: Bool)
-  | recall(Desk)
-  | join(ClientId, SessionKey, MixIndex)
-  | leave(ClientId)
-  | report(ClientId, Digests)
-  | acknowledge(ClientId, Int)
-  | edit_from_tablet(ClientId, Edit)
-  | shift_from_tablet(ClientId, Shift)
-  | start_syncs
-  | watch(ClientId, Scope)
-  | start_update(ClientId)
-  | answer_update(ClientId, Int)
-
 // If it watches the field, it has heard the console's value or is owed it, and has seen that value
 // unless it's owed it or has yet to answer for it.
 pub spec fn is_keeping_up(hub: Hub, client: ClientId, id: FieldId, reading: Reading) -> Bool {
