@@ -283,21 +283,21 @@ fn Server.handle_line(edit self, id: ClientId, role: Role, line: Str) {
   claim stays_within(role, old @hub.desk, @hub.desk)
   claim if role is :performer(_) { (old @hub).spares_locked_fields(id, @hub.desk) }
 
-  {
+  reply = {
     match role {
-      :stranger => @sign_in(id, protocol.parse_hello(line))
-      :engineer => if @serve_engineer(id, protocol.parse_engineer_request(line)) is some(reply) {
-        @send(id, reply)
-      }
+      :stranger => return @sign_in(id, protocol.parse_hello(line))
+      :engineer => @serve_engineer(id, protocol.parse_engineer_request(line))
       :performer(mix) => @serve_tablet(id, mix, protocol.parse_tablet_request(line, mix))
     }
   } catch e {
     match e {
-      UnknownCommand(_) => @dismiss(id, "unknown_command")
-      OutOfTurn(_) => @dismiss(id, "out_of_turn")
-      Refusal(refusal) => @send(id, "refused {refusal.name}")
+      UnknownCommand(_) => return @dismiss(id, "unknown_command")
+      OutOfTurn(_) => return @dismiss(id, "out_of_turn")
+      Refusal(refusal) => some("refused {refusal.name}")
     }
   }
+
+  if reply is some(text) { @send(id, text) }
 }
 
 fn Server.sign_in(edit self, id: ClientId, token: Str) {
@@ -323,30 +323,31 @@ fn Server.sign_in(edit self, id: ClientId, token: Str) {
   }
 }
 
-// `have`, `ack` and `seen` get no reply of their own. Any sync or update follows at the round's
-// end.
-fn Server.serve_tablet(edit self, id: ClientId, mix: MixIndex, request: TabletRequest) {
+// Returns the reply, if there is one. Any sync or update follows at the round's end.
+fn Server.serve_tablet(edit self, id: ClientId, mix: MixIndex, request: TabletRequest) -> Text? {
   proved require @hub.sessions.get(id)?.mix == mix, request.stays_within(mix)
 
   match request {
-    :report(held) => @hub.report(id, held)
-    :acknowledge(sync_number) => @hub.acknowledge(id, sync_number)
-    :set(change) => {
-      @hub.edit_from_tablet(id, change)
-      @send(id, "ok")
+    :report(held) => {
+      @hub.report(id, held)
+      return none
     }
-    :others(shift) => {
-      @hub.shift_from_tablet(id, shift)
-      @send(id, "ok")
+    :acknowledge(sync_number) => {
+      @hub.acknowledge(id, sync_number)
+      return none
     }
-    :get(field) => @send(id, "value {@hub.read_for_tablet(id, field)}")
-    :watch => {
-      @hub.watch(id, :safe_fields(mix))
-      @send(id, "ok")
+    :set(change) => @hub.edit_from_tablet(id, change)
+    :others(shift) => @hub.shift_from_tablet(id, shift)
+    :get(field) => return "value {@hub.read_for_tablet(id, field)}"
+    :watch => @hub.watch(id, :safe_fields(mix))
+    :seen(update_number) => {
+      @hub.answer_update(id, update_number)
+      return none
     }
-    :seen(update_number) => @hub.answer_update(id, update_number)
-    :ping => @send(id, "pong")
+    :ping => return "pong"
   }
+
+  "ok"
 }
 
 // Returns the reply, if there is one.
