@@ -25,6 +25,9 @@ data Options is cli.Cli {
   listen: net.Address,  // where tablets and engineers connect
 }
 
+// Each has a core of its own, so that a disk that blocks one holds up neither of the others.
+type Core = event_loop | saver | log
+
 // The exit code is 2 for a bad option or setting, 3 if the data is in use, 4 if it's damaged, and
 // 1 for any other failure, such as a shutdown that couldn't save everything.
 fn main() {
@@ -38,21 +41,23 @@ fn main() {
       Entries = queue.Queue<late_log.Entry>.new(system.no_limit),
       Jobs = queue.Queue<saver.Job>.new(1),
       Reports = queue.Queue<saver.Report>.new(1) {
-    cores.each(3, core => if core == 2 {
-      late_log.run()
-    } else {
-      serve_or_save(core, address, tokens)
+    cores.each(Core.all.size, index => match Core.all[index] {
+      :event_loop => run_event_loop(address, tokens)
+      :saver => run_saver()
+      :log => late_log.run()
     })
   }
 }
 
-// Log isn't listed, since a write to standard error may wait for the disk.
-fn serve_or_save(core: Int, address: net.Address, tokens: Tokens)
+// Log isn't listed for these two, since a write to standard error may wait for the disk.
+fn run_event_loop(address: net.Address, tokens: Tokens)
     uses network, tasks, Clock, Console, Entries, Jobs, Log.implement, Random, Reports, Signal,
       rate.Rates, saved_state.Store {
-  with Log = late_log.Queued {} {
-    if core == 0 { serve(address, tokens) } else { saver.run() }
-  }
+  with Log = late_log.Queued {} { serve(address, tokens) }
+}
+
+fn run_saver() uses tasks, Clock, Entries, Jobs, Log.implement, Random, Reports, saved_state.Store {
+  with Log = late_log.Queued {} { saver.run() }
 }
 
 fn serve(address: net.Address, tokens: Tokens) {
