@@ -61,7 +61,7 @@ pub fn a_tablets_last_word_stays_on_course(
       }
     }
     :shift_from_tablet(sender, shift) => if hub.sessions.has(sender) {
-      hear_own_shift(edit hub, sender, shift, tablet, id, edit last)
+      hear_shift(edit hub, sender, shift, tablet, id, edit last)
     }
     :start_syncs => hear_sync(edit hub, tablet, id, edit last)
     :watch(newcomer, scope) => hub.watch(newcomer, scope) catch _ {}
@@ -70,7 +70,8 @@ pub fn a_tablets_last_word_stays_on_course(
   }
 }
 
-fn hear_own_shift(
+// The shift may be anyone's, and only the tablet's own moves its last word.
+fn hear_shift(
   edit hub: Hub,
   sender: ClientId,
   shift: Shift,

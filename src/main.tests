@@ -1034,9 +1034,9 @@ test "a fader doesn't undo a recall that took back its last move, which no sync 
   })
 }
 
-// The tablet has acknowledged input 3 at -100. While it sits on sync 2, that level is marked, moved
-// to -600 and unmarked, and the tablet answers each update.
-fn with_level_that_was_marked(scenario: fn()) {
+// The tablet has acknowledged input 3 at -100. While it sits on sync 2, that level is marked and
+// moved to -600, and the tablet answers each update. It's still marked when the scenario begins.
+fn with_level_shown_as_safe(scenario: fn()) {
   with_server(() => {
     run_as_ann(["set 1 3 level -100", "store verse"])
     connect_new("tablet", "singer")
@@ -1054,7 +1054,7 @@ fn with_level_that_was_marked(scenario: fn()) {
 }
 
 test "an update corrects an unmarked level that no sync will, and both answers unlock it" {
-  with_level_that_was_marked(() => {
+  with_level_shown_as_safe(() => {
     is_recalled = each(true, false)
     undo = if is_recalled { "recall verse" } else { "set 1 3 level -100" }
     run_as_ann(["unsafe 1 3 level", undo], each(true, false))
@@ -1079,7 +1079,7 @@ test "an update corrects an unmarked level that no sync will, and both answers u
 }
 
 test "a level stays locked while its correction waits for an earlier update, or comes in a sync" {
-  with_level_that_was_marked(() => {
+  with_level_shown_as_safe(() => {
     run_as_ann(["set 1 3 level -700"])
     expect receive("tablet") == "now 3 level -700*\nupdate 4\n"
     run_as_ann(["unsafe 1 3 level", "set 1 3 level -100"])
@@ -1426,7 +1426,7 @@ test "a save that meets a rewrite of the journal takes five flushes at most" {
   })
 }
 
-table DiskState | sync_time: Duration {
+table DiskState | flush_time: Duration {
   quick         | 0s
   slow          | 400ms
   stalled       | 3s
@@ -1440,7 +1440,7 @@ type DiskMoves = List<DiskMove> where it.size <= 12
 fn switch_disk(state: DiskState) {
   fault: scenarios.DiskFault = match state {
     :quick => :ok
-    :slow | :stalled => :slow(state.sync_time)
+    :slow | :stalled => :slow(state.flush_time)
     :full => :full
     :failing => :error
   }
@@ -1448,10 +1448,10 @@ fn switch_disk(state: DiskState) {
   set_disk_fault(fault, optional: true)
 }
 
-// After a failure the store repairs its journal with a blocking sync. Only the saver's core waits
+// After a failure the store repairs its journal with a blocking flush. Only the saver's core waits
 // for that on a real machine, but the simulator pauses every core.
 fn simulated_pause(earlier: [DiskMove], state: DiskState) -> Duration {
-  if earlier.any(move => move is :switch(:full | :failing)) { state.sync_time } else { 0s }
+  if earlier.any(move => move is :switch(:full | :failing)) { state.flush_time } else { 0s }
 }
 
 fn says_it_is_saving(since: scenarios.Checkpoint) -> Bool {

@@ -51,7 +51,7 @@ pub fn stop() {
 pub fn carry_out(job: Job) -> Report {
   change = job.scene_change else return save_mixes(job)
 
-  // One change holds both if it can, so that nobody waits for a second sync.
+  // One change holds both if it can, so that nobody waits for a second flush.
   var outcome = save_scene(change, job.desk, job.has_new_mixes)
   if outcome is :saved or not job.has_new_mixes {
     return Report { show: database.state(), scene_outcome: outcome }
