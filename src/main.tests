@@ -33,6 +33,29 @@ fn sign_in_engineer(connection: Str) {
   expect send(connection, "hello token-of-the-engineer\n") == "ready\n"
 }
 
+// A block as the server writes it. `safe` names the field that has a star, if any.
+fn block_line(
+  number: Int,
+  level: Int = -900,
+  pan: Int = 0,
+  mute: Int = 0,
+  low: Int = 0,
+  mid: Int = 0,
+  high: Int = 0,
+  safe: Str = "",
+) -> Text {
+  fields = [
+    ("level", level),
+    ("pan", pan),
+    ("mute", mute),
+    ("low", low),
+    ("mid", mid),
+    ("high", high),
+  ]
+  words = fields.map(((name, value)) => "{name}={value}{if name == safe { "*" } else { "" }}")
+  "block {number} {words.join(" ")}\n"
+}
+
 test "a client can do nothing without a token" {
   with_server(() => {
     (first_line, goodbye) = each(
@@ -145,8 +168,8 @@ test "every token that the server starts with can sign in" (
 test "an engineer sets a field, and another sees it" {
   with_server(() => {
     expect send("ann", "set 32 64 level -60\nset 32 64 pan 100\n") == "ok\nok\n"
-    expect send("bo", "show 32 64\n") == "block 64 level=-60 pan=100 mute=0 low=0 mid=0 high=0\n"
-    expect send("bo", "show 1 0\n") == "block 0 level=-900 pan=0 mute=0 low=0 mid=0 high=0\n"
+    expect send("bo", "show 32 64\n") == block_line(64, level: -60, pan: 100)
+    expect send("bo", "show 1 0\n") == block_line(0)
   })
 }
 
@@ -226,7 +249,7 @@ test "nobody hears of a change until it's on a disk that takes under half a seco
       () => send_within(save_time - 1ms, other, ""),
     ) == ("", "")
 
-    sync = "block 7 level=-200 pan=0 mute=0 low=0 mid=0 high=0\nsync 2\n"
+    sync = "{block_line(7, level: -200)}sync 2\n"
     (to_ann, to_tablet) =
       tasks.all(() => send_within(at_once, "ann", ""), () => send_within(at_once, "tablet", ""))
     expect to_ann + to_tablet == "ok\n" + sync
@@ -326,7 +349,7 @@ test "a recall leaves safe fields alone, and follows today's marks and not the s
     expect send("ann", "safe 1 1 pan\nset 1 1 pan 20\nstore verse\n") == "ok\n".repeat(3)
     expect send("ann", "unsafe 1 1 pan\nsafe 1 1 level\n") == "ok\n".repeat(2)
     expect send("ann", "set 1 1 level -30\nset 1 1 pan 70\nrecall verse\n") == "ok\n".repeat(3)
-    expect send("bo", "show 1 1\n") == "block 1 level=-30* pan=20 mute=0 low=0 mid=0 high=0\n"
+    expect send("bo", "show 1 1\n") == block_line(1, level: -30, pan: 20, safe: "level")
   })
 }
 
@@ -338,7 +361,7 @@ test "scenes can be replaced, listed and deleted, and survive a power failure wi
     expect send("ann", "set 2 2 mid 5\nstore a\nrecall c\nsafe 2 2 low\n") == "ok\n".repeat(4)
     cut_power_and_restart()
     expect send("after", "scenes\nrecall a\nshow 2 2\n")
-      == "scenes a c\nok\nblock 2 level=-900 pan=0 mute=0 low=0* mid=5 high=0\n"
+      == "scenes a c\nok\n{block_line(2, mid: 5, safe: "low")}"
   })
 }
 
@@ -364,8 +387,7 @@ test "scenes can be recalled while the disk fails, but not stored" {
       == if is_full { "refused cannot_save\n" } else { "unconfirmed\n" }
     for _ in 0..3 {
       expect send("ann", "set 1 1 pan 5\n") == "ok\n"
-      expect send("ann", "recall verse\nshow 1 1\n")
-        == "ok\nblock 1 level=-900 pan=0 mute=0 low=0 mid=0 high=0\n"
+      expect send("ann", "recall verse\nshow 1 1\n") == "ok\n{block_line(1)}"
       wait(2s)
     }
   })
@@ -410,7 +432,7 @@ fn connect_in_step(connection: Str, performer: Str) {
 test "a new tablet is sent every block, once" {
   with_server(() => {
     _ = sign_in_tablet("tablet", "singer")
-    blocks = List.filled_by(65, n => "block {n} level=-900 pan=0 mute=0 low=0 mid=0 high=0\n")
+    blocks = List.filled_by(65, n => block_line(n))
     expect send("tablet", "have\n") == blocks.join("") + "sync 1\n"
     expect send("tablet", "ack 1\nping\n") == "pong\n"
   })
@@ -422,7 +444,7 @@ test "a recall sends each tablet just the blocks that changed in its mix" {
     connect_in_step("singer", "singer")
     connect_in_step("drummer", "drummer")
     expect send("ann", "recall verse\n") == "ok\n"
-    expect receive("singer") == "block 7 level=-900 pan=5 mute=0 low=0 mid=0 high=0\nsync 2\n"
+    expect receive("singer") == "{block_line(7, pan: 5)}sync 2\n"
     expect receive("drummer") == ""
   })
 }
@@ -431,14 +453,14 @@ test "a tablet is sent a changed mark, but not a changed safe field" {
   with_server(() => {
     connect_in_step("tablet", "singer")
     expect send("ann", "safe 1 0 level\n") == "ok\n"
-    expect receive("tablet") == "block 0 level=-900* pan=0 mute=0 low=0 mid=0 high=0\nsync 2\n"
+    expect receive("tablet") == "{block_line(0, safe: "level")}sync 2\n"
     expect send("tablet", "ack 2\n") == ""
 
     expect send("ann", "set 1 0 level -50\n") == "ok\n"
     expect receive("tablet") == ""
 
     expect send("ann", "unsafe 1 0 level\n") == "ok\n"
-    expect receive("tablet") == "block 0 level=-50 pan=0 mute=0 low=0 mid=0 high=0\nsync 3\n"
+    expect receive("tablet") == "{block_line(0, level: -50)}sync 3\n"
   })
 }
 
@@ -477,15 +499,14 @@ test "each performer's token reads and changes its own mix, and no other" {
     for mix in mixes {
       name = "tablet-{mix}"
       expect send(name, "hello the-token-of-mix-{mix}\n").starts_with("mix {mix} key ")
-      expect send(name, "have\n").contains("block 3 level=-{mix}* pan=0 ")
+      expect send(name, "have\n").contains(block_line(3, level: -mix, safe: "level"))
       expect send(name, "ack 1\nget 3 level\nget 4 level\nget 3 pan\n")
         == "value -{mix}\nvalue -900\nvalue 0\n"
       expect send(name, "set 3 level {mix}\n") == "ok\n"
     }
 
     for mix in mixes {
-      expect send("after", "show {mix} 3\n")
-        == "block 3 level={mix}* pan=0 mute=0 low=0 mid=0 high=0\n"
+      expect send("after", "show {mix} 3\n") == block_line(3, level: mix, safe: "level")
     }
   })
 }
@@ -495,11 +516,11 @@ test "each performer's token reads and changes its own mix, and no other" {
 test "a fader can keep moving while its earlier moves are unacknowledged, and others follow it" {
   with_server(() => {
     for name in ["tablet", "spare"] { connect_in_step(name, "singer") }
-    first = "block 7 level=-90 pan=0 mute=0 low=0 mid=0 high=0\nsync 2\n"
+    first = "{block_line(7, level: -90)}sync 2\n"
     expect send("tablet", "set 7 level -90\n") == "ok\n" + first
     expect send("tablet", "set 7 level -80\nset 7 level -70\n") == "ok\nok\n"
     expect receive("spare") == first
-    expect send("spare", "ack 2\n") == "block 7 level=-70 pan=0 mute=0 low=0 mid=0 high=0\nsync 3\n"
+    expect send("spare", "ack 2\n") == "{block_line(7, level: -70)}sync 3\n"
     expect send("ann", "show 2 7\n").contains("level=-900")
   })
 }
@@ -535,8 +556,7 @@ test "a fader that's still moving doesn't undo a recall of the values that it st
     expect send("ann", "recall flat\n") == "ok\n"
     expect send("tablet", "set 7 pan 6\n") == "refused stale\n"
 
-    expect send("tablet", "ack 2\n")
-      == "block 7 level=-900 pan=0 mute=0 low=0 mid=0 high=0\nsync 3\n"
+    expect send("tablet", "ack 2\n") == "{block_line(7)}sync 3\n"
     expect send("tablet", "ack 3\nset 7 pan 1\n").starts_with("ok\n")
   })
 }
@@ -547,7 +567,7 @@ test "a block stays locked when a second recall takes back the first" {
       == "ok\n".repeat(4)
     connect_in_step("tablet", "singer")
     expect send("ann", "recall loud\n") == "ok\n"
-    expect receive("tablet") == "block 7 level=0 pan=0 mute=0 low=0 mid=0 high=0\nsync 2\n"
+    expect receive("tablet") == "{block_line(7, level: 0)}sync 2\n"
     expect send("ann", "recall flat\n") == "ok\n"
 
     expect send("tablet", "set 7 level 10\n") == "refused stale\n"
@@ -576,8 +596,6 @@ test "a singer's own safe level outlasts a recall, and nothing is resent" {
 }
 
 // ## Watching
-
-const safe_pan_block = "block 7 level=-900 pan=0* mute=0 low=0 mid=0 high=0\n"
 
 // Signs in a tablet that holds nothing, and acknowledges its first sync.
 fn connect_new(connection: Str, performer: Str) {
@@ -650,7 +668,7 @@ test "only seen unlocks a field that someone else has moved, and the rest of its
     expect receive("tablet") == "now 0 level -300*\nupdate 2\n"
     expect send("tablet", "get 0 level\nset 0 level -50\n") == "value -300\nrefused stale\n"
 
-    sync = "block 0 level=-300* pan=5 mute=0 low=0 mid=0 high=0\nsync 2\n"
+    sync = "{block_line(0, level: -300, pan: 5, safe: "level")}sync 2\n"
     expect send("tablet", "set 0 pan 5\n") == "ok\n{sync}"
     expect send("tablet", "ack 2\nset 0 level -290\n") == "refused stale\n"
     expect send("tablet", "seen 2\nset 0 level -290\n") == "ok\n"
@@ -663,7 +681,7 @@ test "changes merge until the watcher answers, and one that's changed back is st
     run_as_ann(["set 1 0 level -300"])
     expect receive("tablet") == "now 0 level -300*\nupdate 2\n"
     run_as_ann(["safe 1 7 pan", "set 1 0 level -200", "set 1 0 level -300"], each(true, false))
-    expect receive("tablet") == "{safe_pan_block}sync 2\n"
+    expect receive("tablet") == "{block_line(7, safe: "pan")}sync 2\n"
     expect send("tablet", "seen 2\n") == "now 0 level -300*\nnow 7 pan 0*\nupdate 3\n"
     expect send("tablet", "set 0 level -290\n") == "refused stale\n"
     expect send("tablet", "seen 3\nset 0 level -290\n") == "ok\n"
@@ -687,9 +705,9 @@ test "a field that's unmarked is left to the syncs, and ack unlocks it without s
     run_as_ann(["set 1 0 level -300"])
     expect receive("tablet") == "now 0 level -300*\nupdate 2\n"
     run_as_ann(["set 1 0 level -200", "unsafe 1 0 level"])
-    expect receive("tablet") == "block 0 level=-200 pan=0 mute=0 low=0 mid=0 high=0\nsync 2\n"
+    expect receive("tablet") == "{block_line(0, level: -200)}sync 2\n"
     expect send("tablet", "set 0 level -190\n") == "refused stale\n"
-    expect send("tablet", "ack 2\nset 0 level -190\n") == "ok\n{block_at(0, -190)}sync 3\n"
+    expect send("tablet", "ack 2\nset 0 level -190\n") == "ok\n{block_line(0, level: -190)}sync 3\n"
     expect send("tablet", "seen 2\n") == ""
   })
 }
@@ -705,7 +723,7 @@ test "a tablet that doesn't watch may still edit a recall-safe field that someon
 test "a field that's changed while it's unmarked is owed once it's marked again" {
   with_watching_tablet(() => {
     run_as_ann(["set 1 7 pan 5"])
-    expect receive("tablet") == panned_block(7, 5) + "sync 2\n"
+    expect receive("tablet") == block_line(7, pan: 5) + "sync 2\n"
     run_as_ann(["unsafe 1 0 level", "set 1 0 level -300", "safe 1 0 level"], each(true, false))
     expect receive("tablet") == "now 0 level -300*\nupdate 2\n"
     expect send("tablet", "ack 2\nseen 2\n") == ""
@@ -756,8 +774,7 @@ test "an engineer hears of the whole console, then of others' edits and of its o
 
     expect send("ann", "watch\n") == "ok\n{whole_console}update 1\n"
     expect send("ann", "seen 1\n") == ""
-    expect send("tablet", "set 7 level -120\n")
-      == "ok\nblock 7 level=-120 pan=0 mute=0 low=0 mid=0 high=0\nsync 2\n"
+    expect send("tablet", "set 7 level -120\n") == "ok\n{block_line(7, level: -120)}sync 2\n"
     expect receive("ann") == "now 1 7 level -120\nupdate 2\n"
     expect send("ann", "seen 2\nset 2 3 mute 1\n") == "ok\n"
     expect send("ann", "recall verse\n") == "ok\nnow 1 7 level -900\nnow 2 3 mute 0\nupdate 3\n"
@@ -792,7 +809,7 @@ test "a tablet that reconnects watches afresh, and a sync goes before an update"
     expect send("again", "ack 1\nseen 1\n") == ""
 
     run_as_ann(["safe 1 7 pan"])
-    expect receive("again") == "{safe_pan_block}sync 2\nnow 7 pan 0*\nupdate 2\n"
+    expect receive("again") == "{block_line(7, safe: "pan")}sync 2\nnow 7 pan 0*\nupdate 2\n"
   })
 }
 
@@ -843,34 +860,33 @@ fn with_band(more: [Text], scenario: fn()) {
   })
 }
 
-fn block_at(number: Int, level: Int, mute: Int = 0) -> Text {
-  "block {number} level={level} pan=0 mute={mute} low=0 mid=0 high=0\n"
-}
-
 test "others moves the rest of the tablet's own inputs down, and back up" {
   with_band([], () => {
-    expect send("tablet", "others 1 -30\n") == "ok\n{block_at(2, -130)}{block_at(3, -280)}sync 2\n"
-    expect send("ann", "show 2 2\n") == block_at(2, -100)
+    expect send("tablet", "others 1 -30\n")
+      == "ok\n{block_line(2, level: -130)}{block_line(3, level: -280)}sync 2\n"
+    expect send("ann", "show 2 2\n") == block_line(2, level: -100)
     expect send("tablet", "ack 2\n") == ""
-    expect send("tablet", "others 1 30\n") == "ok\n{block_at(2, -100)}{block_at(3, -250)}sync 3\n"
+    expect send("tablet", "others 1 30\n")
+      == "ok\n{block_line(2, level: -100)}{block_line(3, level: -250)}sync 3\n"
   })
 }
 
 test "others moves nothing if a level would go over the top" {
   with_band([], () => {
     expect send("tablet", "others 2 1\n") == "refused bad_value\n"
-    expect send("tablet", "others 1 200\n") == "ok\n{block_at(2, 100)}{block_at(3, -50)}sync 2\n"
+    expect send("tablet", "others 1 200\n")
+      == "ok\n{block_line(2, level: 100)}{block_line(3, level: -50)}sync 2\n"
   })
 }
 
 test "others moves a muted input, and one that it takes down to off stays off" {
   with_band(["set 1 2 mute 1", "set 1 64 level -880"], () => {
     expect send("tablet", "others 3 -30\n")
-      == "ok\n{block_at(1, 70)}{block_at(2, -130, mute: 1)}{block_at(64, -900)}sync 2\n"
+      == "ok\n{block_line(1, level: 70)}{block_line(2, level: -130, mute: 1)}{block_line(64, level: -900)}sync 2\n"
     expect send("tablet", "ack 2\n") == ""
     expect send("tablet", "others 3 30\n")
-      == "ok\n{block_at(1, 100)}{block_at(2, -100, mute: 1)}sync 3\n"
-    expect send("ann", "show 1 64\n") == block_at(64, -900)
+      == "ok\n{block_line(1, level: 100)}{block_line(2, level: -100, mute: 1)}sync 3\n"
+    expect send("ann", "show 1 64\n") == block_line(64, level: -900)
   })
 }
 
@@ -897,7 +913,7 @@ test "everyone hears of others as if the tablet had set each level" {
     connect_new("spare", "singer")
     for name in ["tablet", "spare", "ann"] { start_watching(name) }
 
-    sync = "{block_at(2, -130)}sync 2\n"
+    sync = "{block_line(2, level: -130)}sync 2\n"
     expect send("tablet", "others 1 -30\n") == "ok\n{sync}"
     expect receive("spare") == "{sync}now 3 level -280*\nupdate 2\n"
     expect receive("ann") == "now 1 2 level -130\nnow 1 3 level -280*\nupdate 2\n"
@@ -906,22 +922,24 @@ test "everyone hears of others as if the tablet had set each level" {
 
 test "others adds to the console's levels while a sync is on its way, and is saved" {
   with_band([], () => {
-    expect send("tablet", "others 1 -30\n") == "ok\n{block_at(2, -130)}{block_at(3, -280)}sync 2\n"
+    expect send("tablet", "others 1 -30\n")
+      == "ok\n{block_line(2, level: -130)}{block_line(3, level: -280)}sync 2\n"
     expect send("tablet", "others 1 -30\n") == "ok\n"
-    expect send("tablet", "ack 2\n") == "{block_at(2, -160)}{block_at(3, -310)}sync 3\n"
+    expect send("tablet", "ack 2\n")
+      == "{block_line(2, level: -160)}{block_line(3, level: -310)}sync 3\n"
     cut_power_and_restart()
-    expect send("after", "show 1 3\n") == block_at(3, -310)
+    expect send("after", "show 1 3\n") == block_line(3, level: -310)
   })
 }
 
 test "others is refused whole until the tablet has each recalled block that it would move" {
   with_band(["store verse", "set 1 3 level -400"], () => {
     run_as_ann(["recall verse"])
-    expect receive("tablet") == "{block_at(3, -250)}sync 2\n"
+    expect receive("tablet") == "{block_line(3, level: -250)}sync 2\n"
     expect send("tablet", "others 1 -30\nget 2 level\n") == "refused stale\nvalue -100\n"
     expect send("tablet", "others 2 1\nothers 1 0\n") == "refused bad_value\nok\n"
     expect send("tablet", "ack 2\nothers 1 -30\n")
-      == "ok\n{block_at(2, -130)}{block_at(3, -280)}sync 3\n"
+      == "ok\n{block_line(2, level: -130)}{block_line(3, level: -280)}sync 3\n"
   })
 }
 
@@ -930,7 +948,8 @@ test "a recall of the master, the named input or one that's now off doesn't hold
     run_as_ann(["recall verse"])
     expect receive("tablet").ends_with("sync 2\n")
     expect send("tablet", "others 1 -30\n") == "ok\n"
-    expect send("tablet", "ack 2\n") == "{block_at(2, -130)}{block_at(3, -280)}sync 3\n"
+    expect send("tablet", "ack 2\n")
+      == "{block_line(2, level: -130)}{block_line(3, level: -280)}sync 3\n"
   })
 }
 
@@ -940,7 +959,8 @@ test "others is refused whole until a watching tablet has seen each safe level t
     run_as_ann(["set 1 3 level -500"])
     expect receive("tablet") == "now 3 level -500*\nupdate 2\n"
     expect send("tablet", "others 1 30\nget 2 level\n") == "refused stale\nvalue -100\n"
-    expect send("tablet", "others 3 -30\n") == "ok\n{block_at(1, 70)}{block_at(2, -130)}sync 2\n"
+    expect send("tablet", "others 3 -30\n")
+      == "ok\n{block_line(1, level: 70)}{block_line(2, level: -130)}sync 2\n"
     expect send("tablet", "seen 2\nothers 1 30\nget 3 level\n") == "ok\nvalue -470\n"
   })
 }
@@ -949,10 +969,10 @@ test "an unseen level that has been unmarked holds others up until ack, and not 
   with_band(["safe 1 3 level"], () => {
     start_watching("tablet")
     run_as_ann(["set 1 3 level -500", "unsafe 1 3 level"], is_one_write: false)
-    expect receive("tablet") == "now 3 level -500*\nupdate 2\n{block_at(3, -500)}sync 2\n"
+    expect receive("tablet") == "now 3 level -500*\nupdate 2\n{block_line(3, level: -500)}sync 2\n"
     expect send("tablet", "others 1 30\n") == "refused stale\n"
     expect send("tablet", "ack 2\nothers 1 30\nget 3 level\n")
-      == "ok\nvalue -470\n{block_at(2, -70)}{block_at(3, -470)}sync 3\n"
+      == "ok\nvalue -470\n{block_line(2, level: -70)}{block_line(3, level: -470)}sync 3\n"
   })
 }
 
@@ -963,8 +983,10 @@ test "whatever fails, others is saved whole or not at all" {
 
     sign_in_engineer("after")
     levels = send("after", "show 1 2\nshow 1 3\nshow 1 64\n")
-    expect levels == block_at(2, -100) + block_at(3, -250) + block_at(64, -400)
-      or levels == block_at(2, -130) + block_at(3, -280) + block_at(64, -430)
+    expect levels
+        == block_line(2, level: -100) + block_line(3, level: -250) + block_line(64, level: -400)
+      or levels
+        == block_line(2, level: -130) + block_line(3, level: -280) + block_line(64, level: -430)
   })
 }
 
@@ -977,7 +999,7 @@ fn with_slow_tablet(is_watching: Bool, scenario: fn()) {
     connect_new("tablet", "singer")
     if is_watching { start_watching("tablet") }
     run_as_ann(["set 1 7 pan 5"])
-    expect receive("tablet") == "{panned_block(7, 5)}sync 2\n"
+    expect receive("tablet") == "{block_line(7, pan: 5)}sync 2\n"
     scenario()
   })
 }
@@ -988,11 +1010,10 @@ test "a tablet can't undo a cut until it acknowledges a sync that was made after
     expect send("tablet", "set 3 level -50\nothers 1 -10\n") == "refused stale\n".repeat(2)
     for pan in [10, 20] { expect send("tablet", "set 3 pan {pan}\n") == "ok\n" }
 
-    expect send("tablet", "ack 2\n")
-      == "block 3 level=-600 pan=20 mute=0 low=0 mid=0 high=0\nsync 3\n"
+    expect send("tablet", "ack 2\n") == "{block_line(3, level: -600, pan: 20)}sync 3\n"
     expect send("tablet", "set 3 level -590\n") == "refused stale\n"
     expect send("tablet", "ack 3\nset 3 level -590\n")
-      == "ok\nblock 3 level=-590 pan=20 mute=0 low=0 mid=0 high=0\nsync 4\n"
+      == "ok\n{block_line(3, level: -590, pan: 20)}sync 4\n"
     expect send("tablet", "set 3 level -580\n") == "ok\n"
   })
 }
@@ -1000,14 +1021,14 @@ test "a tablet can't undo a cut until it acknowledges a sync that was made after
 test "a tablet's edit locks the field for the other tablets on its mix, and for nobody else" {
   with_server(() => {
     for name in ["tablet", "spare"] { connect_new(name, "singer") }
-    expect send("spare", "set 5 level -200\n") == "ok\n{block_at(5, -200)}sync 2\n"
-    expect receive("tablet") == "{block_at(5, -200)}sync 2\n"
+    expect send("spare", "set 5 level -200\n") == "ok\n{block_line(5, level: -200)}sync 2\n"
+    expect receive("tablet") == "{block_line(5, level: -200)}sync 2\n"
     expect send("tablet", "set 5 level -100\n") == "refused stale\n"
     expect send("spare", "set 5 level -210\n") == "ok\n"
 
-    expect send("tablet", "ack 2\n") == "{block_at(5, -210)}sync 3\n"
+    expect send("tablet", "ack 2\n") == "{block_line(5, level: -210)}sync 3\n"
     expect send("tablet", "set 5 level -100\n") == "refused stale\n"
-    expect send("tablet", "ack 3\nset 5 level -100\n") == "ok\n{block_at(5, -100)}sync 4\n"
+    expect send("tablet", "ack 3\nset 5 level -100\n") == "ok\n{block_line(5, level: -100)}sync 4\n"
     run_as_ann(["set 1 5 level -300"])
   })
 }
@@ -1021,7 +1042,7 @@ test "a set that changes nothing locks nothing, and one that's undone locks unti
 
     expect send("tablet", "ack 2\n") == ""
     expect send("tablet", "ping\n") == "pong\n"
-    expect send("tablet", "set 3 level -50\n") == "ok\n{block_at(3, -50)}sync 3\n"
+    expect send("tablet", "set 3 level -50\n") == "ok\n{block_line(3, level: -50)}sync 3\n"
   })
 }
 
@@ -1042,7 +1063,7 @@ fn with_level_shown_as_safe(scenario: fn()) {
     connect_new("tablet", "singer")
     start_watching("tablet")
     run_as_ann(["set 1 7 pan 5"])
-    expect receive("tablet") == "{panned_block(7, 5)}sync 2\n"
+    expect receive("tablet") == "{block_line(7, pan: 5)}sync 2\n"
     run_as_ann(["safe 1 3 level"])
     expect receive("tablet") == "now 3 level -100*\nupdate 2\n"
     expect send("tablet", "seen 2\n") == ""
@@ -1066,7 +1087,7 @@ test "an update corrects an unmarked level that no sync will, and both answers u
     }
 
     expect send("tablet", "ack 2\n")
-      == if is_recalled { "{panned_block(7, 0)}sync 3\n" } else { "" }
+      == if is_recalled { "{block_line(7, pan: 0)}sync 3\n" } else { "" }
     if is_recalled { expect send("tablet", "ack 3\n") == "" }
     if not is_seen_first {
       expect send("tablet", "set 3 level -590\nothers 1 30\n") == "refused stale\n".repeat(2)
@@ -1074,7 +1095,7 @@ test "an update corrects an unmarked level that no sync will, and both answers u
     }
 
     expect send("tablet", "set 3 level -90\n")
-      == "ok\n{block_at(3, -90)}sync {if is_recalled { 4 } else { 3 }}\n"
+      == "ok\n{block_line(3, level: -90)}sync {if is_recalled { 4 } else { 3 }}\n"
   })
 }
 
@@ -1090,7 +1111,7 @@ test "a level stays locked while its correction waits for an earlier update, or 
       expect send("tablet", "seen 4\n") == "now 3 level -100\nupdate 5\n"
       expect send("tablet", "seen 5\nset 3 level -90\n").starts_with("ok\n")
     } else {
-      expect send("tablet", "set 3 mute 1\n") == "ok\n{block_at(3, -100, mute: 1)}sync 3\n"
+      expect send("tablet", "set 3 mute 1\n") == "ok\n{block_line(3, level: -100, mute: 1)}sync 3\n"
       expect send("tablet", "seen 4\nset 3 level -690\n") == "refused stale\n"
       expect send("tablet", "ack 3\nset 3 level -90\n").starts_with("ok\n")
     }
@@ -1110,7 +1131,7 @@ test "a correction waits for the tablet's report" {
     expect send("tablet", "ack 1\n") == ""
     expect send("tablet", "set 3 level -90\n") == "refused stale\n"
     expect send("tablet", "seen 2\n") == ""
-    expect send("tablet", "set 3 level -90\n") == "ok\n{block_at(3, -90)}sync 2\n"
+    expect send("tablet", "set 3 level -90\n") == "ok\n{block_line(3, level: -90)}sync 2\n"
   })
 }
 
@@ -1118,7 +1139,7 @@ test "a lock covers a set that would change nothing, and a bad value is refused 
   with_server(() => {
     connect_new("tablet", "singer")
     run_as_ann(["set 1 3 level -600"])
-    expect receive("tablet") == "{block_at(3, -600)}sync 2\n"
+    expect receive("tablet") == "{block_line(3, level: -600)}sync 2\n"
     expect send("tablet", "get 3 level\n") == "value -600\n"
     expect send("tablet", "set 3 level -600\n") == "refused stale\n"
     expect send("tablet", "set 3 level 101\n") == "refused bad_value\n"
@@ -1133,7 +1154,7 @@ test "one tablet's others locks just the levels that it moved, and only for the 
   with_server(() => {
     run_as_ann(["set 1 1 level -50", "set 1 2 level -100"])
     for name in ["tablet", "spare"] { connect_new(name, "singer") }
-    sync = "{block_at(2, -130)}sync 2\n"
+    sync = "{block_line(2, level: -130)}sync 2\n"
     expect send("spare", "others 1 -30\n") == "ok\n{sync}"
     expect receive("tablet") == sync
 
@@ -1142,7 +1163,8 @@ test "one tablet's others locks just the levels that it moved, and only for the 
     expect send("tablet", "others 2 10\n") == "ok\n"
     expect send("spare", "set 1 level -60\n") == "refused stale\n"
     expect send("spare", "set 2 level -120\n") == "ok\n"
-    expect send("tablet", "ack 2\n") == "{block_at(1, -40)}{block_at(2, -120)}sync 3\n"
+    expect send("tablet", "ack 2\n")
+      == "{block_line(1, level: -40)}{block_line(2, level: -120)}sync 3\n"
   })
 }
 
@@ -1150,15 +1172,16 @@ test "a recall briefly locks a mix that it didn't change" {
   with_server(() => {
     run_as_ann(["set 1 3 level -100", "store v", "set 2 3 level -50"])
     connect_new("tablet", "singer")
-    expect send("tablet", "set 7 pan 5\n") == "ok\n{panned_block(7, 5)}sync 2\n"
+    expect send("tablet", "set 7 pan 5\n") == "ok\n{block_line(7, pan: 5)}sync 2\n"
     expect send("tablet", "set 7 pan 0\n") == "ok\n"
     run_as_ann(["recall v"])
 
     expect send("tablet", "set 3 level -110\n") == "ok\n"
     expect send("tablet", "set 3 level -120\n") == "refused stale\n"
-    expect send("tablet", "ack 2\n") == "{block_at(3, -110)}{panned_block(7, 0)}sync 3\n"
+    expect send("tablet", "ack 2\n")
+      == "{block_line(3, level: -110)}{block_line(7, pan: 0)}sync 3\n"
     expect send("tablet", "ack 3\n") == ""
-    expect send("tablet", "set 3 level -120\n") == "ok\n{block_at(3, -120)}sync 4\n"
+    expect send("tablet", "set 3 level -120\n") == "ok\n{block_line(3, level: -120)}sync 4\n"
   })
 }
 
@@ -1193,16 +1216,14 @@ test "mixing goes on from memory while the disk is stalled, and is saved once it
     since = checkpoint()
     set_disk_fault(:slow(1m))
     expect send_and_wait(500ms, "ann", "set 1 7 level -200\n") == "ok\n"
-    expect send_within(at_once, "tablet", "")
-      == "block 7 level=-200 pan=0 mute=0 low=0 mid=0 high=0\nsync 2\n"
+    expect send_within(at_once, "tablet", "") == "{block_line(7, level: -200)}sync 2\n"
 
     expect send("tablet", "ack 2\n") == ""
     expect send_within(at_once, "ann", "recall flat\n") == "ok\n"
-    expect send_within(at_once, "tablet", "")
-      == "block 7 level=-900 pan=0 mute=0 low=0 mid=0 high=0\nsync 3\n"
+    expect send_within(at_once, "tablet", "") == "{block_line(7)}sync 3\n"
     expect send_within(at_once, "tablet", "set 7 pan 9\n") == "refused stale\n"
     expect send_within(at_once, "tablet", "ack 3\nset 7 pan 9\n")
-      == "ok\nblock 7 level=-900 pan=9 mute=0 low=0 mid=0 high=0\nsync 4\n"
+      == "ok\n{block_line(7, pan: 9)}sync 4\n"
     expect send_within(at_once, "ann", "store chorus\n") == "refused cannot_save\n"
     expect send_within(at_once, "ann", "delete flat\n") == "refused cannot_save\n"
     expect times_logged(since, behind_message) == 1 and times_logged(since, caught_up_message) == 0
@@ -1211,8 +1232,7 @@ test "mixing goes on from memory while the disk is stalled, and is saved once it
     wait(1m)
     expect times_logged(since, behind_message) == 1 and times_logged(since, caught_up_message) == 1
     cut_power_and_restart()
-    expect send("after", "show 1 7\nscenes\n")
-      == "block 7 level=-900 pan=9 mute=0 low=0 mid=0 high=0\nscenes flat\n"
+    expect send("after", "show 1 7\nscenes\n") == "{block_line(7, pan: 9)}scenes flat\n"
   })
 }
 
@@ -1229,7 +1249,7 @@ test "a store that overruns is unconfirmed, and doesn't undo a later one" {
     expect send("ann", "store verse\n") == "ok\n"
     cut_power_and_restart()
     expect send("after", "set 1 7 pan 0\nrecall verse\nshow 1 7\n")
-      == "ok\nok\nblock 7 level=-900 pan=5 mute=0 low=0 mid=0 high=0\n"
+      == "ok\nok\n{block_line(7, pan: 5)}"
   })
 }
 
@@ -1314,7 +1334,7 @@ fn expect_chorus_after_power_loss() {
   set_disk_fault(:ok)
   start([])
   sign_in_engineer("after")
-  expect send("after", "scenes\nshow 2 1\n") == "scenes chorus\n{block_at(1, -123)}"
+  expect send("after", "scenes\nshow 2 1\n") == "scenes chorus\n{block_line(1, level: -123)}"
 }
 
 test "saving resumes within two seconds of a stall, though a fader keeps moving" {
@@ -1639,10 +1659,6 @@ type Bystander = pings | edits | stores
 // there.
 data Batch { requests: Text = "", replies: Text = "", pan: Int = 0, pans: Map<Text, Int> = Map() }
 
-fn panned_block(number: Int, pan: Int) -> Text {
-  "block {number} level=-900 pan={pan} mute=0 low=0 mid=0 high=0\n"
-}
-
 fn batch_for(number: Int, lines: BacklogLines) -> Batch {
   var batch = Batch {}
   for step, line in lines + lines {
@@ -1651,7 +1667,7 @@ fn batch_for(number: Int, lines: BacklogLines) -> Batch {
         batch.pan += 1
         ("set 2 {number} pan {batch.pan}\n", "ok\n")
       }
-      :show => ("show 2 {number}\n", panned_block(number, batch.pan))
+      :show => ("show 2 {number}\n", block_line(number, pan: batch.pan))
       :store => {
         batch.pans["{number}-{step}"] = batch.pan
         ("store {number}-{step}\n", "ok\n")
@@ -1700,14 +1716,14 @@ test "whatever one token has sent, others wait a save or two, and its lines are 
     wait(30s)
     set_disk_fault(:ok)
     for at, socket in sockets {
-      expect send("ann", "show 2 {at}\n") == panned_block(at, batches[at].pan)
+      expect send("ann", "show 2 {at}\n") == block_line(at, pan: batches[at].pan)
       if backlogs[at].ending is :keeps_open { Net.shutdown(socket) }
       if backlogs[at].ending is not :hangs_up { expect read_to_end(socket) == batches[at].replies }
     }
 
     for at, batch in batches {
       for name, pan in batch.pans {
-        expect send("ann", "recall {name}\nshow 2 {at}\n") == "ok\n" + panned_block(at, pan)
+        expect send("ann", "recall {name}\nshow 2 {at}\n") == "ok\n" + block_line(at, pan: pan)
       }
     }
   })
