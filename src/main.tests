@@ -25,9 +25,7 @@ fn with_server(scenario: fn()) {
 }
 
 // Sends text on the named connection, which stays open, and returns what arrives within a second.
-fn send(connection: Str, text: Str) -> Text {
-  write_bytes(connection, text, 1s).bytes().utf8_lossy()
-}
+fn send(connection: Str, text: Str) -> Text { send_within(1s, connection, text) }
 
 fn sign_in_engineer(connection: Str) {
   expect send(connection, "hello token-of-the-engineer\n") == "ready\n"
@@ -58,14 +56,13 @@ fn block_line(
 
 test "a client can do nothing without a token" {
   with_server(() => {
-    (first_line, goodbye) = each(
-      ("hello a-guess", "bye bad_token\n"),
-      ("hello", "bye unknown_command\n"),
-      ("show 1 1", "bye unknown_command\n"),
-      ("watch", "bye unknown_command\n"),
+    (first_line, reason) = each(
+      ("hello a-guess", "bad_token"),
+      ("hello", "unknown_command"),
+      ("show 1 1", "unknown_command"),
+      ("watch", "unknown_command"),
     )
-    reply = write_bytes("stranger", "{first_line}\nset 1 1 level 0\n", 1s)
-    expect reply.bytes() == goodbye and reply.is_closed()
+    expect_dismissal("stranger", "{first_line}\nset 1 1 level 0\n", reason)
     expect send("ann", "show 1 1\n").contains("level=-900")
   })
 }
@@ -75,8 +72,7 @@ test "a guess that's nearly right learns nothing, and no token is logged or prin
     since = checkpoint()
     guess =
       each("token-of-the-enginee", "token-of-the-engineer2", "Token-of-the-engineer", "engineer")
-    reply = write_bytes("stranger", "hello {guess}\n", 1s)
-    expect reply.bytes() == "bye bad_token\n" and reply.is_closed()
+    expect_dismissal("stranger", "hello {guess}\n", "bad_token")
 
     send_sigterm()
     start([])
@@ -167,7 +163,7 @@ test "every token that the server starts with can sign in" (
 
 test "an engineer sets a field, and another sees it" {
   with_server(() => {
-    expect send("ann", "set 32 64 level -60\nset 32 64 pan 100\n") == "ok\nok\n"
+    run_as_ann(["set 32 64 level -60", "set 32 64 pan 100"])
     expect send("bo", "show 32 64\n") == block_line(64, level: -60, pan: 100)
     expect send("bo", "show 1 0\n") == block_line(0)
   })
@@ -183,8 +179,7 @@ test "a line may arrive in pieces, and end with CR LF" {
 
 test "a line that isn't a command closes the connection, and the lines after it aren't run" {
   with_server(() => {
-    reply = write_bytes("ann", "POST / HTTP/1.1\nset 1 1 level 0\n", 1s)
-    expect reply.bytes() == "bye unknown_command\n" and reply.is_closed()
+    expect_dismissal("ann", "POST / HTTP/1.1\nset 1 1 level 0\n", "unknown_command")
     expect send("bo", "show 1 1\n").contains("level=-900")
   })
 }
@@ -193,12 +188,11 @@ test "a line that isn't UTF-8 isn't a command, so it can't be taken for another 
   with_server(() => {
     // A decoder that carries on past a bad byte puts this character in its place.
     name = "caf\u{fffd}"
-    expect send("ann", "set 1 1 pan 5\nstore {name}\nset 1 1 pan 0\n") == "ok\n".repeat(3)
+    run_as_ann(["set 1 1 pan 5", "store {name}", "set 1 1 pan 0"])
 
     latin1_e_acute: [u8; 1] = [0xe9]
     line = concat([each("store", "recall", "delete"), " caf", latin1_e_acute, "\n"])
-    reply = write_bytes("ann", line, 1s)
-    expect reply.bytes() == "bye unknown_command\n" and reply.is_closed()
+    expect_dismissal("ann", line, "unknown_command")
     expect send("bo", "show 1 1\n").contains("pan=0")
     expect send("bo", "recall {name}\nshow 1 1\n").contains("pan=5")
   })
@@ -207,14 +201,13 @@ test "a line that isn't UTF-8 isn't a command, so it can't be taken for another 
 test "a line that's too long closes the connection" {
   with_server(() => {
     expect send("ann", "set 1 1 level 0".pad_end(2047) + "\n") == "ok\n"
-    reply = write_bytes("ann", "set 1 1 level 0".pad_end(2048) + "\n", 1s)
-    expect reply.bytes() == "bye line_too_long\n" and reply.is_closed()
+    expect_dismissal("ann", "set 1 1 level 0".pad_end(2048) + "\n", "line_too_long")
   })
 }
 
 test "a shutdown doesn't wait for an idle client" {
   with_server(() => {
-    expect send("ann", "set 1 1 mute 1\n") == "ok\n"
+    run_as_ann(["set 1 1 mute 1"])
     since = checkpoint()
     send_sigterm()
     expect since.exit_codes() == [0]
@@ -222,15 +215,17 @@ test "a shutdown doesn't wait for an idle client" {
   })
 }
 
+// The server comes back on a disk that works, with the engineer "after" signed in.
 fn cut_power_and_restart() {
   power_loss()
+  set_disk_fault(:ok)
   start([])
   sign_in_engineer("after")
 }
 
 test "a confirmed change survives a power failure" {
   with_server(() => {
-    expect send("ann", "set 1 1 level -30\nset 32 0 mute 1\n") == "ok\nok\n"
+    run_as_ann(["set 1 1 level -30", "set 32 0 mute 1"])
     cut_power_and_restart()
     expect send("after", "show 1 1\n").contains("level=-30")
     expect send("after", "show 32 0\n").contains("mute=1")
@@ -253,17 +248,14 @@ test "nobody hears of a change until it's on a disk that takes under half a seco
     (to_ann, to_tablet) =
       tasks.all(() => send_within(at_once, "ann", ""), () => send_within(at_once, "tablet", ""))
     expect to_ann + to_tablet == "ok\n" + sync
-    power_loss()
-    set_disk_fault(:ok)
-    start([])
-    sign_in_engineer("after")
+    cut_power_and_restart()
     expect send("after", "show 1 7\n").contains("level=-200")
   })
 }
 
 test "a change that's undone is saved too" {
   with_server(() => {
-    for level in [-30, -900] { expect send("ann", "set 1 1 level {level}\n") == "ok\n" }
+    for level in [-30, -900] { run_as_ann(["set 1 1 level {level}"]) }
     cut_power_and_restart()
     expect send("after", "show 1 1\n").contains("level=-900")
   })
@@ -273,14 +265,14 @@ test "a failed save is logged, and tried again within a second" {
   with_server(() => {
     since = checkpoint()
     set_disk_fault(:full)
-    expect send("ann", "set 1 1 level -30\n") == "ok\n"
+    run_as_ann(["set 1 1 level -30"])
     wait(5s)
-    expect since.log_lines().count(line => line.contains("the mixes aren't being saved")) == 1
-    expect not since.was_logged("the mixes are being saved again")
+    expect times_logged(since, behind_message) == 1
+    expect not since.was_logged(caught_up_message)
 
     set_disk_fault(:ok)
     wait(1100ms)
-    expect since.was_logged("the mixes are being saved again")
+    expect since.was_logged(caught_up_message)
     cut_power_and_restart()
     expect send("after", "show 1 1\n").contains("level=-30")
   })
@@ -289,7 +281,7 @@ test "a failed save is logged, and tried again within a second" {
 test "mixing carries on while the disk fails, and is saved once it works" {
   with_server(() => {
     set_disk_fault(each(:full, :error))
-    expect send("ann", "set 1 1 level -30\n") == "ok\n"
+    run_as_ann(["set 1 1 level -30"])
     wait(5s)
     expect send("bo", "show 1 1\n").contains("level=-30")
 
@@ -313,7 +305,7 @@ fn shut_down_in_time(pause: Duration = 0s) -> Bool {
 test "a shutdown saves what a full disk had held back" {
   with_server(() => {
     set_disk_fault(:full)
-    expect send("ann", "set 1 7 level -300\n") == "ok\n"
+    run_as_ann(["set 1 7 level -300"])
     set_disk_fault(:ok)
     expect shut_down_in_time()
     start([])
@@ -325,7 +317,7 @@ test "a shutdown saves what a full disk had held back" {
 test "a shutdown that can't save the mixes says so, and exits with 1" {
   with_server(() => {
     set_disk_fault(each(:full, :error, :slow(1m)))
-    expect send("ann", "set 1 7 level -300\n") == "ok\n"
+    run_as_ann(["set 1 7 level -300"])
     expect not shut_down_in_time()
   })
 }
@@ -346,9 +338,9 @@ test "a shutdown confirms the change that it's saving" {
 
 test "a recall leaves safe fields alone, and follows today's marks and not the scene's" {
   with_server(() => {
-    expect send("ann", "safe 1 1 pan\nset 1 1 pan 20\nstore verse\n") == "ok\n".repeat(3)
-    expect send("ann", "unsafe 1 1 pan\nsafe 1 1 level\n") == "ok\n".repeat(2)
-    expect send("ann", "set 1 1 level -30\nset 1 1 pan 70\nrecall verse\n") == "ok\n".repeat(3)
+    run_as_ann(["safe 1 1 pan", "set 1 1 pan 20", "store verse"])
+    run_as_ann(["unsafe 1 1 pan", "safe 1 1 level"])
+    run_as_ann(["set 1 1 level -30", "set 1 1 pan 70", "recall verse"])
     expect send("bo", "show 1 1\n") == block_line(1, level: -30, pan: 20, safe: "level")
   })
 }
@@ -357,8 +349,8 @@ test "scenes can be replaced, listed and deleted, and survive a power failure wi
   with_server(() => {
     expect send("ann", "scenes\nrecall a\ndelete a\n")
       == "scenes\n" + "refused no_such_scene\n".repeat(2)
-    expect send("ann", "store c\nstore b\nstore a\ndelete b\n") == "ok\n".repeat(4)
-    expect send("ann", "set 2 2 mid 5\nstore a\nrecall c\nsafe 2 2 low\n") == "ok\n".repeat(4)
+    run_as_ann(["store c", "store b", "store a", "delete b"])
+    run_as_ann(["set 2 2 mid 5", "store a", "recall c", "safe 2 2 low"])
     cut_power_and_restart()
     expect send("after", "scenes\nrecall a\nshow 2 2\n")
       == "scenes a c\nok\n{block_line(2, mid: 5, safe: "low")}"
@@ -380,13 +372,13 @@ test "scene names that look the same are different scenes if their bytes differ"
 
 test "scenes can be recalled while the disk fails, but not stored" {
   with_server(() => {
-    expect send("ann", "store verse\n") == "ok\n"
+    run_as_ann(["store verse"])
     is_full = each(true, false)
     set_disk_fault(if is_full { :full } else { :error })
     expect send("ann", "store chorus\n")
       == if is_full { "refused cannot_save\n" } else { "unconfirmed\n" }
     for _ in 0..3 {
-      expect send("ann", "set 1 1 pan 5\n") == "ok\n"
+      run_as_ann(["set 1 1 pan 5"])
       expect send("ann", "recall verse\nshow 1 1\n") == "ok\n{block_line(1)}"
       wait(2s)
     }
@@ -396,7 +388,7 @@ test "scenes can be recalled while the disk fails, but not stored" {
 // This runs many times, with a crash, a power loss or a bad disk at each write in turn.
 test "whatever fails, a confirmed scene is kept, and a recall is saved whole or not at all" {
   with_server(() => {
-    expect send("ann", "store flat\nset 1 1 pan 5\nset 2 1 pan 5\n") == "ok\n".repeat(3)
+    run_as_ann(["store flat", "set 1 1 pan 5", "set 2 1 pan 5"])
     replies = simulate(() => send("ann", "store panned\nrecall flat\n"))
 
     sign_in_engineer("after")
@@ -440,10 +432,10 @@ test "a new tablet is sent every block, once" {
 
 test "a recall sends each tablet just the blocks that changed in its mix" {
   with_server(() => {
-    expect send("ann", "set 1 7 pan 5\nstore verse\nset 1 7 pan 0\n") == "ok\n".repeat(3)
+    run_as_ann(["set 1 7 pan 5", "store verse", "set 1 7 pan 0"])
     connect_in_step("singer", "singer")
     connect_in_step("drummer", "drummer")
-    expect send("ann", "recall verse\n") == "ok\n"
+    run_as_ann(["recall verse"])
     expect receive("singer") == "{block_line(7, pan: 5)}sync 2\n"
     expect receive("drummer") == ""
   })
@@ -452,14 +444,14 @@ test "a recall sends each tablet just the blocks that changed in its mix" {
 test "a tablet is sent a changed mark, but not a changed safe field" {
   with_server(() => {
     connect_in_step("tablet", "singer")
-    expect send("ann", "safe 1 0 level\n") == "ok\n"
+    run_as_ann(["safe 1 0 level"])
     expect receive("tablet") == "{block_line(0, safe: "level")}sync 2\n"
     expect send("tablet", "ack 2\n") == ""
 
-    expect send("ann", "set 1 0 level -50\n") == "ok\n"
+    run_as_ann(["set 1 0 level -50"])
     expect receive("tablet") == ""
 
-    expect send("ann", "unsafe 1 0 level\n") == "ok\n"
+    run_as_ann(["unsafe 1 0 level"])
     expect receive("tablet") == "{block_line(0, level: -50)}sync 3\n"
   })
 }
@@ -481,8 +473,7 @@ test "a tablet that's out of turn, or that sends an engineer's command, is dismi
       ("recall a", "unknown_command"),
       ("set 2 1 pan 5", "unknown_command"),
     )
-    reply = write_bytes("tablet", "{line}\n", 1s)
-    expect reply.bytes() == "bye {reason}\n" and reply.is_closed()
+    expect_dismissal("tablet", "{line}\n", reason)
   })
 }
 
@@ -527,9 +518,9 @@ test "a fader can keep moving while its earlier moves are unacknowledged, and ot
 
 test "an edit to a recalled block is refused until the tablet acknowledges it" {
   with_server(() => {
-    expect send("ann", "set 1 7 pan 5\nstore verse\nset 1 7 pan 0\n") == "ok\n".repeat(3)
+    run_as_ann(["set 1 7 pan 5", "store verse", "set 1 7 pan 0"])
     connect_in_step("tablet", "singer")
-    expect send("ann", "recall verse\n") == "ok\n"
+    run_as_ann(["recall verse"])
     expect receive("tablet").ends_with("sync 2\n")
 
     expect send("tablet", "set 7 pan 1\nget 7 pan\n") == "refused stale\nvalue 5\n"
@@ -540,20 +531,20 @@ test "an edit to a recalled block is refused until the tablet acknowledges it" {
 
 test "acknowledging a sync from before a recall doesn't unlock the block" {
   with_server(() => {
-    expect send("ann", "store flat\n") == "ok\n"
+    run_as_ann(["store flat"])
     connect_in_step("tablet", "singer")
     expect send("tablet", "set 7 pan 5\n").ends_with("sync 2\n")
-    expect send("ann", "recall flat\n") == "ok\n"
+    run_as_ann(["recall flat"])
     expect send("tablet", "ack 2\nset 7 pan 6\n").starts_with("refused stale\n")
   })
 }
 
 test "a fader that's still moving doesn't undo a recall of the values that it started from" {
   with_server(() => {
-    expect send("ann", "store flat\n") == "ok\n"
+    run_as_ann(["store flat"])
     connect_in_step("tablet", "singer")
     expect send("tablet", "set 7 pan 5\n").ends_with("sync 2\n")
-    expect send("ann", "recall flat\n") == "ok\n"
+    run_as_ann(["recall flat"])
     expect send("tablet", "set 7 pan 6\n") == "refused stale\n"
 
     expect send("tablet", "ack 2\n") == "{block_line(7)}sync 3\n"
@@ -563,12 +554,11 @@ test "a fader that's still moving doesn't undo a recall of the values that it st
 
 test "a block stays locked when a second recall takes back the first" {
   with_server(() => {
-    expect send("ann", "set 1 7 level 0\nstore loud\nset 1 7 level -900\nstore flat\n")
-      == "ok\n".repeat(4)
+    run_as_ann(["set 1 7 level 0", "store loud", "set 1 7 level -900", "store flat"])
     connect_in_step("tablet", "singer")
-    expect send("ann", "recall loud\n") == "ok\n"
+    run_as_ann(["recall loud"])
     expect receive("tablet") == "{block_line(7, level: 0)}sync 2\n"
-    expect send("ann", "recall flat\n") == "ok\n"
+    run_as_ann(["recall flat"])
 
     expect send("tablet", "set 7 level 10\n") == "refused stale\n"
     expect send("tablet", "set 8 pan 1\n") == "ok\n"  // Neither recall changed this block.
@@ -577,7 +567,7 @@ test "a block stays locked when a second recall takes back the first" {
 
 test "a tablet that has just connected can only edit the blocks that it reported rightly" {
   with_server(() => {
-    expect send("ann", "set 1 7 pan 5\n") == "ok\n"
+    run_as_ann(["set 1 7 pan 5"])
     report = report_of_untouched_mix(sign_in_tablet("tablet", "singer"))
     expect send("tablet", "set 8 pan 1\n") == "refused stale\n"
     expect send("tablet", "{report}set 7 pan 1\nset 8 pan 1\n").starts_with("refused stale\nok\n")
@@ -587,10 +577,10 @@ test "a tablet that has just connected can only edit the blocks that it reported
 test "a singer's own safe level outlasts a recall, and nothing is resent" {
   with_server(() => {
     connect_in_step("tablet", "singer")
-    expect send("ann", "safe 1 0 level\nstore verse\n") == "ok\nok\n"
+    run_as_ann(["safe 1 0 level", "store verse"])
     expect receive("tablet").ends_with("sync 2\n")
     expect send("tablet", "ack 2\nset 0 level -120\n") == "ok\n"
-    expect send("ann", "recall verse\n") == "ok\n"
+    run_as_ann(["recall verse"])
     expect send("tablet", "get 0 level\n") == "value -120\n"
   })
 }
@@ -612,7 +602,7 @@ fn start_watching(connection: Str) {
 // The singer's master level is recall-safe and at -60, and their tablet is in step.
 fn with_safe_level(scenario: fn()) {
   with_server(() => {
-    expect send("ann", "safe 1 0 level\nset 1 0 level -60\n") == "ok\nok\n"
+    run_as_ann(["safe 1 0 level", "set 1 0 level -60"])
     connect_new("tablet", "singer")
     scenario()
   })
@@ -634,9 +624,10 @@ fn run_as_ann(lines: [Str], is_one_write: Bool = true) {
   }
 }
 
-fn expect_out_of_turn(connection: Str, line: Str) {
-  reply = write_bytes(connection, "{line}\n", 1s)
-  expect reply.bytes() == "bye out_of_turn\n" and reply.is_closed()
+// The server has to answer this text with just `bye REASON`, and close the connection.
+fn expect_dismissal(connection: Str, text: [u8], reason: Str) {
+  reply = write_bytes(connection, text, 1s)
+  expect reply.bytes() == "bye {reason}\n" and reply.is_closed()
 }
 
 test "a tablet's first update has its own recall-safe fields, and doesn't wait for its report" {
@@ -744,8 +735,8 @@ test "an edit is only news to the other watchers of its mix, and only if it chan
 
     run_as_ann(["set 1 0 level -80", "safe 1 0 level"])
     for name in ["tablet", "second", "drummer"] { expect receive(name) == "" }
-    expect_out_of_turn("second", "seen 2")
-    expect_out_of_turn("tablet", "watch")
+    expect_dismissal("second", "seen 2\n", "out_of_turn")
+    expect_dismissal("tablet", "watch\n", "out_of_turn")
   })
 }
 
@@ -755,7 +746,7 @@ test "a seen for anything but the update on its way is out of turn, and so is a 
     (is_watching, line) =
       each((false, "seen 1"), (true, "seen 0"), (true, "seen 2"), (true, "watch"))
     if is_watching { expect send(client, "watch\n").ends_with("update 1\n") }
-    expect_out_of_turn(client, line)
+    expect_dismissal(client, "{line}\n", "out_of_turn")
   })
 }
 
@@ -778,7 +769,7 @@ test "an engineer hears of the whole console, then of others' edits and of its o
     expect receive("ann") == "now 1 7 level -120\nupdate 2\n"
     expect send("ann", "seen 2\nset 2 3 mute 1\n") == "ok\n"
     expect send("ann", "recall verse\n") == "ok\nnow 1 7 level -900\nnow 2 3 mute 0\nupdate 3\n"
-    expect send("ann", "set 1 7 level -400\n") == "ok\n"
+    run_as_ann(["set 1 7 level -400"])
     expect send("ann", "seen 3\n") == ""
     expect receive("tablet") == ""
   })
@@ -902,8 +893,7 @@ test "others needs a tablet, an input and an amount in range" {
 
     expect send("tablet", "others 1 0\n") == "ok\n"
     for (sender, line) in [("tablet", "others 1\n"), ("ann", "others 1 -30\n")] {
-      reply = write_bytes(sender, line, 1s)
-      expect reply.bytes() == "bye unknown_command\n" and reply.is_closed()
+      expect_dismissal(sender, line, "unknown_command")
     }
   })
 }
@@ -1212,7 +1202,7 @@ fn times_logged(since: scenarios.Checkpoint, text: Str) -> Int {
 test "mixing goes on from memory while the disk is stalled, and is saved once it recovers" {
   with_server(() => {
     connect_in_step("tablet", "singer")
-    expect send("ann", "store flat\n") == "ok\n"
+    run_as_ann(["store flat"])
     since = checkpoint()
     set_disk_fault(:slow(1m))
     expect send_and_wait(500ms, "ann", "set 1 7 level -200\n") == "ok\n"
@@ -1246,7 +1236,7 @@ test "a store that overruns is unconfirmed, and doesn't undo a later one" {
     set_disk_fault(:ok)
     wait(1m)
     expect since.was_logged(caught_up_message)
-    expect send("ann", "store verse\n") == "ok\n"
+    run_as_ann(["store verse"])
     cut_power_and_restart()
     expect send("after", "set 1 7 pan 0\nrecall verse\nshow 1 7\n")
       == "ok\nok\n{block_line(7, pan: 5)}"
@@ -1324,16 +1314,13 @@ fn expect_recovery_from(stall: Duration, flush: Duration, interval: Duration) {
 }
 
 fn store_chorus_and_edit() {
-  expect send("ann", "store chorus\n") == "ok\n"
+  run_as_ann(["store chorus"])
   reply = write_bytes_until("ann", "set 2 1 level -123\n", 1s, reply => reply.contains("\n"))
   expect reply.bytes() == "ok\n"
 }
 
 fn expect_chorus_after_power_loss() {
-  power_loss()
-  set_disk_fault(:ok)
-  start([])
-  sign_in_engineer("after")
+  cut_power_and_restart()
   expect send("after", "scenes\nshow 2 1\n") == "scenes chorus\n{block_line(1, level: -123)}"
 }
 
@@ -1486,7 +1473,7 @@ data Survivors { levels: List<(Int, Int)> = [(-900, -900)], has_verse: List<Bool
 
 // Makes the moves, and expects a prompt answer to each request.
 fn mix_through(moves: DiskMoves) -> Survivors {
-  expect send("ann", "store flat\n") == "ok\n"
+  run_as_ann(["store flat"])
   since = checkpoint()
   var survivors = Survivors {}, has_misbehaved = false, pause = 0s
   for step, move in moves {
@@ -1626,8 +1613,10 @@ test "a tablet is served between one store and the next, and every store is carr
     expect send_within(500ms, "tablet", "set 7 pan 5\n").starts_with("ok\n")
     expect read_to_end(script) == "ok\n".repeat(100)
 
-    expect send("ann", "recall s1\n") == "ok\n" and send("ann", "show 1 7\n").contains("pan=0")
-    expect send("ann", "recall s100\n") == "ok\n" and send("ann", "show 1 7\n").contains("pan=5")
+    for (scene, pan) in [("s1", 0), ("s100", 5)] {
+      run_as_ann(["recall {scene}"])
+      expect send("ann", "show 1 7\n") == block_line(7, pan: pan)
+    }
   })
 }
 
@@ -1799,9 +1788,7 @@ test "a tablet may fall 256 KiB behind, and no further" {
 
 test "an engineer may fall 16 MiB behind, and no further" {
   with_server(() => {
-    for number in 0..30 {
-      expect send("ann", "store {number.zero_pad(64)}\n") == "ok\n"
-    }
+    for number in 0..30 { run_as_ann(["store {number.zero_pad(64)}"]) }
 
     expect_backlog_limit("engineer", "scenes\n", send("ann", "scenes\n"), 16 << 20)
   })
