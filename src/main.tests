@@ -5,10 +5,16 @@ import net
 import streams { LineReader }
 import tasks
 import server/scenarios {
-  checkpoint, power_loss, send_sigterm, set_disk_fault, start, wait, write_bytes, write_bytes_until,
+  checkpoint, send_sigterm, set_disk_fault, start, wait, write_bytes, write_bytes_until,
 }
 import ./block { Block }
-import ./digest { digest_of, key_from, SessionKey }
+import ./digest { digest_of }
+import ./end_to_end/harness {
+  at_once, block_line, connect_in_step, connect_new, cut_power_and_restart, dial, expect_dismissal,
+  read_waiting, receive, report_of_untouched_mix, run_as_ann, send, send_and_wait, send_within,
+  sign_in_engineer, sign_in_tablet, start_watching, with_band, with_safe_level,
+  with_watching_tablet,
+}
 
 with scenarios
 
@@ -17,41 +23,11 @@ const tokens =
     + ",engineer:token-of-the-assistant"
 
 // Starts the server, with the engineers ann and bo signed in.
-fn with_server(scenario: fn()) {
+pub fn with_server(scenario: fn()) {
   scenarios.run(main, settings: ["--listen", "127.0.0.1:8090", tokens], () => {
     for name in ["ann", "bo"] { sign_in_engineer(name) }
     scenario()
   })
-}
-
-// Sends text on the named connection, which stays open, and returns what arrives within a second.
-fn send(connection: Str, text: Str) -> Text { send_within(1s, connection, text) }
-
-fn sign_in_engineer(connection: Str) {
-  expect send(connection, "hello token-of-the-engineer\n") == "ready\n"
-}
-
-// A block as the server writes it. `safe` names the field that has a star, if any.
-fn block_line(
-  number: Int,
-  level: Int = -900,
-  pan: Int = 0,
-  mute: Int = 0,
-  low: Int = 0,
-  mid: Int = 0,
-  high: Int = 0,
-  safe: Str = "",
-) -> Text {
-  fields = [
-    ("level", level),
-    ("pan", pan),
-    ("mute", mute),
-    ("low", low),
-    ("mid", mid),
-    ("high", high),
-  ]
-  words = fields.map(((name, value)) => "{name}={value}{if name == safe { "*" } else { "" }}")
-  "block {number} {words.join(" ")}\n"
 }
 
 test "a client can do nothing without a token" {
@@ -213,14 +189,6 @@ test "a shutdown doesn't wait for an idle client" {
     expect since.exit_codes() == [0]
     expect checkpoint().at - since.at < 1000
   })
-}
-
-// The server comes back on a disk that works, with the engineer "after" signed in.
-fn cut_power_and_restart() {
-  power_loss()
-  set_disk_fault(:ok)
-  start([])
-  sign_in_engineer("after")
 }
 
 test "a confirmed change survives a power failure" {
@@ -399,28 +367,6 @@ test "whatever fails, a confirmed scene is kept, and a recall is saved whole or 
 
 // ## Tablets
 
-fn receive(connection: Str) -> Text { send(connection, "") }
-
-// `performer` is singer, who has mix 1, or drummer, who has mix 2.
-fn sign_in_tablet(connection: Str, performer: Str) -> SessionKey {
-  ["mix", mix, "key", hex] =
-    send(connection, "hello token-of-the-{performer}\n").words().list() else panic("no welcome")
-  expect mix == if performer == "singer" { "1" } else { "2" }
-  key_from(codec.from_hex(hex) else panic("not hex"))
-}
-
-fn report_of_untouched_mix(key: SessionKey) -> Text {
-  digest = codec.hex(digest_of(key, Block()).be_bytes())
-  "have {List.filled_by(65, number => "{number}:{digest}").join(" ")}\n"
-}
-
-// Signs in a tablet that already holds the untouched mix, and acknowledges its empty first sync.
-fn connect_in_step(connection: Str, performer: Str) {
-  expect send(connection, report_of_untouched_mix(sign_in_tablet(connection, performer)))
-    == "sync 1\n"
-  expect send(connection, "ack 1\n") == ""
-}
-
 test "a new tablet is sent every block, once" {
   with_server(() => {
     _ = sign_in_tablet("tablet", "singer")
@@ -586,49 +532,6 @@ test "a singer's own safe level outlasts a recall, and nothing is resent" {
 }
 
 // ## Watching
-
-// Signs in a tablet that holds nothing, and acknowledges its first sync.
-fn connect_new(connection: Str, performer: Str) {
-  _ = sign_in_tablet(connection, performer)
-  expect send(connection, "have\n").ends_with("sync 1\n")
-  expect send(connection, "ack 1\n") == ""
-}
-
-fn start_watching(connection: Str) {
-  expect send(connection, "watch\n").ends_with("update 1\n")
-  expect send(connection, "seen 1\n") == ""
-}
-
-// The singer's master level is recall-safe and at -60, and their tablet is in step.
-fn with_safe_level(scenario: fn()) {
-  with_server(() => {
-    run_as_ann(["safe 1 0 level", "set 1 0 level -60"])
-    connect_new("tablet", "singer")
-    scenario()
-  })
-}
-
-fn with_watching_tablet(scenario: fn()) {
-  with_safe_level(() => {
-    start_watching("tablet")
-    scenario()
-  })
-}
-
-// Sends ann's lines, each of which has to get `ok` and nothing more.
-fn run_as_ann(lines: [Str], is_one_write: Bool = true) {
-  if is_one_write {
-    expect send("ann", lines.join("\n") + "\n") == "ok\n".repeat(lines.size)
-  } else {
-    for line in lines { expect send("ann", "{line}\n") == "ok\n" }
-  }
-}
-
-// The server has to answer this text with just `bye REASON`, and close the connection.
-fn expect_dismissal(connection: Str, text: [u8], reason: Str) {
-  reply = write_bytes(connection, text, 1s)
-  expect reply.bytes() == "bye {reason}\n" and reply.is_closed()
-}
 
 test "a tablet's first update has its own recall-safe fields, and doesn't wait for its report" {
   with_safe_level(() => {
@@ -839,17 +742,6 @@ test "an update waits for the disk, for half a second at most" {
 }
 
 // ## More me
-
-// Mix 1 has its master and three inputs on, and mix 2 one. The engineer also sends `more` before
-// the singer's tablet connects.
-fn with_band(more: [Text], scenario: fn()) {
-  with_server(() => {
-    run_as_ann(["set 1 0 level -60", "set 1 1 level 100", "set 1 2 level -100"])
-    run_as_ann(["set 1 3 level -250", "set 2 2 level -100"] + more)
-    connect_new("tablet", "singer")
-    scenario()
-  })
-}
 
 test "others moves the rest of the tablet's own inputs down, and back up" {
   with_band([], () => {
@@ -1177,23 +1069,8 @@ test "a recall briefly locks a mix that it didn't change" {
 
 // ## A slow disk
 
-const at_once = 10ms
 const behind_message = "the mixes aren't being saved"
 const caught_up_message = "the mixes are being saved again"
-
-// Like `send`, but returns "" if nothing has arrived in this time.
-fn send_within(timeout: Duration, connection: Str, text: Str) -> Text {
-  write_bytes(connection, text, timeout).bytes().utf8_lossy()
-}
-
-// Returns the reply, which has to come after this long and no sooner.
-fn send_and_wait(delay: Duration, connection: Str, text: Str) -> Text {
-  started = Clock.monotonic()
-  reply = send(connection, text)
-  taken = Clock.monotonic() - started - 100ms  // `send` listens this long for more.
-  expect delay <= taken <= delay + at_once
-  reply
-}
 
 fn times_logged(since: scenarios.Checkpoint, text: Str) -> Int {
   since.log_lines().count(line => line.contains(text))
@@ -1719,28 +1596,6 @@ test "whatever one token has sent, others wait a save or two, and its lines are 
 }
 
 // ## Limits
-
-// Signs in on a socket of the test's own, which only reads when it's told to.
-fn dial(owner: Str) -> net.Conn {
-  socket = net.connect("127.0.0.1", 8090)
-  socket.add("hello token-of-the-{owner}\n")
-  wait(10ms)
-  expect read_waiting(socket) is some(size) and size > 0
-  socket
-}
-
-// Reads until nothing more comes. Returns how many bytes did, or none if the server has reset it.
-fn read_waiting(socket: net.Conn) -> Int? {
-  var bytes = List<u8>()
-  loop {
-    match tasks.limit_waits(100ms, () => Net.read(socket, edit bytes, 1 << 20)) {
-      :timed_out => return bytes.size
-      :malformed => return none
-      :closed => panic("the connection was closed, and not reset")
-      else => {}
-    }
-  }
-}
 
 // The simulated network holds 64 KiB that a client hasn't read. This asks for one byte less, so
 // that all but a byte of any later replies has to wait in the server.
