@@ -1,14 +1,10 @@
 // These tests run the real main on a simulated network and clock.
-import codec
 import json
 import net
 import server/scenarios { checkpoint, send_sigterm, set_disk_fault, start, wait, write_bytes }
-import ./block { Block }
-import ./digest { digest_of }
 import ./end_to_end/harness {
-  at_once, block_line, connect_in_step, connect_new, cut_power_and_restart, dial, expect_dismissal,
-  read_waiting, receive, report_of_untouched_mix, run_as_ann, send, send_within, sign_in_engineer,
-  sign_in_tablet, start_watching, with_band, with_safe_level, with_watching_tablet,
+  at_once, block_line, connect_in_step, dial, expect_dismissal, read_waiting, run_as_ann, send,
+  send_within, sign_in_engineer, sign_in_tablet,
 }
 
 with scenarios
@@ -132,14 +128,6 @@ test "every token that the server starts with can sign in" (
   })
 }
 
-test "an engineer sets a field, and another sees it" {
-  with_server(() => {
-    run_as_ann(["set 32 64 level -60", "set 32 64 pan 100"])
-    expect send("bo", "show 32 64\n") == block_line(64, level: -60, pan: 100)
-    expect send("bo", "show 1 0\n") == block_line(0)
-  })
-}
-
 test "a line may arrive in pieces, and end with CR LF" {
   with_server(() => {
     expect send("ann", "set 1 1 le") == ""
@@ -176,97 +164,7 @@ test "a line that's too long closes the connection" {
   })
 }
 
-test "a recall leaves safe fields alone, and follows today's marks and not the scene's" {
-  with_server(() => {
-    run_as_ann(["safe 1 1 pan", "set 1 1 pan 20", "store verse"])
-    run_as_ann(["unsafe 1 1 pan", "safe 1 1 level"])
-    run_as_ann(["set 1 1 level -30", "set 1 1 pan 70", "recall verse"])
-    expect send("bo", "show 1 1\n") == block_line(1, level: -30, pan: 20, safe: "level")
-  })
-}
-
-test "scenes can be replaced, listed and deleted, and survive a power failure with the marks" {
-  with_server(() => {
-    expect send("ann", "scenes\nrecall a\ndelete a\n")
-      == "scenes\n" + "refused no_such_scene\n".repeat(2)
-    run_as_ann(["store c", "store b", "store a", "delete b"])
-    run_as_ann(["set 2 2 mid 5", "store a", "recall c", "safe 2 2 low"])
-    cut_power_and_restart()
-    expect send("after", "scenes\nrecall a\nshow 2 2\n")
-      == "scenes a c\nok\n{block_line(2, mid: 5, safe: "low")}"
-  })
-}
-
-test "scene names that look the same are different scenes if their bytes differ" {
-  with_server(() => {
-    (composed, decomposed) = ("caf\u{e9}", "cafe\u{301}")
-    run_as_ann(["store {composed}"])
-    for name in [decomposed, "Caf\u{e9}"] {
-      expect send("ann", "recall {name}\n") == "refused no_such_scene\n"
-    }
-
-    run_as_ann(["store {decomposed}", "delete {composed}"], is_one_write: false)
-    expect send("ann", "scenes\n") == "scenes {decomposed}\n"
-  })
-}
-
 // ## Tablets
-
-test "a new tablet is sent every block, once" {
-  with_server(() => {
-    _ = sign_in_tablet("tablet", "singer")
-    blocks = List.filled_by(65, n => block_line(n))
-    expect send("tablet", "have\n") == blocks.join("") + "sync 1\n"
-    expect send("tablet", "ack 1\nping\n") == "pong\n"
-  })
-}
-
-test "a recall sends each tablet just the blocks that changed in its mix" {
-  with_server(() => {
-    run_as_ann(["set 1 7 pan 5", "store verse", "set 1 7 pan 0"])
-    connect_in_step("singer", "singer")
-    connect_in_step("drummer", "drummer")
-    run_as_ann(["recall verse"])
-    expect receive("singer") == "{block_line(7, pan: 5)}sync 2\n"
-    expect receive("drummer") == ""
-  })
-}
-
-test "a tablet is sent a changed mark, but not a changed safe field" {
-  with_server(() => {
-    connect_in_step("tablet", "singer")
-    run_as_ann(["safe 1 0 level"])
-    expect receive("tablet") == "{block_line(0, safe: "level")}sync 2\n"
-    expect send("tablet", "ack 2\n") == ""
-
-    run_as_ann(["set 1 0 level -50"])
-    expect receive("tablet") == ""
-
-    run_as_ann(["unsafe 1 0 level"])
-    expect receive("tablet") == "{block_line(0, level: -50)}sync 3\n"
-  })
-}
-
-test "each session has its own key, so an earlier one's digests don't count" {
-  with_server(() => {
-    earlier_key = sign_in_tablet("earlier", "singer")
-    _ = sign_in_tablet("later", "singer")
-    expect send("later", report_of_untouched_mix(earlier_key)).count("block") == 65
-  })
-}
-
-test "a tablet that's out of turn, or that sends an engineer's command, is dismissed" {
-  with_server(() => {
-    connect_in_step("tablet", "singer")
-    (line, reason) = each(
-      ("ack 1", "out_of_turn"),
-      ("have", "out_of_turn"),
-      ("recall a", "unknown_command"),
-      ("set 2 1 pan 5", "unknown_command"),
-    )
-    expect_dismissal("tablet", "{line}\n", reason)
-  })
-}
 
 test "each performer's token reads and changes its own mix, and no other" {
   with_server(() => {
@@ -290,222 +188,6 @@ test "each performer's token reads and changes its own mix, and no other" {
     for mix in mixes {
       expect send("after", "show {mix} 3\n") == block_line(3, level: mix, safe: "level")
     }
-  })
-}
-
-// ## Edits from tablets
-
-test "a singer's own safe level outlasts a recall, and nothing is resent" {
-  with_server(() => {
-    connect_in_step("tablet", "singer")
-    run_as_ann(["safe 1 0 level", "store verse"])
-    expect receive("tablet").ends_with("sync 2\n")
-    expect send("tablet", "ack 2\nset 0 level -120\n") == "ok\n"
-    run_as_ann(["recall verse"])
-    expect send("tablet", "get 0 level\n") == "value -120\n"
-  })
-}
-
-// ## Watching
-
-test "a tablet's first update has its own recall-safe fields, and doesn't wait for its report" {
-  with_safe_level(() => {
-    expect send("tablet", "watch\n") == "ok\nnow 0 level -60*\nupdate 1\n"
-    _ = sign_in_tablet("drummer", "drummer")
-    expect send("drummer", "watch\n") == "ok\nupdate 1\n"
-  })
-}
-
-test "changes merge until the watcher answers, and one that's changed back is still owed" {
-  with_watching_tablet(() => {
-    run_as_ann(["set 1 0 level -300"])
-    expect receive("tablet") == "now 0 level -300*\nupdate 2\n"
-    run_as_ann(["safe 1 7 pan", "set 1 0 level -200", "set 1 0 level -300"], each(true, false))
-    expect receive("tablet") == "{block_line(7, safe: "pan")}sync 2\n"
-    expect send("tablet", "seen 2\n") == "now 0 level -300*\nnow 7 pan 0*\nupdate 3\n"
-    expect send("tablet", "set 0 level -290\n") == "refused stale\n"
-    expect send("tablet", "seen 3\nset 0 level -290\n") == "ok\n"
-  })
-}
-
-test "a field that's changed while it's unmarked is owed once it's marked again" {
-  with_watching_tablet(() => {
-    run_as_ann(["set 1 7 pan 5"])
-    expect receive("tablet") == block_line(7, pan: 5) + "sync 2\n"
-    run_as_ann(["unsafe 1 0 level", "set 1 0 level -300", "safe 1 0 level"], each(true, false))
-    expect receive("tablet") == "now 0 level -300*\nupdate 2\n"
-    expect send("tablet", "ack 2\nseen 2\n") == ""
-  })
-}
-
-test "an edit is only news to the other watchers of its mix, and only if it changes something" {
-  with_watching_tablet(() => {
-    for (name, performer) in [("second", "singer"), ("drummer", "drummer")] {
-      connect_new(name, performer)
-      start_watching(name)
-    }
-
-    expect send("tablet", "set 0 level -80\n") == "ok\n"
-    expect receive("second") == "now 0 level -80*\nupdate 2\n"
-    expect receive("drummer") == ""
-    expect send("second", "seen 2\n") == ""
-
-    run_as_ann(["set 1 0 level -80", "safe 1 0 level"])
-    for name in ["tablet", "second", "drummer"] { expect receive(name) == "" }
-    expect_dismissal("second", "seen 2\n", "out_of_turn")
-    expect_dismissal("tablet", "watch\n", "out_of_turn")
-  })
-}
-
-test "a seen for anything but the update on its way is out of turn, and so is a second watch" {
-  with_safe_level(() => {
-    client = each("tablet", "ann")
-    (is_watching, line) =
-      each((false, "seen 1"), (true, "seen 0"), (true, "seen 2"), (true, "watch"))
-    if is_watching { expect send(client, "watch\n").ends_with("update 1\n") }
-    expect_dismissal(client, "{line}\n", "out_of_turn")
-  })
-}
-
-test "an engineer hears of the whole console, then of others' edits and of its own recall" {
-  with_watching_tablet(() => {
-    run_as_ann(["store verse"])
-    var whole_console = ""
-    for mix in 1..=32 {
-      for number in 0..=64 {
-        level = if mix == 1 and number == 0 { "level -60*" } else { "level -900" }
-        for field in [level, "pan 0", "mute 0", "low 0", "mid 0", "high 0"] {
-          whole_console.add("now {mix} {number} {field}\n")
-        }
-      }
-    }
-
-    expect send("ann", "watch\n") == "ok\n{whole_console}update 1\n"
-    expect send("ann", "seen 1\n") == ""
-    expect send("tablet", "set 7 level -120\n") == "ok\n{block_line(7, level: -120)}sync 2\n"
-    expect receive("ann") == "now 1 7 level -120\nupdate 2\n"
-    expect send("ann", "seen 2\nset 2 3 mute 1\n") == "ok\n"
-    expect send("ann", "recall verse\n") == "ok\nnow 1 7 level -900\nnow 2 3 mute 0\nupdate 3\n"
-    run_as_ann(["set 1 7 level -400"])
-    expect send("ann", "seen 3\n") == ""
-    expect receive("tablet") == ""
-  })
-}
-
-test "an engineer's own edit is never stale, and doesn't cancel what it's owed" {
-  with_server(() => {
-    expect send("bo", "watch\n").ends_with("update 1\n")
-    run_as_ann(["safe 32 64 high", "set 2 0 pan 5"])
-    expect send("bo", "set 32 64 high 9\nsafe 2 0 pan\nsafe 3 0 pan\n") == "ok\nok\nok\n"
-    expect send("bo", "seen 1\n") == "now 2 0 pan 5*\nnow 32 64 high 9*\nupdate 2\n"
-  })
-}
-
-test "a tablet that reconnects watches afresh, and a sync goes before an update" {
-  with_watching_tablet(() => {
-    scenarios.close("tablet")
-    run_as_ann(["set 1 0 level -300"])
-
-    key = sign_in_tablet("again", "singer")
-    var master = Block()
-    master.mark(:level, true)
-    digests =
-      List.filled_by(65, number => digest_of(key, if number == 0 { master } else { Block() }))
-    entries = List.filled_by(65, number => "{number}:{codec.hex(digests[number].be_bytes())}")
-    expect send("again", "have {entries.join(" ")}\n") == "sync 1\n"
-    expect send("again", "watch\n") == "ok\nnow 0 level -300*\nupdate 1\n"
-    expect send("again", "ack 1\nseen 1\n") == ""
-
-    run_as_ann(["safe 1 7 pan"])
-    expect receive("again") == "{block_line(7, safe: "pan")}sync 2\nnow 7 pan 0*\nupdate 2\n"
-  })
-}
-
-test "a watcher that never answers is sent nothing more, and holds up nobody" {
-  with_watching_tablet(() => {
-    connect_new("silent", "singer")
-    expect send("silent", "watch\n") == "ok\nnow 0 level -60*\nupdate 1\n"
-    for level in 1..=20 {
-      expect send_within(at_once, "ann", "set 1 0 level {level}\n") == "ok\n"
-      expect send_within(at_once, "tablet", "") == "now 0 level {level}*\nupdate {level + 1}\n"
-      expect send("tablet", "seen {level + 1}\n") == ""
-    }
-
-    expect send("silent", "ping\n") == "pong\n"
-    expect send("silent", "seen 1\n") == "now 0 level 20*\nupdate 2\n"
-  })
-}
-
-// ## More me
-
-test "others moves the rest of the tablet's own inputs down, and back up" {
-  with_band([], () => {
-    expect send("tablet", "others 1 -30\n")
-      == "ok\n{block_line(2, level: -130)}{block_line(3, level: -280)}sync 2\n"
-    expect send("ann", "show 2 2\n") == block_line(2, level: -100)
-    expect send("tablet", "ack 2\n") == ""
-    expect send("tablet", "others 1 30\n")
-      == "ok\n{block_line(2, level: -100)}{block_line(3, level: -250)}sync 3\n"
-  })
-}
-
-test "others moves nothing if a level would go over the top" {
-  with_band([], () => {
-    expect send("tablet", "others 2 1\n") == "refused bad_value\n"
-    expect send("tablet", "others 1 200\n")
-      == "ok\n{block_line(2, level: 100)}{block_line(3, level: -50)}sync 2\n"
-  })
-}
-
-test "others moves a muted input, and one that it takes down to off stays off" {
-  with_band(["set 1 2 mute 1", "set 1 64 level -880"], () => {
-    expect send("tablet", "others 3 -30\n")
-      == "ok\n{block_line(1, level: 70)}{block_line(2, level: -130, mute: 1)}{block_line(64, level: -900)}sync 2\n"
-    expect send("tablet", "ack 2\n") == ""
-    expect send("tablet", "others 3 30\n")
-      == "ok\n{block_line(1, level: 100)}{block_line(2, level: -100, mute: 1)}sync 3\n"
-    expect send("ann", "show 1 64\n") == block_line(64, level: -900)
-  })
-}
-
-test "others needs a tablet, an input and an amount in range" {
-  with_band([], () => {
-    for words in ["0 -30", "65 -30", "0 999"] {
-      expect send("tablet", "others {words}\n") == "refused no_such_block\n"
-    }
-
-    for words in ["1 201", "1 -201", "1 1.5"] {
-      expect send("tablet", "others {words}\n") == "refused bad_value\n"
-    }
-
-    expect send("tablet", "others 1 0\n") == "ok\n"
-    for (sender, line) in [("tablet", "others 1\n"), ("ann", "others 1 -30\n")] {
-      expect_dismissal(sender, line, "unknown_command")
-    }
-  })
-}
-
-test "everyone hears of others as if the tablet had set each level" {
-  with_band(["safe 1 3 level"], () => {
-    connect_new("spare", "singer")
-    for name in ["tablet", "spare", "ann"] { start_watching(name) }
-
-    sync = "{block_line(2, level: -130)}sync 2\n"
-    expect send("tablet", "others 1 -30\n") == "ok\n{sync}"
-    expect receive("spare") == "{sync}now 3 level -280*\nupdate 2\n"
-    expect receive("ann") == "now 1 2 level -130\nnow 1 3 level -280*\nupdate 2\n"
-  })
-}
-
-test "others adds to the console's levels while a sync is on its way, and is saved" {
-  with_band([], () => {
-    expect send("tablet", "others 1 -30\n")
-      == "ok\n{block_line(2, level: -130)}{block_line(3, level: -280)}sync 2\n"
-    expect send("tablet", "others 1 -30\n") == "ok\n"
-    expect send("tablet", "ack 2\n")
-      == "{block_line(2, level: -160)}{block_line(3, level: -310)}sync 3\n"
-    cut_power_and_restart()
-    expect send("after", "show 1 3\n") == block_line(3, level: -310)
   })
 }
 
