@@ -317,101 +317,113 @@ test "the hub agrees with a plain model" (layout: Layout, steps: List<Step>) {
   expect_agreement(layout, steps)
 }
 
-// Drawn lists are mostly short, and a stale edit takes several steps to set up.
-test "the hub agrees with a plain model through a long show" {
-  var rng = random.new(each(0..8)), steps = List<Step>()
-  for _ in 0..500 {
-    (mix, block, tablet) = (rng.below(2), rng.below(2), rng.below(3))
-    (field, value) = (Field.all[rng.below(6)], Value.all[rng.below(3)])
-    steps.push(match rng.below(30) {
-      0..=2 => :set(3 + rng.below(2), mix, block, field, value)
-      3 => :toggle_safe(3 + rng.below(2), mix, block, field)
-      4 => :store
-      5..=7 => :recall
-      8..=12 => :end_round
-      13..=17 => :deliver(tablet)
-      18..=24 => :edit_on_tablet(tablet, block, field, value)
-      25 => :read_on_tablet(tablet, block, field)
-      26 => :reconnect(tablet)
-      else => :report(tablet)
-    })
-  }
+// ## Long shows
+// Drawn lists are mostly short, and a stale edit takes several steps to set up. So each of these
+// tests gives the odds of each step, to suit the races that it's after.
 
-  expect_agreement(Layout { mixes: [31, 0], numbers: [0, 64] }, steps)
+// Plays eight shows, on the last and the first mix. `numbers` are the blocks that they use.
+fn play_long_shows(
+  length: Size,
+  numbers: [BlockNumber; 2],
+  draw_step: fn(edit random.Rng) -> Step,
+  opening: List<Step> = [],
+) {
+  var rng = random.new(each(0..8))
+  steps = opening + List.filled_by(length, _ => draw_step(edit rng))
+  expect_agreement(Layout { mixes: [31, 0], numbers }, steps)
+}
+
+// Recalls are frequent, so tablets' edits often meet one that they have yet to receive.
+fn step_among_recalls(edit rng: random.Rng) -> Step {
+  (mix, block, tablet) = (rng.below(2), rng.below(2), rng.below(3))
+  (field, value) = (Field.all[rng.below(6)], Value.all[rng.below(3)])
+  match rng.below(30) {
+    0..=2 => :set(3 + rng.below(2), mix, block, field, value)
+    3 => :toggle_safe(3 + rng.below(2), mix, block, field)
+    4 => :store
+    5..=7 => :recall
+    8..=12 => :end_round
+    13..=17 => :deliver(tablet)
+    18..=24 => :edit_on_tablet(tablet, block, field, value)
+    25 => :read_on_tablet(tablet, block, field)
+    26 => :reconnect(tablet)
+    else => :report(tablet)
+  }
+}
+
+test "the hub agrees with a plain model through a long show" {
+  play_long_shows(500, [0, 64], step_among_recalls)
 }
 
 // With only two fields in each block, watchers' edits often meet other people's changes.
-test "the hub agrees with a plain model through a long show with watchers" {
-  var rng = random.new(each(0..8)), steps = List<Step>()
-  for _ in 0..600 {
-    (mix, block, tablet, engineer) = (rng.below(2), rng.below(2), rng.below(3), 3 + rng.below(2))
-    (field, value) = (Field.all[rng.below(2)], Value.all[rng.below(3)])
-    steps.push(match rng.below(40) {
-      0..=4 => :set(engineer, mix, block, field, value)
-      5..=7 => :toggle_safe(engineer, mix, block, field)
-      8 => :store
-      9 => :recall
-      10..=15 => :end_round
-      16..=19 => :deliver(tablet)
-      20..=26 => :edit_on_tablet(tablet, block, field, value)
-      27 => :reconnect(tablet)
-      28..=29 => :report(tablet)
-      30..=32 => :watch(rng.below(5))
-      else => :see(rng.below(5))
-    })
+fn step_among_watchers(edit rng: random.Rng) -> Step {
+  (mix, block, tablet, engineer) = (rng.below(2), rng.below(2), rng.below(3), 3 + rng.below(2))
+  (field, value) = (Field.all[rng.below(2)], Value.all[rng.below(3)])
+  match rng.below(40) {
+    0..=4 => :set(engineer, mix, block, field, value)
+    5..=7 => :toggle_safe(engineer, mix, block, field)
+    8 => :store
+    9 => :recall
+    10..=15 => :end_round
+    16..=19 => :deliver(tablet)
+    20..=26 => :edit_on_tablet(tablet, block, field, value)
+    27 => :reconnect(tablet)
+    28..=29 => :report(tablet)
+    30..=32 => :watch(rng.below(5))
+    else => :see(rng.below(5))
   }
+}
 
-  expect_agreement(Layout { mixes: [31, 0], numbers: [0, 64] }, steps)
+test "the hub agrees with a plain model through a long show with watchers" {
+  play_long_shows(600, [0, 64], step_among_watchers)
 }
 
 // Only two inputs' levels change, so a shift often meets a recall, a mark or an unseen move.
-test "the hub agrees with a plain model through a long show with shifts" {
-  var rng = random.new(each(0..8)), steps = List<Step>()
-  for _ in 0..600 {
-    (mix, block, tablet, engineer) = (rng.below(2), rng.below(2), rng.below(3), 3 + rng.below(2))
-    value = Value.all[rng.below(3)]
-    shift = Shift {
-      spared: [1, 2, 64][rng.below(3)],
-      amount: [-200, -200, -1, 0, 1, 100][rng.below(6)],
-    }
-
-    steps.push(match rng.below(40) {
-      0..=2 => :set(engineer, mix, block, :level, value)
-      3..=4 => :toggle_safe(engineer, mix, block, :level)
-      5 => :store
-      6 => :recall
-      7..=12 => :end_round
-      13..=16 => :deliver(tablet)
-      17 => :edit_on_tablet(tablet, block, :level, value)
-      18..=28 => :shift_on_tablet(tablet, shift)
-      29 => :reconnect(tablet)
-      30..=31 => :report(tablet)
-      32..=34 => :watch(rng.below(5))
-      else => :see(rng.below(5))
-    })
+fn step_among_shifts(edit rng: random.Rng) -> Step {
+  (mix, block, tablet, engineer) = (rng.below(2), rng.below(2), rng.below(3), 3 + rng.below(2))
+  value = Value.all[rng.below(3)]
+  shift = Shift {
+    spared: [1, 2, 64][rng.below(3)],
+    amount: [-200, -200, -1, 0, 1, 100][rng.below(6)],
   }
 
-  expect_agreement(Layout { mixes: [31, 0], numbers: [1, 64] }, steps)
+  match rng.below(40) {
+    0..=2 => :set(engineer, mix, block, :level, value)
+    3..=4 => :toggle_safe(engineer, mix, block, :level)
+    5 => :store
+    6 => :recall
+    7..=12 => :end_round
+    13..=16 => :deliver(tablet)
+    17 => :edit_on_tablet(tablet, block, :level, value)
+    18..=28 => :shift_on_tablet(tablet, shift)
+    29 => :reconnect(tablet)
+    30..=31 => :report(tablet)
+    32..=34 => :watch(rng.below(5))
+    else => :see(rng.below(5))
+  }
+}
+
+test "the hub agrees with a plain model through a long show with shifts" {
+  play_long_shows(600, [1, 64], step_among_shifts)
 }
 
 // One level is marked, moved and put back many times for each sync that's acknowledged.
-test "a watching tablet's last word is the console's through a long show with slow syncs" {
-  var rng = random.new(each(0..8)), steps: List<Step> = [:watch(0), :watch(1), :watch(2)]
-  for _ in 0..600 {
-    (block, tablet, engineer) = (rng.below(2), 2 * rng.below(2), 3 + rng.below(2))
-    value = Value.all[rng.below(2)]
-    steps.push(match rng.below(60) {
-      0..=5 => :set(engineer, 0, block, :level, value)
-      6..=13 => :toggle_safe(engineer, 0, 0, :level)
-      14..=15 => :recall
-      16..=33 => :end_round
-      34..=38 => :deliver(tablet)
-      39..=43 => :edit_on_tablet(tablet, block, :level, value)
-      44 => :shift_on_tablet(tablet, Shift { spared: 64, amount: -200 })
-      45 => :edit_on_tablet(tablet, 0, :pan, value)
-      else => :see(tablet)
-    })
+fn step_with_slow_syncs(edit rng: random.Rng) -> Step {
+  (block, tablet, engineer) = (rng.below(2), 2 * rng.below(2), 3 + rng.below(2))
+  value = Value.all[rng.below(2)]
+  match rng.below(60) {
+    0..=5 => :set(engineer, 0, block, :level, value)
+    6..=13 => :toggle_safe(engineer, 0, 0, :level)
+    14..=15 => :recall
+    16..=33 => :end_round
+    34..=38 => :deliver(tablet)
+    39..=43 => :edit_on_tablet(tablet, block, :level, value)
+    44 => :shift_on_tablet(tablet, Shift { spared: 64, amount: -200 })
+    45 => :edit_on_tablet(tablet, 0, :pan, value)
+    else => :see(tablet)
   }
+}
 
-  expect_agreement(Layout { mixes: [31, 0], numbers: [1, 64] }, steps)
+test "a watching tablet's last word is the console's through a long show with slow syncs" {
+  play_long_shows(600, [1, 64], step_with_slow_syncs, opening: [:watch(0), :watch(1), :watch(2)])
 }
