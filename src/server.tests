@@ -424,22 +424,58 @@ test "tablets that drop, reconnect and edit during recalls always match once the
   simulate(only: [], () => play_on_poor_wireless(first, second, drummer, engineer))
 }
 
+// ## Busy races
+
+const three_tablets: List<Text> = ["first", "second", "drummer"]
+
+fn replies_to_tablets() -> List<Text> { three_tablets.flat_map(name => Venue.tablet(name).replies) }
+
+fn twenty_moves<Move: Copy>(
+  edit rng: random.Rng,
+  draw: fn(edit random.Rng) -> Move,
+) -> List<(Pause, Move)> {
+  List.filled_by(20, _ => {
+    pause: Pause = rng.between(40, 100)
+    (pause, draw(edit rng))
+  })
+}
+
+// Three watching tablets race the engineer, under each strain. The engineer's `setup` is put in its
+// script at `setup_at`, which is 1 to come before the first scenes are stored, or 2 to follow them.
+fn race_watchers(
+  seed: Int,
+  tablet_move: fn(edit random.Rng) -> TabletMove,
+  engineer_move: fn(edit random.Rng) -> EngineerMove,
+  setup: (Int, Action),
+  setup_at: Int,
+) {
+  var rng = random.new(seed)
+  var scripts = three_tablets.map(name => {
+    var script = tablet_script(name, twenty_moves(edit rng, tablet_move))
+    script.actions.insert(1, (300, :watch))  // A later one may be stuck behind the tablet's edits.
+    script
+  })
+
+  var engineer = engineer_script(twenty_moves(edit rng, engineer_move))
+  engineer.actions.insert(setup_at, setup)
+  scripts.push(engineer)
+
+  fake_net.Network.set_faults(poor_wireless)
+  play(scripts, each(Strain.all))
+  expect Venue.tablets_in_step().sorted() == three_tablets.sorted()
+}
+
 // Drawn moves seldom put an edit between a recall and its acknowledgment, and these often do.
 test "tablets that keep editing through a run of recalls are refused exactly when they're stale" {
   set_time_limit(120s)
   var rng = random.new(each(0..20))
-  tablets = List.filled_by(
-    3,
-    _ => List.filled_by(20, _ => (any_pause(edit rng), busy_tablet_move(edit rng))),
-  )
-  engineer = List.filled_by(20, _ => (any_pause(edit rng), busy_engineer_move(edit rng)))
+  tablets = List.filled_by(3, _ => twenty_moves(edit rng, busy_tablet_move))
+  engineer = twenty_moves(edit rng, busy_engineer_move)
   play_on_poor_wireless(tablets[0], tablets[1], tablets[2], engineer, each(Strain.all))
 
-  replies = ["first", "second", "drummer"].flat_map(name => Venue.tablet(name).replies)
+  replies = replies_to_tablets()
   expect replies.has("ok") and replies.has("refused stale")
 }
-
-fn any_pause(edit rng: random.Rng) -> Pause { rng.between(40, 100) }
 
 fn any_control(edit rng: random.Rng) -> Control {
   Control { number: rng.below(2), field: Field.all[rng.below(6)] }
@@ -466,25 +502,10 @@ fn busy_engineer_move(edit rng: random.Rng) -> EngineerMove {
 // Everyone moves the same two fields, which are recall-safe for most of the time.
 test "watchers that move the same fields are sent exactly what they're owed, and refused in time" {
   set_time_limit(120s)
-  var rng = random.new(each(0..8))
-  tablets = ["first", "second", "drummer"]
-  var scripts = tablets.map(name => {
-    moves = List.filled_by(20, _ => (any_pause(edit rng), watchers_move(edit rng)))
-    var script = tablet_script(name, moves)
-    script.actions.insert(1, (300, :watch))  // A later one may be stuck behind the tablet's edits.
-    script
-  })
+  setup = "safe 1 0 level\nsafe 1 0 pan\nsafe 32 0 level\nwatch"
+  race_watchers(each(0..8), watchers_move, marking_move, (1, :send(setup)), setup_at: 2)
 
-  var engineer =
-    engineer_script(List.filled_by(20, _ => (any_pause(edit rng), marking_move(edit rng))))
-  engineer.actions.insert(2, (1, :send("safe 1 0 level\nsafe 1 0 pan\nsafe 32 0 level\nwatch")))
-  scripts.push(engineer)
-
-  fake_net.Network.set_faults(poor_wireless)
-  play(scripts, each(Strain.all))
-
-  expect Venue.tablets_in_step().sorted() == ["drummer", "first", "second"]
-  expect tablets.flat_map(name => Venue.tablet(name).replies).has("refused stale")
+  expect replies_to_tablets().has("refused stale")
   expect ["first", "second", "engineer"].all(name => Venue.tablet(name).updates_received > 1)
 }
 
@@ -514,28 +535,13 @@ fn marking_move(edit rng: random.Rng) -> EngineerMove {
 // Everyone moves the levels of the same two inputs, which start on, and one of them recall-safe.
 test "tablets whose others race each other, edits and recalls are sent just what the model says" {
   set_time_limit(120s)
-  var rng = random.new(each(0..4))
-  tablets = ["first", "second", "drummer"]
-  var scripts = tablets.map(name => {
-    moves = List.filled_by(20, _ => (any_pause(edit rng), more_me_move(edit rng)))
-    var script = tablet_script(name, moves)
-    script.actions.insert(1, (300, :watch))
-    script
-  })
+  levels = [1, 32].map(mix => "set {mix} 1 level 0\nset {mix} 2 level 0\nsafe {mix} 1 level")
+  setup = "{levels.join("\n")}\nwatch"
+  race_watchers(each(0..4), more_me_move, leveling_move, (100, :send(setup)), setup_at: 1)
 
-  var engineer =
-    engineer_script(List.filled_by(20, _ => (any_pause(edit rng), leveling_move(edit rng))))
-  setup = [1, 32].map(mix => "set {mix} 1 level 0\nset {mix} 2 level 0\nsafe {mix} 1 level")
-  engineer.actions.insert(1, (100, :send("{setup.join("\n")}\nwatch")))
-  scripts.push(engineer)
-
-  fake_net.Network.set_faults(poor_wireless)
-  play(scripts, each(Strain.all))
-
-  expect Venue.tablets_in_step().sorted() == ["drummer", "first", "second"]
-  replies = tablets.flat_map(name => Venue.tablet(name).replies)
+  replies = replies_to_tablets()
   expect replies.has("refused stale") and replies.has("refused bad_value")
-  expect tablets.all(name => Venue.tablet(name).blocks_received > 65)
+  expect three_tablets.all(name => Venue.tablet(name).blocks_received > 65)
 }
 
 fn input_level(edit rng: random.Rng) -> Control {
@@ -560,6 +566,8 @@ fn leveling_move(edit rng: random.Rng) -> EngineerMove {
     else => :adjust(performer, input_level(edit rng), rng.below(3))
   }
 }
+
+// ## Turns and crowds
 
 test "when time is short, a token's many watchers get one update before another token's" {
   var scripts = List.filled_by(5, at => Script {
