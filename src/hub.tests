@@ -30,14 +30,34 @@ type Step =
 // The mixes and blocks that the slots stand for. Tablets 0 and 2 share the first mix.
 data Layout { mixes: [MixIndex; 2], numbers: [BlockNumber; 2] }
 
+// What one client displays. `words` has its last word on each field. `in_updates` are the fields
+// where that came from an update, or from the client's own edits since.
+data Display { words: Desk = Desk(), in_updates: Set<Place> = Set() }
+
+fn Display.word(self, place: Place) -> edit Parameter {
+  @words.mixes[place.mix].blocks[place.number].parameters[place.field]
+}
+
+fn Display.hear_block(edit self, mix: MixIndex, number: BlockNumber, block: Block) {
+  for field, parameter in block.parameters {
+    place = Place { mix, number, field }
+    if @word(place) != parameter { @in_updates.swap_remove(place) }
+    @word(place) = parameter
+  }
+}
+
+// A watcher has to have this from its updates, even if a sync happened to bring it too.
+fn Display.is_up_to_date(self, place: Place, on_the_console: Parameter) -> Bool {
+  @in_updates.has(place) and @word(place) == on_the_console
+}
+
 type Bench {
   layout: Layout,
   hub: Hub = Hub(Desk()),
   scene: Desk = Desk(),
   model: Model = Model {},
   held: [[Block?; block_count]; 3] = [[Block(); block_count]; 3],  // what each tablet really has
-  shown: Map<Int, Map<Place, i16>> = Map(),  // what each watcher displays
-  last_words: [Mix; 3] = [Mix(); 3],  // each tablet's last word on each field
+  displays: List<Display> = List.filled(5, Display {}),            // by client
   connections: u8 = 0,
 }
 
@@ -77,7 +97,6 @@ fn edit_of(id: FieldId, value: Value) -> Edit {
 fn Bench.drop_out(edit self, tablet: TabletId) {
   @hub.leave(tablet)
   @model.disconnect(tablet)
-  _ = @shown.swap_remove(tablet)
 }
 
 fn Bench.reconnect(edit self, tablet: TabletId) {
@@ -85,7 +104,10 @@ fn Bench.reconnect(edit self, tablet: TabletId) {
   @connections = @connections +% 1
   @hub.join(tablet, [@connections; 16], @mix_of(tablet))
   @model.followers[tablet] = Follower { mix: @mix_of(tablet) }
-  for number, block in @held[tablet] { @last_words[tablet].blocks[number] = block else Block() }
+  @displays[tablet] = Display {}
+  for number, block in @held[tablet] {
+    @displays[tablet].hear_block(@mix_of(tablet), number, block else Block())
+  }
 }
 
 fn Bench.report(edit self, tablet: TabletId) {
@@ -113,14 +135,15 @@ fn Bench.end_round(edit self) {
     expect sync.number == expected[tablet].number
     for number, block in sync.blocks {
       expect block == expected[tablet].blocks.get(number)
-      if block is some(sent) { @last_words[tablet].blocks[number] = sent }
+      if block is some(sent) { @displays[tablet].hear_block(@mix_of(tablet), number, sent) }
     }
   }
 
   for client in @model.onlookers.keys() { @send_update(client) }
   for tablet in 0..3 {
     if @has_answered_everything(tablet) {
-      expect @last_words[tablet] == @hub.desk.mixes[@mix_of(tablet)]
+      mix = @mix_of(tablet)
+      expect @displays[tablet].words.mixes[mix] == @hub.desk.mixes[mix]
     }
   }
 }
@@ -140,16 +163,9 @@ fn Bench.send_update(edit self, client: Int) {
   places = fields.list().map(place_of)
   expect expected?.parameters.keys() == places
   for place in places {
-    @show(client, place)
-    if TabletId.of(client) is some(tablet) {
-      @last_words[tablet].blocks[place.number].parameters[place.field] = @model.parameter(place)
-    }
+    @displays[client].word(place) = @model.parameter(place)
+    @displays[client].in_updates.add(place)
   }
-}
-
-// The client hears the field's value, or has just set it.
-fn Bench.show(edit self, client: Int, place: Place) {
-  if edit @shown.get(client) is some(values) { values[place] = @model.value(place) }
 }
 
 fn Bench.watch(edit self, client: AnyoneId) {
@@ -161,7 +177,6 @@ fn Bench.watch(edit self, client: AnyoneId) {
   } else {
     @hub.watch(client, scope)
     @model.watch(client)
-    @shown[client] = Map()
   }
 }
 
@@ -189,20 +204,19 @@ fn Bench.deliver(edit self, tablet: TabletId) {
 fn Bench.edit_on_tablet(edit self, tablet: TabletId, change: Edit) {
   if not @model.followers.has(tablet) { return }
   place = place_of(change.id)
-  was = @model.value(place)
+  was = @model.parameter(place)
   if @model.edit_from_tablet(tablet, place.number, place.field, change.value) {
     @hub.edit_from_tablet(tablet, change)
 
-    // A watcher's fader only ever moves a recall-safe field from where the console had it.
-    if @shown.get(tablet) is some(values) and @model.is_safe(place) {
-      expect values.get(place) == was
+    // A watcher's fader never moves a field that it shows with the wrong mark, and only moves a
+    // recall-safe one from where the console had it.
+    edit display = @displays[tablet]
+    if @model.onlookers.has(tablet) {
+      expect display.word(place).is_safe == was.is_safe
+      if was.is_safe { expect display.is_up_to_date(place, was) }
     }
 
-    // Nor does it move a field that it shows with the wrong mark.
-    edit word = @last_words[tablet].blocks[place.number].parameters[place.field]
-    if @shown.has(tablet) { expect word.is_safe == @model.is_safe(place) }
-    if word.is_safe { word.value = change.value }
-    @show(tablet, place)
+    if display.word(place).is_safe { display.word(place).value = change.value }
   } else {
     expect @hub.edit_from_tablet(tablet, change) fails Refusal.stale
   }
@@ -220,18 +234,11 @@ fn Bench.shift_on_tablet(edit self, tablet: TabletId, shift: Shift) {
   expect reply == @model.others(tablet, shift.spared, shift.amount)
   if reply != "ok" { return }
 
+  // A tablet works out its levels from those that it displays, and not from the console's.
   for number in 1..block_count {
-    edit word = @last_words[tablet].blocks[number].parameters[0]
+    edit word = @displays[tablet].word(Place { mix: @mix_of(tablet), number, field: 0 })
     if word.is_safe and number != shift.spared {
       word.value = i16(level_after_others(word.value, shift.amount))
-    }
-  }
-
-  // A watcher works out its levels from those that it displays, and not from the console's.
-  edit values = @shown.get(tablet) else return
-  for place, edit value in values {
-    if place.field == 0 and place.number != 0 and place.number != shift.spared {
-      value = i16(level_after_others(value, shift.amount))
     }
   }
 }
@@ -242,13 +249,14 @@ fn Bench.take_step(edit self, step: Step) {
       change = edit_of(@field_at(mix, block, field), value)
       @hub.set(engineer, change)
       @model.set(engineer, place_of(change.id), change.value)
-      @show(engineer, place_of(change.id))
+      @displays[engineer].word(place_of(change.id)).value = change.value
     }
     :toggle_safe(engineer, mix, block, field) => {
       id = @field_at(mix, block, field)
       is_safe = not @model.is_safe(place_of(id))
       @hub.mark(engineer, id, is_safe)
       @model.mark(engineer, place_of(id), is_safe)
+      @displays[engineer].word(place_of(id)).is_safe = is_safe
     }
     :store => {
       @scene = @hub.desk
@@ -303,12 +311,12 @@ fn expect_agreement(layout: Layout, steps: [Step]) {
   for client in 0..5 { bench.see(client) }
   bench.end_round()
   for tablet in 0..3 {
-    expect bench.has_answered_everything(tablet) == bench.shown.has(tablet)
+    expect bench.has_answered_everything(tablet) == bench.model.onlookers.has(tablet)
   }
 
-  for client, values in bench.shown {
+  for client, _ in bench.model.onlookers {
     for place in bench.model.watched_places(client) {
-      expect values.get(place) == bench.model.value(place)
+      expect bench.displays[client].is_up_to_date(place, bench.model.parameter(place))
     }
   }
 }
