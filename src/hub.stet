@@ -202,7 +202,7 @@ pub fn Hub.is_own_field(self, tablet: ClientId, id: FieldId) -> Bool {
 }
 
 pub fn Hub.edit_from_tablet(edit self, tablet: ClientId, change: Edit) fails Refusal {
-  require @is_own_field(tablet, change.id)
+  proved require @is_own_field(tablet, change.id)
 
   spec sender = old @sessions[tablet]
   claim succeeds == (old self).may_set(tablet, change.id)
@@ -272,7 +272,7 @@ pub fn Hub.shift_from_tablet(edit self, tablet: ClientId, shift: Shift) fails Re
 
 // This is how a tablet that doesn't watch learns a recall-safe value that someone else has changed.
 pub fn Hub.read_for_tablet(self, tablet: ClientId, id: FieldId) -> i16 {
-  require @is_own_field(tablet, id)
+  proved require @is_own_field(tablet, id)
 
   claim result
     == @desk.mixes[@sessions[tablet].mix].blocks[id.number].parameters[Int(id.field)].value

@@ -3,12 +3,9 @@ part of hub
 
 // The tablet has yet to catch up with the latest recall, and lacks this block or is being sent it.
 // Once it has caught up, no block is locked, or a fader couldn't be moved twice in a row.
-fn Hub.is_locked_by_recall(self, tablet: ClientId, id: FieldId) -> Bool {
-  require @is_own_field(tablet, id)
+fn Hub.is_locked_by_recall(self, session: Session, id: FieldId) -> Bool {
+  claim result == not has_the_block(session, @desk, id)
 
-  claim result == not has_the_block(@sessions[tablet], @desk, id)
-
-  session = @sessions[tablet]
   if session.last_recall is :received { return false }
   is_being_sent = session.latest_digest(id.number) != session.acknowledged[id.number]
   is_being_sent or not session.holds(@desk.mixes[id.mix], id.number)
@@ -16,13 +13,10 @@ fn Hub.is_locked_by_recall(self, tablet: ClientId, id: FieldId) -> Bool {
 
 // The field isn't recall-safe, and the tablet has yet to catch up with someone else's change to it,
 // or may still be showing it as recall-safe.
-fn Hub.is_locked_by_change(self, tablet: ClientId, id: FieldId) -> Bool {
-  require @is_own_field(tablet, id)
-
-  claim result == not has_caught_up(@sessions[tablet], @desk, id)
+fn Hub.is_locked_by_change(self, session: Session, id: FieldId) -> Bool {
+  claim result == not has_caught_up(session, @desk, id)
 
   if @desk.parameter(id).is_safe { return false }
-  session = @sessions[tablet]
   session.unsent_changes.has(id) or session.sent_changes.has(id) or session.starred.has(id)
 }
 
@@ -38,12 +32,13 @@ fn Hub.is_locked_by_update(self, tablet: ClientId, id: FieldId) -> Bool {
 }
 
 fn Hub.is_stale_for(self, tablet: ClientId, id: FieldId) -> Bool {
-  require @is_own_field(tablet, id)
+  proved require @is_own_field(tablet, id)
 
   claim result == not @may_set(tablet, id)
 
-  @is_locked_by_recall(tablet, id)
-    or @is_locked_by_change(tablet, id)
+  session = @sessions[tablet]
+  @is_locked_by_recall(session, id)
+    or @is_locked_by_change(session, id)
     or @is_locked_by_update(tablet, id)
 }
 

@@ -243,7 +243,7 @@ pub fn a_recalled_block_is_locked_until_received(
     session.acknowledged[number] != digest_of(session.key, recalled.block(session.mix, number))
   is_on_its_way =
     session.phase is :awaiting_ack(sent) and sent[number] != session.acknowledged[number]
-  is_field_locked = hub.is_locked_by_change(tablet, id) or hub.is_locked_by_update(tablet, id)
+  is_field_locked = hub.is_locked_by_change(session, id) or hub.is_locked_by_update(tablet, id)
   hub.edit_from_tablet(tablet, change) catch _ {
     return (is_lacking or is_on_its_way or is_field_locked) and hub.desk == recalled
   }
