@@ -1,46 +1,121 @@
 # Tablet Mix Sync Server
 
-A TCP server that holds a monitor console's state and keeps performers' tablets in step with it.
-A tablet reports a keyed digest of each parameter block that it holds, and is sent only the blocks
-whose digests differ, so a scene recall doesn't flood the wireless. Recalls leave recall-safe
-fields alone, and digests leave them out. Tablets and engineers can also watch what others move,
-and a performer who wants "more me" can bring every other input down in one request.
+This server holds the settings of a monitor console, and keeps performers' tablets in step with them
+over TCP. It's for live shows, where one button can change hundreds of settings at once, and sending
+them all again would flood the venue's wireless.
 
-## Running it
+- A **mix** is what one performer hears. A sound engineer can change every mix, and a performer can
+  change their own from a tablet.
+- A **block** is the group of settings for one input of a mix, such as a microphone, or for the
+  mix's master output. Each setting, such as the level or the pan, is a **field**.
+- A **scene** is a stored copy of the values in every mix. The engineer **recalls** it to bring
+  those values back, such as between two songs.
+- The engineer can **mark** a field as **recall-safe**, such as a singer's own in-ear level. A
+  recall leaves alone whichever fields are marked at that moment, and never changes a mark.
+
+When a tablet connects, it reports a **digest**, which is a short fingerprint, of each block that it
+holds. From then on it's sent only the blocks whose digests differ from the console's, in a batch
+that's called a **sync**. Digests leave out recall-safe values, so changing one resends nothing.
+
+## Trying it
+
+In bash, build the server from this project's folder, and move to an empty one:
 
     stet build
-    TOKENS=engineer:change-me-engineer-token,mix1:change-me-singer-token \
-      tmp/main --listen 127.0.0.1:9000
+    server=$PWD/tmp/main
+    cd "$(mktemp -d)"
 
-`TOKENS` gives each token a role: `engineer`, or `mix1` to `mix32` for a performer's tablets. Make
-each from 16 random bytes, written as one word, such as in hex. A token with a space in it, or of
-over 2,041 bytes, could never sign in, so the server refuses it and exits with 2. Connections aren't
-encrypted, so keep the server on the production's own network. The mixes and scenes are saved in the
-folder that `DATA` names, which is `data` by default. Once there's data in it, set `DATA_THERE=1`,
-so that a wrong `DATA` stops the server and doesn't start the show with every mix off. Stop the
-server before you move that folder, since it takes a moment to notice, and saves to the old one
-until then.
+Then paste this. It starts the server, and plays an engineer and a singer's tablet through a recall.
+
+    TOKENS=engineer:change-me-engineer-token,mix1:change-me-singer-token \
+      "$server" --listen 127.0.0.1:9000 2>log &
+    sleep 1
+    exec 3<>/dev/tcp/127.0.0.1/9000 4<>/dev/tcp/127.0.0.1/9000
+
+    # These send each argument as a line, and print what arrives until a second's silence.
+    listen() { while read -r -t 1 line; do echo "$1 gets: $line"; done; }
+    engineer() { for line; do echo "$line" >&3; done; listen engineer <&3; }
+    tablet() { for line; do echo "$line" >&4; done; listen tablet <&4; }
+
+    show() {
+      echo '# The engineer stores a scene, with input 3 of mix 1 quiet and to the right.'
+      engineer 'hello change-me-engineer-token' 'set 1 3 level -200' 'set 1 3 pan 20' 'store verse'
+      echo '# They center that input, and mark its level as recall-safe.'
+      engineer 'set 1 3 pan 0' 'safe 1 3 level'
+      echo '# A new tablet holds nothing, so it is sent all 65 blocks. Here is the last.'
+      tablet 'hello change-me-singer-token' 'have' | tail -n 2
+      echo '# The tablet acknowledges that sync, and the singer turns input 3 up.'
+      tablet 'ack 1' 'set 3 level -60'
+      echo '# The engineer recalls the scene.'
+      engineer 'recall verse'
+      tablet
+      tablet 'ack 2'
+    }
+
+    show; kill $!
+
+It prints:
+
+    listening on 127.0.0.1:9000
+    # The engineer stores a scene, with input 3 of mix 1 quiet and to the right.
+    engineer gets: ready
+    engineer gets: ok
+    engineer gets: ok
+    engineer gets: ok
+    # They center that input, and mark its level as recall-safe.
+    engineer gets: ok
+    engineer gets: ok
+    # A new tablet holds nothing, so it is sent all 65 blocks. Here is the last.
+    tablet gets: block 64 level=-900 pan=0 mute=0 low=0 mid=0 high=0
+    tablet gets: sync 1
+    # The tablet acknowledges that sync, and the singer turns input 3 up.
+    tablet gets: ok
+    # The engineer recalls the scene.
+    engineer gets: ok
+    tablet gets: block 3 level=-60* pan=20 mute=0 low=0 mid=0 high=0
+    tablet gets: sync 2
+
+After the recall, the tablet is sent just the one block that changed. Its pan is back to the scene's
+20. Its level, whose `*` means recall-safe, is still the singer's -60 and not the scene's -200.
+
+## Running it for a show
+
+`--listen HOST:PORT` says where clients connect. Connections aren't encrypted, so keep the server on
+the production's own network. The other settings are environment variables.
+
+- `TOKENS` gives each token a role, which is `engineer`, or `mix1` to `mix32` for a performer's
+  tablets. Make each token from 16 random bytes, written as one word, such as in hex. The server
+  won't start with a token that has a space in it or is over 2,041 bytes, since it couldn't sign in.
+- `DATA` names the folder where the mixes and scenes are saved, which is `data` by default. Stop the
+  server before you move that folder, since it takes a moment to notice, and saves to the old one
+  until then.
+- Set `DATA_THERE=1` once that folder has data in it. A wrong `DATA` then stops the server, and
+  doesn't start the show with every mix off.
 
 The server needs about 800 open files: one for each of its 768 connections, and some for itself and
-the store. It raises its own soft limit, so the hard one (`ulimit -Hn`) is what counts, and 1,024 is
+its data. It raises its own soft limit, so the hard one (`ulimit -Hn`) is what counts, and 1,024 is
 enough. With too few, silent strangers can keep newcomers waiting.
 
-Connect with something like `nc 127.0.0.1 9000`, and type the lines marked `>`:
+The server prints `listening on HOST:PORT` when it's ready, and logs to standard error. If it can't
+start, it says why there. SIGTERM or Ctrl-C stops it.
 
-    > hello change-me-engineer-token
-    ready
-    > safe 1 0 level
-    ok
-    > store verse
-    ok
-    > set 1 0 level -60
-    ok
-    > set 1 0 pan 20
-    ok
-    > recall verse
-    ok
-    > show 1 0
-    block 0 level=-60* pan=0 mute=0 low=0 mid=0 high=0
+| Exit code | Meaning |
+|-|-|
+| 0 | It was stopped, and everything is saved. |
+| 1 | It was stopped and couldn't save everything, or it failed for another reason, such as a port that's in use. |
+| 2 | An option or a setting is wrong, or `DATA_THERE` is set and the folder has no data. |
+| 3 | Another server is using the data. |
+| 4 | The data is damaged. |
+
+A shutdown that can't save logs `unsaved changes may be lost`, and exits within five seconds. An
+`unconfirmed` store or delete that's still on its way to the disk counts as unsaved. Three things
+can make a shutdown take longer:
+
+- A log on a full pipe that nobody reads delays it. One that can't save then takes about nine
+  seconds.
+- If the log is a file on a stalled disk, the server waits until its lines are written.
+- The system may keep a process alive until a stuck write or flush returns, even after `kill -9`.
+  The log line still comes on time, unless the log is on that disk too.
 
 ## The console
 
@@ -55,6 +130,8 @@ inputs. A block has these fields, in this order, and `*` after a value marks it 
 | `low`, `mid`, `high` | -150 to 150, in tenths of a dB | 0 |
 
 ## The protocol
+
+In the examples below, the client sends the lines that begin with `>`.
 
 A request is a line of up to 2,048 bytes of UTF-8, and the first is `hello TOKEN`. Anyone who is
 signed in may send `ping`, which gets `pong`, and may watch (see below). A connection is closed once
@@ -98,12 +175,13 @@ the same may be different scenes.
 
 A sync is a `block` line for each block that differs, and then `sync N`. One may arrive between any
 two replies. The tablet stores the blocks and sends `ack N` before any further edit, and the next
-sync waits for that. A new tablet's session goes like this:
+sync waits for that. Its `have` counts as its first acknowledgment. A second `have`, or an `ack` for
+anything but the sync on its way, gets `bye out_of_turn`. A new tablet's session goes like this:
 
     > hello change-me-singer-token
     mix 1 key …
     > have
-    block 0 level=-60* pan=0 mute=0 low=0 mid=0 high=0
+    block 0 level=-900 pan=0 mute=0 low=0 mid=0 high=0
     …
     block 64 level=-900 pan=0 mute=0 low=0 mid=0 high=0
     sync 1
@@ -121,20 +199,24 @@ with `get` when it reconnects, or watches them.
 A digest is the SipHash-2-4 of 18 bytes under the session's key, as a number in 16 hex digits. Each
 field gives three bytes: `01 00 00` if it's recall-safe, and otherwise `00` and its value as a
 big-endian signed 16-bit number. With the key `000102030405060708090a0b0c0d0e0f`, the block
-`level=-60 pan=20* mute=0 low=0 mid=0 high=150` has the digest `b29423dda7fc8896`.
+`level=-60 pan=20* mute=0 low=0 mid=0 high=150` has the digest `b29423dda7fc8896`. Since a digest
+covers the marks, marking or unmarking a field resends its block.
 
 ### Stale edits
 
 A tablet can't `set` what it may be showing wrongly. It *catches up* with a change by acknowledging
-a sync that was made after it, or by needing none.
+a sync that was made after it, or by needing none. There are three locks, and a `set` that meets any
+of them gets `refused stale`, even if it would change nothing.
 
-- Once another connection changes a field's value or mark, that field is locked until the tablet
-  catches up, even if it's changed back. The rest of the block stays free, and a tablet's own edits
+- **After a recall,** or on a new connection, each block that the tablet has yet to receive is
+  locked whole, with its recall-safe fields, until the tablet catches up. That includes a block
+  whose own edit is still on its way back, so a recall may briefly lock a mix that it didn't change.
+- **After someone else's change** to a field's value or mark, that field is locked until the tablet
+  catches up, even if it's changed back. Any other connection counts, even with the same token, and
+  so does each value that a recall moves. The rest of the block stays free, and a tablet's own edits
   lock nothing for it. This doesn't apply to a field that's recall-safe at the time of the `set`.
-- After a recall, or on a new connection, each block that the tablet has yet to receive is locked
-  whole until it catches up. That includes a block whose own edit is still on its way back, so a
-  recall may briefly lock a mix that it didn't change.
-- A watching tablet also has to see other people's changes to recall-safe fields (see below).
+- **Until an update is seen,** a watching tablet can't change the recall-safe fields that others
+  have changed (see Watching).
 
 `others` keeps all these rules, for each level that it would move. A mix's connections are all
 equal, old or new, so one that a tablet has given up on can edit for as long as it's open.
@@ -191,17 +273,18 @@ a `seen` for anything but the update on its way, gets `bye out_of_turn`.
   cancels what is.
 - A field that's no longer recall-safe is usually left to the tablet's syncs. But if the tablet last
   heard of it in an update, and its block is back to the digest that the tablet has, no sync will
-  bring it. The next update then has a *correction*, such as `now 3 level -100` with no `*`.
+  bring it. The next update then has a *correction*, such as `now 3 level -100` with no `*`. A
+  tablet is only sent corrections once it has sent `have`.
 
 So a tablet should show whatever the latest `block` or `now` line gave for a field, mark included.
 If that has a `*`, its own accepted edits since then count too. When it reconnects, its `have`
 should give the digests of what it shows.
 
 A watching tablet's `set` on a recall-safe field gets `refused stale` while that field is owed to it
-or is in an update that it has yet to answer. Only `seen` unlocks it, unless the field is unmarked,
-which locks it until the tablet has caught up, and has answered the sync or the correction that
-takes its `*` away. The rest of its block isn't locked, and an engineer's edits are never stale.
-Here the engineer pulls a singer's level down:
+or is in an update that it has yet to answer, which starts at its `watch`. Only `seen` unlocks it.
+If the field is unmarked instead, it's locked until the tablet has caught up, and has answered the
+sync or the correction that takes its `*` away. The rest of its block isn't locked, and an
+engineer's edits are never stale. Here the engineer pulls a singer's level down:
 
     > watch
     ok
@@ -233,21 +316,15 @@ once. That lasts until the disk has caught up, or has made one save in under hal
 save is then waited for as usual, so saving resumes even while a fader keeps moving.
 
 Saves are made one at a time, so a change that arrives during one waits for that and then for its
-own. A save is usually one flush, but after every few megabytes the store rewrites its journal, and
-a save then takes up to five. So every `ok` is safe on a disk whose flushes take 90 ms or less. The
-store does nothing between saves.
+own. A save is usually one flush to the disk. But after every few megabytes the store, which is the
+library that keeps the data, rewrites its journal, and a save then takes up to five. So every `ok`
+is safe on a disk whose flushes take 90 ms or less. The store does nothing between saves.
 
 The log goes to standard error, which may be a file on the same disk. The server's lines wait in
 memory for a thread that writes them in order, so they may come late, and `kill -9` loses those that
 are still waiting. The store is the exception. It writes its own lines, about disk failures and
 large rewrites, during a save. So on a stalled log they can overtake others, and make that save
 overrun.
-
-SIGTERM or Ctrl-C stops the server, which exits with 0 once everything is saved. If it can't save,
-it logs `unsaved changes may be lost` and exits with 1 within five seconds. But the system may keep
-a process alive until a stuck write or flush returns, even after `kill -9`, and the server can't
-limit that. The log line still comes on time, unless the log is on that disk too, and then the
-server waits until its lines are written.
 
 ## What's proved
 

@@ -2,8 +2,8 @@
 import server/scenarios
 import ../main { with_server }
 import ./harness {
-  block_line, connect_in_step, expect_dismissal, receive, report_of_untouched_mix, run_as_ann, send,
-  sign_in_tablet,
+  block_line, connect_in_step, connect_new, expect_dismissal, receive, report_of_untouched_mix,
+  run_as_ann, send, sign_in_tablet,
 }
 
 with scenarios
@@ -51,6 +51,17 @@ test "a singer's own safe level outlasts a recall, and nothing is resent" {
     expect send("tablet", "ack 2\nset 0 level -120\n") == "ok\n"
     run_as_ann(["recall verse"])
     expect send("tablet", "get 0 level\n") == "value -120\n"
+  })
+}
+
+test "README.md's example: a recall sends one block, with its safe level left alone" {
+  with_server(() => {
+    run_as_ann(["set 1 3 level -200", "set 1 3 pan 20", "store verse"])
+    run_as_ann(["set 1 3 pan 0", "safe 1 3 level"])
+    connect_new("tablet", "singer")
+    expect send("tablet", "set 3 level -60\n") == "ok\n"
+    run_as_ann(["recall verse"])
+    expect receive("tablet") == "{block_line(3, level: -60, pan: 20, safe: "level")}sync 2\n"
   })
 }
 
