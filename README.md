@@ -328,128 +328,80 @@ overrun.
 
 ## What's proved
 
-The proofs are about the rules of the console, its tablets' sessions and its watchers, for any
-number of them. Unless they speak of a line, they stop short of parsing one and passing it to its
-rule. None covers the network or what's on the disk. Some assume that library code, such as the
-store, works as its authors say.
+These promises are proved for any number of clients and any order of events. Each is followed by
+its limits.
 
-Syncs and the lock after a recall go by digests. The bytes that are digested are proved to cover
-every mark, and every value that isn't recall-safe. That any change to them alters the digest is
-only tested, and rests on SipHash not colliding. So below, two blocks *match* if their digests are
-equal, though their recall-safe values may differ. Only watching protects those values.
+1. **A recall leaves every recall-safe value and every mark alone,** and sets every other field from
+   the scene. Storing that scene and finding it again are only tested.
+2. **A sync has exactly the blocks whose digests differ** from those that the tablet last
+   acknowledged, and changing a recall-safe value starts none. Whenever syncs are made, each tablet
+   that's due one gets one. Making them after each change is only tested.
+3. **Once a tablet stores and acknowledges a sync, its blocks have the console's digests,** as they
+   were when the sync was made. This assumes that the tablet still held just what it last reported
+   or acknowledged. Promise 5 covers one that also takes in updates.
+4. **A tablet's edit is refused exactly when one of the three locks applies,** and then changes
+   nothing. No line from a tablet changes a locked field, however it's parsed. Answering an earlier
+   sync or update doesn't lift a lock, and nor does being sent the next one, but catching up does.
+   Recall-safe values are only protected from a tablet that watches.
+5. **A watching tablet ends up showing the console's values and marks,** once it has answered
+   everything and nothing is due. This starts from a tablet that has reported truly and then
+   watches. One that watches before it reports is only tested.
+6. **No line from a performer changes another mix,** and no line from a client that hasn't signed in
+   changes any. A tablet's syncs, its updates and the value that's looked up for its `get` all come
+   from its own mix. That a token gets the right role is only tested.
 
-**Edits and recalls**
-- An edit (`set`) changes the value of one field, and a mark changes the mark of one field. Nothing
-  else on the console changes.
-- A recall leaves every mark and every recall-safe value alone, and sets every other field from the
-  scene. Storing that scene and finding it again are only tested.
+Three more limits apply to all the proofs.
 
-**More me**
-- An `others` that's accepted moves every level that it should, by its amount or down to -900, and
-  changes nothing else on the console. One that's refused changes nothing.
-- It keeps the gap between any two of the other inputs, unless one of them ends up off. It never
-  turns on an input that's off, or takes one above 100.
-- It gets `bad_value` exactly if a level would go above 100. Otherwise it gets `stale` exactly if it
-  would move a level that the tablet couldn't `set`. Checking its two numbers is only tested.
-- Each level that it moves is owed to everyone else who watches it, and nothing else is. If all
-  those levels are recall-safe, it starts no sync.
-- From a watching tablet, it never moves a recall-safe level whose latest change the tablet has yet
-  to see. So that tablet can work out the new level from its own copy.
+- They're about the rules. Unless they speak of a line, they stop short of parsing one and passing
+  it to its rule. None covers writing out a reply, a sync or an update, the network, or what's on
+  the disk. So **that changes are saved is only tested.**
+- Syncs and the lock after a recall go by digests. The bytes that are digested are proved to cover
+  every mark, and every value that isn't recall-safe. That any change to them alters the digest is
+  only tested, and promises 2 to 5 rest on SipHash not colliding.
+- Some assume that library code, such as the store, works as its authors say.
 
-**Syncs**
-- Changing a recall-safe value changes no digest and starts no sync, whether an engineer or a tablet
-  does it.
-- A sync has exactly the blocks that don't match those that the tablet last acknowledged.
-- Whenever syncs are made, there's one for each tablet that has just reported, and for each that
-  differs from its mix and has none on its way. There's none for any other. Making them after each
-  change, and sending them, are only tested.
-- Once a tablet stores a sync and acknowledges it, all its blocks match the console's as they were
-  when the sync was made. This assumes that it still held just what it last reported or
-  acknowledged. For one that also takes in updates, see its last word, under Watching.
+These smaller rules are proved too.
 
-**Stale edits**
-- A tablet catches up with a recall by acknowledging a sync that was made after it, or by needing
-  none. Acknowledging an earlier sync doesn't count, and nor does being sent the next. A tablet that
-  has just connected has to catch up too.
-- Until then, a block is locked unless the one that the tablet acknowledged matches the console's,
-  and no other is on its way. An edit to a locked block is refused, and changes nothing. So one
-  that's accepted was made on a matching block, whether or not the tablet had stored its next sync.
-- Someone else's edit, mark, `others` or recall locks each field that it changes, while that field
-  isn't recall-safe. Acknowledging an earlier sync doesn't unlock it, nor does being sent the next,
-  nor its being changed back. Catching up does. A tablet's own edits lock no field for it.
-- Any other edit is accepted, unless it's to a field that the tablet has yet to see in an update, or
-  whose `*` has yet to be taken back. Catching up with a recall unlocks every block, even one that
-  has been edited again since.
-- No line from a tablet, however it's parsed, changes a locked block or field, or a watched field
-  that the tablet has yet to see.
-
-**Watching**
-- An edit or a mark that changes a field makes it owed to everyone else who watches it, and a recall
-  makes each value that it moves owed to all who watch it. They make nothing else owed. They cancel
-  nothing, except that a tablet is no longer owed a field once it's unmarked.
-- When a watcher's turn comes, it gets an update exactly if it has had none yet, or has answered the
-  last and is owed something or needs a correction. The update has the next number, and just those
-  fields. Giving it that turn, and writing the lines in order with the console's values, are only
-  tested.
-- Whatever anyone does, a watcher that has answered its updates and is owed nothing has the
-  console's value in each field that it watches, from its updates and its own edits.
-- Whatever anyone does, once a watching tablet has answered everything and nothing is due, its last
-  word on each field is the console's value and mark, unless SipHash has collided. This starts from
-  a tablet that has reported truly and watches. One that watches before it reports is only tested.
-- A watching tablet's edit to a recall-safe field is refused, and changes nothing, while the field
-  is owed or is in an unanswered update. So one that's accepted was made on the console's value,
-  which the tablet had seen or had set itself. Answering an earlier update doesn't unlock the field,
-  nor does being sent the next, nor its being moved back. Answering an update that's made after the
-  last move does.
-- A tablet's update only has fields of its own mix, which are recall-safe or were in an earlier
-  update. Each watch covers just what its client's role allows.
-
-**Clients**
-- No line from a performer changes another mix, and no line from a client that hasn't signed in
-  changes any. That a token gets the right role is only tested.
-- A tablet's session follows the mix of its role, and the value that's looked up for a `get` comes
-  from there. That this value is the one in the reply is only tested.
+- A `set` changes one field's value, and `safe` or `unsafe` one field's mark, and nothing else.
+- An `others` moves every level that it should or none, and is refused exactly as its table says,
+  though checking its two numbers is only tested. It keeps the gap between any two of the other
+  inputs unless one ends up off, and never turns on an input that's off or takes one above 100.
+- A change is owed to exactly the watchers that "Watching" says. When a watcher's turn comes, it
+  gets an update exactly if one is due, with just the fields that are owed or need a correction.
+  Once none is due, it has the console's value in each field that it watches. Giving it that turn
+  is only tested.
 - The server has a session for each signed-in tablet whose lines it's still taking, and no others.
   Noticing that a connection has ended is only tested.
-- Given when each client was last heard, the one that's picked to leave a full server is the longest
-  silent of the largest crowd. Keeping those times and resetting that client are only tested.
-- The loop that serves clients never uses the store or opens a file. That it's on another core from
-  the code that does, and only waits half a second for it, is only tested. The compiler also checks
-  that the loop's log lines go to a queue, and that the saver only uses the store to save and to
-  close it.
+- The client that's picked to leave a full server is the longest silent of the largest crowd.
+  Keeping track of who is silent, and resetting that client, are only tested.
+- The loop that serves clients never uses the store or opens a file, and its log lines go to a
+  queue. That saving runs on another core, and is waited for half a second at most, is only tested.
 - The server's own code only panics if a 64-bit counter runs out, or at nine calls of `panic`. Each
   of those states an assumption, which is checked at run time.
 
 ## What's only tested
 
-- That each line is parsed rightly and reaches the right rule, and that replies and syncs are
-  written out faithfully. Simulated tablets on two mixes drop, reconnect and race edits against
-  recalls. At every step, each one that has acknowledged its sync is compared with the console.
-  Afterward, every line that the server sent is compared with a plain model's. That's also
-  done with a slow disk and a stalled one, while lines wait their turn.
-- The same for updates, with tablets and an engineer that watch while they move the same fields.
-- The same for `others`, racing edits, marks and recalls, and that a crash or a power failure leaves
-  all of one on the disk or none. The script times pings while one tablet keeps moving 63 levels
-  that 700 others watch.
-- That the rules work together over hundreds of steps, against the same model, with three tablets,
-  two engineers, any two mixes and every field. Each watching tablet's last word is compared with
-  the console too.
-- That a digest is computed as described, against a digest from another implementation, and that
-  each session has its own key.
-- That each of the 32 performers' tokens reads and changes its own mix alone, that a wrong token
-  gets the same answer however close it is, that every token that's accepted at startup can sign in,
-  and that no token is logged.
-- That nobody hears of a change before it's on a working disk, that confirmed changes survive a
-  power failure, and that mixing goes on while the disk is stalled, full or reports errors.
-- That saving resumes within two seconds of a stall while a fader moves, with flushes of up to
-  450 ms. That no save overruns in the first minutes at 80 ms a flush, or in a rewrite at 90 ms.
-- That nobody waits for a log on a stalled disk, and that its lines come later and in order. A
-  script slows the real writes and flushes with strace, and is skipped where that can't run.
-- That a shutdown ends within five seconds, and only exits with 0 if the console is on disk.
-- That clients take turns, that each one's lines are all carried out in order, and that a backlog
-  stays out of memory. A script also floods 700 real connections, and times other tokens' pings.
-- That updates take turns too, and that a watcher that never answers holds up nobody. The script
-  times pings while 700 connections watch the whole console through a run of recalls. That such a
-  watcher takes only a few kilobytes has only been measured by hand.
-- The limits on connections, silence, unread replies and scenes, each from both sides. A script
-  also runs 256 tablets on real sockets.
+- **The protocol.** Simulated tablets drop, reconnect, watch and race their edits against recalls,
+  on quick, slow and stalled disks. Every line that the server sends is compared with a plain
+  model's, and at every step each tablet that has acknowledged its sync is compared with the
+  console. The rules alone also run against that model for hundreds of steps.
+- **Digests.** One is compared with another implementation's, and each session has its own key.
+- **Tokens.** Each performer's token reaches its own mix alone, and every token that's accepted at
+  startup can sign in. A wrong token gets the same answer however close it is, and none is logged.
+- **Saving.** Nobody hears of a change before it's on a working disk, and confirmed changes survive
+  a power failure. A crash leaves all of a recall or an `others` on the disk, or none of it.
+- **Bad disks.** Mixing goes on while the disk is stalled, full or failing. Saving resumes within
+  two seconds of a stall while a fader moves, with flushes of up to 450 ms. No save overruns in the
+  first minutes at 80 ms a flush, or in a rewrite at 90 ms. Nobody waits for a log on a stalled
+  disk, though that test needs strace and is skipped where it can't run.
+- **Starting and stopping.** A start that fails exits with 1, 2 or 3 as the table says. A shutdown
+  ends within five seconds, and only exits with 0 if the console is on disk. Exit code 4 and the
+  delay from a full pipe have only been tried by hand.
+- **Fairness and limits.** Lines and updates take turns, a backlog stays out of memory, and a
+  watcher that never answers holds up nobody. That it takes only a few kilobytes has only been
+  measured by hand. The limits on connections, silence, unread replies and scenes are each tried
+  from both sides. On real sockets, a script runs 256 tablets, and times pings while 700 other
+  connections flood the server or watch it.
+
+`stet prove --thorough` checks the proofs, and `stet test --thorough --scripts` runs the tests.
+AGENTS.md says where things are in the code, and NOTES.md has the rules that a change has to keep.
