@@ -339,10 +339,11 @@ its limits.
 3. **Once a tablet stores and acknowledges a sync, its blocks have the console's digests,** as they
    were when the sync was made. This assumes that the tablet still held just what it last reported
    or acknowledged. Promise 5 covers one that also takes in updates.
-4. **A tablet's edit is refused exactly when one of the three locks applies,** and then changes
-   nothing. No line from a tablet changes a locked field, however it's parsed. Answering an earlier
-   sync or update doesn't lift a lock, and nor does being sent the next one, but catching up does.
-   Recall-safe values are only protected from a tablet that watches.
+4. **A tablet's `set` is refused as stale exactly when one of the three locks applies,** and then
+   changes nothing. No line from a tablet changes a locked field, however it's parsed. Answering a
+   sync or an update from before the change doesn't lift its lock, and nor does being sent the next.
+   Catching up does, or for a watched field, answering an update from after the change. Other
+   people's recall-safe values are only protected from a tablet that watches.
 5. **A watching tablet ends up showing the console's values and marks,** once it has answered
    everything and nothing is due. This starts from a tablet that has reported truly and then
    watches. One that watches before it reports is only tested.
@@ -368,12 +369,12 @@ These smaller rules are proved too.
   inputs unless one ends up off, and never turns on an input that's off or takes one above 100.
 - A change is owed to exactly the watchers that "Watching" says. When a watcher's turn comes, it
   gets an update exactly if one is due, with just the fields that are owed or need a correction.
-  Once none is due, it has the console's value in each field that it watches. Giving it that turn
-  is only tested.
+  Once it has answered and none is due, it has the console's value in each field that it watches.
+  Giving it that turn is only tested.
 - The server has a session for each signed-in tablet whose lines it's still taking, and no others.
   Noticing that a connection has ended is only tested.
-- The client that's picked to leave a full server is the longest silent of the largest crowd.
-  Keeping track of who is silent, and resetting that client, are only tested.
+- The client that's picked to leave a full server is the longest silent one of whichever role has
+  the most. Keeping track of who is silent, and resetting that client, are only tested.
 - The loop that serves clients never uses the store or opens a file, and its log lines go to a
   queue. That saving runs on another core, and is waited for half a second at most, is only tested.
 - The server's own code only panics if a 64-bit counter runs out, or at nine calls of `panic`. Each
